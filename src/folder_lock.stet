@@ -1,0 +1,24 @@
+// The lock that keeps readers and maintenance apart. It's an flock on the data folder itself, so
+// the kernel enforces it, and flock(1) can take it too.
+import exec
+import io
+import net
+
+// Only this module makes these, so code that takes one has the lock.
+pub type Shared { lock: io.Lock }
+
+// Returns none if maintenance has the folder.
+pub fn try_shared(folder: Path) -> Shared? {
+  lock = io.lock("{folder}/", 0s, shared: true) catch io.Error { reason: :busy, .. } { return none }
+  Shared { lock }
+}
+
+// Returns a descriptor for a child. The lock lasts until every copy of that is closed too.
+pub fn Shared.lend(self) -> net.Conn { descriptor_of(@lock) }
+
+fn descriptor_of(lock: io.Lock) -> net.Conn {
+  match Exec.from_file(lock.file, 0) {
+    :ok(descriptor) => descriptor
+    :failed(reason) => fail reason
+  }
+}

@@ -1,0 +1,75 @@
+"""Helpers for the scripts, which run the built program against the real kernel.
+
+The scripts wait for things to happen rather than for a set time, so a slow machine can't fail them.
+"""
+import fcntl
+import os
+import subprocess
+import time
+
+PROGRAM = os.environ["PROGRAM"]
+
+# Says that it has begun, and then stays until it's told to go. It gives up after a minute, so that
+# a failed test leaves nothing running.
+STAY = 'echo $$ > "$0.new"; mv "$0.new" "$0.in"; for i in $(seq 3000); do [ -e "$0.go" ] && break; sleep 0.02; done'
+
+
+def start(*words, **options):
+    pipes = dict(stdin=subprocess.DEVNULL, stdout=subprocess.PIPE, stderr=subprocess.PIPE, text=True)
+    return subprocess.Popen([PROGRAM, *words], **(pipes | options))
+
+
+def finish(process, code=0):
+    """Waits for a process, checks its exit code, and returns its output and its messages."""
+    output, messages = process.communicate(timeout=60)
+    assert process.returncode == code, (process.args, process.returncode, messages)
+    return output, messages
+
+
+def run(*words, code=0):
+    return finish(start(*words), code)
+
+
+def until(condition):
+    deadline = time.monotonic() + 30
+    while not condition():
+        assert time.monotonic() < deadline, "it never happened"
+        time.sleep(0.005)
+
+
+def staying(name):
+    return ["--", "sh", "-c", STAY, name]
+
+
+def has_begun(name):
+    return os.path.exists(name + ".in")
+
+
+def await_begun(name):
+    """Returns the process ID of a staying command, once it runs."""
+    until(lambda: has_begun(name))
+    with open(name + ".in") as file:
+        return int(file.read())
+
+
+def let_go(name):
+    open(name + ".go", "w").close()
+
+
+def is_locked():
+    folder = os.open("db", os.O_RDONLY)
+    try:
+        fcntl.flock(folder, fcntl.LOCK_EX | fcntl.LOCK_NB)
+        return False
+    except BlockingIOError:
+        return True
+    finally:
+        os.close(folder)
+
+
+def case(test):
+    """Runs a test at once, in a folder of its own that has the data folder db."""
+    os.makedirs(test.__name__ + "/db")
+    os.chdir(test.__name__)
+    test()
+    os.chdir("..")
