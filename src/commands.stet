@@ -1,6 +1,7 @@
 // Runs the user's commands, with the folder's lock among their descriptors. So the lock lasts as
 // long as they do, even if this program is killed.
 import exec
+import io
 import sockets
 import system
 import tasks
@@ -9,6 +10,9 @@ import ./folder_lock
 
 // Well above the descriptors that scripts redirect, as with `exec 3<file`, which would close ours.
 const first_lent_descriptor = 100
+
+// How long a process that maintenance left behind has to end by itself, and again after SIGTERM.
+const leftover_grace = 2s
 
 pub type Words = List<Text> where it.size > 0, "a command is needed after --"
 pub type Ending = exited(u8) | killed(unix.SignalKind)
@@ -54,6 +58,67 @@ pub fn run_reader(words: Words, lock: folder_lock.Shared) -> Ending {
       if signal is some(kind) and kind is not :int | :quit { _ = Exec.signal(child, kind, false) }
     }
   })
+}
+
+// Fails if there's no such program, so that a typo costs the readers nothing.
+pub fn check_runnable(words: Words) {
+  exec.check_exists(command_of(words)) catch reason { fail CannotRun { program: words[0], reason } }
+}
+
+// Runs maintenance as a tree of processes, which has the lock until all of them are gone. So no
+// part of it can overlap a reader, and no part can stay behind and keep the readers out.
+pub fn run_maintenance(words: Words, lock: folder_lock.Exclusive) -> Ending {
+  sockets.receive_signals([:term, :hup, :int, :quit, :tstp], signals => {
+    child = start_tree(words, lock)
+    Exec.defer_reaping(child, true)  // This lets us ask about leftovers after it has ended.
+    loop {
+      (change, signal) = tasks.race(() => Exec.wait(child), () => signals.next())
+      if change is :exited(_) | :killed(_) and Exec.killed_leftovers(child) {
+        io.print_error("polite: maintenance left processes running, and they were stopped")
+      }
+
+      match change {
+        :exited(code) => return Ending.exited(u8(code))
+        :killed(number) => return killed_by(number)
+        :stopped(number) => if unix.SignalKind.of_number(number) is some(:ttin | :ttou) {
+          io.print_error("polite: maintenance can't use the terminal, so it's being stopped")
+          signal_tree(child, :term)
+        }
+        :timed_out | :canceled => {}
+        :closed | :malformed => panic("nothing else waits for the command")
+      }
+
+      // Ctrl-Z is dropped, since readers would wait for as long as maintenance was suspended.
+      if signal is some(kind) and kind is not :tstp { signal_tree(child, kind) }
+    }
+  })
+}
+
+fn start_tree(words: Words, lock: folder_lock.Exclusive) -> exec.Child {
+  descriptor = lock.lend()
+  options = exec.Start {
+    input: if Terminal.is_terminal(:input) { :discard } else { :inherit },
+    output: :inherit,
+    error: :inherit,
+    group: :tree(leftover_grace),
+    ends_group: :after(leftover_grace),
+    parent_death_signal: :term,
+    passes_inherited_fds: true,
+    extra_fds: [descriptor.id()],
+    first_extra_fd: first_lent_descriptor,
+  }
+
+  match exec.start(command_of(words), options) {
+    :started(child) => child
+    :not_runnable => fail CannotRun { program: words[0], reason: :invalid }
+    :failed(reason) => fail CannotRun { program: words[0], reason }
+  }
+}
+
+// A stopped process only acts on a signal once it's continued.
+fn signal_tree(child: exec.Child, kind: unix.SignalKind) {
+  _ = Exec.signal(child, kind, true)
+  _ = Exec.signal(child, :cont, true)
 }
 
 fn command_of(words: Words) -> exec.Command { exec.any_program(words[0], words[1..]) }

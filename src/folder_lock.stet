@@ -6,6 +6,7 @@ import net
 
 // Only this module makes these, so code that takes one has the lock.
 pub type Shared { lock: io.Lock }
+pub type Exclusive { lock: io.Lock }
 
 // Returns none if maintenance has the folder.
 pub fn try_shared(folder: Path) -> Shared? {
@@ -13,8 +14,15 @@ pub fn try_shared(folder: Path) -> Shared? {
   Shared { lock }
 }
 
-// Returns a descriptor for a child. The lock lasts until every copy of that is closed too.
+// Returns none if anyone has the folder.
+pub fn try_exclusive(folder: Path) -> Exclusive? {
+  lock = io.lock("{folder}/", 0s) catch io.Error { reason: :busy, .. } { return none }
+  Exclusive { lock }
+}
+
+// These return a descriptor for a child. The lock lasts until every copy of that is closed too.
 pub fn Shared.lend(self) -> net.Conn { descriptor_of(@lock) }
+pub fn Exclusive.lend(self) -> net.Conn { descriptor_of(@lock) }
 
 fn descriptor_of(lock: io.Lock) -> net.Conn {
   match Exec.from_file(lock.file, 0) {

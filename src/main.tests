@@ -10,6 +10,7 @@ fn with_folder(scene: fn()) {
     Exec.only_scripts = true
     Exec.register("fail", Script { code: 3 })
     Exec.register("report", Script { steps: [:sleep(60s)] })
+    Exec.register("vacuum", Script { steps: [:sleep(3s)] })
     scene()
   })
 }
@@ -32,5 +33,33 @@ test "readers don't wait for each other" {
     readers = [start_command("read db report"), start_command("read db report")]
     scenarios.wait(61s)
     for process in readers { expect process.exit_code() == 0 }
+  })
+}
+
+test "maintenance waits for a reader, and a reader for maintenance" {
+  with_folder(() => {
+    first = start_command("read db report")
+    scenarios.wait(59s)
+    admin = start_command("maintain db vacuum")
+    scenarios.wait(500ms)
+    expect Exec.calls == [["report"]]
+    scenarios.wait(1s)
+    expect first.exit_code() == 0 and Exec.calls == [["report"], ["vacuum"]]
+
+    second = start_command("read db fail")
+    scenarios.wait(2s)
+    expect Exec.calls.size == 2
+    expect admin.wait_for_exit(1s) == 0 and second.wait_for_exit(1s) == 3
+  })
+}
+
+test "maintenance gives up, and leaves the reader alone" {
+  with_folder(() => {
+    process = start_command("read db report")
+    scenarios.wait(1s)
+    expect run_command("maintain db --patience 5s vacuum").exit_code == 75
+    expect run_command("maintain db nothing").exit_code == 127
+    expect process.wait_for_exit(1m) == 0
+    expect Exec.calls == [["report"]] and Exec.signals.is_empty()
   })
 }

@@ -1,0 +1,70 @@
+#!/usr/bin/env python3
+"""The lock lasts exactly as long as the processes of a maintenance command, however they end."""
+import pty
+import signal
+from harness import *
+
+
+def is_running(pid):
+    try:
+        with open(f"/proc/{pid}/stat") as file:
+            return file.read().rpartition(") ")[2][0] != "Z"
+    except (FileNotFoundError, ProcessLookupError):
+        return False
+
+
+def start_at_terminal(*words):
+    keyboard, terminal = pty.openpty()
+    name = os.ttyname(terminal)
+    return keyboard, start(*words, stdin=terminal, start_new_session=True,
+                           preexec_fn=lambda: os.close(os.open(name, os.O_RDWR)))
+
+
+@case
+def streams_and_exit_code_pass_through():
+    admin = start("maintain", "db", "--", "sh", "-c", "cat; exit 7", stdin=subprocess.PIPE)
+    assert admin.communicate("in")[0] == "in" and admin.returncode == 7
+    assert not is_locked()
+
+
+@case
+def a_killed_command_frees_the_folder_only_after_its_processes_are_gone():
+    admin = start("maintain", "db", "--", "sh", "-c", "trap '' TERM; sh -c \"$0\" job & wait", STAY)
+    job = await_begun("job")
+    admin.kill()
+    until(lambda: not is_locked())
+    assert not is_running(job)
+
+
+@case
+def a_process_that_is_left_behind_cannot_keep_the_folder():
+    leave_daemon = 'setsid sh -c "$0" daemon & until [ -e daemon.in ]; do sleep 0.01; done'
+    _, messages = run("maintain", "db", "--", "sh", "-c", leave_daemon, STAY)
+    assert "left processes running" in messages
+    assert not is_locked() and not is_running(await_begun("daemon"))
+
+
+@case
+def ctrl_z_does_not_suspend_maintenance():
+    admin = start("maintain", "db", *staying("job"), process_group=0)
+    await_begun("job")
+    admin.send_signal(signal.SIGTSTP)
+    let_go("job")
+    finish(admin)
+
+
+@case
+def a_request_to_stop_reaches_the_job():
+    admin = start("maintain", "db", *staying("job"))
+    await_begun("job")
+    admin.terminate()
+    finish(admin, 128 + signal.SIGTERM)
+    assert not is_locked()
+
+
+@case
+def a_job_cannot_keep_readers_out_by_asking_at_the_terminal():
+    _keyboard, admin = start_at_terminal("maintain", "db", "--", "sh", "-c", "cat; echo on; cat /dev/tty")
+    output, messages = finish(admin, 128 + signal.SIGTERM)
+    assert output == "on\n" and "can't use the terminal" in messages
+    assert not is_locked()
