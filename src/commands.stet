@@ -2,6 +2,7 @@
 // long as they do, even if this program is killed.
 import exec
 import io
+import net
 import sockets
 import system
 import tasks
@@ -24,7 +25,7 @@ pub fn CannotRun.exit_code(self) -> u8 {
 }
 
 // Runs a reader as if there were no wrapper: in our process group, with our streams and terminal.
-pub fn run_reader(words: Words, lock: folder_lock.Shared) -> Ending {
+pub fn run_reader(words: Words, lock: folder_lock.Shared, ticket: net.ConnId?) -> Ending {
   descriptor = lock.lend()
   options = exec.Start {
     input: :inherit,
@@ -32,7 +33,7 @@ pub fn run_reader(words: Words, lock: folder_lock.Shared) -> Ending {
     error: :inherit,
     group: :inherit,
     passes_inherited_fds: true,
-    extra_fds: [descriptor.id()],
+    extra_fds: if ticket is some(lent) { [descriptor.id(), lent] } else { [descriptor.id()] },
     first_extra_fd: first_lent_descriptor,
   }
 

@@ -11,26 +11,27 @@ fn with_folder(scene: fn()) {
     Exec.register("fail", Script { code: 3 })
     Exec.register("report", Script { steps: [:sleep(60s)] })
     Exec.register("vacuum", Script { steps: [:sleep(3s)] })
+    expect run_command("init db") == CommandResult {}
     scene()
   })
 }
 
 test "a reader ends as its command does" {
   with_folder(() => {
-    expect run_command("read db fail") == CommandResult { exit_code: 3 }
-    expect run_command("read db nothing") == CommandResult {
+    expect run_command("read db -k fail fail") == CommandResult { exit_code: 3 }
+    expect run_command("read db -k nothing nothing") == CommandResult {
       exit_code: 127,
       stderr: "polite: can't run nothing: no such file or folder\n",
     }
 
-    expect run_command("read elsewhere fail").exit_code == 125
-    expect run_command("read db").exit_code == 2
+    expect run_command("read elsewhere -k fail fail").exit_code == 125
+    expect run_command("read db -k report").exit_code == 2
   })
 }
 
 test "readers don't wait for each other" {
   with_folder(() => {
-    readers = [start_command("read db report"), start_command("read db report")]
+    readers = [start_command("read db -k report report"), start_command("read db -k report report")]
     scenarios.wait(61s)
     for process in readers { expect process.exit_code() == 0 }
   })
@@ -38,7 +39,7 @@ test "readers don't wait for each other" {
 
 test "maintenance waits for a reader, and a reader for maintenance" {
   with_folder(() => {
-    first = start_command("read db report")
+    first = start_command("read db -k report report")
     scenarios.wait(59s)
     admin = start_command("maintain db vacuum")
     scenarios.wait(500ms)
@@ -46,7 +47,7 @@ test "maintenance waits for a reader, and a reader for maintenance" {
     scenarios.wait(1s)
     expect first.exit_code() == 0 and Exec.calls == [["report"], ["vacuum"]]
 
-    second = start_command("read db fail")
+    second = start_command("read db -k fail fail")
     scenarios.wait(2s)
     expect Exec.calls.size == 2
     expect admin.wait_for_exit(1s) == 0 and second.wait_for_exit(1s) == 3
@@ -55,11 +56,39 @@ test "maintenance waits for a reader, and a reader for maintenance" {
 
 test "maintenance gives up, and leaves the reader alone" {
   with_folder(() => {
-    process = start_command("read db report")
+    process = start_command("read db -k report report")
     scenarios.wait(1s)
     expect run_command("maintain db --patience 5s vacuum").exit_code == 75
     expect run_command("maintain db nothing").exit_code == 127
     expect process.wait_for_exit(1m) == 0
     expect Exec.calls == [["report"]] and Exec.signals.is_empty()
+  })
+}
+
+test "status lists the readers who are in, and not those who have left or were killed" {
+  with_folder(() => {
+    first = start_command("read db -k report report")
+    scenarios.wait(20s)
+    second = start_command("read db -k export report")
+    scenarios.wait(1500ms)
+    expect run_command("status db").stdout == """
+      reader: report (pid 4000001), in for 21.5s
+      reader: export (pid 4000003), in for 1.5s
+
+      """
+
+    second.signal(:kill)
+    expect first.wait_for_exit(1m) == 0
+    expect run_command("status db").stdout == "readers: none\n"
+  })
+}
+
+test "a reader runs even if it can't be recorded" {
+  with_folder(() => {
+    scenarios.remove_file("db/.polite/tickets")
+    expect run_command("read db -k fail fail") == CommandResult {
+      exit_code: 3,
+      stderr: "polite: this reader isn't recorded: \"db/.polite/tickets\": no such file or folder\n",
+    }
   })
 }

@@ -71,5 +71,6 @@ def case(test):
     """Runs a test at once, in a folder of its own that has the data folder db."""
     os.makedirs(test.__name__ + "/db")
     os.chdir(test.__name__)
+    run("init", "db")
     test()
     os.chdir("..")

@@ -1,0 +1,94 @@
+// The records of one data folder, which are kept in its .polite folder.
+//
+// They only make everyone polite. Safety rests on folder_lock alone, so nothing here is synced: a
+// power cut ends every reader and every attempt anyway.
+import exec
+import io
+import net
+import system
+import ./records { Reader, Ticket }
+
+// Each of these is a folder of records of one type.
+type Shelf = readers
+
+pub type Ledger { home: io.Folder, tickets: io.File }
+
+// Readers may write there, so it's used through an io.Folder, which follows no link.
+fn open_home(folder: Path) -> io.Folder { io.Folder.open_to_edit(folder).subfolder(".polite") }
+
+// Keeps any records that are there.
+pub fn create(folder: Path) {
+  io.Folder.open_to_edit(folder).make_folders(".polite")
+  home = open_home(folder)
+  for shelf in Shelf.all { home.make_folders(shelf.name) }
+  _ = home.open_to_write("tickets")
+}
+
+pub fn Ledger.open(folder: Path) -> Ledger {
+  home = open_home(folder)
+  tickets = home.open("tickets")
+  Ledger { home, tickets }
+}
+
+// A ticket is a lock on one byte of the tickets file. The kernel releases it when its last holder
+// ends, however that happens, and unlike a process ID it's never reused.
+pub type Held { pub readonly ticket: Ticket, file: io.File }
+
+pub fn Ledger.take_ticket(self) -> Held {
+  held = Held { ticket: Random.below(1 << 53), file: @home.open("tickets") }
+  match Disk.lock(held.file.handle, held.ticket, 1, :shared) {
+    :done => held
+    :failed(reason) => fail held.file.error(reason)
+  }
+}
+
+// Returns a descriptor for a child, who then holds the ticket too.
+pub fn Held.lend(self) -> net.Conn {
+  match Exec.from_file(@file.handle, 0) {
+    :ok(descriptor) => descriptor
+    :failed(reason) => fail @file.error(reason)
+  }
+}
+
+fn Ledger.is_held(self, ticket: Ticket) -> Bool {
+  match Disk.is_locked(@tickets.handle, ticket, 1) {
+    :locked => true
+    :unlocked => false
+    :failed(reason) => fail @tickets.error(reason)
+  }
+}
+
+fn Ledger.list<T: Owned>(self, shelf: Shelf, parse: fn(Str) -> T?) -> List<T> {
+  @home.list_names(shelf.name).filter_map(name => parse(name))
+}
+
+fn Ledger.add(self, shelf: Shelf, name: Str) {
+  _ = @home.create_new("{shelf.name}/{name}", replacing: none)
+}
+
+fn Ledger.remove(self, shelf: Shelf, name: Str) {
+  @home.remove("{shelf.name}/{name}", durable: false)
+}
+
+// The readers who are still running, oldest first.
+pub fn Ledger.readers(self) -> List<Reader> {
+  var running = List<Reader>()
+  for reader in @list(:readers, Reader.parse) {
+    if @is_held(reader.ticket) { running.push(reader) }
+  }
+
+  running.sorted_by(reader => reader.started)
+}
+
+// The caller has to hold the reader's ticket already.
+pub fn Ledger.add_reader(self, reader: Reader) { @add(:readers, reader.name()) }
+
+// Keeps the record if a process that the reader started is still there.
+pub fn Ledger.remove_if_gone(self, reader: Reader) {
+  if not @is_held(reader.ticket) { @remove(:readers, reader.name()) }
+}
+
+// Removes the records of readers whose wrapper was killed.
+pub fn Ledger.remove_gone_readers(self) {
+  for reader in @list(:readers, Reader.parse) { @remove_if_gone(reader) }
+}

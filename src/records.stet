@@ -1,0 +1,35 @@
+// What's kept beside the lock. Each record is the name of an empty file, with commas between its
+// fields. So it's written in one step or not at all, and nobody has to wait to read or add one.
+import ./times { Micros }
+
+const kind_characters = ascii_set_where(c => c.is_letter() or c.is_digit() or c is '-' | '_' | '.')
+
+pub type Kind = Text
+  where 1 <= it.size <= 100 and it.skip(0, kind_characters) == it.size,
+    "has to be 1 to 100 letters, digits, dots, dashes or underscores"
+
+// Stands for one reader or one attempt, and shows whether it's still alive (see ledger.Held).
+pub type Ticket = Int where 0 <= it <= 1 << 53
+
+// A reader who is in the folder.
+pub data Reader { kind: Kind, ticket: Ticket, pid: Int, started: Micros }
+
+pub fn Reader.name(self) -> Text { "{@kind},{@ticket},{@pid},{@started}" }
+
+pub fn Reader.parse(name: Str) -> Reader? {
+  (kind, some(rest)) = name.cut(',') else return none
+  [ticket, pid, started] = try numbers_in(rest) else return none
+  Reader { kind: try Kind.of(kind), ticket, pid, started }
+}
+
+// Takes only what `name` would write, so that a record can be removed by its `name`.
+fn numbers_in(fields: Str) -> List<Micros>? {
+  var numbers = List<Micros>()
+  for field in fields.split(',') {
+    number = try Micros.of(try field.to_int())
+    if field != "{number}" { return none }
+    numbers.push(number)
+  }
+
+  numbers
+}

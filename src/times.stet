@@ -1,0 +1,24 @@
+// Times and lengths of time, as the whole numbers that records hold.
+import unix
+
+pub type Micros = Int where 0 <= it <= 1 << 53  // This is about 285 years.
+
+// The time since the machine started, which all its processes agree on, and which never jumps.
+pub fn now() -> Micros { Process.read_clock(:since_boot) / 1000 }
+
+// Rounds to what a person wants to read: milliseconds, tenths of a second, or minutes and seconds.
+pub fn show(micros: Int) -> Text {
+  ms = (micros + 500) / 1000
+  if ms < 1000 {
+    return if ms == 0 { "0s" } else { "{ms}ms" }
+  }
+
+  tenths = (ms + 50) / 100
+  if tenths < 600 { return "{Duration.from_ms(tenths * 100)}" }
+
+  seconds = (ms + 500) / 1000
+  "{seconds / 60}m{(seconds % 60).zero_pad(2)}s"
+}
+
+expect [0, 12_345, 999_999, 1_250_000, 59_990_000, 3_725_000_000].map(micros => show(micros))
+  == ["0s", "12ms", "1s", "1.3s", "1m00s", "62m05s"]
