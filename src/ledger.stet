@@ -6,10 +6,10 @@ import exec
 import io
 import net
 import system
-import ./records { Reader, Ticket }
+import ./records { Reader, Ticket, Visit }
 
 // Each of these is a folder of records of one type.
-type Shelf = readers
+type Shelf = readers | history
 
 pub type Ledger { home: io.Folder, tickets: io.File }
 
@@ -92,3 +92,7 @@ pub fn Ledger.remove_if_gone(self, reader: Reader) {
 pub fn Ledger.remove_gone_readers(self) {
   for reader in @list(:readers, Reader.parse) { @remove_if_gone(reader) }
 }
+
+pub fn Ledger.history(self) -> List<Visit> { @list(:history, Visit.parse) }
+pub fn Ledger.add_visit(self, visit: Visit) { @add(:history, visit.name()) }
+pub fn Ledger.remove_visit(self, visit: Visit) { @remove(:history, visit.name()) }

@@ -72,14 +72,15 @@ test "status lists the readers who are in, and not those who have left or were k
     second = start_command("read db -k export report")
     scenarios.wait(1500ms)
     expect run_command("status db").stdout == """
-      reader: report (pid 4000001), in for 21.5s
-      reader: export (pid 4000003), in for 1.5s
+      reader: report (pid 4000001, in for 21.5s, first of its kind)
+      reader: export (pid 4000003, in for 1.5s, first of its kind)
 
       """
 
     second.signal(:kill)
     expect first.wait_for_exit(1m) == 0
-    expect run_command("status db").stdout == "readers: none\n"
+    expect run_command("status db").stdout
+      == "readers: none\nkind: report (1 visit, usually 1m00s, at most 1m00s)\n"
   })
 }
 
@@ -90,5 +91,27 @@ test "a reader runs even if it can't be recorded" {
       exit_code: 3,
       stderr: "polite: this reader isn't recorded: \"db/.polite/tickets\": no such file or folder\n",
     }
+  })
+}
+
+test "past visits say how long a reader has to go" {
+  with_folder(() => {
+    expect run_command("read db -k job vacuum").exit_code == 0
+    _ = start_command("read db -k job report")
+    scenarios.wait(1500ms)
+    expect run_command("status db").stdout.contains("in for 1.5s, about 1.5s to go)")
+    scenarios.wait(10s)
+    expect run_command("status db").stdout.contains("in for 11.5s, 8.5s overdue)")
+  })
+}
+
+test "readers who leave together all add to the history, which stays short" {
+  with_folder(() => {
+    readers = List.filled_by(40, _ => start_command("read db -k job vacuum"))
+    for process in readers {
+      expect process.wait_for_exit(1m) == 0 and process.stderr() == ""
+    }
+
+    expect run_command("status db").stdout.contains("kind: job (32 visits, usually 3s, at most 3s)")
   })
 }

@@ -6,8 +6,9 @@ import tasks
 import unix
 import ./commands
 import ./folder_lock
+import ./forecast
 import ./ledger { Ledger }
-import ./records { Kind, Reader }
+import ./records { Kind, Reader, Visit }
 import ./times
 
 const lock_poll_interval = 50ms
@@ -55,4 +56,9 @@ fn sign_out(books: Ledger, take presence: Presence) {
   reader = copy presence.reader
   _ = take presence
   books.remove_if_gone(reader)
+
+  stayed = times.between(reader.started, times.now())
+  books.add_visit(Visit { kind: reader.kind, ticket: reader.ticket, left_on: times.date(), stayed })
+  history = books.history()
+  for visit in forecast.outdated(history, reader.kind, times.date()) { books.remove_visit(visit) }
 }

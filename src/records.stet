@@ -22,6 +22,17 @@ pub fn Reader.parse(name: Str) -> Reader? {
   Reader { kind: try Kind.of(kind), ticket, pid, started }
 }
 
+// A reader who has left. `left_on` is a times.date, and every other time here is a times.now.
+pub data Visit { kind: Kind, ticket: Ticket, left_on: Micros, stayed: Micros }
+
+pub fn Visit.name(self) -> Text { "{@kind},{@ticket},{@left_on},{@stayed}" }
+
+pub fn Visit.parse(name: Str) -> Visit? {
+  (kind, some(rest)) = name.cut(',') else return none
+  [ticket, left_on, stayed] = try numbers_in(rest) else return none
+  Visit { kind: try Kind.of(kind), ticket, left_on, stayed }
+}
+
 // Takes only what `name` would write, so that a record can be removed by its `name`.
 fn numbers_in(fields: Str) -> List<Micros>? {
   var numbers = List<Micros>()

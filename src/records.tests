@@ -1,6 +1,8 @@
 test "a record reads back from its name" (ticket: Ticket, first: Micros, second: Micros) {
   reader = Reader { kind: "daily-report_2.sql", ticket, pid: first, started: second }
   expect Reader.parse(reader.name()) == reader
+  visit = Visit { kind: "report", ticket, left_on: first, stayed: second }
+  expect Visit.parse(visit.name()) == visit
 }
 
 test "other files aren't records" {

@@ -1,14 +1,18 @@
 // Says what's going on in a folder, and changes nothing.
+import ./forecast { Habits }
 import ./ledger { Ledger }
+import ./reports
 import ./times
 
 pub fn print(folder: Path) {
-  readers = Ledger.open(folder).readers()
+  books = Ledger.open(folder)
+  habits = Habits.learn(books.history())
+  readers = books.readers()
   now = times.now()
   if readers.is_empty() { Console.print("readers: none") }
   for reader in readers {
-    Console.print(
-      "reader: {reader.kind} (pid {reader.pid}), in for {times.show(now - reader.started)}"
-    )
+    Console.print("reader: {reports.describe_reader(reader, habits, now)}")
   }
+
+  for kind in habits.kinds() { Console.print("kind: {reports.describe_kind(kind, habits)}") }
 }

@@ -6,6 +6,12 @@ pub type Micros = Int where 0 <= it <= 1 << 53  // This is about 285 years.
 // The time since the machine started, which all its processes agree on, and which never jumps.
 pub fn now() -> Micros { Process.read_clock(:since_boot) / 1000 }
 
+// The time since 1970. It can jump, so it's only for history, which has to outlast a reboot.
+pub fn date() -> Micros { Clock.now().micros() }
+
+// Is 0 if `end` isn't after `start`.
+pub fn between(start: Micros, end: Micros) -> Micros { max(end - start, 0) }
+
 // Rounds to what a person wants to read: milliseconds, tenths of a second, or minutes and seconds.
 pub fn show(micros: Int) -> Text {
   ms = (micros + 500) / 1000

@@ -36,7 +36,7 @@ def the_lock_and_the_record_outlast_a_killed_wrapper():
     await_begun("report")
     reader.kill()
     reader.wait()
-    assert is_locked() and f"report (pid {reader.pid})" in run("status", "db")[0]
+    assert is_locked() and f"report (pid {reader.pid}," in run("status", "db")[0]
     let_go("report")
     until(lambda: not is_locked())
     run("maintain", "db", "--", "true")
@@ -47,6 +47,6 @@ def the_lock_and_the_record_outlast_a_killed_wrapper():
 def a_process_that_a_reader_leaves_running_is_still_that_reader():
     reader = start("read", "db", "-k", "report", "--", "sh", "-c", 'sh -c "$0" rest &', STAY)
     assert reader.wait() == 0
-    assert is_locked() and f"report (pid {reader.pid})" in run("status", "db")[0]
+    assert is_locked() and f"report (pid {reader.pid}," in run("status", "db")[0]
     let_go("rest")
     until(lambda: not is_locked())
