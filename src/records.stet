@@ -33,6 +33,12 @@ pub fn Visit.parse(name: Str) -> Visit? {
   Visit { kind: try Kind.of(kind), ticket, left_on, stayed }
 }
 
+// An attempt that has closed the gate. `allowance` is the reader waiting that it may cause.
+pub data Closure { ticket: Ticket, pid: Int, allowance: Micros, reopens_by: Micros }
+
+// The reader waiting that an attempt caused, once it's over.
+pub data Charge { ticket: Ticket, ended: Micros, cost: Micros }
+
 // Takes only what `name` would write, so that a record can be removed by its `name`.
 fn numbers_in(fields: Str) -> List<Micros>? {
   var numbers = List<Micros>()

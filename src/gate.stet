@@ -1,0 +1,53 @@
+// When the gate is closed. Queued readers and the administrator each work this out for themselves
+// from the same records, so the gate opens on time even if the administrator is frozen.
+//
+// `arrivals` are the times at which readers joined the queue.
+import ./records { Closure }
+import ./times { Micros }
+
+pub spec fn total_wait(arrivals: [Micros], now: Int) -> Int {
+  arrivals.sum(arrival => if arrival < now { now - arrival } else { 0 })
+}
+
+pub spec fn is_closed(closure: Closure, arrivals: [Micros], now: Int) -> Bool {
+  total_wait(arrivals, now) < closure.allowance and now < closure.reopens_by
+}
+
+// How long the readers have waited, all added together.
+pub fn waited(arrivals: [Micros], now: Micros) -> Int {
+  claim result == total_wait(arrivals, now)
+
+  arrivals.sum(arrival => max(now - arrival, 0))
+}
+
+// How long the gate is sure to stay closed if nobody else arrives, or none if it's open.
+pub fn closed_for(closure: Closure, arrivals: [Micros], now: Micros) -> Micros? {
+  claim (result is not none) == is_closed(closure, arrivals, now)
+
+  // Nobody is held back who has waited for the whole allowance.
+  claim if result is not none {
+    every arrival in arrivals { now - arrival < closure.allowance }
+  }
+
+  // So whoever sleeps for this long doesn't miss the opening.
+  claim if result is some(time) { time > 0 and is_closed(closure, arrivals, now + time - 1) }
+
+  unspent = closure.allowance - waited(arrivals, now)
+  if unspent <= 0 or now >= closure.reopens_by { return none }
+
+  time_to_limit = closure.reopens_by - now
+  if arrivals.is_empty() { return time_to_limit }
+  min(unspent.ceil_div(arrivals.size), time_to_limit)
+}
+
+// Once a gate has opened, neither time nor more readers can close it again.
+pub proof fn stays_open(
+  closure: Closure,
+  arrivals: [Micros],
+  more: [Micros],
+  now: Int,
+  later: Int,
+) {
+  require now <= later, not is_closed(closure, arrivals, now)
+  claim not is_closed(closure, arrivals + more, later)
+}
