@@ -1,15 +1,19 @@
 // The records of one data folder, which are kept in its .polite folder.
 //
-// They only make everyone polite. Safety rests on folder_lock alone, so nothing here is synced: a
-// power cut ends every reader and every attempt anyway.
+// They only make everyone polite, and safety rests on folder_lock alone. So only the policy is
+// synced: a power cut ends every reader and every attempt anyway.
 import exec
 import io
+import json
 import net
 import system
+import ./allowance { Policy }
 import ./records { Reader, Ticket, Visit }
 
 // Each of these is a folder of records of one type.
 type Shelf = readers | history
+
+pub data BadPolicy { file: Text, why: json.Error }
 
 pub type Ledger { home: io.Folder, tickets: io.File }
 
@@ -17,11 +21,12 @@ pub type Ledger { home: io.Folder, tickets: io.File }
 fn open_home(folder: Path) -> io.Folder { io.Folder.open_to_edit(folder).subfolder(".polite") }
 
 // Keeps any records that are there.
-pub fn create(folder: Path) {
+pub fn Ledger.create(folder: Path) -> Ledger {
   io.Folder.open_to_edit(folder).make_folders(".polite")
   home = open_home(folder)
   for shelf in Shelf.all { home.make_folders(shelf.name) }
   _ = home.open_to_write("tickets")
+  Ledger.open(folder)
 }
 
 pub fn Ledger.open(folder: Path) -> Ledger {
@@ -29,6 +34,15 @@ pub fn Ledger.open(folder: Path) -> Ledger {
   tickets = home.open("tickets")
   Ledger { home, tickets }
 }
+
+pub fn Ledger.policy(self) -> Policy {
+  saved = @home.read("policy.json") catch io.Error { reason: :missing, .. } { return Policy {} }
+  json.decode_saved<Policy>(saved) catch why {
+    fail BadPolicy { file: @home.name_of("policy.json"), why }
+  }
+}
+
+pub fn Ledger.save_policy(self, policy: Policy) { @home.save("policy.json", json.encode(policy)) }
 
 // A ticket is a lock on one byte of the tickets file. The kernel releases it when its last holder
 // ends, however that happens, and unlike a process ID it's never reused.

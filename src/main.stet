@@ -2,21 +2,28 @@ import cli
 import io
 import sockets
 import system
+import ./allowance
 import ./commands
-import ./ledger
+import ./ledger { Ledger }
 import ./maintenance
 import ./reader
 import ./records
+import ./reports
 import ./status
 
 // Shares a folder between readers and maintenance, without letting a long queue form.
 type Polite =
-  | init(folder: cli.File)  // prepare a folder
+  | init(folder: cli.File, Init)  // prepare a folder, or change its allowance
   // run a command that reads the folder
   | read(folder: cli.File, command: commands.Words, Read)
   // run a command with the folder to itself
   | maintain(folder: cli.File, command: commands.Words, Maintain)
   | status(folder: cli.File)  // show who is in the folder
+
+data Init {
+  allowance: PolicySpan?,  // how long attempts may keep readers waiting, in total (at first 2s)
+  window: PolicySpan?,     // how long until what an attempt spent comes back (at first 30s)
+}
 
 data Read {
   kind: records.Kind,  // a name for readers that take about as long as this one
@@ -26,9 +33,13 @@ data Maintain {
   patience: Span = 10m,  // how long to look for a moment
 }
 
+type PolicySpan = Duration
+  where 1 <= it.ms() <= allowance.longest_setting_ms, "has to be from 1ms to a year"
+
 type Span = Duration where it >= 0s, "can't be negative"
 
 Polite is cli.Cli
+Init is cli.Cli
 Read is cli.Cli { kind as "-k --kind KIND" }
 Maintain is cli.Cli
 
@@ -37,7 +48,7 @@ const own_failure: u8 = 125
 
 fn run(request: Polite) -> u8 {
   match request {
-    :init(folder) => ledger.create(folder.path())
+    :init(folder, options) => init(folder.path(), options)
     :read(folder, command, options) =>
       return exit_code_for(reader.read(folder.path(), options.kind, command))
     :maintain(folder, command, options) => {
@@ -48,6 +59,15 @@ fn run(request: Polite) -> u8 {
   }
 
   0
+}
+
+fn init(folder: Path, options: Init) {
+  books = Ledger.create(folder)
+  var policy = books.policy()
+  if options.allowance is some(span) { policy.allowance_ms = span.ms() }
+  if options.window is some(span) { policy.window_ms = span.ms() }
+  books.save_policy(policy)
+  Console.print("allowance: {reports.describe_policy(policy)}")
 }
 
 fn exit_code_for(ending: commands.Ending) -> u8 {
@@ -67,6 +87,7 @@ fn main() -> u8 {
     match e {
       commands.CannotRun(failure) =>
         io.report(failure.exit_code(), "polite: can't run {failure.program}: {failure.reason}")
+      ledger.BadPolicy(bad) => io.report(own_failure, "polite: {bad.file} is damaged: {bad.why}")
       io.Error(failure) => io.report(own_failure, "polite: {failure}")
       system.FsError(reason) => io.report(own_failure, "polite: can't pass on the lock: {reason}")
     }

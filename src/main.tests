@@ -11,7 +11,7 @@ fn with_folder(scene: fn()) {
     Exec.register("fail", Script { code: 3 })
     Exec.register("report", Script { steps: [:sleep(60s)] })
     Exec.register("vacuum", Script { steps: [:sleep(3s)] })
-    expect run_command("init db") == CommandResult {}
+    expect run_command("init db").exit_code == 0
     scene()
   })
 }
@@ -113,5 +113,20 @@ test "readers who leave together all add to the history, which stays short" {
     }
 
     expect run_command("status db").stdout.contains("kind: job (32 visits, usually 3s, at most 3s)")
+  })
+}
+
+test "init changes only what it's asked to" {
+  with_folder(() => {
+    expect run_command("init db --window 2m").stdout
+      == "allowance: 2s of reader waiting per 2m00s\n"
+    expect run_command("init db --allowance 500ms").stdout
+      == "allowance: 500ms of reader waiting per 2m00s\n"
+    expect run_command("init db --allowance 0s").exit_code == 2
+    expect run_command("init elsewhere").exit_code == 125
+
+    scenarios.write_file("db/.polite/policy.json", `{"allowance_ms": -1}`)
+    damaged = run_command("init db")
+    expect damaged.exit_code == 125 and damaged.stderr.contains("policy.json is damaged")
   })
 }

@@ -1,7 +1,12 @@
 // The words that administrators read.
+import ./allowance { Policy }
 import ./forecast { Habits }
 import ./records { Reader }
 import ./times { Micros, show }
+
+pub fn describe_policy(policy: Policy) -> Text {
+  "{show(policy.allowance())} of reader waiting per {show(policy.window())}"
+}
 
 pub fn describe_reader(reader: Reader, habits: Habits, now: Micros) -> Text {
   elapsed = times.between(reader.started, now)
