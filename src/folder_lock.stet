@@ -14,6 +14,10 @@ pub fn try_shared(folder: Path) -> Shared? {
   Shared { lock }
 }
 
+pub fn wait_for_shared(folder: Path) -> Shared {
+  Shared { lock: io.lock("{folder}/", shared: true) }
+}
+
 // Returns none if anyone has the folder.
 pub fn try_exclusive(folder: Path) -> Exclusive? {
   lock = io.lock("{folder}/", 0s) catch io.Error { reason: :busy, .. } { return none }

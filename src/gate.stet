@@ -2,7 +2,7 @@
 // from the same records, so the gate opens on time even if the administrator is frozen.
 //
 // `arrivals` are the times at which readers joined the queue.
-import ./records { Closure }
+import ./records { Charge, Closure }
 import ./times { Micros }
 
 pub spec fn total_wait(arrivals: [Micros], now: Int) -> Int {
@@ -38,6 +38,13 @@ pub fn closed_for(closure: Closure, arrivals: [Micros], now: Micros) -> Micros? 
   time_to_limit = closure.reopens_by - now
   if arrivals.is_empty() { return time_to_limit }
   min(unspent.ceil_div(arrivals.size), time_to_limit)
+}
+
+// What an attempt owes if it ends now. A cost too large to record is more than any allowance.
+pub fn charge(closure: Closure, arrivals: [Micros], now: Micros) -> Charge {
+  claim result.ended == now and result.cost == min(total_wait(arrivals, now), times.longest)
+
+  Charge { ticket: closure.ticket, ended: now, cost: min(waited(arrivals, now), times.longest) }
 }
 
 // Once a gate has opened, neither time nor more readers can close it again.

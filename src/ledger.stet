@@ -8,10 +8,11 @@ import json
 import net
 import system
 import ./allowance { Policy }
-import ./records { Reader, Ticket, Visit }
+import ./records { Arrival, Charge, Closure, Reader, Ticket, Visit }
+import ./times { Micros }
 
 // Each of these is a folder of records of one type.
-type Shelf = readers | history
+type Shelf = readers | history | gate | queue | charges
 
 pub data BadPolicy { file: Text, why: json.Error }
 
@@ -110,3 +111,45 @@ pub fn Ledger.remove_gone_readers(self) {
 pub fn Ledger.history(self) -> List<Visit> { @list(:history, Visit.parse) }
 pub fn Ledger.add_visit(self, visit: Visit) { @add(:history, visit.name()) }
 pub fn Ledger.remove_visit(self, visit: Visit) { @remove(:history, visit.name()) }
+
+// Administrators take turns, and only the one whose turn it is may work the gate.
+pub type Turn { lock: io.Lock }
+
+// Waits long enough for someone who is only looking, but not for an attempt.
+pub fn Ledger.try_turn(self) -> Turn? {
+  lock = @home.lock(100ms) catch io.Error { reason: :busy, .. } { return none }
+  Turn { lock }
+}
+
+pub fn Ledger.closures(self) -> List<Closure> { @list(:gate, Closure.parse) }
+
+// The attempt that's under way. A record whose administrator is dead holds nobody back.
+pub fn Ledger.live_closure(self) -> Closure? {
+  for closure in @closures() {
+    if @is_held(closure.ticket) { return closure }
+  }
+
+  none
+}
+
+pub fn Ledger.close_gate(self, _turn: Turn, closure: Closure) { @add(:gate, closure.name()) }
+
+// One rename does both, so an attempt is charged once, wherever it's killed.
+pub fn Ledger.open_gate(self, _turn: Turn, closure: Closure, charge: Charge) {
+  from = "{Shelf.gate.name}/{closure.name()}"
+  @home.rename(from, "{Shelf.charges.name}/{charge.name()}", durable: false)
+  for arrival in @list(:queue, Arrival.parse) { @remove(:queue, arrival.name()) }
+}
+
+pub fn Ledger.join_queue(self, closure: Closure) {
+  arrival = Arrival { attempt: closure.ticket, nonce: Random.below(1 << 53), at: times.now() }
+  @add(:queue, arrival.name())
+}
+
+// When each reader joined this attempt's queue.
+pub fn Ledger.arrivals(self, closure: Closure) -> List<Micros> {
+  @list(:queue, Arrival.parse).filter(each => each.attempt == closure.ticket).map(each => each.at)
+}
+
+pub fn Ledger.charges(self) -> List<Charge> { @list(:charges, Charge.parse) }
+pub fn Ledger.remove_charge(self, _turn: Turn, charge: Charge) { @remove(:charges, charge.name()) }

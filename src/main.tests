@@ -1,6 +1,6 @@
 // These tests run the real main as several processes on a simulated machine.
 import exec { Script }
-import server/scenarios { CommandResult, run_command, start_command }
+import server/scenarios { CommandResult, HostProcess, run_command, start_command }
 
 with scenarios
 
@@ -11,6 +11,7 @@ fn with_folder(scene: fn()) {
     Exec.register("fail", Script { code: 3 })
     Exec.register("report", Script { steps: [:sleep(60s)] })
     Exec.register("vacuum", Script { steps: [:sleep(3s)] })
+    Exec.register("peek", Script {})
     expect run_command("init db").exit_code == 0
     scene()
   })
@@ -128,5 +129,70 @@ test "init changes only what it's asked to" {
     scenarios.write_file("db/.polite/policy.json", `{"allowance_ms": -1}`)
     damaged = run_command("init db")
     expect damaged.exit_code == 125 and damaged.stderr.contains("policy.json is damaged")
+  })
+}
+
+// Starts a minute's report, and an attempt that it will spoil.
+fn start_doomed_attempt() -> HostProcess {
+  _ = start_command("read db -k report report")
+  scenarios.wait(100ms)
+  admin = start_command("maintain db vacuum")
+  scenarios.wait(100ms)
+  expect admin.stderr().contains("closing the gate")
+  admin
+}
+
+// Runs some instant readers together, and returns how many milliseconds the slowest one took.
+fn time_readers(count: Int) -> Int {
+  began = scenarios.now()
+  readers = List.filled_by(count, _ => start_command("read db -k peek peek"))
+  for process in readers {
+    expect process.wait_for_exit(1m) == 0 and process.stderr() == ""
+  }
+
+  scenarios.now() - began
+}
+
+test "an attempt is abandoned when its queue has spent the allowance, and names its spoiler" {
+  with_folder(() => {
+    admin = start_doomed_attempt()
+    expect 500 <= time_readers(4) <= 520
+    scenarios.wait(10ms)
+    expect admin.stderr() == """
+      polite: attempt 1: closing the gate, with 2s of reader waiting to spend
+      polite: attempt 1: abandoned because its allowance is spent, and 4 readers waited 2s in all
+      polite: attempt 1: spoiled by report (pid 4000001, in for 712ms, first of its kind)
+
+      """
+  })
+}
+
+test "a dead administrator's gate opens at once, and its waiting is still charged" {
+  with_folder(() => {
+    admin = start_doomed_attempt()
+    queued = start_command("read db -k peek peek")
+    scenarios.wait(500ms)
+    expect queued.exit_code() is none
+    admin.signal(:kill)
+    expect queued.wait_for_exit(20ms) == 0
+    expect time_readers(1) < 10
+
+    next = start_command("maintain db vacuum")
+    scenarios.wait(100ms)
+    expect next.stderr().contains("was cut short") and next.stderr().contains("with 1.5s of")
+  })
+}
+
+test "a second administrator gets no allowance of its own" {
+  with_folder(() => {
+    _ = start_doomed_attempt()
+    second = start_command("maintain db vacuum")
+    expect 1000 <= time_readers(2) <= 1020
+    for _ in 0..28 {
+      scenarios.wait(1s)
+      expect time_readers(1) < 10
+    }
+
+    expect not second.stderr().contains("closing the gate")
   })
 }

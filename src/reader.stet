@@ -2,46 +2,66 @@
 // reader: it gets a warning, and runs under the folder's lock all the same.
 import io
 import net
-import tasks
 import unix
 import ./commands
 import ./folder_lock
 import ./forecast
+import ./gate
 import ./ledger { Ledger }
-import ./records { Kind, Reader, Visit }
-import ./times
+import ./records { Closure, Kind, Reader, Ticket, Visit }
+import ./times { Micros }
 
-const lock_poll_interval = 50ms
+const gate_poll_interval: Micros = 10_000
+const lock_poll_interval: Micros = 50_000
 
 // A reader's record, and the descriptor that keeps its ticket held.
 type Presence { reader: Reader, held: ledger.Held, descriptor: net.Conn }
 
 pub fn read(folder: Path, kind: Kind, words: commands.Words) -> commands.Ending {
-  books = Ledger.open(folder) catch e { return read_unrecorded(enter(folder), words, e) }
-  lock = enter(folder)
-  presence = sign_in(books, kind) catch e { return read_unrecorded(lock, words, e) }
+  books = Ledger.open(folder) catch e { return read_unrecorded(folder, words, e) }
+  lock = enter(folder, books) catch e { return read_unrecorded(folder, words, e) }
+  presence = sign_in(books, kind) catch e { return read_unrecorded(folder, words, e) }
   ending = commands.run_reader(words, lock, presence.descriptor.id())
   _ = take lock
   sign_out(books, presence) catch e { warn(e) }
   ending
 }
 
-fn read_unrecorded(
-  lock: folder_lock.Shared,
-  words: commands.Words,
-  why: io.Error,
-) -> commands.Ending {
+// Such a reader ignores the gate, since nobody would count its waiting.
+fn read_unrecorded(folder: Path, words: commands.Words, why: io.Error) -> commands.Ending {
+  lock = folder_lock.wait_for_shared(folder)
   warn(why)
   commands.run_reader(words, lock, none)
 }
 
 fn warn(why: io.Error) { io.print_error("polite: this reader isn't recorded: {why}") }
 
-fn enter(folder: Path) -> folder_lock.Shared {
+// Waits at the gate while it's closed, and then for any maintenance that's running. Either wait
+// puts the reader in the attempt's queue, so that the allowance is charged for it.
+fn enter(folder: Path, books: Ledger) -> folder_lock.Shared {
+  var queued_for: Ticket? = none, passed: Ticket? = none
   loop {
+    closure = books.live_closure()
+    if closure is some(attempt) and passed != attempt.ticket {
+      if gate.closed_for(attempt, books.arrivals(attempt), times.now()) is some(time_left) {
+        if queued_for == attempt.ticket { times.sleep(min(time_left, gate_poll_interval)) }
+        join_once(books, attempt, edit queued_for)
+        continue
+      }
+
+      // A gate that has opened stays open, so there's no need to ask again.
+      passed = attempt.ticket
+    }
+
     if folder_lock.try_shared(folder) is some(lock) { return lock }
-    _ = tasks.sleep(lock_poll_interval)
+    if closure is some(attempt) { join_once(books, attempt, edit queued_for) }
+    times.sleep(lock_poll_interval)
   }
+}
+
+fn join_once(books: Ledger, attempt: Closure, edit queued_for: Ticket?) {
+  if queued_for != attempt.ticket { books.join_queue(attempt) }
+  queued_for = attempt.ticket
 }
 
 fn sign_in(books: Ledger, kind: Kind) -> Presence {

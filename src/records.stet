@@ -36,8 +36,32 @@ pub fn Visit.parse(name: Str) -> Visit? {
 // An attempt that has closed the gate. `allowance` is the reader waiting that it may cause.
 pub data Closure { ticket: Ticket, pid: Int, allowance: Micros, reopens_by: Micros }
 
+pub fn Closure.name(self) -> Text { "{@ticket},{@pid},{@allowance},{@reopens_by}" }
+
+pub fn Closure.parse(name: Str) -> Closure? {
+  [ticket, pid, allowance, reopens_by] = try numbers_in(name) else return none
+  Closure { ticket, pid, allowance, reopens_by }
+}
+
+// A reader who was held back by an attempt. `nonce` tells apart those who came at the same time.
+pub data Arrival { attempt: Ticket, nonce: Int, at: Micros }
+
+pub fn Arrival.name(self) -> Text { "{@attempt},{@nonce},{@at}" }
+
+pub fn Arrival.parse(name: Str) -> Arrival? {
+  [attempt, nonce, at] = try numbers_in(name) else return none
+  Arrival { attempt, nonce, at }
+}
+
 // The reader waiting that an attempt caused, once it's over.
 pub data Charge { ticket: Ticket, ended: Micros, cost: Micros }
+
+pub fn Charge.name(self) -> Text { "{@ticket},{@ended},{@cost}" }
+
+pub fn Charge.parse(name: Str) -> Charge? {
+  [ticket, ended, cost] = try numbers_in(name) else return none
+  Charge { ticket, ended, cost }
+}
 
 // Takes only what `name` would write, so that a record can be removed by its `name`.
 fn numbers_in(fields: Str) -> List<Micros>? {

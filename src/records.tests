@@ -3,6 +3,12 @@ test "a record reads back from its name" (ticket: Ticket, first: Micros, second:
   expect Reader.parse(reader.name()) == reader
   visit = Visit { kind: "report", ticket, left_on: first, stayed: second }
   expect Visit.parse(visit.name()) == visit
+  closure = Closure { ticket, pid: 7, allowance: first, reopens_by: second }
+  expect Closure.parse(closure.name()) == closure
+  arrival = Arrival { attempt: ticket, nonce: first, at: second }
+  expect Arrival.parse(arrival.name()) == arrival
+  charge = Charge { ticket, ended: first, cost: second }
+  expect Charge.parse(charge.name()) == charge
 }
 
 test "other files aren't records" {

@@ -1,7 +1,10 @@
 // The words that administrators read.
+import io
 import ./allowance { Policy }
+import ./attempt { Plan }
 import ./forecast { Habits }
-import ./records { Reader }
+import ./gate
+import ./records { Closure, Reader }
 import ./times { Micros, show }
 
 pub fn describe_policy(policy: Policy) -> Text {
@@ -25,4 +28,58 @@ pub fn describe_kind(kind: Str, habits: Habits) -> Text {
   usual = show(stays[stays.size / 2])
   longest = show(stays[stays.size - 1])
   "{kind} ({stays.size.with_noun("visit", "visits")}, usually {usual}, at most {longest})"
+}
+
+// Standard output belongs to the user's command.
+pub fn say(message: Str) { io.print_error("polite: {message}") }
+
+pub fn closing(number: Int, plan: Plan) {
+  say("attempt {number}: closing the gate, with {show(plan.allowance)} of reader waiting to spend")
+}
+
+pub fn got_lock(number: Int, took: Int) { say("attempt {number}: got the lock after {show(took)}") }
+
+pub fn finished(number: Int, arrivals: [Micros], now: Micros) {
+  say(
+    "attempt {number}: maintenance is over, and {describe_queue(arrivals, gate.waited(arrivals, now))}"
+  )
+}
+
+pub fn abandoned(
+  number: Int,
+  closure: Closure,
+  arrivals: [Micros],
+  spoilers: [Reader],
+  habits: Habits,
+  now: Micros,
+) {
+  // The queue moved on when the gate opened, even if the administrator was frozen then.
+  waited = min(gate.waited(arrivals, min(now, closure.reopens_by)), closure.allowance)
+  why = if waited == closure.allowance {
+    "its allowance is spent"
+  } else {
+    "the readers overstayed"
+  }
+
+  say("attempt {number}: abandoned because {why}, and {describe_queue(arrivals, waited)}")
+  if spoilers.is_empty() {
+    say("attempt {number}: spoiled by no recorded reader, so something else may hold the lock")
+  }
+
+  for reader in spoilers {
+    say("attempt {number}: spoiled by {describe_reader(reader, habits, now)}")
+  }
+}
+
+pub fn found_dead(closure: Closure) {
+  say("an attempt by pid {closure.pid} was cut short, and is now charged to the allowance")
+}
+
+pub fn gave_up(attempts: Int) {
+  say("gave up after {attempts.with_noun("attempt", "attempts")}")
+}
+
+fn describe_queue(arrivals: [Micros], waited: Int) -> Text {
+  if arrivals.is_empty() { return "no reader waited" }
+  "{arrivals.size.with_noun("reader", "readers")} waited {show(waited)} in all"
 }

@@ -1,7 +1,9 @@
 // Times and lengths of time, as the whole numbers that records hold.
+import tasks
 import unix
 
-pub type Micros = Int where 0 <= it <= 1 << 53  // This is about 285 years.
+pub const longest = 1 << 53  // This is about 285 years.
+pub type Micros = Int where 0 <= it <= longest
 
 // The time since the machine started, which all its processes agree on, and which never jumps.
 pub fn now() -> Micros { Process.read_clock(:since_boot) / 1000 }
@@ -11,6 +13,8 @@ pub fn date() -> Micros { Clock.now().micros() }
 
 // Is 0 if `end` isn't after `start`.
 pub fn between(start: Micros, end: Micros) -> Micros { max(end - start, 0) }
+
+pub fn sleep(time: Micros) { _ = tasks.sleep(time * 1us) }
 
 // Rounds to what a person wants to read: milliseconds, tenths of a second, or minutes and seconds.
 pub fn show(micros: Int) -> Text {

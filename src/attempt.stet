@@ -1,0 +1,90 @@
+// One attempt: close the gate, wait for the folder to empty, and run maintenance if it does in
+// time.
+import unix
+import ./commands
+import ./folder_lock
+import ./forecast
+import ./gate
+import ./ledger { Ledger, Turn }
+import ./records { Closure, Reader }
+import ./reports
+import ./times { Micros }
+
+const poll_interval: Micros = 5000
+
+// `allowance` is the reader waiting that the attempt may cause, and `limit` is how long it may
+// last.
+pub data Plan { allowance: Micros, limit: Micros }
+
+// `spoilers` are the readers who were last seen in the folder while the gate was closed.
+type Drained =
+  | empty(folder_lock.Exclusive)
+  | abandoned(arrivals: List<Micros>, spoilers: List<Reader>)
+
+// Returns how the command ended, or none if the attempt was abandoned. The gate is open afterward
+// even if this fails, since that drops the attempt's ticket.
+pub fn run(
+  number: Int,
+  folder: Path,
+  books: Ledger,
+  turn: Turn,
+  plan: Plan,
+  words: commands.Words,
+) -> commands.Ending? {
+  held = books.take_ticket()
+  closed_at = times.now()
+  closure = Closure {
+    ticket: held.ticket,
+    pid: Process.pid(),
+    allowance: plan.allowance,
+    reopens_by: closed_at + plan.limit,
+  }
+
+  books.close_gate(turn, closure)
+  match take drain(folder, books, closure) {
+    :abandoned(arrivals, spoilers) => {
+      _ = reopen(books, turn, closure)
+      habits = forecast.Habits.learn(books.history())
+      reports.abandoned(number, closure, arrivals, spoilers, habits, times.now())
+      none
+    }
+    :empty(lock) => {
+      reports.got_lock(number, times.now() - closed_at)
+      ending = commands.run_maintenance(words, lock)
+      _ = take lock
+
+      // The command has run, so its exit code matters more than our records.
+      arrivals = reopen(books, turn, closure) catch e {
+        reports.say("the gate is open, but the attempt couldn't be charged yet: {e}")
+        return ending
+      }
+
+      reports.finished(number, arrivals, times.now())
+      ending
+    }
+  }
+}
+
+fn drain(folder: Path, books: Ledger, closure: Closure) -> Drained {
+  var spoilers: List<Reader>? = none
+  loop {
+    // The gate is looked at last. If it's still closed, then none of these readers came in from the
+    // queue, and the lock was won within the allowance.
+    inside = books.readers()
+    lock = folder_lock.try_exclusive(folder)
+    arrivals = books.arrivals(closure)
+    time_left = gate.closed_for(closure, arrivals, times.now())
+      else return :abandoned(arrivals, spoilers else inside)
+    if take lock is some(won) { return :empty(won) }
+
+    spoilers = inside
+    times.sleep(min(time_left, poll_interval))
+  }
+}
+
+// Opens the gate, and charges the allowance for the whole queue. Returns when its readers arrived.
+pub fn reopen(books: Ledger, turn: Turn, closure: Closure) -> List<Micros> {
+  arrivals = books.arrivals(closure)
+  books.open_gate(turn, closure, gate.charge(closure, arrivals, times.now()))
+  arrivals
+}
