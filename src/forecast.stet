@@ -4,6 +4,7 @@ import ./records { Kind, Reader, Visit }
 import ./times { Micros }
 
 const visits_kept_per_kind = 32
+const traffic_window: Micros = 60_000_000
 
 // The history of a folder, arranged for quick guesses.
 pub type Habits { stays: Map<Text, List<Micros>> }
@@ -35,6 +36,44 @@ fn time_left_after(sorted_stays: [Micros], elapsed: Micros) -> Micros {
   longer = sorted_stays.filter(stayed => stayed > elapsed)
   if not longer.is_empty() { return longer[longer.size / 2] - elapsed }
   times.between(sorted_stays.last() else 0, elapsed)
+}
+
+// What would happen if the gate closed now: who would leave last, how soon, and how much waiting
+// the readers who came meanwhile would add up.
+pub data Outlook { slowest: Reader?, clears_in: Micros, cost: Micros }
+  where slowest is not none or clears_in == 0
+
+pub fn outlook(readers: [Reader], history: [Visit], now: Micros, date: Micros) -> Outlook {
+  habits = Habits.learn(history)
+  slowest = readers.max_by(reader => habits.time_left(reader, now))
+    else return Outlook { slowest: none, clears_in: 0, cost: 0 }
+  clears_in = habits.time_left(slowest, now)
+
+  // Those who arrive while the folder clears wait for half of that time, on average.
+  queued = arrival_rate(readers, history, now, date) * F64(clears_in)
+  cost = (queued * F64(clears_in) / 2.0).round().to_int_clamped(0, times.longest)
+  Outlook { slowest, clears_in, cost }
+}
+
+// Readers per microsecond, of late. Each kind is measured over its own span, since the history of a
+// frequent kind doesn't reach as far back.
+fn arrival_rate(readers: [Reader], history: [Visit], now: Micros, date: Micros) -> F64 {
+  var ages = Map<Text, List<Int>>()
+  for reader in readers {
+    ages.get_or_insert(reader.kind, []).push(now - reader.started)
+  }
+
+  for visit in history {
+    ages.get_or_insert(visit.kind, []).push(date - visit.left_on + visit.stayed)
+  }
+
+  var rate = 0.0
+  for _, of_kind in ages {
+    recent = of_kind.filter(age => 0 < age <= traffic_window)
+    if recent.max() is some(span) { rate += F64(recent.size - 1) / F64(span) }
+  }
+
+  rate
 }
 
 // Returns the visits of this kind that are too old to keep. Any that seem to be in the future are

@@ -34,3 +34,20 @@ test "learning goes on after the date is set back" {
   history = List.filled_by(32, i => visit("report", 1, 100 + i)) + [visit("report", 1, 5)]
   expect outdated(history, "report", 5).map(gone => gone.left_on) == [100]
 }
+
+test "the outlook goes by the slowest reader, and by how often readers have come of late" {
+  second = 1_000_000
+  now = 100 * second
+  report = Reader { kind: "report", ticket: 1, pid: 1, started: now - 8 * second }
+  lookup = Reader { kind: "lookup", ticket: 2, pid: 2, started: now }
+  reports = [visit("report", 10 * second)]
+  lookups = List.filled_by(31, i => visit("lookup", second / 10, now - i * second / 10))
+
+  // About ten a second, for two seconds, would wait for a second each.
+  busy = outlook([lookup, report], reports + lookups, now, now)
+  expect busy.slowest == report and busy.clears_in == 2 * second
+  expect busy.cost == 19_354_839
+  expect outlook([report], reports + lookups, now, now + 60 * second).cost == 0
+  expect outlook([], reports + lookups, now, now)
+    == Outlook { slowest: none, clears_in: 0, cost: 0 }
+}
