@@ -6,15 +6,12 @@ import ./folder_lock
 import ./forecast
 import ./gate
 import ./ledger { Ledger, Turn }
+import ./moment { Plan }
 import ./records { Closure, Reader }
 import ./reports
 import ./times { Micros }
 
 const poll_interval: Micros = 5000
-
-// `allowance` is the reader waiting that the attempt may cause, and `limit` is how long it may
-// last.
-pub data Plan { allowance: Micros, limit: Micros }
 
 // `spoilers` are the readers who were last seen in the folder while the gate was closed.
 type Drained =
@@ -31,6 +28,7 @@ pub fn run(
   plan: Plan,
   words: commands.Words,
 ) -> commands.Ending? {
+  reports.closing(number, plan)
   held = books.take_ticket()
   closed_at = times.now()
   closure = Closure {

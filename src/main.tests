@@ -159,9 +159,9 @@ test "an attempt is abandoned when its queue has spent the allowance, and names 
     expect 500 <= time_readers(4) <= 520
     scenarios.wait(10ms)
     expect admin.stderr() == """
-      polite: attempt 1: closing the gate, with 2s of reader waiting to spend
+      polite: attempt 1: closing the gate (2s of waiting to spend, expected to clear in 112ms)
       polite: attempt 1: abandoned because its allowance is spent, and 4 readers waited 2s in all
-      polite: attempt 1: spoiled by report (pid 4000001, in for 712ms, first of its kind)
+      polite: attempt 1: spoiled by report (pid 4000001, in for 709ms, first of its kind)
 
       """
   })
@@ -177,9 +177,9 @@ test "a dead administrator's gate opens at once, and its waiting is still charge
     expect queued.wait_for_exit(20ms) == 0
     expect time_readers(1) < 10
 
-    next = start_command("maintain db vacuum")
-    scenarios.wait(100ms)
-    expect next.stderr().contains("was cut short") and next.stderr().contains("with 1.5s of")
+    next = start_command("maintain db --patience 600ms vacuum")
+    scenarios.wait(700ms)
+    expect next.stderr().contains("was cut short") and next.stderr().contains("(1.5s of")
   })
 }
 
@@ -194,5 +194,62 @@ test "a second administrator gets no allowance of its own" {
     }
 
     expect not second.stderr().contains("closing the gate")
+  })
+}
+
+test "the gate stays open behind a long report until it's nearly done" {
+  with_folder(() => {
+    expect run_command("read db -k report report").exit_code == 0
+    _ = start_command("read db -k report report")
+    scenarios.wait(1s)
+    admin = start_command("maintain db peek")
+    for _ in 0..57 {
+      scenarios.wait(1s)
+      expect time_readers(1) < 10
+    }
+
+    expect admin.wait_for_exit(5s) == 0
+    expect admin.stderr() == """
+      polite: waiting for report (pid 4000003, in for 1s, about 59s to go)
+      polite: waiting for report (pid 4000003, in for 31s, about 29s to go)
+      polite: attempt 1: closing the gate (2s of waiting to spend, expected to clear in 970ms)
+      polite: attempt 1: got the lock after 976ms
+      polite: attempt 1: maintenance is over, and no reader waited
+
+      """
+  })
+}
+
+test "readers who always overlap are drained, at a cost within the allowance" {
+  with_folder(() => {
+    Exec.register("lookup", Script { steps: [:sleep(400ms)] })
+    var readers = List<HostProcess>(), admin: HostProcess? = none
+    for i in 0..40 {
+      readers.push(start_command("read db -k lookup lookup"))
+      if i == 20 { admin = start_command("maintain db peek") }
+      scenarios.wait(150ms)
+    }
+
+    expect admin?.exit_code() == 0
+    expect admin?.stderr() == """
+      polite: attempt 1: closing the gate (2s of waiting to spend, expected to clear in 390ms)
+      polite: attempt 1: got the lock after 391ms
+      polite: attempt 1: maintenance is over, and 2 readers waited 372ms in all
+
+      """
+    for process in readers { expect process.wait_for_exit(1s) == 0 }
+  })
+}
+
+test "attempts that an unrecorded holder spoils come less and less often" {
+  with_folder(() => {
+    _ = start_command("read db -k report report")
+    scenarios.wait(1s)
+    scenarios.main_host()
+      .edit_disk(disk => disk.files.retain((path, _) => not path.contains("readers/")))
+    result = run_command("maintain db --patience 30s vacuum")
+    expect result.exit_code == 75
+    expect result.stderr.count("spoiled by no recorded reader") == 8
+    expect result.stderr.ends_with("polite: gave up after 8 attempts\n")
   })
 }

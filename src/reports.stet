@@ -1,9 +1,9 @@
 // The words that administrators read.
 import io
 import ./allowance { Policy }
-import ./attempt { Plan }
 import ./forecast { Habits }
 import ./gate
+import ./moment { Obstacle, Plan }
 import ./records { Closure, Reader }
 import ./times { Micros, show }
 
@@ -33,8 +33,22 @@ pub fn describe_kind(kind: Str, habits: Habits) -> Text {
 // Standard output belongs to the user's command.
 pub fn say(message: Str) { io.print_error("polite: {message}") }
 
+pub fn waiting(obstacle: Obstacle, habits: Habits, now: Micros) {
+  cause: Text = match obstacle {
+    :other_administrator => "another administrator's attempt"
+    :allowance_spent => "the spent allowance to come back"
+    :queue_passing => "the last attempt's queue to pass"
+    :slow_reader(reader) => describe_reader(reader, habits, now)
+    :crowd(cost, unspent) =>
+      "a lull (readers would wait about {show(cost)} in all, with {show(unspent)} to spend)"
+  }
+
+  say("waiting for {cause}")
+}
+
 pub fn closing(number: Int, plan: Plan) {
-  say("attempt {number}: closing the gate, with {show(plan.allowance)} of reader waiting to spend")
+  terms = "{show(plan.allowance)} of waiting to spend, expected to clear in {show(plan.expected)}"
+  say("attempt {number}: closing the gate ({terms})")
 }
 
 pub fn got_lock(number: Int, took: Int) { say("attempt {number}: got the lock after {show(took)}") }
