@@ -18,7 +18,7 @@ type Polite =
   | read(folder: cli.File, command: commands.Words, Read)
   // run a command with the folder to itself
   | maintain(folder: cli.File, command: commands.Words, Maintain)
-  | status(folder: cli.File)  // show who is in the folder
+  | status(folder: cli.File)  // show the allowance, any attempt, the readers and their habits
 
 data Init {
   allowance: PolicySpan?,  // how long attempts may keep readers waiting, in total (at first 2s)

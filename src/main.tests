@@ -73,6 +73,7 @@ test "status lists the readers who are in, and not those who have left or were k
     second = start_command("read db -k export report")
     scenarios.wait(1500ms)
     expect run_command("status db").stdout == """
+      allowance: 2s of reader waiting per 30s, 2s left by past attempts
       reader: report (pid 4000001, in for 21.5s, first of its kind)
       reader: export (pid 4000003, in for 1.5s, first of its kind)
 
@@ -81,7 +82,7 @@ test "status lists the readers who are in, and not those who have left or were k
     second.signal(:kill)
     expect first.wait_for_exit(1m) == 0
     expect run_command("status db").stdout
-      == "readers: none\nkind: report (1 visit, usually 1m00s, at most 1m00s)\n"
+      == "allowance: 2s of reader waiting per 30s, 2s left by past attempts\nreaders: none\nkind: report (1 visit, usually 1m00s, at most 1m00s)\n"
   })
 }
 
@@ -251,5 +252,19 @@ test "attempts that an unrecorded holder spoils come less and less often" {
     expect result.exit_code == 75
     expect result.stderr.count("spoiled by no recorded reader") == 8
     expect result.stderr.ends_with("polite: gave up after 8 attempts\n")
+  })
+}
+
+test "status shows an attempt while it's alive, and its cost afterward" {
+  with_folder(() => {
+    _ = start_doomed_attempt()
+    queued = start_command("read db -k peek peek")
+    scenarios.wait(1500ms)
+    expect run_command("status db").stdout
+      .contains("attempt: pid 4000003, for which 1 reader waited 1.5s")
+    expect queued.wait_for_exit(1s) == 0
+    scenarios.wait(10ms)
+    afterward = run_command("status db").stdout
+    expect afterward.contains(", 0s left") and not afterward.contains("attempt:")
   })
 }

@@ -11,6 +11,10 @@ pub fn describe_policy(policy: Policy) -> Text {
   "{show(policy.allowance())} of reader waiting per {show(policy.window())}"
 }
 
+pub fn describe_attempt(closure: Closure, arrivals: [Micros], now: Micros) -> Text {
+  "pid {closure.pid}, for which {describe_queue(arrivals, gate.waited(arrivals, now))} so far"
+}
+
 pub fn describe_reader(reader: Reader, habits: Habits, now: Micros) -> Text {
   elapsed = times.between(reader.started, now)
   outlook = match habits.stays_of(reader.kind).last() {

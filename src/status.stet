@@ -6,6 +6,17 @@ import ./times
 
 pub fn print(folder: Path) {
   books = Ledger.open(folder)
+  policy = books.policy()
+  unspent = policy.unspent(books.charges(), times.now())
+  Console.print(
+    "allowance: {reports.describe_policy(policy)}, {times.show(unspent)} left by past attempts"
+  )
+  if books.live_closure() is some(closure) {
+    Console.print(
+      "attempt: {reports.describe_attempt(closure, books.arrivals(closure), times.now())}"
+    )
+  }
+
   habits = Habits.learn(books.history())
   readers = books.readers()
   now = times.now()
