@@ -48,7 +48,7 @@ pub fn run(
     }
     :empty(lock) => {
       reports.got_lock(number, times.now() - closed_at)
-      ending = commands.run_maintenance(words, lock)
+      ending = commands.run_maintenance(words, lock, closure.ticket)
       _ = take lock
 
       // The command has run, so its exit code matters more than our records.

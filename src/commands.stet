@@ -8,12 +8,16 @@ import system
 import tasks
 import unix
 import ./folder_lock
+import ./records { Ticket }
 
 // Well above the descriptors that scripts redirect, as with `exec 3<file`, which would close ours.
 const first_lent_descriptor = 100
 
 // How long a process that maintenance left behind has to end by itself, and again after SIGTERM.
 const leftover_grace = 2s
+
+// Lists the tickets of the attempts that a process is maintenance for.
+const attempts_variable = "POLITE_ATTEMPTS"
 
 pub type Words = List<Text> where it.size > 0, "a command is needed after --"
 pub type Ending = exited(u8) | killed(unix.SignalKind)
@@ -68,9 +72,9 @@ pub fn check_runnable(words: Words) {
 
 // Runs maintenance as a tree of processes, which has the lock until all of them are gone. So no
 // part of it can overlap a reader, and no part can stay behind and keep the readers out.
-pub fn run_maintenance(words: Words, lock: folder_lock.Exclusive) -> Ending {
+pub fn run_maintenance(words: Words, lock: folder_lock.Exclusive, attempt: Ticket) -> Ending {
   sockets.receive_signals([:term, :hup, :int, :quit, :tstp], signals => {
-    child = start_tree(words, lock)
+    child = start_tree(words, lock, attempt)
     Exec.defer_reaping(child, true)  // This lets us ask about leftovers after it has ended.
     loop {
       (change, signal) = tasks.race(() => Exec.wait(child), () => signals.next())
@@ -95,7 +99,7 @@ pub fn run_maintenance(words: Words, lock: folder_lock.Exclusive) -> Ending {
   })
 }
 
-fn start_tree(words: Words, lock: folder_lock.Exclusive) -> exec.Child {
+fn start_tree(words: Words, lock: folder_lock.Exclusive, attempt: Ticket) -> exec.Child {
   descriptor = lock.lend()
   options = exec.Start {
     input: if Terminal.is_terminal(:input) { :discard } else { :inherit },
@@ -104,6 +108,7 @@ fn start_tree(words: Words, lock: folder_lock.Exclusive) -> exec.Child {
     group: :tree(leftover_grace),
     ends_group: :after(leftover_grace),
     parent_death_signal: :term,
+    env: [exec.Variable { name: attempts_variable, value: "{attempt} {enclosing_attempts()}" }],
     passes_inherited_fds: true,
     extra_fds: [descriptor.id()],
     first_extra_fd: first_lent_descriptor,
@@ -115,6 +120,17 @@ fn start_tree(words: Words, lock: folder_lock.Exclusive) -> exec.Child {
     :failed(reason) => fail CannotRun { program: words[0], reason }
   }
 }
+
+// Maintenance that waited for its own folder would keep everyone out for good.
+pub data InsideMaintenance {}
+
+pub fn refuse_if_part_of(attempt: Ticket) {
+  if enclosing_attempts().words().any(word => word.to_int() == attempt) {
+    fail InsideMaintenance {}
+  }
+}
+
+fn enclosing_attempts() -> Text { "{Env.get(attempts_variable) else ""}" }
 
 // A stopped process only acts on a signal once it's continued.
 fn signal_tree(child: exec.Child, kind: unix.SignalKind) {

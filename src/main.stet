@@ -87,6 +87,10 @@ fn main() -> u8 {
     match e {
       commands.CannotRun(failure) =>
         io.report(failure.exit_code(), "polite: can't run {failure.program}: {failure.reason}")
+      commands.InsideMaintenance(_) => io.report(
+        own_failure,
+        "polite: this is part of the folder's maintenance, and would wait for itself",
+      )
       ledger.BadPolicy(bad) => io.report(own_failure, "polite: {bad.file} is damaged: {bad.why}")
       io.Error(failure) => io.report(own_failure, "polite: {failure}")
       system.FsError(reason) => io.report(own_failure, "polite: can't pass on the lock: {reason}")

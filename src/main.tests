@@ -1,11 +1,13 @@
 // These tests run the real main as several processes on a simulated machine.
 import exec { Script }
+import sim
 import server/scenarios { CommandResult, HostProcess, run_command, start_command }
 
 with scenarios
 
 // Runs a scene on a machine that has the folder db, and a few programs for the wrapper to run.
 fn with_folder(scene: fn()) {
+  sim.set_max_delay(0ms)  // Calls take no time, so the times in reports are exact.
   scenarios.run(main, autostart: false, files: [("db/table", "rows")], () => {
     Exec.only_scripts = true
     Exec.register("fail", Script { code: 3 })
@@ -160,9 +162,9 @@ test "an attempt is abandoned when its queue has spent the allowance, and names 
     expect 500 <= time_readers(4) <= 520
     scenarios.wait(10ms)
     expect admin.stderr() == """
-      polite: attempt 1: closing the gate (2s of waiting to spend, expected to clear in 112ms)
+      polite: attempt 1: closing the gate (2s of waiting to spend, expected to clear in 100ms)
       polite: attempt 1: abandoned because its allowance is spent, and 4 readers waited 2s in all
-      polite: attempt 1: spoiled by report (pid 4000001, in for 709ms, first of its kind)
+      polite: attempt 1: spoiled by report (pid 4000001, in for 700ms, first of its kind)
 
       """
   })
@@ -213,8 +215,8 @@ test "the gate stays open behind a long report until it's nearly done" {
     expect admin.stderr() == """
       polite: waiting for report (pid 4000003, in for 1s, about 59s to go)
       polite: waiting for report (pid 4000003, in for 31s, about 29s to go)
-      polite: attempt 1: closing the gate (2s of waiting to spend, expected to clear in 970ms)
-      polite: attempt 1: got the lock after 976ms
+      polite: attempt 1: closing the gate (2s of waiting to spend, expected to clear in 1s)
+      polite: attempt 1: got the lock after 1s
       polite: attempt 1: maintenance is over, and no reader waited
 
       """
@@ -233,9 +235,9 @@ test "readers who always overlap are drained, at a cost within the allowance" {
 
     expect admin?.exit_code() == 0
     expect admin?.stderr() == """
-      polite: attempt 1: closing the gate (2s of waiting to spend, expected to clear in 390ms)
-      polite: attempt 1: got the lock after 391ms
-      polite: attempt 1: maintenance is over, and 2 readers waited 372ms in all
+      polite: attempt 1: closing the gate (2s of waiting to spend, expected to clear in 400ms)
+      polite: attempt 1: got the lock after 400ms
+      polite: attempt 1: maintenance is over, and 2 readers waited 350ms in all
 
       """
     for process in readers { expect process.wait_for_exit(1s) == 0 }

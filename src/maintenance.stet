@@ -20,6 +20,7 @@ type Outcome = ran(commands.Ending) | abandoned | put_off(Obstacle)
 pub fn maintain(folder: Path, words: commands.Words, patience: Duration) -> commands.Ending? {
   commands.check_runnable(words)
   books = Ledger.open(folder)
+  if books.live_closure() is some(closure) { commands.refuse_if_part_of(closure.ticket) }
   books.remove_gone_readers()
 
   began = Clock.monotonic()

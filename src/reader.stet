@@ -19,7 +19,7 @@ type Presence { reader: Reader, held: ledger.Held, descriptor: net.Conn }
 
 pub fn read(folder: Path, kind: Kind, words: commands.Words) -> commands.Ending {
   books = Ledger.open(folder) catch e { return read_unrecorded(folder, words, e) }
-  lock = enter(folder, books) catch e { return read_unrecorded(folder, words, e) }
+  lock = enter(folder, books) catch io.Error(e) { return read_unrecorded(folder, words, e) }
   presence = sign_in(books, kind) catch e { return read_unrecorded(folder, words, e) }
   ending = commands.run_reader(words, lock, presence.descriptor.id())
   _ = take lock
@@ -43,6 +43,7 @@ fn enter(folder: Path, books: Ledger) -> folder_lock.Shared {
   loop {
     closure = books.live_closure()
     if closure is some(attempt) and passed != attempt.ticket {
+      commands.refuse_if_part_of(attempt.ticket)
       if gate.closed_for(attempt, books.arrivals(attempt), times.now()) is some(time_left) {
         if queued_for == attempt.ticket { times.sleep(min(time_left, gate_poll_interval)) }
         join_once(books, attempt, edit queued_for)

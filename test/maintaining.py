@@ -68,3 +68,15 @@ def a_job_cannot_keep_readers_out_by_asking_at_the_terminal():
     output, messages = finish(admin, 128 + signal.SIGTERM)
     assert output == "on\n" and "can't use the terminal" in messages
     assert not is_locked()
+
+
+@case
+def maintenance_cannot_wait_for_its_own_folder():
+    os.mkdir("other")
+    run("init", "other")
+    outer = ["maintain", "db", "--", PROGRAM]
+    run(*outer, "read", "other", "-k", "check", "--", "true")
+    for inner in [["read", "db", "-k", "check"], ["maintain", "db"],
+                  ["maintain", "other", "--", PROGRAM, "read", "db", "-k", "check"]]:
+        _, messages = run(*outer, *inner, "--", "true", code=125)
+        assert "would wait for itself" in messages
