@@ -1,6 +1,7 @@
 // These tests run the real main as several processes on a simulated machine.
 import exec { Script }
 import sim
+import tasks
 import server/scenarios { CommandResult, HostProcess, run_command, start_command }
 
 with scenarios
@@ -268,5 +269,131 @@ test "status shows an attempt while it's alive, and its cost afterward" {
     scenarios.wait(10ms)
     afterward = run_command("status db").stdout
     expect afterward.contains(", 0s left") and not afterward.contains("attempt:")
+  })
+}
+
+// The programs `stay MS` and `work MS` tell this when they're in the folder.
+port Room {
+  enter(is_maintenance: Bool)
+  leave(is_maintenance: Bool)
+}
+
+shared type WatchedRoom {
+  readers: Int = 0,
+  jobs: Int = 0,
+  was_shared_with_maintenance: Bool = false,
+}
+
+WatchedRoom is Room {
+  fn enter(edit self, is_maintenance: Bool) {
+    if @jobs > 0 or (is_maintenance and @readers > 0) { @was_shared_with_maintenance = true }
+    if is_maintenance { @jobs += 1 } else { @readers += 1 }
+  }
+
+  fn leave(edit self, is_maintenance: Bool) {
+    if is_maintenance { @jobs -= 1 } else { @readers -= 1 }
+  }
+}
+
+with Room = WatchedRoom {}
+
+fn occupy_room(program: Str) -> u8 {
+  ms = Env.args().last()?.to_int() else panic("the test says how long to stay")
+  Room.enter(program == "work")
+  _ = tasks.sleep(Duration.from_ms(ms))
+  Room.leave(program == "work")
+  0
+}
+
+// The allowance is 200ms, and none of it comes back during a test.
+fn with_watched_folder(scene: fn()) {
+  scenarios.run(
+    main,
+    autostart: false,
+    files: [("db/table", "rows")],
+    other_programs: occupy_room,
+    () => {
+      expect run_command("init db --allowance 200ms --window 1h").exit_code == 0
+      scene()
+      expect not Room.was_shared_with_maintenance
+      expect Exec.signals.is_empty()
+    },
+  )
+}
+
+// Each of these comes `after` milliseconds, and stays for `stay` milliseconds.
+data Visitor { after: u8, stay: u8 }
+
+test "however readers and three administrators interleave, they wait one allowance in all" (
+  visitors: [Visitor; 12],
+  admins_after: [u8; 3],
+) {
+  sim.set_max_delay(0ms)
+  with_watched_folder(() => {
+    (waits, codes) = tasks.all(
+      () => tasks.map(visitors, visitor => {
+        _ = tasks.sleep(1ms * visitor.after * 2)
+        began = scenarios.now()
+        expect run_command("read db -k any stay {visitor.stay}") == CommandResult {}
+        scenarios.now() - began - visitor.stay
+      }),
+      () => tasks.map(admins_after, after => {
+        _ = tasks.sleep(1ms * after)
+        run_command("maintain db --patience 1s work 0").exit_code
+      }),
+    )
+
+    // A reader can take 10ms to notice that the gate has opened.
+    expect waits.sum() <= 200 + 10 * waits.count(wait => wait > 0)
+    expect codes.all(code => code is 0 | 75)
+  })
+}
+
+test "in any order, and whatever the disk does, maintenance is alone and readers get in" {
+  set_time_limit(120s)
+  with_watched_folder(() => {
+    lines = [
+      "read db -k a stay 30",
+      "maintain db --patience 100ms work 30",
+      "read db -k b stay 30",
+      "maintain db --patience 100ms work 30",
+    ]
+
+    // A simulated child doesn't inherit the lock, so test/reading.py kills a reader's wrapper.
+    _ = simulate(except: [:process_crash], () => tasks.map(lines, line => run_command(line)))
+    expect not Room.was_shared_with_maintenance
+
+    // A crash may have ended programs that were in the room, so this one stays out of it.
+    Exec.register("peek", Script {})
+    expect time_readers(1) < 100
+    expect run_command("init db --window 1ms").exit_code == 0
+    expect run_command("maintain db --patience 2s peek").exit_code == 0
+  })
+}
+
+test "wherever an administrator is killed, the gate is open" {
+  with_folder(() => {
+    _ = start_command("read db -k report report")
+    scenarios.wait(100ms)
+    expect run_command("init db --allowance 1s").exit_code == 0
+    _ = simulate(only: [:process_crash], () => run_command("maintain db --patience 0s vacuum"))
+    expect time_readers(1) < 10
+  })
+}
+
+test "wherever an administrator is frozen, a reader waits no longer than the allowance" {
+  with_folder(() => {
+    _ = start_command("read db -k report report")
+    scenarios.wait(100ms)
+    operation = each(1..=60)
+    (_, waited) = sim.pause_at_file_operation(
+      operation,
+      10s,
+      () => run_command("maintain db --patience 0s vacuum"),
+      _ => time_readers(1),
+    )
+
+    expect waited is some(ms) and ms <= 2000
+    if operation == 60 { expect waited == 2000 }  // So these reach as far as the closed gate.
   })
 }
