@@ -5,3 +5,7 @@ limits src/main.stet
   may edit args
   may run anything
   only src/commands may use exec.any_program
+
+  // Only a command's own wrapper can signal it. Nothing here can signal a process by its ID.
+  nobody may use ProcessControl, Exec.signal_adopted
+  only src/commands may use Exec.signal

@@ -28,6 +28,20 @@ pub fn run(
   plan: Plan,
   words: commands.Words,
 ) -> commands.Ending? {
+  claim before Ledger.close_gate(_, _, closure) {
+    closure.allowance == plan.allowance and reports.closing called
+  }
+
+  // An abandoned attempt runs nothing, opens the gate, and is reported.
+  claim if succeeds and result is none {
+    commands.run_maintenance never called
+      and Ledger.open_gate returned _
+      and reports.abandoned called
+  }
+
+  // Maintenance only starts if the allowance was unspent at the last look.
+  claim before commands.run_maintenance(_, _, _) { last gate.closed_for returned some(_) }
+
   reports.closing(number, plan)
   held = books.take_ticket()
   closed_at = times.now()

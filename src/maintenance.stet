@@ -18,6 +18,8 @@ type Outcome = ran(commands.Ending) | abandoned | put_off(Obstacle)
 
 // Returns how the command ended, or none if there was no moment to run it.
 pub fn maintain(folder: Path, words: commands.Words, patience: Duration) -> commands.Ending? {
+  claim commands.run_maintenance.calls.size <= 1
+
   commands.check_runnable(words)
   books = Ledger.open(folder)
   if books.live_closure() is some(closure) { commands.refuse_if_part_of(closure.ticket) }
@@ -61,6 +63,12 @@ fn try_once(
   caution: Caution,
   words: commands.Words,
 ) -> Outcome {
+  claim before attempt.run(_, _, _, _, plan, _) {
+    last moment.advise returned :attempt(advised) and advised == plan
+  }
+
+  claim before Ledger.charges(_) { Ledger.try_turn returned some(_) }
+
   turn = books.try_turn() else return :put_off(:other_administrator)
   policy = books.policy()
   settle(books, turn, policy)
