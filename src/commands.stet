@@ -59,10 +59,14 @@ pub fn run_reader(words: Words, lock: folder_lock.Shared, ticket: net.ConnId?) -
         :timed_out => {}
       }
 
-      // A terminal sends Ctrl-C and Ctrl-\ to the whole group, so the command has had those.
-      if signal is some(kind) and kind is not :int | :quit { _ = Exec.signal(child, kind, false) }
+      if signal is some(kind) and not is_from_keyboard(kind) { _ = Exec.signal(child, kind, false) }
     }
   })
+}
+
+// A terminal sends Ctrl-C and Ctrl-\ to the whole group, so the command has had those already.
+fn is_from_keyboard(kind: unix.SignalKind) -> Bool {
+  kind is :int | :quit and (Terminal.is_terminal(:input) or Terminal.is_terminal(:error))
 }
 
 // Fails if there's no such program, so that a typo costs the readers nothing.

@@ -31,6 +31,15 @@ def ctrl_c_ends_the_wrapper_as_it_ends_the_command():
 
 
 @case
+def a_supervisors_interrupt_reaches_the_command():
+    reader = start("read", "db", "-k", "report", *staying("report"),
+                   preexec_fn=lambda: signal.signal(signal.SIGINT, signal.SIG_DFL))
+    await_begun("report")
+    reader.send_signal(signal.SIGINT)
+    finish(reader, -signal.SIGINT)
+
+
+@case
 def the_lock_and_the_record_outlast_a_killed_wrapper():
     reader = start("read", "db", "-k", "report", *staying("report"))
     await_begun("report")
