@@ -27,6 +27,16 @@ pub fn Habits.time_left(self, reader: Reader, now: Micros) -> Micros {
   time_left_after(@stays_of(reader.kind), times.between(reader.started, now))
 }
 
+// Adds a margin for a kind that's long or little known: a quarter of its stay, divided by the
+// number of its visits. Closing the gate a little too early spends the allowance, and so also loses
+// the sure moment that comes when the reader does leave.
+fn Habits.safe_time_left(self, reader: Reader, now: Micros) -> Micros {
+  left = @time_left(reader, now)
+  visits = @stays_of(reader.kind).size
+  if visits == 0 { return left }
+  min(left + (times.between(reader.started, now) + left) / (4 * visits), times.longest)
+}
+
 // Goes by the median of the visits that lasted longer than this one has so far. So a reader who has
 // outlasted the quick visits of its kind is taken for one of the slow ones.
 //
@@ -45,9 +55,9 @@ pub data Outlook { slowest: Reader?, clears_in: Micros, cost: Micros }
 
 pub fn outlook(readers: [Reader], history: [Visit], now: Micros, date: Micros) -> Outlook {
   habits = Habits.learn(history)
-  slowest = readers.max_by(reader => habits.time_left(reader, now))
+  slowest = readers.max_by(reader => habits.safe_time_left(reader, now))
     else return Outlook { slowest: none, clears_in: 0, cost: 0 }
-  clears_in = habits.time_left(slowest, now)
+  clears_in = habits.safe_time_left(slowest, now)
 
   // Those who arrive while the folder clears wait for half of that time, on average.
   queued = arrival_rate(readers, history, now, date) * F64(clears_in)

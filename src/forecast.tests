@@ -40,7 +40,7 @@ test "the outlook goes by the slowest reader, and by how often readers have come
   now = 100 * second
   report = Reader { kind: "report", ticket: 1, pid: 1, started: now - 8 * second }
   lookup = Reader { kind: "lookup", ticket: 2, pid: 2, started: now }
-  reports = [visit("report", 10 * second)]
+  reports = [visit("report", 8 * second)]
   lookups = List.filled_by(31, i => visit("lookup", second / 10, now - i * second / 10))
 
   // About ten a second, for two seconds, would wait for a second each.
@@ -50,4 +50,13 @@ test "the outlook goes by the slowest reader, and by how often readers have come
   expect outlook([report], reports + lookups, now, now + 60 * second).cost == 0
   expect outlook([], reports + lookups, now, now)
     == Outlook { slowest: none, clears_in: 0, cost: 0 }
+}
+
+test "a kind's margin shrinks as its visits add up" {
+  report = Reader { kind: "report", ticket: 1, pid: 1, started: 0 }
+  clears_in = [1, 2, 20].map(visits => {
+    outlook([report], List.filled_by(visits, _ => visit("report", 8000)), 7900, 0).clears_in
+  })
+
+  expect clears_in == [2100, 1100, 200]
 }

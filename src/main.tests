@@ -203,7 +203,8 @@ test "a second administrator gets no allowance of its own" {
 
 test "the gate stays open behind a long report until it's nearly done" {
   with_folder(() => {
-    expect run_command("read db -k report report").exit_code == 0
+    past = List.filled_by(30, _ => start_command("read db -k report report"))
+    for process in past { expect process.wait_for_exit(2m) == 0 }
     _ = start_command("read db -k report report")
     scenarios.wait(1s)
     admin = start_command("maintain db peek")
@@ -214,10 +215,10 @@ test "the gate stays open behind a long report until it's nearly done" {
 
     expect admin.wait_for_exit(5s) == 0
     expect admin.stderr() == """
-      polite: waiting for report (pid 4000003, in for 1s, about 59s to go)
-      polite: waiting for report (pid 4000003, in for 31s, about 29s to go)
+      polite: waiting for report (pid 4000061, in for 1s, about 59s to go)
+      polite: waiting for report (pid 4000061, in for 31s, about 29s to go)
       polite: attempt 1: closing the gate (2s of waiting to spend, expected to clear in 1s)
-      polite: attempt 1: got the lock after 1s
+      polite: attempt 1: got the lock after 500ms
       polite: attempt 1: maintenance is over, and no reader waited
 
       """
@@ -236,7 +237,7 @@ test "readers who always overlap are drained, at a cost within the allowance" {
 
     expect admin?.exit_code() == 0
     expect admin?.stderr() == """
-      polite: attempt 1: closing the gate (2s of waiting to spend, expected to clear in 400ms)
+      polite: attempt 1: closing the gate (2s of waiting to spend, expected to clear in 406ms)
       polite: attempt 1: got the lock after 400ms
       polite: attempt 1: maintenance is over, and 2 readers waited 350ms in all
 
