@@ -92,6 +92,8 @@ fn main() -> u8 {
         "polite: this is part of the folder's maintenance, and would wait for itself",
       )
       ledger.BadPolicy(bad) => io.report(own_failure, "polite: {bad.file} is damaged: {bad.why}")
+      io.Error(failure) if failure.reason is :missing and failure.path.contains(".polite") =>
+        io.report(own_failure, "polite: {failure}, so run polite init first")
       io.Error(failure) => io.report(own_failure, "polite: {failure}")
       system.FsError(reason) => io.report(own_failure, "polite: can't pass on the lock: {reason}")
     }

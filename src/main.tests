@@ -398,3 +398,13 @@ test "wherever an administrator is frozen, a reader waits no longer than the all
     if operation == 60 { expect waited == 2000 }  // So these reach as far as the closed gate.
   })
 }
+
+test "maintenance of a folder that isn't prepared says what to do" {
+  with_folder(() => {
+    scenarios.write_file("new/table", "rows")
+    expect run_command("maintain new vacuum") == CommandResult {
+      exit_code: 125,
+      stderr: "polite: \"new/.polite\": no such file or folder, so run polite init first\n",
+    }
+  })
+}

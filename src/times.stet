@@ -16,7 +16,7 @@ pub fn between(start: Micros, end: Micros) -> Micros { max(end - start, 0) }
 
 pub fn sleep(time: Micros) { _ = tasks.sleep(time * 1us) }
 
-// Rounds to what a person wants to read: milliseconds, tenths of a second, or minutes and seconds.
+// Rounds to what a person wants to read, such as 12ms, 1.3s, 1m00s or 1h02m.
 pub fn show(micros: Int) -> Text {
   ms = (micros + 500) / 1000
   if ms < 1000 {
@@ -27,8 +27,9 @@ pub fn show(micros: Int) -> Text {
   if tenths < 600 { return "{Duration.from_ms(tenths * 100)}" }
 
   seconds = (ms + 500) / 1000
+  if seconds >= 3600 { return "{seconds / 3600}h{(seconds / 60 % 60).zero_pad(2)}m" }
   "{seconds / 60}m{(seconds % 60).zero_pad(2)}s"
 }
 
 expect [0, 12_345, 999_999, 1_250_000, 59_990_000, 3_725_000_000].map(micros => show(micros))
-  == ["0s", "12ms", "1s", "1.3s", "1m00s", "62m05s"]
+  == ["0s", "12ms", "1s", "1.3s", "1m00s", "1h02m"]
