@@ -12,3 +12,31 @@
 4. Administrators share one allowance, so several of them can't keep readers waiting longer than one could.
 5. A dead maintenance command never leaves the gate closed.
 6. Every attempt is reported, and an abandoned one says who spoiled it.
+
+## Other rules
+**Readers**
+- A reader is its command, and any process of that command's that keeps the descriptors it inherited (100 and 101), as with flock(1). So it goes on, still protected, if its wrapper is killed.
+- The wrapper passes on TERM, HUP, USR1 and USR2. It passes on INT and QUIT only if it has no terminal, since a terminal sends those to the command itself.
+- A reader that can't be recorded, as on a full disk or before `init`, gets a warning, ignores the gate and runs under the lock.
+- The pid in a report is the wrapper's.
+- A visit is learned from however the command ended, unless the wrapper was killed.
+- A reader who is killed in the queue still counts as waiting until the attempt ends.
+
+**Choosing a moment**
+- A reader is expected to stay for the median of its kind's visits that lasted longer than it has so far. One that has outlasted them all, or is the first of its kind, is expected to overstay by as much again.
+- The plan adds a margin for a kind that's long or has few visits.
+- In the first half of its patience, `maintain` wants the expected drain and its cost to fit in half of the unspent allowance. After that, they only have to fit.
+- Even with nobody queued, an attempt is abandoned once it has lasted its expected time plus the folder's allowance, or one second if that's longer.
+- After an abandoned attempt, `maintain` pauses for 250 ms, and twice as long each time, up to 30 s. After any attempt that held readers back, all administrators give them 250 ms to pass.
+- While the allowance is spent there's no attempt, even on an empty folder.
+- `--patience` doesn't cut an attempt short, and `--patience 0s` looks once.
+
+**Maintenance**
+- Administrators take turns, in no particular order. One who is frozen in their turn holds up the other administrators. They only hold up readers past the allowance if they had already won the lock.
+- A dead administrator's attempt is charged as if it lasted until the next administrator found it.
+- Processes that the command leaves behind get 2 s to end, then TERM, and 2 s later KILL. So start a daemon through a service manager, and not from the command.
+- If `maintain` is killed while its command runs, the command gets TERM, and 2 s later KILL. Readers get in once all its processes are gone.
+- The command can't keep readers waiting on a person. It gets no input from a terminal, is ended if it tries to use one, and isn't suspended by Ctrl-Z.
+- `read` or `maintain` from inside the same folder's maintenance is refused, since it would wait for itself.
+- `maintain` fails if it can't write its records. `flock FOLDER COMMAND` is then still safe, though it has no gate.
+- The allowance and the window can each be from 1 ms to a year. `init` keeps whichever isn't given.
