@@ -29,21 +29,41 @@ pub fn CannotRun.exit_code(self) -> u8 {
 }
 
 // Runs a reader as if there were no wrapper: in our process group, with our streams and terminal.
+//
+// A command may close the descriptors that it's lent, as ssh and sudo do. So it's started by a
+// keeper, a second copy of this program, which holds them for it if the wrapper is killed.
 pub fn run_reader(words: Words, lock: folder_lock.Shared, ticket: net.ConnId?) -> Ending {
   descriptor = lock.lend()
+  lent: List<net.ConnId> = if ticket is some(id) {
+    [descriptor.id(), id]
+  } else {
+    [descriptor.id()]
+  }
+
+  keeper: List<Text> = ["/proc/self/exe", "keep", "--"]
+  run_in_our_place(keeper + words, lent) catch e {
+    io.print_error("polite: this reader has no keeper: can't run {e.program}: {e.reason}")
+    run_in_our_place(words, lent)
+  }
+}
+
+// The keeper's whole job. It has inherited the descriptors, and the command inherits them in turn.
+pub fn keep(words: Words) -> Ending { run_in_our_place(words, []) }
+
+fn run_in_our_place(words: Words, lent: List<net.ConnId>) -> Ending {
   options = exec.Start {
     input: :inherit,
     output: :inherit,
     error: :inherit,
     group: :inherit,
     passes_inherited_fds: true,
-    extra_fds: if ticket is some(lent) { [descriptor.id(), lent] } else { [descriptor.id()] },
+    extra_fds: lent,
     first_extra_fd: first_lent_descriptor,
   }
 
   sockets.receive_signals([:term, :hup, :usr1, :usr2, :int, :quit], signals => {
-    // If the wrapper were to take the command down with it, the command's own children might go on
-    // reading with nobody holding the lock.
+    // If we were to take the command down with us, its own children might go on reading with nobody
+    // holding the lock.
     child = match exec.start_detached(command_of(words), options) {
       :started(started) => started
       :not_runnable => fail CannotRun { program: words[0], reason: :invalid }

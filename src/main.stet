@@ -18,7 +18,8 @@ type Polite =
   | read(folder: cli.File, command: commands.Words, Read)
   // run a command with the folder to itself
   | maintain(folder: cli.File, command: commands.Words, Maintain)
-  | status(folder: cli.File)  // show the allowance, any attempt, the readers and their habits
+  | status(folder: cli.File)       // show the allowance, any attempt, the readers and their habits
+  | keep(command: commands.Words)  // only for read's own use
 
 data Init {
   allowance: PolicySpan?,  // how long attempts may keep readers waiting, in total (at first 2s)
@@ -56,6 +57,7 @@ fn run(request: Polite) -> u8 {
       return exit_code_for(ending)
     }
     :status(folder) => status.print(folder.path())
+    :keep(command) => return exit_code_for(commands.keep(command))
   }
 
   0

@@ -6,18 +6,30 @@ import server/scenarios { CommandResult, HostProcess, run_command, start_command
 
 with scenarios
 
+const keeper = "/proc/self/exe"
+
+// The users' commands that have been started.
+fn commands_run() -> List<List<Text>> { Exec.calls.filter(words => words[0] != keeper) }
+
 // Runs a scene on a machine that has the folder db, and a few programs for the wrapper to run.
 fn with_folder(scene: fn()) {
   sim.set_max_delay(0ms)  // Calls take no time, so the times in reports are exact.
-  scenarios.run(main, autostart: false, files: [("db/table", "rows")], () => {
-    Exec.only_scripts = true
-    Exec.register("fail", Script { code: 3 })
-    Exec.register("report", Script { steps: [:sleep(60s)] })
-    Exec.register("vacuum", Script { steps: [:sleep(3s)] })
-    Exec.register("peek", Script {})
-    expect run_command("init db").exit_code == 0
-    scene()
-  })
+  scenarios.run(
+    main,
+    autostart: false,
+    files: [("db/table", "rows")],
+    other_programs: _ => main(),
+    () => {
+      Exec.only_scripts = true
+      Exec.register(keeper, Script { is_main: true })
+      Exec.register("fail", Script { code: 3 })
+      Exec.register("report", Script { steps: [:sleep(60s)] })
+      Exec.register("vacuum", Script { steps: [:sleep(3s)] })
+      Exec.register("peek", Script {})
+      expect run_command("init db").exit_code == 0
+      scene()
+    },
+  )
 }
 
 test "a reader ends as its command does" {
@@ -47,13 +59,13 @@ test "maintenance waits for a reader, and a reader for maintenance" {
     scenarios.wait(59s)
     admin = start_command("maintain db vacuum")
     scenarios.wait(500ms)
-    expect Exec.calls == [["report"]]
+    expect commands_run() == [["report"]]
     scenarios.wait(1s)
-    expect first.exit_code() == 0 and Exec.calls == [["report"], ["vacuum"]]
+    expect first.exit_code() == 0 and commands_run() == [["report"], ["vacuum"]]
 
     second = start_command("read db -k fail fail")
     scenarios.wait(2s)
-    expect Exec.calls.size == 2
+    expect commands_run().size == 2
     expect admin.wait_for_exit(1s) == 0 and second.wait_for_exit(1s) == 3
   })
 }
@@ -65,7 +77,7 @@ test "maintenance gives up, and leaves the reader alone" {
     expect run_command("maintain db --patience 5s vacuum").exit_code == 75
     expect run_command("maintain db nothing").exit_code == 127
     expect process.wait_for_exit(1m) == 0
-    expect Exec.calls == [["report"]] and Exec.signals.is_empty()
+    expect commands_run() == [["report"]] and Exec.signals.is_empty()
   })
 }
 
@@ -78,7 +90,7 @@ test "status lists the readers who are in, and not those who have left or were k
     expect run_command("status db").stdout == """
       allowance: 2s of reader waiting per 30s, 2s left by past attempts
       reader: report (pid 4000001, in for 21.5s, first of its kind)
-      reader: export (pid 4000003, in for 1.5s, first of its kind)
+      reader: export (pid 4000004, in for 1.5s, first of its kind)
 
       """
 
@@ -96,6 +108,14 @@ test "a reader runs even if it can't be recorded" {
       exit_code: 3,
       stderr: "polite: this reader isn't recorded: \"db/.polite/tickets\": no such file or folder\n",
     }
+  })
+}
+
+test "a reader runs even if its keeper can't, as on a machine with no /proc" {
+  with_folder(() => {
+    Exec.register_once(keeper, Script { runnable: false })
+    result = run_command("read db -k fail fail")
+    expect result.exit_code == 3 and result.stderr.contains("this reader has no keeper")
   })
 }
 
@@ -215,10 +235,10 @@ test "the gate stays open behind a long report until it's nearly done" {
 
     expect admin.wait_for_exit(5s) == 0
     expect admin.stderr() == """
-      polite: waiting for report (pid 4000061, in for 1s, about 59s to go)
-      polite: waiting for report (pid 4000061, in for 31s, about 29s to go)
+      polite: waiting for report (pid 4000091, in for 1s, about 59s to go)
+      polite: waiting for report (pid 4000091, in for 31s, about 29s to go)
       polite: attempt 1: closing the gate (2s of waiting to spend, expected to clear in 1s)
-      polite: attempt 1: got the lock after 500ms
+      polite: attempt 1: got the lock after 505ms
       polite: attempt 1: maintenance is over, and no reader waited
 
       """
@@ -238,8 +258,8 @@ test "readers who always overlap are drained, at a cost within the allowance" {
     expect admin?.exit_code() == 0
     expect admin?.stderr() == """
       polite: attempt 1: closing the gate (2s of waiting to spend, expected to clear in 406ms)
-      polite: attempt 1: got the lock after 400ms
-      polite: attempt 1: maintenance is over, and 2 readers waited 350ms in all
+      polite: attempt 1: got the lock after 405ms
+      polite: attempt 1: maintenance is over, and 2 readers waited 360ms in all
 
       """
     for process in readers { expect process.wait_for_exit(1s) == 0 }
@@ -265,7 +285,7 @@ test "status shows an attempt while it's alive, and its cost afterward" {
     queued = start_command("read db -k peek peek")
     scenarios.wait(1500ms)
     expect run_command("status db").stdout
-      .contains("attempt: pid 4000003, for which 1 reader waited 1.5s")
+      .contains("attempt: pid 4000004, for which 1 reader waited 1.5s")
     expect queued.wait_for_exit(1s) == 0
     scenarios.wait(10ms)
     afterward = run_command("status db").stdout
@@ -312,7 +332,7 @@ fn with_watched_folder(scene: fn()) {
     main,
     autostart: false,
     files: [("db/table", "rows")],
-    other_programs: occupy_room,
+    other_programs: program => if program == keeper { main() } else { occupy_room(program) },
     () => {
       expect run_command("init db --allowance 200ms --window 1h").exit_code == 0
       scene()

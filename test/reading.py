@@ -1,6 +1,7 @@
 #!/usr/bin/env python3
 """The wrapper leaves a reader's command as it would be without it, but holds the lock for it."""
 import signal
+import sys
 from harness import *
 
 
@@ -11,6 +12,13 @@ def arguments_streams_and_exit_code_pass_through():
     assert reader.communicate("in|") == ("in||-n|a b|", "oops\n")
     assert reader.returncode == 7
     assert not is_locked()
+
+
+@case
+def odd_arguments_and_errors_pass_through_the_keeper():
+    run("read", "db", "-k", "report", "--", "sh", "-c", 'printf "%s|" "$@" > out', "sh", "--", "--help", b"\xff")
+    assert open("out", "rb").read() == b"--|--help|\xff|"
+    assert "can't run nothing:" in run("read", "db", "-k", "report", "--", "nothing", code=127)[1]
 
 
 @case
@@ -50,6 +58,29 @@ def the_lock_and_the_record_outlast_a_killed_wrapper():
     until(lambda: not is_locked())
     run("maintain", "db", "--", "true")
     assert os.listdir("db/.polite/readers") == []
+
+
+def start_reader_that_closes_its_descriptors():
+    """Returns the wrapper of a report that begins as ssh and sudo do."""
+    script = "import os, sys; os.closerange(3, 1024); os.execvp('sh', sys.argv[1:])"
+    return start("read", "db", "-k", "report", "--", sys.executable, "-c", script, *staying("report")[1:])
+
+
+def check_protected_until_it_ends(reader):
+    assert is_locked() and f"report (pid {reader.pid}," in run("status", "db")[0]
+    run("maintain", "db", "--patience", "0s", "--", "true", code=75)
+    let_go("report")
+    until(lambda: not is_locked())
+    run("maintain", "db", "--", "true")
+
+
+@case
+def a_command_that_closes_its_descriptors_outlasts_a_killed_wrapper_too():
+    reader = start_reader_that_closes_its_descriptors()
+    await_begun("report")
+    reader.kill()
+    reader.wait()
+    check_protected_until_it_ends(reader)
 
 
 @case
