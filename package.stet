@@ -6,6 +6,6 @@ limits src/main.stet
   may run anything
   only src/commands may use exec.any_program
 
-  // Only a command's own wrapper can signal it. Nothing here can signal a process by its ID.
+  // Only a command's own wrapper or keeper can signal it. Nothing here can signal a stranger.
   nobody may use ProcessControl, Exec.signal_adopted
   only src/commands may use Exec.signal

@@ -13,6 +13,9 @@ import ./records { Ticket }
 // Well above the descriptors that scripts redirect, as with `exec 3<file`, which would close ours.
 const first_lent_descriptor = 100
 
+const keeper_words: List<Text> = ["/proc/self/exe", "keep", "--"]
+const reader_signals: List<unix.SignalKind> = [:term, :hup, :usr1, :usr2, :int, :quit, :chld]
+
 // How long a process that maintenance left behind has to end by itself, and again after SIGTERM.
 const leftover_grace = 2s
 
@@ -31,26 +34,33 @@ pub fn CannotRun.exit_code(self) -> u8 {
 // Runs a reader as if there were no wrapper: in our process group, with our streams and terminal.
 //
 // A command may close the descriptors that it's lent, as ssh and sudo do. So it's started by a
-// keeper, a second copy of this program, which holds them for it if the wrapper is killed.
+// keeper, a second copy of this program. If either of the two is killed, the other holds the
+// descriptors until the command ends.
 pub fn run_reader(words: Words, lock: folder_lock.Shared, ticket: net.ConnId?) -> Ending {
   descriptor = lock.lend()
-  lent: List<net.ConnId> = if ticket is some(id) {
-    [descriptor.id(), id]
-  } else {
-    [descriptor.id()]
-  }
+  var lent: List<net.ConnId> = [descriptor.id()]
+  if ticket is some(id) { lent.push(id) }
 
-  keeper: List<Text> = ["/proc/self/exe", "keep", "--"]
-  run_in_our_place(keeper + words, lent) catch e {
-    io.print_error("polite: this reader has no keeper: can't run {e.program}: {e.reason}")
-    run_in_our_place(words, lent)
-  }
+  _ = Exec.adopt_orphans()  // This needs /proc, as the keeper does, whose failure is reported.
+  sockets.receive_signals(reader_signals, signals => {
+    keeper = start_in_our_place(keeper_words + words, lent) catch e {
+      io.print_error("polite: this reader has no keeper: can't run {e.program}: {e.reason}")
+      return watch(start_in_our_place(words, lent), signals)
+    }
+
+    // The keeper turns its command's signal into an exit code, except for SIGINT.
+    ending = watch(keeper, signals)
+    if ending is :killed(kind) and kind is not :int { watch_orphans(signals) }
+    ending
+  })
 }
 
 // The keeper's whole job. It has inherited the descriptors, and the command inherits them in turn.
-pub fn keep(words: Words) -> Ending { run_in_our_place(words, []) }
+pub fn keep(words: Words) -> Ending {
+  sockets.receive_signals(reader_signals, signals => watch(start_in_our_place(words, []), signals))
+}
 
-fn run_in_our_place(words: Words, lent: List<net.ConnId>) -> Ending {
+fn start_in_our_place(words: Words, lent: List<net.ConnId>) -> exec.ChildId {
   options = exec.Start {
     input: :inherit,
     output: :inherit,
@@ -61,27 +71,41 @@ fn run_in_our_place(words: Words, lent: List<net.ConnId>) -> Ending {
     first_extra_fd: first_lent_descriptor,
   }
 
-  sockets.receive_signals([:term, :hup, :usr1, :usr2, :int, :quit], signals => {
-    // If we were to take the command down with us, its own children might go on reading with nobody
-    // holding the lock.
-    child = match exec.start_detached(command_of(words), options) {
-      :started(started) => started
-      :not_runnable => fail CannotRun { program: words[0], reason: :invalid }
-      :failed(reason) => fail CannotRun { program: words[0], reason }
+  // If we were to take the command down with us, its own children might go on reading with nobody
+  // holding the lock.
+  match exec.start_detached(command_of(words), options) {
+    :started(child) => child
+    :not_runnable => fail CannotRun { program: words[0], reason: :invalid }
+    :failed(reason) => fail CannotRun { program: words[0], reason }
+  }
+}
+
+// Passes signals on to a child until it ends.
+fn watch(child: exec.ChildId, signals: sockets.SignalQueue) -> Ending {
+  loop {
+    (ended, signal) = tasks.race(() => exec.wait_for_end(child), () => signals.next())
+    match ended {
+      :exited(code) => return :exited(u8(code))
+      :killed(number) => return killed_by(number)
+      :gone => panic("nothing else waits for the command")
+      :timed_out => {}
     }
 
-    loop {
-      (ended, signal) = tasks.race(() => exec.wait_for_end(child), () => signals.next())
-      match ended {
-        :exited(code) => return Ending.exited(u8(code))
-        :killed(number) => return killed_by(number)
-        :gone => panic("nothing else waits for the command")
-        :timed_out => {}
-      }
-
-      if signal is some(kind) and not is_from_keyboard(kind) { _ = Exec.signal(child, kind, false) }
+    match signal {
+      some(:chld) => while Exec.reap() is :exited(_, _) | :killed(_, _) {}  // Orphans have ended.
+      some(kind) if not is_from_keyboard(kind) => _ = Exec.signal(child, kind, false)
+      else => {}
     }
-  })
+  }
+}
+
+// A killed keeper's command passes to us. We can't tell it from the other processes that it has
+// left behind, so we wait for all of them.
+fn watch_orphans(signals: sockets.SignalQueue) {
+  while Exec.adopted() is :ok(orphans) and orphans.first() is some(pid) {
+    :ok(orphan) = Exec.take_adopted(pid) else continue  // It has just ended.
+    _ = watch(orphan.into_id(), signals)
+  }
 }
 
 // A terminal sends Ctrl-C and Ctrl-\ to the whole group, so the command has had those already.

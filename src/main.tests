@@ -337,7 +337,10 @@ fn with_watched_folder(scene: fn()) {
       expect run_command("init db --allowance 200ms --window 1h").exit_code == 0
       scene()
       expect not Room.was_shared_with_maintenance
-      expect Exec.signals.is_empty()
+
+      // A simulation may shut the machine down, and each command is then passed its SIGTERM.
+      was_shut_down = Signals.received returned :ok(:term)
+      expect Exec.signals.all(kind => was_shut_down and kind is :term | :cont)
     },
   )
 }

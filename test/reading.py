@@ -83,6 +83,45 @@ def a_command_that_closes_its_descriptors_outlasts_a_killed_wrapper_too():
     check_protected_until_it_ends(reader)
 
 
+def parent_of(pid):
+    with open(f"/proc/{pid}/stat") as file:
+        return int(file.read().rpartition(") ")[2].split()[1])
+
+
+def kill_keeper(reader):
+    command = await_begun("report")
+    os.kill(parent_of(command), signal.SIGKILL)
+    until(lambda: parent_of(command) == reader.pid)
+
+
+@case
+def the_wrapper_stands_in_for_a_killed_keeper():
+    reader = start_reader_that_closes_its_descriptors()
+    kill_keeper(reader)
+    check_protected_until_it_ends(reader)
+    finish(reader, 128 + signal.SIGKILL)
+
+
+@case
+def a_request_to_stop_reaches_a_command_whose_keeper_was_killed():
+    reader = start_reader_that_closes_its_descriptors()
+    kill_keeper(reader)
+    reader.terminate()
+    until(lambda: not is_locked())
+    finish(reader, 128 + signal.SIGKILL)
+
+
+@case
+def orphans_of_a_long_reader_do_not_pile_up():
+    reader = start("read", "db", "-k", "report", "--", "sh", "-c", '(sh -c "$0" orphan &); sh -c "$0" report', STAY)
+    orphan = await_begun("orphan")
+    await_begun("report")
+    let_go("orphan")
+    until(lambda: not os.path.exists(f"/proc/{orphan}"))
+    let_go("report")
+    finish(reader)
+
+
 @case
 def a_process_that_a_reader_leaves_running_is_still_that_reader():
     reader = start("read", "db", "-k", "report", "--", "sh", "-c", 'sh -c "$0" rest &', STAY)
