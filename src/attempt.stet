@@ -1,5 +1,6 @@
 // One attempt: close the gate, wait for the folder to empty, and run maintenance if it does in
 // time.
+import sockets
 import unix
 import ./commands
 import ./folder_lock
@@ -13,13 +14,15 @@ import ./times { Micros }
 
 const poll_interval: Micros = 5000
 
+// `signal` is the signal that ended the attempt, if one did.
+pub type Outcome = ran(commands.Ending) | abandoned(signal: unix.SignalKind?)
+
 // `spoilers` are the readers who were last seen in the folder while the gate was closed.
 type Drained =
   | empty(folder_lock.Exclusive)
-  | abandoned(arrivals: List<Micros>, spoilers: List<Reader>)
+  | abandoned(signal: unix.SignalKind?, arrivals: List<Micros>, spoilers: List<Reader>)
 
-// Returns how the command ended, or none if the attempt was abandoned. The gate is open afterward
-// even if this fails, since that drops the attempt's ticket.
+// The gate is open afterward even if this fails, since that drops the attempt's ticket.
 pub fn run(
   number: Int,
   folder: Path,
@@ -27,20 +30,21 @@ pub fn run(
   turn: Turn,
   plan: Plan,
   words: commands.Words,
-) -> commands.Ending? {
+  stops: sockets.SignalQueue,
+) -> Outcome {
   claim before Ledger.close_gate(_, _, closure) {
     closure.allowance == plan.allowance and reports.closing called
   }
 
   // An abandoned attempt runs nothing, opens the gate, and is reported.
-  claim if succeeds and result is none {
+  claim if succeeds and result is :abandoned(_) {
     commands.run_maintenance never called
       and Ledger.open_gate returned _
       and reports.abandoned called
   }
 
   // Maintenance only starts if the allowance was unspent at the last look.
-  claim before commands.run_maintenance(_, _, _) { last gate.closed_for returned some(_) }
+  claim before commands.run_maintenance(_, _, _, _) { last gate.closed_for returned some(_) }
 
   reports.closing(number, plan)
   held = books.take_ticket()
@@ -53,40 +57,44 @@ pub fn run(
   }
 
   books.close_gate(turn, closure)
-  match take drain(folder, books, closure) {
-    :abandoned(arrivals, spoilers) => {
+  match take drain(folder, books, closure, stops) {
+    :abandoned(signal, arrivals, spoilers) => {
       _ = reopen(books, turn, closure)
       habits = forecast.Habits.learn(books.history())
-      reports.abandoned(number, closure, arrivals, spoilers, habits, times.now())
-      none
+      reports.abandoned(number, closure, signal, arrivals, spoilers, habits, times.now())
+      :abandoned(signal)
     }
     :empty(lock) => {
       reports.got_lock(number, times.now() - closed_at)
-      ending = commands.run_maintenance(words, lock, closure.ticket)
+      ending = commands.run_maintenance(words, lock, closure.ticket, stops)
       _ = take lock
 
       // The command has run, so its exit code matters more than our records.
       arrivals = reopen(books, turn, closure) catch e {
         reports.say("the gate is open, but the attempt couldn't be charged yet: {e}")
-        return ending
+        return :ran(ending)
       }
 
       reports.finished(number, arrivals, times.now())
-      ending
+      :ran(ending)
     }
   }
 }
 
-fn drain(folder: Path, books: Ledger, closure: Closure) -> Drained {
+fn drain(folder: Path, books: Ledger, closure: Closure, stops: sockets.SignalQueue) -> Drained {
   var spoilers: List<Reader>? = none
   loop {
+    if stops.next(wait: 0s) is some(signal) {
+      return :abandoned(signal, books.arrivals(closure), spoilers else books.readers())
+    }
+
     // The gate is looked at last. If it's still closed, then none of these readers came in from the
     // queue, and the lock was won within the allowance.
     inside = books.readers()
     lock = folder_lock.try_exclusive(folder)
     arrivals = books.arrivals(closure)
     time_left = gate.closed_for(closure, arrivals, times.now())
-      else return :abandoned(arrivals, spoilers else inside)
+      else return :abandoned(none, arrivals, spoilers else inside)
     if take lock is some(won) { return :empty(won) }
 
     spoilers = inside

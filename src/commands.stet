@@ -120,12 +120,20 @@ pub fn check_runnable(words: Words) {
 
 // Runs maintenance as a tree of processes, which has the lock until all of them are gone. So no
 // part of it can overlap a reader, and no part can stay behind and keep the readers out.
-pub fn run_maintenance(words: Words, lock: folder_lock.Exclusive, attempt: Ticket) -> Ending {
-  sockets.receive_signals([:term, :hup, :int, :quit, :tstp], signals => {
+//
+// It's passed the requests to stop that arrive in `stops`.
+pub fn run_maintenance(
+  words: Words,
+  lock: folder_lock.Exclusive,
+  attempt: Ticket,
+  stops: sockets.SignalQueue,
+) -> Ending {
+  // Ctrl-Z is dropped, since readers would wait for as long as maintenance was suspended.
+  sockets.receive_signals([:tstp], _ => {
     child = start_tree(words, lock, attempt)
     Exec.defer_reaping(child, true)  // This lets us ask about leftovers after it has ended.
     loop {
-      (change, signal) = tasks.race(() => Exec.wait(child), () => signals.next())
+      (change, signal) = tasks.race(() => Exec.wait(child), () => stops.next())
       if change is :exited(_) | :killed(_) and Exec.killed_leftovers(child) {
         io.print_error("polite: maintenance left processes running, and they were stopped")
       }
@@ -141,8 +149,7 @@ pub fn run_maintenance(words: Words, lock: folder_lock.Exclusive, attempt: Ticke
         :closed | :malformed => panic("nothing else waits for the command")
       }
 
-      // Ctrl-Z is dropped, since readers would wait for as long as maintenance was suspended.
-      if signal is some(kind) and kind is not :tstp { signal_tree(child, kind) }
+      if signal is some(kind) { signal_tree(child, kind) }
     }
   })
 }

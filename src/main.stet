@@ -52,9 +52,17 @@ fn run(request: Polite) -> u8 {
     :init(folder, options) => init(folder.path(), options)
     :read(folder, command, options) =>
       return exit_code_for(reader.read(folder.path(), options.kind, command))
-    :maintain(folder, command, options) => {
-      ending = maintenance.maintain(folder.path(), command, options.patience) else return gave_up
-      return exit_code_for(ending)
+    :maintain(folder, command, options) => return match maintenance.maintain(
+      folder.path(),
+      command,
+      options.patience,
+    ) {
+      :ran(ending) => exit_code_for(ending)
+      :gave_up => gave_up
+      :stopped(signal) => {
+        Signals.exit_with_signal(signal)
+        signal.exit_code()
+      }
     }
     :status(folder) => status.print(folder.path())
     :keep(command) => return exit_code_for(commands.keep(command))

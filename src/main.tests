@@ -2,6 +2,7 @@
 import exec { Script }
 import sim
 import tasks
+import unix
 import server/scenarios { CommandResult, HostProcess, run_command, start_command }
 
 with scenarios
@@ -204,6 +205,42 @@ test "a dead administrator's gate opens at once, and its waiting is still charge
     next = start_command("maintain db --patience 600ms vacuum")
     scenarios.wait(700ms)
     expect next.stderr().contains("was cut short") and next.stderr().contains("(1.5s of")
+  })
+}
+
+test "an attempt that's told to stop says so, names its spoiler, and is charged just what it cost" {
+  with_folder(() => {
+    stop = each(unix.SignalKind.term, :int, :hup, :quit)
+    admin = start_doomed_attempt()
+    queued = start_command("read db -k peek peek")
+    scenarios.wait(99ms)
+    admin.signal(stop)
+    expect admin.wait_for_exit(5ms) == Int(stop.exit_code())
+    expect queued.wait_for_exit(11ms) == 0  // A reader looks at the gate every 10ms.
+    expect admin.stderr() == """
+      polite: attempt 1: closing the gate (2s of waiting to spend, expected to clear in 100ms)
+      polite: attempt 1: abandoned because of SIG{stop.name.upper_ascii()}, and 1 reader waited 100ms in all
+      polite: attempt 1: spoiled by report (pid 4000001, in for 300ms, first of its kind)
+
+      """
+
+    expect run_command("init db --window 1h").exit_code == 0
+    scenarios.wait(1m)
+    expect run_command("status db").stdout.contains(", 1.9s left")
+    next = run_command("maintain db --patience 0s peek")
+    expect next.exit_code == 0
+      and next.stderr.starts_with("polite: attempt 1: closing the gate (1.9s of")
+    expect not commands_run().has(["vacuum"])
+  })
+}
+
+test "an administrator who is told to stop between attempts does so at once" {
+  with_folder(() => {
+    admin = start_doomed_attempt()
+    scenarios.wait(each(2100ms, 10s))  // These are in its pause, and among its later looks.
+    admin.signal(:term)
+    expect admin.wait_for_exit(1ms) == 143
+    expect admin.stderr().count("closing the gate") == 1 and admin.stderr().count("abandoned") == 1
   })
 }
 

@@ -1,5 +1,6 @@
 // The administrator's command, which makes attempts until one works or its patience runs out.
-import tasks
+import sockets
+import unix
 import ./allowance { Policy }
 import ./attempt
 import ./commands
@@ -14,10 +15,11 @@ const first_backoff = 250ms
 const longest_backoff = 30s
 const reminder_interval = 30s
 
-type Outcome = ran(commands.Ending) | abandoned | put_off(Obstacle)
+pub type Outcome = ran(commands.Ending) | gave_up | stopped(unix.SignalKind)
 
-// Returns how the command ended, or none if there was no moment to run it.
-pub fn maintain(folder: Path, words: commands.Words, patience: Duration) -> commands.Ending? {
+type Try = attempted(attempt.Outcome) | put_off(Obstacle)
+
+pub fn maintain(folder: Path, words: commands.Words, patience: Duration) -> Outcome {
   claim commands.run_maintenance.calls.size <= 1
 
   commands.check_runnable(words)
@@ -25,16 +27,31 @@ pub fn maintain(folder: Path, words: commands.Words, patience: Duration) -> comm
   if books.live_closure() is some(closure) { commands.refuse_if_part_of(closure.ticket) }
   books.remove_gone_readers()
 
+  // These are caught throughout, so that an attempt that they end is still charged and reported.
+  sockets.receive_signals(
+    [:term, :hup, :int, :quit],
+    stops => keep_trying(folder, books, words, patience, stops),
+  )
+}
+
+fn keep_trying(
+  folder: Path,
+  books: Ledger,
+  words: commands.Words,
+  patience: Duration,
+  stops: sockets.SignalQueue,
+) -> Outcome {
   began = Clock.monotonic()
   var attempts = 0, backoff = first_backoff, remind_at = began
   loop {
     caution: Caution = if Clock.monotonic() - began < patience / 2 { :careful } else { :hurried }
-    outcome = try_once(attempts + 1, folder, books, caution, words)
+    tried = try_once(attempts + 1, folder, books, caution, words, stops)
     patience_left = patience - (Clock.monotonic() - began)
     var pause = look_interval
-    match outcome {
-      :ran(ending) => return ending
-      :abandoned => {
+    match tried {
+      :attempted(:ran(ending)) => return :ran(ending)
+      :attempted(:abandoned(some(signal))) => return :stopped(signal)
+      :attempted(:abandoned(none)) => {
         attempts += 1
         pause = backoff
         backoff = min(backoff * 2, longest_backoff)
@@ -46,12 +63,15 @@ pub fn maintain(folder: Path, words: commands.Words, patience: Duration) -> comm
       }
     }
 
+    if stops.next(wait: max(min(pause, patience_left), 0s)) is some(signal) {
+      return :stopped(signal)
+    }
+
     if patience_left <= 0s { break }
-    _ = tasks.sleep(min(pause, patience_left))
   }
 
   reports.gave_up(attempts)
-  none
+  :gave_up
 }
 
 // The turn is held from the reading of the charges until this attempt's own is added, so no two
@@ -62,8 +82,9 @@ fn try_once(
   books: Ledger,
   caution: Caution,
   words: commands.Words,
-) -> Outcome {
-  claim before attempt.run(_, _, _, _, plan, _) {
+  stops: sockets.SignalQueue,
+) -> Try {
+  claim before attempt.run(_, _, _, _, plan, _, _) {
     last moment.advise returned :attempt(advised) and advised == plan
   }
 
@@ -76,8 +97,7 @@ fn try_once(
   outlook = forecast.outlook(books.readers(), books.history(), times.now(), times.date())
   match moment.advise(policy, books.charges(), outlook, caution, times.now()) {
     :wait(obstacle) => :put_off(obstacle)
-    :attempt(plan) =>
-      :ran(attempt.run(number, folder, books, turn, plan, words) else return :abandoned)
+    :attempt(plan) => :attempted(attempt.run(number, folder, books, turn, plan, words, stops))
   }
 }
 

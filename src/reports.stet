@@ -1,5 +1,6 @@
 // The words that administrators read.
 import io
+import unix
 import ./allowance { Policy }
 import ./forecast { Habits }
 import ./gate
@@ -66,6 +67,7 @@ pub fn finished(number: Int, arrivals: [Micros], now: Micros) {
 pub fn abandoned(
   number: Int,
   closure: Closure,
+  stop: unix.SignalKind?,
   arrivals: [Micros],
   spoilers: [Reader],
   habits: Habits,
@@ -73,7 +75,9 @@ pub fn abandoned(
 ) {
   // The queue moved on when the gate opened, even if the administrator was frozen then.
   waited = min(gate.waited(arrivals, min(now, closure.reopens_by)), closure.allowance)
-  why = if waited == closure.allowance {
+  why: Text = if stop is some(signal) {
+    "of SIG{signal.name.upper_ascii()}"
+  } else if waited == closure.allowance {
     "its allowance is spent"
   } else {
     "the readers overstayed"

@@ -39,6 +39,25 @@ def a_killed_administrator_leaves_the_gate_open():
 
 
 @case
+def an_interrupted_attempt_is_reported_and_charged():
+    for stop in [signal.SIGINT, signal.SIGTERM]:
+        report, admin = close_gate_behind_report("1h")
+        queued = peek()
+        until(lambda: queue_size() == 1)
+        admin.send_signal(stop)
+        _, messages = finish(admin, -stop)
+        assert f"abandoned because of {stop.name}, and 1 reader waited" in messages
+        assert f"spoiled by report (pid {report.pid}," in messages
+        finish(queued)
+        let_go("report")
+        finish(report)
+        assert not has_begun("job") and os.listdir("db/.polite/gate") == []
+        assert "was cut short" not in run("maintain", "db", "--", "true")[1]
+        os.remove("report.in")
+        os.remove("report.go")
+
+
+@case
 def a_frozen_administrator_holds_nobody_past_the_allowance():
     report, admin = close_gate_behind_report("5s")
     admin.send_signal(signal.SIGSTOP)
