@@ -43,19 +43,44 @@ pub fn run(
       and reports.abandoned called
   }
 
+  // However it ends, an attempt that was announced has an outcome after that.
+  claim after reports.closing(_, _) returned _ {
+    reports.abandoned called
+      or reports.finished called
+      or reports.finished_uncharged called
+      or reports.failed called
+  }
+
   // Maintenance only starts if the allowance was unspent at the last look.
   claim before commands.run_maintenance(_, _, _, _) { last gate.closed_for returned some(_) }
 
-  reports.closing(number, plan)
   held = books.take_ticket()
-  closed_at = times.now()
+  reports.closing(number, plan)
   closure = Closure {
     ticket: held.ticket,
     pid: Process.pid(),
     allowance: plan.allowance,
-    reopens_by: closed_at + plan.limit,
+    reopens_by: times.now() + plan.limit,
   }
 
+  carry_out(number, folder, books, turn, closure, words, stops) catch e {
+    // If this fails too, the next administrator charges the attempt as a dead one.
+    _ = reopen(books, turn, closure) catch _ { [] }
+    reports.failed(number)
+    fail e
+  }
+}
+
+fn carry_out(
+  number: Int,
+  folder: Path,
+  books: Ledger,
+  turn: Turn,
+  closure: Closure,
+  words: commands.Words,
+  stops: sockets.SignalQueue,
+) -> Outcome {
+  closed_at = times.now()
   books.close_gate(turn, closure)
   match take drain(folder, books, closure, stops) {
     :abandoned(signal, arrivals, spoilers) => {
@@ -71,7 +96,7 @@ pub fn run(
 
       // The command has run, so its exit code matters more than our records.
       arrivals = reopen(books, turn, closure) catch e {
-        reports.say("the gate is open, but the attempt couldn't be charged yet: {e}")
+        reports.finished_uncharged(number, e)
         return :ran(ending)
       }
 

@@ -234,6 +234,48 @@ test "an attempt that's told to stop says so, names its spoiler, and is charged 
   })
 }
 
+test "an attempt whose command won't start is reported, and charged just what it cost" {
+  with_folder(() => {
+    Exec.register("lookup", Script { steps: [:sleep(402ms)] })
+    _ = start_command("read db -k lookup lookup")
+    scenarios.wait(100ms)
+    admin = start_command("maintain db vacuum")
+    scenarios.wait(205ms)
+    Exec.register_once("vacuum", Script { runnable: false })
+    expect time_readers(1) <= 110
+    expect admin.exit_code() == 126
+    expect admin.stderr().lines()[2] == "polite: attempt 1: abandoned because of an error"
+
+    scenarios.wait(10s)
+    next = run_command("maintain db --patience 0s peek")
+    expect next.stderr.starts_with("polite: attempt 1: closing the gate (1.9s of")
+  })
+}
+
+test "whatever the disk does, an attempt that's announced has an outcome" {
+  set_time_limit(120s)
+  with_folder(() => {
+    expect run_command("init db --allowance 20ms").exit_code == 0
+    if each(false, true) { _ = start_command("read db -k report report") }
+    scenarios.wait(5ms)
+    admin = simulate(only: [:error], () => {
+      started = start_command("maintain db --patience 0s peek")
+      scenarios.wait(1ms)
+      _ = run_command("read db -k peek peek")
+      expect started.wait_for_exit(1m) is not none
+      started
+    })
+
+    report = admin.stderr()
+    outcomes = report.count("abandoned because") + report.count("maintenance is over")
+    if Stderr.write never returned :failed(_) {  // Otherwise one of the lines was lost.
+      expect outcomes == report.count("closing the gate")
+    }
+
+    expect time_readers(1) < 10
+  })
+}
+
 test "an administrator who is told to stop between attempts does so at once" {
   with_folder(() => {
     admin = start_doomed_attempt()

@@ -64,6 +64,13 @@ pub fn finished(number: Int, arrivals: [Micros], now: Micros) {
   )
 }
 
+pub fn finished_uncharged(number: Int, why: io.Error) {
+  say("attempt {number}: maintenance is over, but couldn't be charged yet: {why}")
+}
+
+// The reason comes next, as the program's last line.
+pub fn failed(number: Int) { say("attempt {number}: abandoned because of an error") }
+
 pub fn abandoned(
   number: Int,
   closure: Closure,
