@@ -372,6 +372,24 @@ test "status shows an attempt while it's alive, and its cost afterward" {
   })
 }
 
+test "status counts a dead attempt as the next administrator will" {
+  with_folder(() => {
+    (dead_for, left) = each((500ms, "1.4s"), (1s, "900ms"), (2s, "0s"))
+    admin = start_doomed_attempt()
+    _ = start_command("read db -k peek peek")
+    scenarios.wait(100ms)
+    admin.signal(:kill)
+    scenarios.wait(dead_for)
+
+    before = run_command("status db").stdout
+    expect before.contains(", {left} left")
+      and before.contains("attempt: pid 4000004 was cut short")
+    expect run_command("maintain db --patience 0s vacuum").stderr.contains("was cut short")
+    after = run_command("status db").stdout
+    expect after.contains(", {left} left") and not after.contains("attempt:")
+  })
+}
+
 // The programs `stay MS` and `work MS` tell this when they're in the folder.
 port Room {
   enter(is_maintenance: Bool)

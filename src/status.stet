@@ -1,5 +1,6 @@
 // Says what's going on in a folder, and changes nothing.
 import ./forecast { Habits }
+import ./gate
 import ./ledger { Ledger }
 import ./reports
 import ./times
@@ -7,11 +8,30 @@ import ./times
 pub fn print(folder: Path) {
   books = Ledger.open(folder)
   policy = books.policy()
-  unspent = policy.unspent(books.charges(), times.now())
+  closures = books.closures()
+  live = books.live_closure()
+
+  // A dead attempt counts as it would if an administrator found it now. One that has only just
+  // ended is among the charges instead, so those are read last.
+  var charges = books.charges()
+  dead = closures.filter(
+    closure => live != closure and not charges.any(charge => charge.ticket == closure.ticket)
+  )
+  for closure in dead {
+    charges.push(gate.charge(closure, books.arrivals(closure), times.now()))
+  }
+
+  unspent = policy.unspent(charges, times.now())
   Console.print(
     "allowance: {reports.describe_policy(policy)}, {times.show(unspent)} left by past attempts"
   )
-  if books.live_closure() is some(closure) {
+  for closure in dead {
+    Console.print(
+      "attempt: pid {closure.pid} was cut short, and its queue counts as waiting until maintain next runs"
+    )
+  }
+
+  if live is some(closure) {
     Console.print(
       "attempt: {reports.describe_attempt(closure, books.arrivals(closure), times.now())}"
     )
