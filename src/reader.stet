@@ -18,6 +18,16 @@ const lock_poll_interval: Micros = 50_000
 type Presence { reader: Reader, held: ledger.Held, descriptor: net.Conn }
 
 pub fn read(folder: Path, kind: Kind, words: commands.Words) -> commands.Ending {
+  // A reader only goes around the gate if the records can't be used.
+  claim before commands.run_reader(_, _, _) {
+    enter returned _ or Ledger.open failed _ or enter failed _
+  }
+
+  claim never uses folder_lock.try_shared except [enter]
+  claim before folder_lock.wait_for_shared(_) {
+    Ledger.open failed _ or enter failed _ or sign_in failed _
+  }
+
   books = Ledger.open(folder) catch e { return read_unrecorded(folder, words, e) }
   lock = enter(folder, books) catch io.Error(e) { return read_unrecorded(folder, words, e) }
   presence = sign_in(books, kind) catch e { return read_unrecorded(folder, words, e) }
@@ -36,11 +46,83 @@ fn read_unrecorded(folder: Path, words: commands.Words, why: io.Error) -> comman
 
 fn warn(why: io.Error) { io.print_error("polite: this reader isn't recorded: {why}") }
 
+// These say what `enter` has seen and done so far.
+spec fn has_seen_open(attempt: Ticket) -> Bool {
+  any gate.closed_for(closure, _, _) returned none { closure.ticket == attempt }
+}
+
+spec fn has_joined(attempt: Ticket) -> Bool {
+  any Ledger.join_queue(_, closure) returned _ { closure.ticket == attempt }
+}
+
+spec fn has_just_found_gate_closed() -> Bool {
+  last gate.closed_for returned some(_)
+    and after Ledger.live_closure(_) returned _ { gate.closed_for called }
+}
+
+spec fn has_just_found_lock_taken() -> Bool {
+  folder_lock.try_shared returned none
+    and after Ledger.live_closure(_) returned _ { folder_lock.try_shared called }
+}
+
 // Waits at the gate while it's closed, and then for any maintenance that's running. Either wait
 // puts the reader in the attempt's queue, so that the allowance is charged for it.
 fn enter(folder: Path, books: Ledger) -> folder_lock.Shared {
+  // It stays behind a closed gate: it only tries the lock if there's no attempt, or that attempt's
+  // gate has opened.
+  claim before folder_lock.try_shared(_) {
+    last Ledger.live_closure returned found
+      and if found is some(attempt) { has_seen_open(attempt.ticket) }
+      and after times.sleep(_) returned _ { Ledger.live_closure called }
+  }
+
+  // It judges the gate by the live attempt's own queue and the time, both read afresh.
+  claim before gate.closed_for(closure, arrivals, now) {
+    last Ledger.live_closure returned some(attempt)
+      and attempt == closure
+      and last Ledger.arrivals(_, asked) returned queue
+      and asked == closure
+      and queue == arrivals
+      and last times.now returned time
+      and time == now
+      and after Ledger.live_closure(_) returned _ { Ledger.arrivals called and times.now called }
+  }
+
+  // It's in an attempt's queue before it waits for that attempt at all.
+  claim before times.sleep(_) {
+    last Ledger.live_closure returned found
+      and if found is some(attempt) { has_joined(attempt.ticket) }
+  }
+
+  // It's only counted if it's held back, and not again at each look.
+  claim before Ledger.join_queue(_, closure) {
+    (has_just_found_gate_closed() or has_just_found_lock_taken())
+      and not (last Ledger.join_queue(_, joined) returned _ and joined.ticket == closure.ticket)
+  }
+
+  // It passes an open gate. It only sleeps while the gate is sure to be closed, or if the lock is
+  // taken, and then looks again within 50ms.
+  claim before times.sleep(time) {
+    time <= 50_000
+      and (has_just_found_lock_taken()
+        or has_just_found_gate_closed()
+          and last gate.closed_for returned some(left)
+          and time <= left)
+  }
+
+  claim before Ledger.live_closure(_) {
+    folder_lock.try_shared never returned some(_)
+      and (Ledger.live_closure never called
+        or has_just_found_gate_closed()
+        or has_just_found_lock_taken())
+  }
+
   var queued_for: Ticket? = none, passed: Ticket? = none
   loop {
+    invariant if passed is some(ticket) { has_seen_open(ticket) }
+    invariant if queued_for is some(ticket) { has_joined(ticket) }
+    invariant if last Ledger.join_queue(_, joined) returned _ { queued_for == joined.ticket }
+
     closure = books.live_closure()
     if closure is some(attempt) and passed != attempt.ticket {
       commands.refuse_if_part_of(attempt.ticket)
