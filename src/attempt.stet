@@ -22,6 +22,11 @@ type Drained =
   | empty(folder_lock.Exclusive)
   | abandoned(signal: unix.SignalKind?, arrivals: List<Micros>, spoilers: List<Reader>)
 
+spec fn has_closed(closure: Closure) -> Bool {
+  any Ledger.close_gate(_, _, closed) returned _ { closed == closure }
+    or any Ledger.close_gate(_, _, closed) failed _ { closed == closure }
+}
+
 // The gate is open afterward even if this fails, since that drops the attempt's ticket.
 pub fn run(
   number: Int,
@@ -35,6 +40,12 @@ pub fn run(
   claim before Ledger.close_gate(_, _, closure) {
     closure.allowance == plan.allowance and reports.closing called
   }
+
+  // It's this attempt's own closure that's judged, and opened and charged.
+  claim Ledger.close_gate.calls.size <= 1
+  claim before gate.closed_for(closure, _, _) { has_closed(closure) }
+  claim before reopen(_, _, closure) { has_closed(closure) }
+  claim reopen called or not Ledger.close_gate called
 
   // An abandoned attempt runs nothing, opens the gate, and is reported.
   claim if succeeds and result is :abandoned(_) {
@@ -51,8 +62,11 @@ pub fn run(
       or reports.failed called
   }
 
-  // Maintenance only starts if the allowance was unspent at the last look.
-  claim before commands.run_maintenance(_, _, _, _) { last gate.closed_for returned some(_) }
+  // Maintenance only starts if the allowance was still unspent after the lock was won.
+  claim before commands.run_maintenance(_, _, _, _) {
+    last gate.closed_for returned some(_)
+      and after folder_lock.try_exclusive(_) returned _ { gate.closed_for called }
+  }
 
   held = books.take_ticket()
   reports.closing(number, plan)
@@ -107,6 +121,22 @@ fn carry_out(
 }
 
 fn drain(folder: Path, books: Ledger, closure: Closure, stops: sockets.SignalQueue) -> Drained {
+  // The gate is judged by this attempt's queue and the time, both read since the lock was tried.
+  claim before gate.closed_for(_, arrivals, now) {
+    last Ledger.arrivals(_, asked) returned queue
+      and asked == closure
+      and queue == arrivals
+      and last times.now returned time
+      and time == now
+      and after folder_lock.try_exclusive(_) returned _ {
+        Ledger.arrivals called and times.now called
+      }
+  }
+
+  // It doesn't sleep past the gate's opening, or give up before that unless it's told to.
+  claim before times.sleep(time) { last gate.closed_for returned some(left) and time <= left }
+  claim if succeeds and result is :abandoned(none, _, _) { last gate.closed_for returned none }
+
   var spoilers: List<Reader>? = none
   loop {
     if stops.next(wait: 0s) is some(signal) {
@@ -129,6 +159,18 @@ fn drain(folder: Path, books: Ledger, closure: Closure, stops: sockets.SignalQue
 
 // Opens the gate, and charges the allowance for the whole queue. Returns when its readers arrived.
 pub fn reopen(books: Ledger, turn: Turn, closure: Closure) -> List<Micros> {
+  claim if succeeds { Ledger.open_gate returned _ }
+  claim before Ledger.open_gate(_, _, opened, charge) {
+    opened == closure
+      and charge.ticket == closure.ticket
+      and last Ledger.arrivals(_, asked) returned queue
+      and asked == closure
+      and last times.now returned now
+      and charge.ended == now
+      and charge.cost == min(gate.total_wait(queue, now), 1 << 53)
+      and after Ledger.arrivals(_, _) returned _ { times.now called }
+  }
+
   arrivals = books.arrivals(closure)
   books.open_gate(turn, closure, gate.charge(closure, arrivals, times.now()))
   arrivals

@@ -125,6 +125,14 @@ pub fn Ledger.closures(self) -> List<Closure> { @list(:gate, Closure.parse) }
 
 // The attempt that's under way. A record whose administrator is dead holds nobody back.
 pub fn Ledger.live_closure(self) -> Closure? {
+  claim if succeeds {
+    last Ledger.closures returned listed and match result {
+      some(live) =>
+        listed.has(live) and last Ledger.is_held(_, asked) returned true and asked == live.ticket
+      none => every closure in listed { Ledger.is_held(_, closure.ticket) returned false }
+    }
+  }
+
   for closure in @closures() {
     if @is_held(closure.ticket) { return closure }
   }
@@ -148,6 +156,11 @@ pub fn Ledger.join_queue(self, closure: Closure) {
 
 // When each reader joined this attempt's queue.
 pub fn Ledger.arrivals(self, closure: Closure) -> List<Micros> {
+  claim if succeeds {
+    last Ledger.list<Arrival> returned queue
+      and result == queue.filter(each => each.attempt == closure.ticket).map(each => each.at)
+  }
+
   @list(:queue, Arrival.parse).filter(each => each.attempt == closure.ticket).map(each => each.at)
 }
 

@@ -3,6 +3,7 @@ import io
 import sockets
 import system
 import ./allowance
+import ./attempt
 import ./commands
 import ./ledger { Ledger }
 import ./maintenance
@@ -10,6 +11,14 @@ import ./reader
 import ./records
 import ./reports
 import ./status
+
+// The rules on the gate and the charges are claims of these functions, so nothing goes around them.
+claim never uses Ledger.close_gate except [attempt.run]
+claim never uses Ledger.open_gate except [attempt.reopen]
+claim never uses Ledger.remove_charge except [maintenance.settle]
+claim never uses attempt.run except [maintenance.try_once]
+claim never uses commands.run_maintenance except [attempt.run]
+claim never uses commands.run_reader except [reader.read]
 
 // Shares a folder between readers and maintenance, without letting a long queue form.
 type Polite =

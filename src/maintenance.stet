@@ -22,6 +22,9 @@ type Try = attempted(attempt.Outcome) | put_off(Obstacle)
 pub fn maintain(folder: Path, words: commands.Words, patience: Duration) -> Outcome {
   claim commands.run_maintenance.calls.size <= 1
 
+  // No other process is given an attempt's ticket, so its gate opens when this one dies.
+  claim never uses ledger.Held.lend
+
   commands.check_runnable(words)
   books = Ledger.open(folder)
   if books.live_closure() is some(closure) { commands.refuse_if_part_of(closure.ticket) }
@@ -89,6 +92,23 @@ fn try_once(
   }
 
   claim before Ledger.charges(_) { Ledger.try_turn returned some(_) }
+  claim Ledger.try_turn.calls.size <= 1
+
+  // The plan is made from the folder's policy, and from all the charges as they stand once any dead
+  // attempt's has been added.
+  claim before moment.advise(policy, charges, _, _, now) {
+    settle returned _
+      and after settle(_, _, _) returned _ { Ledger.charges called }
+      and last Ledger.charges returned listed
+      and listed == charges
+      and last Ledger.policy returned saved
+      and saved == policy
+      and after Ledger.charges(_) returned _ { times.now called }
+      and last times.now returned time
+      and time == now
+  }
+
+  claim before settle(_, _, policy) { last Ledger.policy returned saved and saved == policy }
 
   turn = books.try_turn() else return :put_off(:other_administrator)
   policy = books.policy()
@@ -104,6 +124,21 @@ fn try_once(
 // An attempt keeps the turn until it's over, so any closure that's found now was left by the dead.
 // Its gate opened at that death, but nobody knows when that was, so it's charged up to now.
 fn settle(books: Ledger, turn: Turn, policy: Policy) {
+  // Every one is charged and reported.
+  claim if succeeds {
+    last Ledger.closures returned dead and every closure in dead {
+      any attempt.reopen(_, _, charged) returned _ { charged == closure }
+        and any reports.found_dead(reported) returned _ { reported == closure }
+    }
+  }
+
+  // No charge is forgotten while it still counts.
+  claim before Ledger.remove_charge(_, _, charge) {
+    last times.now returned now
+      and not (0 <= now - charge.ended < policy.window_ms * 1000)
+      and after Ledger.charges(_) returned _ { times.now called }
+  }
+
   for closure in books.closures() {
     _ = attempt.reopen(books, turn, closure)
     reports.found_dead(closure)
