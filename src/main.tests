@@ -112,6 +112,23 @@ test "a reader runs even if it can't be recorded" {
   })
 }
 
+test "a reader who can't be recorded still keeps apart from maintenance" {
+  with_folder(() => {
+    admin = start_command("maintain db vacuum")
+    scenarios.wait(1s)
+    scenarios.remove_file("db/.polite/tickets")
+    _ = start_command("read db -k report report")
+    scenarios.wait(1900ms)
+    expect commands_run() == [["vacuum"]]
+    expect admin.wait_for_exit(1s) == 0
+
+    scenarios.wait(1s)
+    expect run_command("init db").exit_code == 0
+    expect run_command("maintain db --patience 0s peek").exit_code == 75
+    expect commands_run() == [["vacuum"], ["report"]]
+  })
+}
+
 test "a reader runs even if its keeper can't, as on a machine with no /proc" {
   with_folder(() => {
     Exec.register_once(keeper, Script { runnable: false })
@@ -189,6 +206,45 @@ test "an attempt is abandoned when its queue has spent the allowance, and names 
       polite: attempt 1: spoiled by report (pid 4000001, in for 700ms, first of its kind)
 
       """
+  })
+}
+
+test "the spoilers are all the readers who stayed, and none who left or queued" {
+  with_folder(() => {
+    Exec.register("lookup", Script { steps: [:sleep(400ms)] })
+    _ = start_command("read db -k export report")
+    _ = start_command("read db -k lookup lookup")
+    scenarios.wait(1ms)
+    admin = start_doomed_attempt()
+    _ = start_command("read db -k late report")
+    scenarios.wait(2100ms)
+    spoilers = admin.stderr().lines().filter_map(line => line.cut_text("spoiled by ").1?.cut(' ').0)
+    expect spoilers == ["export", "report"]
+  })
+}
+
+test "an attempt isn't charged for a reader who queued just as the one before it ended" {
+  with_folder(() => {
+    scenarios.write_file("db/.polite/queue/1,1,0", "")
+    admin = start_doomed_attempt()
+    expect 2000 <= time_readers(1) <= 2010
+    scenarios.wait(10ms)
+    expect admin.stderr().contains("1 reader waited 2s")
+  })
+}
+
+test "readers who wait for maintenance itself are charged, even once the gate's time is up" {
+  with_folder(() => {
+    Exec.register("rebuild", Script { steps: [:sleep(10s)] })
+    admin = start_command("maintain db rebuild")
+    scenarios.wait(7s)
+    expect 3000 <= time_readers(2) <= 3050
+    expect admin.stderr().ends_with("maintenance is over, and 2 readers waited 6s in all\n")
+
+    scenarios.wait(29s)
+    expect run_command("maintain db --patience 0s peek").exit_code == 75
+    scenarios.wait(1s)
+    expect run_command("maintain db --patience 0s peek").exit_code == 0
   })
 }
 
@@ -345,12 +401,16 @@ test "readers who always overlap are drained, at a cost within the allowance" {
   })
 }
 
+fn start_unrecorded_report() {
+  _ = start_command("read db -k report report")
+  scenarios.wait(1s)
+  scenarios.main_host()
+    .edit_disk(disk => disk.files.retain((path, _) => not path.contains("readers/")))
+}
+
 test "attempts that an unrecorded holder spoils come less and less often" {
   with_folder(() => {
-    _ = start_command("read db -k report report")
-    scenarios.wait(1s)
-    scenarios.main_host()
-      .edit_disk(disk => disk.files.retain((path, _) => not path.contains("readers/")))
+    start_unrecorded_report()
     result = run_command("maintain db --patience 30s vacuum")
     expect result.exit_code == 75
     expect result.stderr.count("spoiled by no recorded reader") == 8
@@ -470,6 +530,47 @@ test "however readers and three administrators interleave, they wait one allowan
   })
 }
 
+type Fate = left_alone | told_to_stop | killed
+
+// Each of these comes `after` milliseconds, and meets its fate `lasts` milliseconds later.
+data Administrator { after: u8, lasts: u8, fate: Fate }
+
+test "administrators who are stopped or killed leave the next no more than the rest of the allowance" (
+  visitors_after: [u8; 8],
+  admins: [Administrator; 4],
+) {
+  with_folder(() => {
+    expect run_command("init db --allowance 200ms --window 1h").exit_code == 0
+    start_unrecorded_report()  // It puts nobody off, and spoils every attempt.
+    (waits, _) = tasks.all(
+      () => tasks.map(visitors_after, after => {
+        _ = tasks.sleep(1ms * after * 4)
+        time_readers(1)
+      }),
+      () => tasks.map(admins, admin => {
+        _ = tasks.sleep(1ms * admin.after * 4)
+        process = start_command("maintain db --patience 1s vacuum")
+        _ = tasks.sleep(1ms * admin.lasts)
+        match admin.fate {
+          :left_alone => {}
+          :told_to_stop => process.signal(:term)
+          :killed => process.signal(:kill)
+        }
+
+        expect process.wait_for_exit(3s) is not none
+        report = process.stderr()
+        if admin.fate is not :killed {
+          expect report.count("closing the gate") == report.count("abandoned because")
+        }
+      }),
+    )
+
+    // A reader can take 10ms to notice that the gate has opened.
+    expect waits.sum() <= 200 + 10 * waits.count(wait => wait > 0)
+    expect not commands_run().has(["vacuum"])
+  })
+}
+
 test "in any order, and whatever the disk does, maintenance is alone and readers get in" {
   set_time_limit(120s)
   with_watched_folder(() => {
@@ -516,6 +617,29 @@ test "wherever an administrator is frozen, a reader waits no longer than the all
 
     expect waited is some(ms) and ms <= 2000
     if operation == 60 { expect waited == 2000 }  // So these reach as far as the closed gate.
+  })
+}
+
+test "wherever an administrator is told to stop, its attempt is reported and left settled" {
+  with_folder(() => {
+    if each(false, true) { _ = start_command("read db -k report report") }
+    scenarios.wait(100ms)
+    operation = each(1..=80)
+    admin = start_command("maintain db vacuum")
+    (_, told) = sim.pause_at_file_operation(
+      operation,
+      10s,
+      () => admin.wait_for_exit(1s),
+      _ => admin.signal(:term),
+    )
+
+    if told is none { admin.signal(:term) }  // Its command is running by now.
+    expect admin.wait_for_exit(5ms) == 143
+    report = admin.stderr()
+    outcomes = report.count("abandoned because") + report.count("maintenance is over")
+    expect outcomes == report.count("closing the gate")
+    if operation == 80 { expect report.contains("closing the gate") }
+    expect not run_command("status db").stdout.contains("attempt:")
   })
 }
 
