@@ -88,6 +88,23 @@ def a_long_queue_gets_in_after_maintenance():
 
 
 @case
+def a_wrapper_that_is_killed_as_it_starts_leaves_no_reader_unprotected():
+    # Each command checks that the folder is still locked once its wrapper is gone.
+    check = CLOSE_LENT + "read; flock --nonblock db echo unprotected; echo ran"
+    for step in range(1000):
+        reader = start("read", "db", "-k", "lookup", "--", "bash", "-c", check, stdin=subprocess.PIPE)
+        time.sleep(0.0002 * step)
+        reader.kill()
+        reader.wait()
+        output, _ = reader.communicate("\n", timeout=60)
+        assert output in ["", "ran\n"], output
+        until(lambda: not is_locked())
+        if output and step >= 60:
+            return
+    assert False, "no command ever started"
+
+
+@case
 def nobody_overlaps_maintenance_while_wrappers_are_killed():
     run("init", "db", "--allowance", "1m", "--window", "100ms")
     read = "echo +r >> log; sleep 0.03; echo -r >> log"
@@ -95,9 +112,10 @@ def nobody_overlaps_maintenance_while_wrappers_are_killed():
     dice = random.Random(1)
     running, killed = [], set()
     for step in range(150):
+        opening = dice.choice(["", CLOSE_LENT])
         if step % 10 == 0:
-            running.append(start("maintain", "db", "--", "sh", "-c", work))
-        running.append(start("read", "db", "-k", "lookup", "--", "sh", "-c", read))
+            running.append(start("maintain", "db", "--", "bash", "-c", opening + work))
+        running.append(start("read", "db", "-k", "lookup", "--", "bash", "-c", opening + read))
         time.sleep(0.015)
         if dice.random() < 0.2:
             victim = dice.choice(running[-3:])

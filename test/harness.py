@@ -4,6 +4,8 @@ The scripts wait for things to happen rather than for a set time, so a slow mach
 """
 import fcntl
 import os
+import pty
+import signal
 import subprocess
 import time
 
@@ -14,9 +16,24 @@ PROGRAM = os.environ["PROGRAM"]
 STAY = 'echo $$ > "$0.new"; mv "$0.new" "$0.in"; for i in $(seq 3000); do [ -e "$0.go" ] && break; sleep 0.02; done'
 
 
+# Goes before a bash script, to have it begin as ssh and sudo do.
+CLOSE_LENT = "exec 100<&- 101<&-; "
+
+
 def start(*words, **options):
     pipes = dict(stdin=subprocess.DEVNULL, stdout=subprocess.PIPE, stderr=subprocess.PIPE, text=True)
     return subprocess.Popen([PROGRAM, *words], **(pipes | options))
+
+
+def start_at_terminal(*words):
+    keyboard, terminal = pty.openpty()
+    name = os.ttyname(terminal)
+
+    def take_terminal():
+        os.close(os.open(name, os.O_RDWR))
+        signal.signal(signal.SIGINT, signal.SIG_DFL)
+
+    return keyboard, start(*words, stdin=terminal, start_new_session=True, preexec_fn=take_terminal)
 
 
 def finish(process, code=0):

@@ -1,6 +1,5 @@
 #!/usr/bin/env python3
 """The lock lasts exactly as long as the processes of a maintenance command, however they end."""
-import pty
 import signal
 from harness import *
 
@@ -13,13 +12,6 @@ def is_running(pid):
         return False
 
 
-def start_at_terminal(*words):
-    keyboard, terminal = pty.openpty()
-    name = os.ttyname(terminal)
-    return keyboard, start(*words, stdin=terminal, start_new_session=True,
-                           preexec_fn=lambda: os.close(os.open(name, os.O_RDWR)))
-
-
 @case
 def streams_and_exit_code_pass_through():
     admin = start("maintain", "db", "--", "sh", "-c", "cat; exit 7", stdin=subprocess.PIPE)
@@ -30,6 +22,15 @@ def streams_and_exit_code_pass_through():
 @case
 def a_killed_command_frees_the_folder_only_after_its_processes_are_gone():
     admin = start("maintain", "db", "--", "sh", "-c", "trap '' TERM; sh -c \"$0\" job & wait", STAY)
+    job = await_begun("job")
+    admin.kill()
+    until(lambda: not is_locked())
+    assert not is_running(job)
+
+
+@case
+def so_does_one_that_closes_its_descriptors():
+    admin = start("maintain", "db", "--", "bash", "-c", CLOSE_LENT + "trap '' TERM; " + STAY, "job")
     job = await_begun("job")
     admin.kill()
     until(lambda: not is_locked())

@@ -1,7 +1,6 @@
 #!/usr/bin/env python3
 """The wrapper leaves a reader's command as it would be without it, but holds the lock for it."""
 import signal
-import sys
 from harness import *
 
 
@@ -48,6 +47,19 @@ def a_supervisors_interrupt_reaches_the_command():
 
 
 @case
+def a_reader_can_use_the_terminal_and_gets_ctrl_c_once():
+    script = 'trap "echo interrupted" INT; read line; echo "$line"; ' + STAY
+    keyboard, reader = start_at_terminal("read", "db", "-k", "report", "--", "sh", "-c", script, "report")
+    os.write(keyboard, b"typed\n")
+    await_begun("report")
+    os.write(keyboard, b"\x03")
+    assert [reader.stdout.readline(), reader.stdout.readline()] == ["typed\n", "interrupted\n"]
+    let_go("report")
+    assert reader.stdout.read() == ""
+    finish(reader)
+
+
+@case
 def the_lock_and_the_record_outlast_a_killed_wrapper():
     reader = start("read", "db", "-k", "report", *staying("report"))
     await_begun("report")
@@ -61,9 +73,7 @@ def the_lock_and_the_record_outlast_a_killed_wrapper():
 
 
 def start_reader_that_closes_its_descriptors():
-    """Returns the wrapper of a report that begins as ssh and sudo do."""
-    script = "import os, sys; os.closerange(3, 1024); os.execvp('sh', sys.argv[1:])"
-    return start("read", "db", "-k", "report", "--", sys.executable, "-c", script, *staying("report")[1:])
+    return start("read", "db", "-k", "report", "--", "bash", "-c", CLOSE_LENT + STAY, "report")
 
 
 def check_protected_until_it_ends(reader):
