@@ -43,21 +43,25 @@ pub fn run_reader(words: Words, lock: folder_lock.Shared, ticket: net.ConnId?) -
 
   _ = Exec.adopt_orphans()  // This needs /proc, as the keeper does, whose failure is reported.
   sockets.receive_signals(reader_signals, signals => {
+    var unsent = List<unix.SignalKind>()
     keeper = start_in_our_place(keeper_words + words, lent) catch e {
       io.print_error("polite: this reader has no keeper: can't run {e.program}: {e.reason}")
-      return watch(start_in_our_place(words, lent), signals)
+      return watch(start_in_our_place(words, lent), signals, edit unsent)
     }
 
     // The keeper turns its command's signal into an exit code, except for SIGINT.
-    ending = watch(keeper, signals)
-    if ending is :killed(kind) and kind is not :int { watch_orphans(signals) }
+    ending = watch(keeper, signals, edit unsent)
+    if ending is :killed(kind) and kind is not :int { watch_orphans(signals, edit unsent) }
     ending
   })
 }
 
 // The keeper's whole job. It has inherited the descriptors, and the command inherits them in turn.
 pub fn keep(words: Words) -> Ending {
-  sockets.receive_signals(reader_signals, signals => watch(start_in_our_place(words, []), signals))
+  sockets.receive_signals(reader_signals, signals => {
+    var unsent = List<unix.SignalKind>()
+    watch(start_in_our_place(words, []), signals, edit unsent)
+  })
 }
 
 fn start_in_our_place(words: Words, lent: List<net.ConnId>) -> exec.ChildId {
@@ -80,31 +84,39 @@ fn start_in_our_place(words: Words, lent: List<net.ConnId>) -> exec.ChildId {
   }
 }
 
-// Passes signals on to a child until it ends.
-fn watch(child: exec.ChildId, signals: sockets.SignalQueue) -> Ending {
+// Passes signals on to a child until it ends. Any that come too late for it are left in `unsent`.
+fn watch(
+  child: exec.ChildId,
+  signals: sockets.SignalQueue,
+  edit unsent: List<unix.SignalKind>,
+) -> Ending {
   loop {
+    while not unsent.is_empty() and not Exec.has_ended(child) {
+      _ = Exec.signal(child, unsent.remove(0), false)
+    }
+
     (ended, signal) = tasks.race(() => exec.wait_for_end(child), () => signals.next())
+    match signal {
+      some(:chld) => while Exec.reap() is :exited(_, _) | :killed(_, _) {}  // Orphans have ended.
+      some(kind) if not is_from_keyboard(kind) => unsent.push(kind)
+      else => {}
+    }
+
     match ended {
       :exited(code) => return :exited(u8(code))
       :killed(number) => return killed_by(number)
       :gone => panic("nothing else waits for the command")
       :timed_out => {}
     }
-
-    match signal {
-      some(:chld) => while Exec.reap() is :exited(_, _) | :killed(_, _) {}  // Orphans have ended.
-      some(kind) if not is_from_keyboard(kind) => _ = Exec.signal(child, kind, false)
-      else => {}
-    }
   }
 }
 
 // A killed keeper's command passes to us. We can't tell it from the other processes that it has
-// left behind, so we wait for all of them.
-fn watch_orphans(signals: sockets.SignalQueue) {
+// left behind, so we wait for all of them, one at a time.
+fn watch_orphans(signals: sockets.SignalQueue, edit unsent: List<unix.SignalKind>) {
   while Exec.adopted() is :ok(orphans) and orphans.first() is some(pid) {
     :ok(orphan) = Exec.take_adopted(pid) else continue  // It has just ended.
-    _ = watch(orphan.into_id(), signals)
+    _ = watch(orphan.into_id(), signals, edit unsent)
   }
 }
 

@@ -1,5 +1,6 @@
 #!/usr/bin/env python3
 """The wrapper leaves a reader's command as it would be without it, but holds the lock for it."""
+import select
 import signal
 from harness import *
 
@@ -100,8 +101,10 @@ def parent_of(pid):
 
 def kill_keeper(reader):
     command = await_begun("report")
-    os.kill(parent_of(command), signal.SIGKILL)
-    until(lambda: parent_of(command) == reader.pid)
+    keeper = parent_of(command)
+    handle = os.pidfd_open(keeper)
+    os.kill(keeper, signal.SIGKILL)
+    assert select.select([handle], [], [], 30)[0] and parent_of(command) == reader.pid
 
 
 @case
@@ -117,6 +120,20 @@ def a_request_to_stop_reaches_a_command_whose_keeper_was_killed():
     reader = start_reader_that_closes_its_descriptors()
     kill_keeper(reader)
     reader.terminate()
+    until(lambda: not is_locked())
+    finish(reader, 128 + signal.SIGKILL)
+
+
+@case
+def so_does_one_that_comes_before_the_wrapper_has_noticed():
+    reader = start_reader_that_closes_its_descriptors()
+    await_begun("report")
+    reader.send_signal(signal.SIGSTOP)
+    try:
+        kill_keeper(reader)
+        reader.terminate()
+    finally:
+        reader.send_signal(signal.SIGCONT)
     until(lambda: not is_locked())
     finish(reader, 128 + signal.SIGKILL)
 
