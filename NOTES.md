@@ -4,6 +4,7 @@
 - **Is "reader waiting" a total?** It's taken as one: four readers who each wait half a second have spent two seconds. So a long queue ends an attempt sooner than a short one.
 - **When does a spent allowance come back?** SPEC.md doesn't say. The folder has one allowance, and what an attempt costs counts against it for a window of time after the attempt ends.
 - **Does the allowance stop maintenance that has begun?** No, since that could leave the data half changed. What readers wait meanwhile is charged to the allowance, and so holds back the next attempt.
+- **What does a killed attempt cost?** Nobody knows when it died, so it's charged up to when it's found. That's safe for readers, but after a KILL with anyone in the queue, the next `maintain` will usually wait a whole window.
 
 ## Rules that must always hold
 1. Maintenance never runs while a reader does.
