@@ -16,10 +16,11 @@
 
 ## Other rules
 **Readers**
-- A reader is its command, and any process of that command's that keeps the descriptors it inherited (100 and 101), as with flock(1). So it goes on, still protected, if its wrapper is killed.
+- A reader is its command, and any process of that command's that keeps the descriptors it was lent, as with flock(1). So it goes on, still protected, if its wrapper is killed.
 - The command is started by a keeper, a second process of polite's, which protects it even if it closes those descriptors. If the keeper can't be started, as without /proc, the reader gets a warning and runs without one.
 - If the keeper is killed, the wrapper waits for the command and all that it left running, and exits with 137. Meanwhile it passes signals to just one of those. If both are killed, only the descriptors protect the command.
-- A command, a reader's or an administrator's, doesn't inherit descriptors 3 to 99. So `<(…)` has to go inside it, as in `bash -c`.
+- A command, a reader's or an administrator's, inherits polite's descriptors, so it also holds the locks of any wrappers around that one. Those that it's lent are 100 and 101, or else just under the lowest inherited one. Below 20 they're repeated, since scripts redirect those numbers.
+- If there's no room under the lowest, an inherited folder or device that's in the way is replaced, as with `3>/dev/null`. So is the 63rd descriptor in a row. That can cost a command the lock of an outer wrapper, if there are three and a descriptor below 9, or two and over a dozen in a row. The outer wrapper then only holds that lock until the inner one ends.
 - The wrapper passes on TERM, HUP, USR1 and USR2. It passes on INT and QUIT only if it has no terminal, since a terminal sends those to the command itself.
 - A reader that can't be recorded, as on a full disk or before `init`, gets a warning, ignores the gate and runs under the lock.
 - The pid in a report is the wrapper's.

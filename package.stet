@@ -5,6 +5,7 @@ limits src/main.stet
   may edit args
   may run anything
   only src/commands may use exec.any_program
+  only src/descriptors may use system.any_setting
 
   // Only a command's own wrapper or keeper can signal it. Nothing here can signal a stranger.
   nobody may use ProcessControl, Exec.signal_adopted

@@ -7,11 +7,9 @@ import sockets
 import system
 import tasks
 import unix
+import ./descriptors { Run }
 import ./folder_lock
 import ./records { Ticket }
-
-// Well above the descriptors that scripts redirect, as with `exec 3<file`, which would close ours.
-const first_lent_descriptor = 100
 
 const keeper_words: List<Text> = ["/proc/self/exe", "keep", "--"]
 const reader_signals: List<unix.SignalKind> = [:term, :hup, :usr1, :usr2, :int, :quit, :chld]
@@ -38,8 +36,9 @@ pub fn CannotRun.exit_code(self) -> u8 {
 // descriptors until the command ends.
 pub fn run_reader(words: Words, lock: folder_lock.Shared, ticket: net.ConnId?) -> Ending {
   descriptor = lock.lend()
-  var lent: List<net.ConnId> = [descriptor.id()]
-  if ticket is some(id) { lent.push(id) }
+  var ids: List<net.ConnId> = [descriptor.id()]
+  if ticket is some(id) { ids.push(id) }
+  lent = Run.lending(ids)
 
   _ = Exec.adopt_orphans()  // This needs /proc, as the keeper does, whose failure is reported.
   sockets.receive_signals(reader_signals, signals => {
@@ -60,19 +59,19 @@ pub fn run_reader(words: Words, lock: folder_lock.Shared, ticket: net.ConnId?) -
 pub fn keep(words: Words) -> Ending {
   sockets.receive_signals(reader_signals, signals => {
     var unsent = List<unix.SignalKind>()
-    watch(start_in_our_place(words, []), signals, edit unsent)
+    watch(start_in_our_place(words, Run.empty()), signals, edit unsent)
   })
 }
 
-fn start_in_our_place(words: Words, lent: List<net.ConnId>) -> exec.ChildId {
+fn start_in_our_place(words: Words, lent: Run) -> exec.ChildId {
   options = exec.Start {
     input: :inherit,
     output: :inherit,
     error: :inherit,
     group: :inherit,
     passes_inherited_fds: true,
-    extra_fds: lent,
-    first_extra_fd: first_lent_descriptor,
+    extra_fds: lent.ids,
+    first_extra_fd: lent.first,
   }
 
   // If we were to take the command down with us, its own children might go on reading with nobody
@@ -140,9 +139,12 @@ pub fn run_maintenance(
   attempt: Ticket,
   stops: sockets.SignalQueue,
 ) -> Ending {
+  descriptor = lock.lend()
+  lent = Run.lending([descriptor.id()])
+
   // Ctrl-Z is dropped, since readers would wait for as long as maintenance was suspended.
   sockets.receive_signals([:tstp], _ => {
-    child = start_tree(words, lock, attempt)
+    child = start_tree(words, lent, attempt)
     Exec.defer_reaping(child, true)  // This lets us ask about leftovers after it has ended.
     loop {
       (change, signal) = tasks.race(() => Exec.wait(child), () => stops.next())
@@ -166,8 +168,7 @@ pub fn run_maintenance(
   })
 }
 
-fn start_tree(words: Words, lock: folder_lock.Exclusive, attempt: Ticket) -> exec.Child {
-  descriptor = lock.lend()
+fn start_tree(words: Words, lent: Run, attempt: Ticket) -> exec.Child {
   options = exec.Start {
     input: if Terminal.is_terminal(:input) { :discard } else { :inherit },
     output: :inherit,
@@ -177,8 +178,8 @@ fn start_tree(words: Words, lock: folder_lock.Exclusive, attempt: Ticket) -> exe
     parent_death_signal: :term,
     env: [exec.Variable { name: attempts_variable, value: "{attempt} {enclosing_attempts()}" }],
     passes_inherited_fds: true,
-    extra_fds: [descriptor.id()],
-    first_extra_fd: first_lent_descriptor,
+    extra_fds: lent.ids,
+    first_extra_fd: lent.first,
   }
 
   match exec.start(command_of(words), options) {

@@ -358,7 +358,11 @@ test "a second administrator gets no allowance of its own" {
 
 test "the gate stays open behind a long report until it's nearly done" {
   with_folder(() => {
-    past = List.filled_by(30, _ => start_command("read db -k report report"))
+    past = List.filled_by(30, _ => {
+      scenarios.wait(1ms)  // Thousands of calls at one instant would make the simulated clock tick.
+      start_command("read db -k report report")
+    })
+
     for process in past { expect process.wait_for_exit(2m) == 0 }
     _ = start_command("read db -k report report")
     scenarios.wait(1s)

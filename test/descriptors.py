@@ -80,3 +80,21 @@ def nothing_that_was_inherited_is_lost():
         # A third wrapper needs room under the lowest descriptor (see NOTES.md).
         depth = dice.randint(1, 3 if min(numbers, default=100) >= 9 else 2)
         check_descriptors(numbers, [(dice.choice(["read", "maintain"]), folder) for folder in ["db", "b", "c"][:depth]])
+
+
+@case
+def a_script_that_redirects_its_low_numbers_still_has_the_lock():
+    script = 'exec 4<&- 5<&- 6<&- 7<&- 8<&- 9<&-; sh -c "$0" rest &'
+    subprocess.run(["bash", "-c", '"$@" 3</dev/stdin', "bash", PROGRAM, "read", "db", "-k", "report", "--", "sh", "-c", script, STAY],
+                   input="", check=True, timeout=60)
+    assert is_locked()
+    let_go("rest")
+    until(lambda: not is_locked())
+
+
+@case
+def a_command_is_lent_the_lock_even_if_that_costs_it_a_descriptor():
+    locked = "cat /proc/$$/fdinfo/* 2>/dev/null | grep -c FLOCK"
+    everything = "".join(f" {number}>&1" for number in range(3, 110))
+    for redirections in [" 3>/dev/null 4<.", everything]:
+        assert int(shell(f""""$0" read db -k report -- sh -c '{locked}'""" + redirections)) > 0
