@@ -25,6 +25,12 @@ def start(*words, **options):
     return subprocess.Popen([PROGRAM, *words], **(pipes | options))
 
 
+def start_with_filter(*words):
+    """Starts the program as a shell does for `> >(gzip)`, which leaves it a child that isn't its own."""
+    return subprocess.Popen(["bash", "-c", 'exec "$@" > >(cat > filtered)', "bash", PROGRAM, *words],
+                            stdin=subprocess.DEVNULL, stderr=subprocess.PIPE, text=True)
+
+
 def start_at_terminal(*words):
     keyboard, terminal = pty.openpty()
     name = os.ttyname(terminal)
@@ -71,6 +77,19 @@ def await_begun(name):
 
 def let_go(name):
     open(name + ".go", "w").close()
+
+
+def parent_of(pid):
+    with open(f"/proc/{pid}/stat") as file:
+        return int(file.read().rpartition(") ")[2].split()[1])
+
+
+def is_running(pid):
+    try:
+        with open(f"/proc/{pid}/stat") as file:
+            return file.read().rpartition(") ")[2][0] != "Z"
+    except (FileNotFoundError, ProcessLookupError):
+        return False
 
 
 def is_locked():

@@ -4,14 +4,6 @@ import signal
 from harness import *
 
 
-def is_running(pid):
-    try:
-        with open(f"/proc/{pid}/stat") as file:
-            return file.read().rpartition(") ")[2][0] != "Z"
-    except (FileNotFoundError, ProcessLookupError):
-        return False
-
-
 @case
 def streams_and_exit_code_pass_through():
     admin = start("maintain", "db", "--", "sh", "-c", "cat; exit 7", stdin=subprocess.PIPE)
@@ -35,6 +27,18 @@ def so_does_one_that_closes_its_descriptors():
     admin.kill()
     until(lambda: not is_locked())
     assert not is_running(job)
+
+
+@case
+def maintain_stands_in_for_a_killed_tracker():
+    admin = start("maintain", "db", "--", "bash", "-c", CLOSE_LENT + 'sh -c "$0" job; true', STAY)
+    job = await_begun("job")
+    os.kill(parent_of(parent_of(job)), signal.SIGKILL)
+    reader = start("read", "db", "-k", "check", "--", "test", "-e", "job.go")
+    until(lambda: os.listdir("db/.polite/queue") or reader.poll() is not None)
+    let_go("job")
+    finish(reader)
+    finish(admin, 128 + signal.SIGKILL)
 
 
 @case

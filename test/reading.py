@@ -94,11 +94,6 @@ def a_command_that_closes_its_descriptors_outlasts_a_killed_wrapper_too():
     check_protected_until_it_ends(reader)
 
 
-def parent_of(pid):
-    with open(f"/proc/{pid}/stat") as file:
-        return int(file.read().rpartition(") ")[2].split()[1])
-
-
 def kill_keeper(reader):
     command = await_begun("report")
     keeper = parent_of(command)
@@ -134,6 +129,15 @@ def so_does_one_that_comes_before_the_wrapper_has_noticed():
         reader.terminate()
     finally:
         reader.send_signal(signal.SIGCONT)
+    until(lambda: not is_locked())
+    finish(reader, 128 + signal.SIGKILL)
+
+
+@case
+def the_wrapper_does_not_wait_for_the_filter_on_its_own_output():
+    reader = start_with_filter("read", "db", "-k", "report", *staying("report"))
+    kill_keeper(reader)
+    let_go("report")
     until(lambda: not is_locked())
     finish(reader, 128 + signal.SIGKILL)
 
