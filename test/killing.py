@@ -1,0 +1,30 @@
+#!/usr/bin/env python3
+"""Whichever one of polite's processes is killed, the lock lasts just as long as the command does."""
+import itertools
+from harness import *
+
+
+def check_lock(wrapper, victim, opening, begin):
+    # A reader is its command, but maintenance is a whole tree, so there the work is done by a child.
+    script = opening + ('exec sh -c "$0" job' if wrapper[0] == "read" else 'sh -c "$0" job; true')
+    process = begin(*wrapper, "--", "bash", "-c", script, STAY)
+    job = helper = await_begun("job")
+    while parent_of(helper) != process.pid:
+        helper = parent_of(helper)
+
+    os.kill(helper if victim == "helper" else process.pid, signal.SIGKILL)
+    for _ in range(20):
+        assert is_locked() or not is_running(job), (wrapper, victim, opening, begin)
+        time.sleep(0.01)
+    let_go("job")
+    until(lambda: not is_locked())
+    finish(process, 128 + signal.SIGKILL if victim == "helper" else -signal.SIGKILL)
+    os.remove("job.in")
+    os.remove("job.go")
+
+
+@case
+def the_lock_and_the_command_end_together():
+    wrappers = [["read", "db", "-k", "report"], ["maintain", "db"]]
+    for choice in itertools.product(wrappers, ["wrapper", "helper"], ["", CLOSE_LENT], [start, start_with_filter]):
+        check_lock(*choice)
