@@ -43,6 +43,7 @@
 - A dead administrator's attempt is charged as if it lasted until the next administrator found it. Until then, `status` counts it as if it were found now.
 - Processes that the command leaves behind get 2 s to end, then TERM, and 2 s later KILL. So start a daemon through a service manager, and not from the command.
 - If `maintain` is killed while its command runs, the command gets TERM, and 2 s later KILL. Readers get in once all its processes are gone.
+- The command's processes are tracked by one that `ps` shows as stet-exec. If that's killed, the command is too, and `maintain` holds the lock until the rest have ended by themselves. Meanwhile it passes signals to just one of those.
 - The command can't keep readers waiting on a person. It gets no input from a terminal, is ended if it tries to use one, and isn't suspended by Ctrl-Z.
 - `read` or `maintain` from inside the same folder's maintenance is refused, since it would wait for itself.
 - `maintain` fails if it can't write its records. `flock FOLDER COMMAND` is then still safe, though it has no gate.

@@ -40,17 +40,20 @@ pub fn run_reader(words: Words, lock: folder_lock.Shared, ticket: net.ConnId?) -
   if ticket is some(id) { ids.push(id) }
   lent = Run.lending(ids)
 
-  _ = Exec.adopt_orphans()  // This needs /proc, as the keeper does, whose failure is reported.
+  strangers = adopt_orphans()
   sockets.receive_signals(reader_signals, signals => {
     var unsent = List<unix.SignalKind>()
     keeper = start_in_our_place(keeper_words + words, lent) catch e {
       io.print_error("polite: this reader has no keeper: can't run {e.program}: {e.reason}")
-      return watch(start_in_our_place(words, lent), signals, edit unsent)
+      return watch(start_in_our_place(words, lent), :ours, signals, edit unsent)
     }
 
     // The keeper turns its command's signal into an exit code, except for SIGINT.
-    ending = watch(keeper, signals, edit unsent)
-    if ending is :killed(kind) and kind is not :int { watch_orphans(signals, edit unsent) }
+    ending = watch(keeper, :ours, signals, edit unsent)
+    if ending is :killed(kind) and kind is not :int {
+      watch_orphans(strangers, :ours, signals, edit unsent)
+    }
+
     ending
   })
 }
@@ -59,7 +62,7 @@ pub fn run_reader(words: Words, lock: folder_lock.Shared, ticket: net.ConnId?) -
 pub fn keep(words: Words) -> Ending {
   sockets.receive_signals(reader_signals, signals => {
     var unsent = List<unix.SignalKind>()
-    watch(start_in_our_place(words, Run.empty()), signals, edit unsent)
+    watch(start_in_our_place(words, Run.empty()), :ours, signals, edit unsent)
   })
 }
 
@@ -83,9 +86,13 @@ fn start_in_our_place(words: Words, lent: Run) -> exec.ChildId {
   }
 }
 
+// The process group that a command is in.
+type Group = ours | its_own
+
 // Passes signals on to a child until it ends. Any that come too late for it are left in `unsent`.
 fn watch(
   child: exec.ChildId,
+  group: Group,
   signals: sockets.SignalQueue,
   edit unsent: List<unix.SignalKind>,
 ) -> Ending {
@@ -97,7 +104,7 @@ fn watch(
     (ended, signal) = tasks.race(() => exec.wait_for_end(child), () => signals.next())
     match signal {
       some(:chld) => while Exec.reap() is :exited(_, _) | :killed(_, _) {}  // Orphans have ended.
-      some(kind) if not is_from_keyboard(kind) => unsent.push(kind)
+      some(kind) if group is :its_own or not is_from_keyboard(kind) => unsent.push(kind)
       else => {}
     }
 
@@ -110,12 +117,26 @@ fn watch(
   }
 }
 
-// A killed keeper's command passes to us. We can't tell it from the other processes that it has
-// left behind, so we wait for all of them, one at a time.
-fn watch_orphans(signals: sockets.SignalQueue, edit unsent: List<unix.SignalKind>) {
-  while Exec.adopted() is :ok(orphans) and orphans.first() is some(pid) {
+// Has a command pass to us if its keeper or tracker is killed. Returns the children that we have
+// already, which are no part of it: a shell's `> >(gzip)` makes one.
+fn adopt_orphans() -> List<Int> {
+  _ = Exec.adopt_orphans()  // Without /proc this fails, and there are no orphans to watch.
+  :ok(strangers) = Exec.adopted() else return []
+  strangers
+}
+
+// We can't tell an orphaned command from the other processes that it has left behind, so we wait
+// for all of them, one at a time.
+fn watch_orphans(
+  strangers: [Int],
+  group: Group,
+  signals: sockets.SignalQueue,
+  edit unsent: List<unix.SignalKind>,
+) {
+  while Exec.adopted() is :ok(pids)
+      and pids.first_where(each => not strangers.has(each)) is some(pid) {
     :ok(orphan) = Exec.take_adopted(pid) else continue  // It has just ended.
-    _ = watch(orphan.into_id(), signals, edit unsent)
+    _ = watch(orphan.into_id(), group, signals, edit unsent)
   }
 }
 
@@ -141,6 +162,7 @@ pub fn run_maintenance(
 ) -> Ending {
   descriptor = lock.lend()
   lent = Run.lending([descriptor.id()])
+  strangers = adopt_orphans()
 
   // Ctrl-Z is dropped, since readers would wait for as long as maintenance was suspended.
   sockets.receive_signals([:tstp], _ => {
@@ -154,7 +176,13 @@ pub fn run_maintenance(
 
       match change {
         :exited(code) => return Ending.exited(u8(code))
-        :killed(number) => return killed_by(number)
+        :killed(number) => {
+          // It may be the process that tracks the tree that was killed, and the rest runs on.
+          var unsent = List<unix.SignalKind>()
+          if signal is some(kind) { unsent.push(kind) }
+          watch_orphans(strangers, :its_own, stops, edit unsent)
+          return killed_by(number)
+        }
         :stopped(number) => if unix.SignalKind.of_number(number) is some(:ttin | :ttou) {
           io.print_error("polite: maintenance can't use the terminal, so it's being stopped")
           signal_tree(child, :term)
