@@ -85,3 +85,24 @@ def maintenance_cannot_wait_for_its_own_folder():
                   ["maintain", "other", "--", PROGRAM, "read", "db", "-k", "check"]]:
         _, messages = run(*outer, *inner, "--", "true", code=125)
         assert "would wait for itself" in messages
+
+
+def stalled_pipe(room):
+    """Returns the ends of a pipe that takes just this many more bytes, until someone reads it."""
+    reading, writing = os.pipe()
+    size = fcntl.fcntl(writing, fcntl.F_SETPIPE_SZ, 4096)
+    os.write(writing, b"\n" * (size - room))
+    return reading, writing
+
+
+@case
+def a_stalled_log_keeps_no_reader_out():
+    reading, writing = stalled_pipe(room=100)  # This is enough to announce the attempt.
+    admin = start("maintain", "db", "--", "touch", "done", stderr=writing)
+    os.close(writing)
+    until(lambda: is_locked() or os.path.exists("done"))
+    run("read", "db", "-k", "check", "--", "true")
+    with open(reading) as log:
+        messages = log.read()
+    assert messages.count("got the lock") == 1 and messages.index("got the lock") < messages.index("is over")
+    finish(admin)
