@@ -68,6 +68,9 @@ pub fn run(
       and after folder_lock.try_exclusive(_) returned _ { gate.closed_for called }
   }
 
+  // Standard error can stall for good, so it's never waited for while readers may be held back.
+  claim before Stderr.write(_) { Ledger.close_gate never called or reopen called }
+
   held = books.take_ticket()
   reports.closing(number, plan)
   closure = Closure {
