@@ -39,6 +39,7 @@
 **Maintenance**
 - Administrators take turns, in no particular order. One who is frozen in their turn holds up the other administrators. They only hold up readers past the allowance if they had already won the lock.
 - TERM, INT, HUP or QUIT abandons an attempt whose command hasn't begun. It's reported and charged like any other, and `maintain` then ends by that signal. Once the command has begun, it's passed the signal instead.
+- If standard error stalls while readers are held back, `maintain` carries on, and prints its lines once the gate is open.
 - An attempt that ends in an error, as when its command won't start, names the error in place of a spoiler.
 - A dead administrator's attempt is charged as if it lasted until the next administrator found it. Until then, `status` counts it as if it were found now.
 - Processes that the command leaves behind get 2 s to end, then TERM, and 2 s later KILL. So start a daemon through a service manager, and not from the command.

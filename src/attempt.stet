@@ -8,6 +8,7 @@ import ./forecast
 import ./gate
 import ./ledger { Ledger, Turn }
 import ./moment { Plan }
+import ./notices { Notices }
 import ./records { Closure, Reader }
 import ./reports
 import ./times { Micros }
@@ -63,7 +64,7 @@ pub fn run(
   }
 
   // Maintenance only starts if the allowance was still unspent after the lock was won.
-  claim before commands.run_maintenance(_, _, _, _) {
+  claim before commands.run_maintenance(_, _, _, _, _) {
     last gate.closed_for returned some(_)
       and after folder_lock.try_exclusive(_) returned _ { gate.closed_for called }
   }
@@ -80,9 +81,11 @@ pub fn run(
     reopens_by: times.now() + plan.limit,
   }
 
-  carry_out(number, folder, books, turn, closure, words, stops) catch e {
+  var notices = Notices.new()
+  carry_out(number, folder, books, turn, closure, words, stops, edit notices) catch e {
     // If this fails too, the next administrator charges the attempt as a dead one.
     _ = reopen(books, turn, closure) catch _ { [] }
+    notices.catch_up()
     reports.failed(number)
     fail e
   }
@@ -96,6 +99,7 @@ fn carry_out(
   closure: Closure,
   words: commands.Words,
   stops: sockets.SignalQueue,
+  edit notices: Notices,
 ) -> Outcome {
   closed_at = times.now()
   books.close_gate(turn, closure)
@@ -107,17 +111,20 @@ fn carry_out(
       :abandoned(signal)
     }
     :empty(lock) => {
-      reports.got_lock(number, times.now() - closed_at)
-      ending = commands.run_maintenance(words, lock, closure.ticket, stops)
+      reports.got_lock(edit notices, number, times.now() - closed_at)
+      ending = commands.run_maintenance(words, lock, closure.ticket, stops, edit notices)
       _ = take lock
 
       // The command has run, so its exit code matters more than our records.
       arrivals = reopen(books, turn, closure) catch e {
+        notices.catch_up()
         reports.finished_uncharged(number, e)
         return :ran(ending)
       }
 
-      reports.finished(number, arrivals, times.now())
+      ended = times.now()
+      notices.catch_up()
+      reports.finished(number, arrivals, ended)
       :ran(ending)
     }
   }

@@ -9,6 +9,7 @@ import tasks
 import unix
 import ./descriptors { Run }
 import ./folder_lock
+import ./notices { Notices }
 import ./records { Ticket }
 
 const keeper_words: List<Text> = ["/proc/self/exe", "keep", "--"]
@@ -159,6 +160,7 @@ pub fn run_maintenance(
   lock: folder_lock.Exclusive,
   attempt: Ticket,
   stops: sockets.SignalQueue,
+  edit notices: Notices,
 ) -> Ending {
   descriptor = lock.lend()
   lent = Run.lending([descriptor.id()])
@@ -171,7 +173,7 @@ pub fn run_maintenance(
     loop {
       (change, signal) = tasks.race(() => Exec.wait(child), () => stops.next())
       if change is :exited(_) | :killed(_) and Exec.killed_leftovers(child) {
-        io.print_error("polite: maintenance left processes running, and they were stopped")
+        notices.say("maintenance left processes running, and they were stopped")
       }
 
       match change {
@@ -184,7 +186,7 @@ pub fn run_maintenance(
           return killed_by(number)
         }
         :stopped(number) => if unix.SignalKind.of_number(number) is some(:ttin | :ttou) {
-          io.print_error("polite: maintenance can't use the terminal, so it's being stopped")
+          notices.say("maintenance can't use the terminal, so it's being stopped")
           signal_tree(child, :term)
         }
         :timed_out | :canceled => {}

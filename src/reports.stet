@@ -5,6 +5,7 @@ import ./allowance { Policy }
 import ./forecast { Habits }
 import ./gate
 import ./moment { Obstacle, Plan }
+import ./notices { Notices }
 import ./records { Closure, Reader }
 import ./times { Micros, show }
 
@@ -56,7 +57,9 @@ pub fn closing(number: Int, plan: Plan) {
   say("attempt {number}: closing the gate ({terms})")
 }
 
-pub fn got_lock(number: Int, took: Int) { say("attempt {number}: got the lock after {show(took)}") }
+pub fn got_lock(edit notices: Notices, number: Int, took: Int) {
+  notices.say("attempt {number}: got the lock after {show(took)}")
+}
 
 pub fn finished(number: Int, arrivals: [Micros], now: Micros) {
   say(

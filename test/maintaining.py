@@ -106,3 +106,13 @@ def a_stalled_log_keeps_no_reader_out():
         messages = log.read()
     assert messages.count("got the lock") == 1 and messages.index("got the lock") < messages.index("is over")
     finish(admin)
+
+
+@case
+def a_log_that_is_not_stalled_gets_each_line_in_its_turn():
+    with open("log", "w") as log:
+        finish(start("maintain", "db", "--", "sh", "-c", "echo working >&2", stderr=log))
+    for messages in [open("log").read(), run("maintain", "db", "--", "sh", "-c", "echo working >&2")[1]]:
+        closing, got_lock, working, over = messages.splitlines()
+        assert "closing the gate" in closing and "got the lock" in got_lock
+        assert working == "working" and "maintenance is over" in over
