@@ -3,6 +3,7 @@
 // They only make everyone polite, and safety rests on folder_lock alone. So only the policy is
 // synced: a power cut ends every reader and every attempt anyway.
 import exec
+import file_details { Opened, metadata_of }
 import io
 import json
 import net
@@ -34,6 +35,13 @@ pub fn Ledger.open(folder: Path) -> Ledger {
   home = open_home(folder)
   tickets = home.open("tickets")
   Ledger { home, tickets }
+}
+
+// Maintenance may have replaced the folder, or its records, since these were opened.
+pub fn Ledger.is_current(self, folder: Path) -> Bool {
+  current = Ledger.open(folder)
+  metadata_of(@home).is_same_file(metadata_of(current.home))
+    and metadata_of(@tickets).is_same_file(metadata_of(current.tickets))
 }
 
 pub fn Ledger.policy(self) -> Policy {

@@ -17,7 +17,7 @@ const reminder_interval = 30s
 
 pub type Outcome = ran(commands.Ending) | gave_up | stopped(unix.SignalKind)
 
-type Try = attempted(attempt.Outcome) | put_off(Obstacle)
+type Try = attempted(attempt.Outcome) | put_off(Obstacle) | records_replaced
 
 pub fn maintain(folder: Path, words: commands.Words, patience: Duration) -> Outcome {
   claim commands.run_maintenance.calls.size <= 1
@@ -26,24 +26,24 @@ pub fn maintain(folder: Path, words: commands.Words, patience: Duration) -> Outc
   claim never uses ledger.Held.lend
 
   commands.check_runnable(words)
-  books = Ledger.open(folder)
-  if books.live_closure() is some(closure) { commands.refuse_if_part_of(closure.ticket) }
-  books.remove_gone_readers()
 
   // These are caught throughout, so that an attempt that they end is still charged and reported.
   sockets.receive_signals(
     [:term, :hup, :int, :quit],
-    stops => keep_trying(folder, books, words, patience, stops),
+    stops => keep_trying(folder, words, patience, stops),
   )
 }
 
 fn keep_trying(
   folder: Path,
-  books: Ledger,
   words: commands.Words,
   patience: Duration,
   stops: sockets.SignalQueue,
 ) -> Outcome {
+  var books = Ledger.open(folder)
+  if books.live_closure() is some(closure) { commands.refuse_if_part_of(closure.ticket) }
+  books.remove_gone_readers()
+
   began = Clock.monotonic()
   var attempts = 0, backoff = first_backoff, remind_at = began
   loop {
@@ -60,6 +60,7 @@ fn keep_trying(
         backoff = min(backoff * 2, longest_backoff)
         remind_at = Clock.monotonic()
       }
+      :records_replaced => books = Ledger.open(folder)
       :put_off(obstacle) => if Clock.monotonic() >= remind_at or patience_left <= 0s {
         reports.waiting(obstacle, forecast.Habits.learn(books.history()), times.now())
         remind_at = Clock.monotonic() + reminder_interval
@@ -111,6 +112,10 @@ fn try_once(
   claim before settle(_, _, policy) { last Ledger.policy returned saved and saved == policy }
 
   turn = books.try_turn() else return :put_off(:other_administrator)
+
+  // This waits for the turn, since whoever replaces the records may not have finished.
+  if not books.is_current(folder) { return :records_replaced }
+
   policy = books.policy()
   settle(books, turn, policy)
 

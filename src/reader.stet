@@ -28,8 +28,12 @@ pub fn read(folder: Path, kind: Kind, words: commands.Words) -> commands.Ending 
     Ledger.open failed _ or enter failed _ or sign_in failed _
   }
 
+  lock = enter(folder, Ledger.open(folder)) catch io.Error(e) {
+    return read_unrecorded(folder, words, e)
+  }
+
+  // The maintenance that it waited for may have replaced the records.
   books = Ledger.open(folder) catch e { return read_unrecorded(folder, words, e) }
-  lock = enter(folder, books) catch io.Error(e) { return read_unrecorded(folder, words, e) }
   presence = sign_in(books, kind) catch e { return read_unrecorded(folder, words, e) }
   ending = commands.run_reader(words, lock, presence.descriptor.id())
   _ = take lock
