@@ -87,6 +87,13 @@ def maintenance_cannot_wait_for_its_own_folder():
         assert "would wait for itself" in messages
 
 
+@case
+def nor_can_a_part_of_it_that_has_lost_its_variables():
+    # This is what sudo does to them.
+    _, messages = run("maintain", "db", "--", "env", "-i", PROGRAM, "read", "db", "-k", "check", "--", "/bin/true", code=125)
+    assert "would wait for itself" in messages
+
+
 def stalled_pipe(room):
     """Returns the ends of a pipe that takes just this many more bytes, until someone reads it."""
     reading, writing = os.pipe()
