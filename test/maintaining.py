@@ -1,5 +1,6 @@
 #!/usr/bin/env python3
 """The lock lasts exactly as long as the processes of a maintenance command, however they end."""
+import itertools
 import signal
 from harness import *
 
@@ -92,6 +93,28 @@ def nor_can_a_part_of_it_that_has_lost_its_variables():
     # This is what sudo does to them.
     _, messages = run("maintain", "db", "--", "env", "-i", PROGRAM, "read", "db", "-k", "check", "--", "/bin/true", code=125)
     assert "would wait for itself" in messages
+
+
+@case
+def every_process_of_maintenance_is_refused_and_no_other():
+    os.mkdir("other")
+    run("init", "other")
+    stripped = 'env -i setsid -w bash -c \'exec 100<&-; "$@"\' bash'
+    routes = ['"$@"', stripped + ' "$@"', stripped + ' "$0" maintain other -- "$@"']
+    for route, inner in itertools.product(routes, [["read", "db", "-k", "check"], ["maintain", "db"]]):
+        # The subshell is orphaned, so this also tries a process whose parent has gone.
+        for script in [route + "; echo $?", f"( (sleep 0.05; {route}; echo $?) & ) | cat"]:
+            output, messages = run("maintain", "db", "--", "sh", "-c", script, PROGRAM, PROGRAM, *inner, "--", "/bin/true")
+            assert output == "125\n" and "would wait for itself" in messages, (script, inner, messages)
+
+    # A reader inside another folder's maintenance just queues.
+    admin = start("maintain", "db", *staying("job"))
+    await_begun("job")
+    visitor = start("maintain", "other", "--", "env", "-i", PROGRAM, "read", "db", "-k", "check", "--", "/bin/true")
+    until(lambda: os.listdir("db/.polite/queue"))
+    let_go("job")
+    finish(admin)
+    finish(visitor)
 
 
 def stalled_pipe(room):
