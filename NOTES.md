@@ -46,7 +46,7 @@
 - If `maintain` is killed while its command runs, the command gets TERM, and 2 s later KILL. Readers get in once all its processes are gone.
 - The command's processes are tracked by one that `ps` shows as stet-exec. If that's killed, the command is too, and `maintain` holds the lock until the rest have ended by themselves. Meanwhile it passes signals to just one of those.
 - The command can't keep readers waiting on a person. It gets no input from a terminal, is ended if it tries to use one, and isn't suspended by Ctrl-Z.
-- `read` or `maintain` from inside the same folder's maintenance is refused, since it would wait for itself.
+- `read` or `maintain` from inside the same folder's maintenance is refused, since it would wait for itself. That isn't noticed if it can't use the records, or was started through another service, such as ssh.
 - A command may replace the folder, or its records, but only as its last step, since the lock is on the old one and new readers get in at once. Those who were waiting go on to the new one, or fail with 125 if they look while there's none.
 - `maintain` fails if it can't write its records. `flock FOLDER COMMAND` is then still safe, though it has no gate.
 - The allowance and the window can each be from 1 ms to a year. `init` keeps whichever isn't given.

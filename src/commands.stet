@@ -10,7 +10,8 @@ import unix
 import ./descriptors { Run }
 import ./folder_lock
 import ./notices { Notices }
-import ./records { Ticket }
+import ./processes
+import ./records { Closure, Ticket }
 
 const keeper_words: List<Text> = ["/proc/self/exe", "keep", "--"]
 const reader_signals: List<unix.SignalKind> = [:term, :hup, :usr1, :usr2, :int, :quit, :chld]
@@ -222,10 +223,10 @@ fn start_tree(words: Words, lent: Run, attempt: Ticket) -> exec.Child {
 // Maintenance that waited for its own folder would keep everyone out for good.
 pub data InsideMaintenance {}
 
-pub fn refuse_if_part_of(attempt: Ticket) {
-  if enclosing_attempts().words().any(word => word.to_int() == attempt) {
-    fail InsideMaintenance {}
-  }
+// Either sign can be missing: sudo clears the variable, and /proc may hide the administrator.
+pub fn refuse_if_part_of(attempt: Closure) {
+  is_named = enclosing_attempts().words().any(word => word.to_int() == attempt.ticket)
+  if is_named or processes.is_under_administrator(attempt.pid) { fail InsideMaintenance {} }
 }
 
 fn enclosing_attempts() -> Text { "{Env.get(attempts_variable) else ""}" }

@@ -41,7 +41,7 @@ fn keep_trying(
   stops: sockets.SignalQueue,
 ) -> Outcome {
   var books = Ledger.open(folder)
-  if books.live_closure() is some(closure) { commands.refuse_if_part_of(closure.ticket) }
+  if books.live_closure() is some(closure) { commands.refuse_if_part_of(closure) }
   books.remove_gone_readers()
 
   began = Clock.monotonic()

@@ -129,7 +129,6 @@ fn enter(folder: Path, books: Ledger) -> folder_lock.Shared {
 
     closure = books.live_closure()
     if closure is some(attempt) and passed != attempt.ticket {
-      commands.refuse_if_part_of(attempt.ticket)
       if gate.closed_for(attempt, books.arrivals(attempt), times.now()) is some(time_left) {
         if queued_for == attempt.ticket { times.sleep(min(time_left, gate_poll_interval)) }
         join_once(books, attempt, edit queued_for)
@@ -147,7 +146,9 @@ fn enter(folder: Path, books: Ledger) -> folder_lock.Shared {
 }
 
 fn join_once(books: Ledger, attempt: Closure, edit queued_for: Ticket?) {
-  if queued_for != attempt.ticket { books.join_queue(attempt) }
+  if queued_for == attempt.ticket { return }
+  commands.refuse_if_part_of(attempt)
+  books.join_queue(attempt)
   queued_for = attempt.ticket
 }
 
