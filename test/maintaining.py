@@ -77,6 +77,13 @@ def a_job_cannot_keep_readers_out_by_asking_at_the_terminal():
 
 
 @case
+def nor_can_one_that_asks_under_timeout():
+    _keyboard, admin = start_at_terminal("maintain", "db", "--", "timeout", "100", "cat", "/dev/tty")
+    assert "can't use the terminal" in finish(admin, 128 + signal.SIGTERM)[1]
+    assert not is_locked()
+
+
+@case
 def maintenance_cannot_wait_for_its_own_folder():
     os.mkdir("other")
     run("init", "other")
