@@ -84,6 +84,32 @@ def nor_can_one_that_asks_under_timeout():
 
 
 @case
+def whichever_process_uses_the_terminal_and_whatever_it_ignores_the_job_is_ended():
+    uses = ["cat /dev/tty", "stty -F /dev/tty -echo"]
+    places = ["{}; true", "timeout 100 {}; true", "trap : TTIN TTOU; {}; true"]
+    runs = []
+    for number, (use, place, opening) in enumerate(itertools.product(uses, places, ["", "trap '' TERM; "])):
+        os.mkdir(str(number))
+        run("init", str(number))
+        runs.append(start_at_terminal("maintain", str(number), "--", "sh", "-c", opening + place.format(use)))
+    for _keyboard, admin in runs:
+        _, messages = admin.communicate(timeout=30)
+        ending = signal.SIGKILL if "TERM" in admin.args[-1] else signal.SIGTERM
+        assert admin.returncode == 128 + ending and messages.count("can't use the terminal") == 1, (admin.args, messages)
+
+
+@case
+def a_job_that_is_only_paused_is_left_alone():
+    _keyboard, admin = start_at_terminal("maintain", "db", *staying("job"))
+    job = await_begun("job")
+    os.kill(job, signal.SIGSTOP)
+    time.sleep(1.5)  # This is longer than it takes to look for stopped processes.
+    os.kill(job, signal.SIGCONT)
+    let_go("job")
+    finish(admin)
+
+
+@case
 def maintenance_cannot_wait_for_its_own_folder():
     os.mkdir("other")
     run("init", "other")
