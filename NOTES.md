@@ -43,9 +43,10 @@
 - An attempt that ends in an error, as when its command won't start, names the error in place of a spoiler.
 - A dead administrator's attempt is charged as if it lasted until the next administrator found it. Until then, `status` counts it as if it were found now.
 - Processes that the command leaves behind get 2 s to end, then TERM, and 2 s later KILL. So start a daemon through a service manager, and not from the command.
+- If the command was passed TERM or INT, what it leaves behind gets up to 60 s to end.
 - If `maintain` is killed while its command runs, the command gets TERM, and 2 s later KILL. Readers get in once all its processes are gone.
 - The command's processes are tracked by one that `ps` shows as stet-exec. If that's killed, the command is too, and `maintain` holds the lock until the rest have ended by themselves. Meanwhile it passes signals to just one of those.
-- The command can't keep readers waiting on a person. It gets no input from a terminal, is ended if it tries to use one, and isn't suspended by Ctrl-Z.
+- The command can't keep readers waiting on a person. It gets no input from a terminal, and isn't suspended by Ctrl-Z. If any of its processes tries to use the terminal, it gets TERM within a second, and KILL if one is still trying 2 s later.
 - `read` or `maintain` from inside the same folder's maintenance is refused, since it would wait for itself. That isn't noticed if it can't use the records, or was started through another service, such as ssh.
 - A command may replace the folder, or its records, but only as its last step, since the lock is on the old one and new readers get in at once. Those who were waiting go on to the new one, or fail with 125 if they look while there's none.
 - `maintain` fails if it can't write its records. `flock FOLDER COMMAND` is then still safe, though it has no gate.

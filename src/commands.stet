@@ -19,6 +19,9 @@ const reader_signals: List<unix.SignalKind> = [:term, :hup, :usr1, :usr2, :int, 
 // How long a process that maintenance left behind has to end by itself, and again after SIGTERM.
 const leftover_grace = 2s
 
+// How often to look for a process of maintenance that's waiting for the terminal.
+const terminal_look_interval = 1s
+
 // Lists the tickets of the attempts that a process is maintenance for.
 const attempts_variable = "POLITE_ATTEMPTS"
 
@@ -171,8 +174,10 @@ pub fn run_maintenance(
   sockets.receive_signals([:tstp], _ => {
     child = start_tree(words, lent, attempt)
     Exec.defer_reaping(child, true)  // This lets us ask about leftovers after it has ended.
+    var wants_terminal = false, kill_at: MonotonicTime? = none
     loop {
-      (change, signal) = tasks.race(() => Exec.wait(child), () => stops.next())
+      (change, signal) =
+        tasks.race(() => Exec.wait(child), () => stops.next(wait: terminal_look_interval))
       if change is :exited(_) | :killed(_) and Exec.killed_leftovers(child) {
         notices.say("maintenance left processes running, and they were stopped")
       }
@@ -186,15 +191,23 @@ pub fn run_maintenance(
           watch_orphans(strangers, :its_own, stops, edit unsent)
           return killed_by(number)
         }
-        :stopped(number) => if unix.SignalKind.of_number(number) is some(:ttin | :ttou) {
-          notices.say("maintenance can't use the terminal, so it's being stopped")
-          signal_tree(child, :term)
-        }
+        :stopped(number) => if processes.is_terminal_stop(number) { wants_terminal = true }
         :timed_out | :canceled => {}
         :closed | :malformed => panic("nothing else waits for the command")
       }
 
       if signal is some(kind) { signal_tree(child, kind) }
+
+      // We're only told when the command's first process stops, so the rest are looked for.
+      if not wants_terminal and not processes.any_wants_terminal(strangers) { continue }
+      if kill_at is some(deadline) {
+        if Clock.monotonic() >= deadline { signal_tree(child, :kill) }
+      } else {
+        notices.say("maintenance can't use the terminal, so it's being stopped")
+        signal_tree(child, :term)
+        kill_at = Clock.monotonic() + leftover_grace
+        wants_terminal = false
+      }
     }
   })
 }

@@ -3,12 +3,17 @@
 import io
 import unix
 
-data Details { parent: Int }
+// Counted from the state. While a process is stopped, this holds the signal that stopped it.
+const exit_code_field = 49
+
+data Details { parent: Int, has_terminal: Bool, stopped_by: Int? }
 
 // The fields of /proc/PID/stat come after the program's name, which may have anything in it.
 fn Details.parse(stat: [u8]) -> Details? {
   fields = (try stat.cut_last(')').1).words().list()
-  Details { parent: try (try fields.get(1)).to_int() }
+  [state, parent, _, _, terminal, ..] = fields else return none
+  stopped_by = if state == "T".bytes { fields.get(exit_code_field)?.to_int() } else { none }
+  Details { parent: try parent.to_int(), has_terminal: terminal != "0".bytes, stopped_by }
 }
 
 fn details_of(pid: Int) -> Details? {
@@ -33,4 +38,22 @@ pub fn is_under_administrator(pid: Int) -> Bool {
   words.split(0).get(1) == "maintain".bytes
 }
 
-expect Details.parse("7 (a) b (c) S 5 7 7 0") == Details { parent: 5 }
+pub fn is_terminal_stop(signal: Int) -> Bool {
+  unix.SignalKind.of_number(signal) is some(:ttin | :ttou)
+}
+
+// Whether any process below this one has been stopped for using the terminal. `strangers` are
+// children of ours that are left out, along with theirs.
+pub fn any_wants_terminal(strangers: [Int]) -> Bool {
+  ours = Process.pid()
+  if details_of(ours)?.has_terminal != true { return false }
+  names = io.list_names("/proc") catch _ { return false }
+  names.filter_map(name => name.to_int()).any(pid => {
+    some(signal) = details_of(pid)?.stopped_by else return false
+    line = ancestors_of(pid) + [pid]
+    is_terminal_stop(signal) and line.has(ours) and not line.any(each => strangers.has(each))
+  })
+}
+
+expect Details.parse("7 (a) T (c) S 5 7 7 0")
+  == Details { parent: 5, has_terminal: false, stopped_by: none }

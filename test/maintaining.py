@@ -86,7 +86,7 @@ def nor_can_one_that_asks_under_timeout():
 @case
 def whichever_process_uses_the_terminal_and_whatever_it_ignores_the_job_is_ended():
     uses = ["cat /dev/tty", "stty -F /dev/tty -echo"]
-    places = ["{}; true", "timeout 100 {}; true", "trap : TTIN TTOU; {}; true"]
+    places = ["{}; exit $?", "timeout 100 {}; exit $?", "trap : TTIN TTOU; {}; exit $?"]
     runs = []
     for number, (use, place, opening) in enumerate(itertools.product(uses, places, ["", "trap '' TERM; "])):
         os.mkdir(str(number))
@@ -94,7 +94,8 @@ def whichever_process_uses_the_terminal_and_whatever_it_ignores_the_job_is_ended
         runs.append(start_at_terminal("maintain", str(number), "--", "sh", "-c", opening + place.format(use)))
     for _keyboard, admin in runs:
         _, messages = admin.communicate(timeout=30)
-        ending = signal.SIGKILL if "TERM" in admin.args[-1] else signal.SIGTERM
+        script = admin.args[-1]  # Under timeout, TERM is no longer ignored.
+        ending = signal.SIGKILL if "TERM" in script and "timeout" not in script else signal.SIGTERM
         assert admin.returncode == 128 + ending and messages.count("can't use the terminal") == 1, (admin.args, messages)
 
 
