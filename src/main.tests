@@ -174,6 +174,12 @@ test "init changes only what it's asked to" {
   })
 }
 
+test "two administrators who change the policy at once both have their way" {
+  with_folder(() => {
+    scenarios.check_concurrent("init db --allowance 5s", "init db --window 9s", ["status db"])
+  })
+}
+
 // Starts a minute's report, and an attempt that it will spoil.
 fn start_doomed_attempt() -> HostProcess {
   _ = start_command("read db -k report report")
