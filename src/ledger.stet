@@ -8,7 +8,7 @@ import io
 import json
 import net
 import system
-import ./allowance { Policy }
+import ./allowance { Policy, SettingMs }
 import ./records { Arrival, Charge, Closure, Reader, Ticket, Visit }
 import ./times { Micros }
 
@@ -46,12 +46,35 @@ pub fn Ledger.is_current(self, folder: Path) -> Bool {
 
 pub fn Ledger.policy(self) -> Policy {
   saved = @home.read("policy.json") catch io.Error { reason: :missing, .. } { return Policy {} }
+  @decode_policy(saved)
+}
+
+fn Ledger.decode_policy(self, saved: [u8]) -> Policy {
   json.decode_saved<Policy>(saved) catch why {
     fail BadPolicy { file: @home.name_of("policy.json"), why }
   }
 }
 
-pub fn Ledger.save_policy(self, policy: Policy) { @home.save("policy.json", json.encode(policy)) }
+// Keeps whichever setting isn't given, even if someone else is changing it. Returns the new policy.
+pub fn Ledger.change_policy(
+  self,
+  folder: Path,
+  allowance: SettingMs?,
+  window: SettingMs?,
+) -> Policy {
+  var policy = Policy {}
+  io.update("{folder}/.polite/policy.json", had => {
+    before = if had is some(saved) { @decode_policy(saved) } else { Policy {} }
+    policy = Policy {
+      allowance_ms: allowance else before.allowance_ms,
+      window_ms: window else before.window_ms,
+    }
+
+    json.encode(policy).into_bytes()
+  })
+
+  policy
+}
 
 // A ticket is a lock on one byte of the tickets file. The kernel releases it when its last holder
 // ends, however that happens, and unlike a process ID it's never reused.

@@ -82,10 +82,7 @@ fn run(request: Polite) -> u8 {
 
 fn init(folder: Path, options: Init) {
   books = Ledger.create(folder)
-  var policy = books.policy()
-  if options.allowance is some(span) { policy.allowance_ms = span.ms() }
-  if options.window is some(span) { policy.window_ms = span.ms() }
-  books.save_policy(policy)
+  policy = books.change_policy(folder, options.allowance?.ms(), options.window?.ms())
   Console.print("allowance: {reports.describe_policy(policy)}")
 }
 
