@@ -48,6 +48,8 @@ pub fn run(
   claim before reopen(_, _, closure) { has_closed(closure) }
   claim reopen called or not Ledger.close_gate called
 
+  claim commands.run_maintenance.calls.size <= 1
+
   // An abandoned attempt runs nothing, opens the gate, and is reported.
   claim if succeeds and result is :abandoned(_) {
     commands.run_maintenance never called

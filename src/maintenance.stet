@@ -40,6 +40,8 @@ fn keep_trying(
   patience: Duration,
   stops: sockets.SignalQueue,
 ) -> Outcome {
+  claim commands.run_maintenance.calls.size <= 1
+
   var books = Ledger.open(folder)
   if books.live_closure() is some(closure) { commands.refuse_if_part_of(closure) }
   books.remove_gone_readers()
@@ -47,6 +49,8 @@ fn keep_trying(
   began = Clock.monotonic()
   var attempts = 0, backoff = first_backoff, remind_at = began
   loop {
+    invariant commands.run_maintenance.calls.size == 0
+
     caution: Caution = if Clock.monotonic() - began < patience / 2 { :careful } else { :hurried }
     tried = try_once(attempts + 1, folder, books, caution, words, stops)
     patience_left = patience - (Clock.monotonic() - began)
@@ -91,6 +95,9 @@ fn try_once(
   claim before attempt.run(_, _, _, _, plan, _, _) {
     last moment.advise returned :attempt(advised) and advised == plan
   }
+
+  claim commands.run_maintenance.calls.size <= 1
+  claim if succeeds and result is not :attempted(:ran(_)) { commands.run_maintenance never called }
 
   claim before Ledger.charges(_) { Ledger.try_turn returned some(_) }
   claim Ledger.try_turn.calls.size <= 1
