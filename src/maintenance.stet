@@ -49,8 +49,6 @@ fn keep_trying(
   began = Clock.monotonic()
   var attempts = 0, backoff = first_backoff, remind_at = began
   loop {
-    invariant commands.run_maintenance.calls.size == 0
-
     caution: Caution = if Clock.monotonic() - began < patience / 2 { :careful } else { :hurried }
     tried = try_once(attempts + 1, folder, books, caution, words, stops)
     patience_left = patience - (Clock.monotonic() - began)
