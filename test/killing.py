@@ -28,3 +28,16 @@ def the_lock_and_the_command_end_together():
     wrappers = [["read", "db", "-k", "report"], ["maintain", "db"]]
     for choice in itertools.product(wrappers, ["wrapper", "helper"], ["", CLOSE_LENT], [start, start_with_filter]):
         check_lock(*choice)
+
+
+@case
+def even_if_the_tracker_is_killed_before_it_says_that_the_command_has_begun():
+    # On one busy processor, the command often gets to freeze its tracker first.
+    os.sched_setaffinity(0, [min(os.sched_getaffinity(0))])
+    rival = subprocess.Popen(["timeout", "60", "sh", "-c", "while :; do :; done"])
+    try:
+        for _ in range(10):
+            check_lock(["maintain", "db"], "helper", "kill -STOP $PPID; " + CLOSE_LENT, start)
+    finally:
+        rival.terminate()
+        rival.wait()
