@@ -130,6 +130,11 @@ fn adopt_orphans() -> List<Int> {
   strangers
 }
 
+fn first_orphan(strangers: [Int]) -> Int? {
+  :ok(pids) = Exec.adopted() else return none
+  pids.first_where(pid => not strangers.has(pid))
+}
+
 // We can't tell an orphaned command from the other processes that it has left behind, so we wait
 // for all of them, one at a time.
 fn watch_orphans(
@@ -138,8 +143,7 @@ fn watch_orphans(
   signals: sockets.SignalQueue,
   edit unsent: List<unix.SignalKind>,
 ) {
-  while Exec.adopted() is :ok(pids)
-      and pids.first_where(each => not strangers.has(each)) is some(pid) {
+  while first_orphan(strangers) is some(pid) {
     :ok(orphan) = Exec.take_adopted(pid) else continue  // It has just ended.
     _ = watch(orphan.into_id(), group, signals, edit unsent)
   }
@@ -172,7 +176,14 @@ pub fn run_maintenance(
 
   // Ctrl-Z is dropped, since readers would wait for as long as maintenance was suspended.
   sockets.receive_signals([:tstp], _ => {
-    child = start_tree(words, lent, attempt)
+    var unsent = List<unix.SignalKind>()
+    child = start_tree(words, lent, attempt) catch e {
+      // It has begun after all, if its tracker was killed before it could say so.
+      if first_orphan(strangers) is none { fail e }
+      watch_orphans(strangers, :its_own, stops, edit unsent)
+      return Ending.killed(:kill)
+    }
+
     Exec.defer_reaping(child, true)  // This lets us ask about leftovers after it has ended.
     var wants_terminal = false, kill_at: MonotonicTime? = none
     loop {
@@ -186,7 +197,6 @@ pub fn run_maintenance(
         :exited(code) => return Ending.exited(u8(code))
         :killed(number) => {
           // It may be the process that tracks the tree that was killed, and the rest runs on.
-          var unsent = List<unix.SignalKind>()
           if signal is some(kind) { unsent.push(kind) }
           watch_orphans(strangers, :its_own, stops, edit unsent)
           return killed_by(number)
