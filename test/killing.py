@@ -41,3 +41,13 @@ def even_if_the_tracker_is_killed_before_it_says_that_the_command_has_begun():
     finally:
         rival.terminate()
         rival.wait()
+
+
+@case
+def a_command_that_cannot_start_is_not_taken_for_one_that_was_killed():
+    # A script with no #! line passes the first check, and fails once the lock is won.
+    with open("script", "w") as script:
+        script.write("true\n")
+    os.chmod("script", 0o755)
+    for _ in range(50):
+        assert "can't run ./script" in run("maintain", "db", "--", "./script", code=126)[1]
