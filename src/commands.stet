@@ -178,8 +178,9 @@ pub fn run_maintenance(
   sockets.receive_signals([:tstp], _ => {
     var unsent = List<unix.SignalKind>()
     child = start_tree(words, lent, attempt) catch e {
-      // It has begun after all, if its tracker was killed before it could say so.
-      if first_orphan(strangers) is none { fail e }
+      // It has begun after all, if its tracker was killed before it could say so. That gives no
+      // particular reason. After any other failure, the only orphan is the tracker, as it exits.
+      if e.reason is not :other or first_orphan(strangers) is none { fail e }
       watch_orphans(strangers, :its_own, stops, edit unsent)
       return Ending.killed(:kill)
     }
