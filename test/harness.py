@@ -5,6 +5,7 @@ The scripts wait for things to happen rather than for a set time, so a slow mach
 import fcntl
 import os
 import pty
+import re
 import signal
 import subprocess
 import time
@@ -101,6 +102,16 @@ def is_locked():
         return True
     finally:
         os.close(folder)
+
+
+def check_listed(folder, pid):
+    """Status has to list just one reader, and name this process or a living one that it descends from."""
+    shown = run("status", folder)[0]
+    listed = [int(each) for each in re.findall(r"^reader: \S+ \(pid (\d+),", shown, re.MULTILINE)]
+    line = [pid]
+    while line[-1] not in [0, 1, os.getpid()]:
+        line.append(parent_of(line[-1]))
+    assert len(listed) == 1 and listed[0] in line[:-1] and is_running(listed[0]), (shown, line)
 
 
 def case(test):
