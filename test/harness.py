@@ -93,8 +93,8 @@ def is_running(pid):
         return False
 
 
-def is_locked():
-    folder = os.open("db", os.O_RDONLY)
+def is_locked(name="db"):
+    folder = os.open(name, os.O_RDONLY)
     try:
         fcntl.flock(folder, fcntl.LOCK_EX | fcntl.LOCK_NB)
         return False

@@ -1,5 +1,8 @@
 #!/usr/bin/env python3
 """A reader is its command and every process descended from it, until the last of them ends."""
+import itertools
+import random
+import select
 import sys
 from harness import *
 
@@ -77,3 +80,111 @@ def each_of_three_nested_wrappers_keeps_its_lock():
     os.kill(innermost, signal.SIGKILL)
     assert reader.wait(30) == 128 + signal.SIGKILL
     check_maintenance_waits("a", "b", "c")
+
+
+# Notes every signal that it gets, and stays until it's let go.
+WITNESS = ["sh", "-c", "trap 'touch signalled' HUP INT QUIT TERM USR1 USR2 CONT; " + STAY, "child"]
+
+# Leaves a witness behind with none of its descriptors, in one of these ways, and exits when it's let go.
+WAYS = ["child", "session", "daemon", "relay", "thread"]
+LEAVE = """
+import ctypes, os, subprocess, sys, threading
+way, code, stay, *witness = sys.argv[1:]
+if os.fork() == 0:
+    os.closerange(0, 1000)
+    for _ in range(3):
+        os.open(os.devnull, os.O_RDWR)
+    if way != "child":
+        os.setsid()
+    for _ in range({"daemon": 1, "relay": 50}.get(way, 0)):
+        if os.fork():
+            os._exit(0)
+    if way == "thread":  # Such a process looks dead in /proc.
+        threading.Thread(target=lambda: os._exit(subprocess.call(witness))).start()
+        ctypes.CDLL(None).pthread_exit(None)
+    os.execvp(witness[0], witness)
+os.execvp("sh", ["sh", "-c", stay + "; exit " + code, "command"])
+"""
+
+
+def check_reader(way, ending, folders, numbers):
+    """Whatever is left behind, and however the command ends, the caller is free and the folders aren't."""
+    redirections = "".join(f" {number}>&1" for number in numbers)
+    words = [*reading(*folders), sys.executable, "-c", LEAVE, way, "3", STAY, *WITNESS]
+    reader = subprocess.Popen(["bash", "-c", 'exec "$@"' + redirections, "bash", *words], process_group=0,
+                              stdin=subprocess.PIPE, stdout=subprocess.PIPE, stderr=subprocess.PIPE)
+    command = await_begun("command")
+    if ending == "exit":
+        let_go("command")  # A relay may still be under way.
+    child = await_begun("child")
+    if ending == "kill the command":
+        os.kill(command, signal.SIGKILL)
+    elif ending == "stop the wrapper":
+        reader.terminate()
+    elif ending == "stop the group":
+        os.killpg(reader.pid, signal.SIGTERM)
+    elif ending == "kill the wrapper":
+        reader.kill()
+        let_go("command")
+
+    code = {"exit": 3, "kill the command": 137, "kill the wrapper": -9}.get(ending, 143)
+    assert reader.wait(30) == code
+    for output in [reader.stdout, reader.stderr]:
+        assert select.select([output], [], [], 30)[0] and output.read() == b""
+    unread = select.poll()
+    unread.register(reader.stdin, select.POLLERR)
+    assert unread.poll(30_000)
+
+    # These may come for the caller's whole job, as when its terminal is closed.
+    for pid, each in itertools.product(polites_processes(), ["HUP", "INT", "QUIT", "TERM", "USR1", "ALRM", "TSTP"]):
+        os.kill(pid, signal.Signals["SIG" + each])
+    for folder in folders:
+        check_listed(folder, child)
+        assert is_locked(folder)
+
+    let_go("child")
+    until(lambda: not polites_processes() and not is_running(child))
+    assert not os.path.exists("signalled")
+    for folder in folders:
+        shown = run("status", folder)[0]
+        assert not is_locked(folder) and "readers: none" in shown, shown
+
+
+@case
+def a_reader_lasts_exactly_as_long_as_its_last_process():
+    dice = random.Random(1)
+    endings = ["exit", "kill the command", "stop the wrapper", "stop the group", "kill the wrapper"]
+    for number, (way, ending) in enumerate(itertools.product(WAYS, endings)):
+        if (way, ending) == ("child", "stop the group"):
+            continue  # The witness is in that group, so the test itself would signal it.
+        os.mkdir(str(number))
+        os.chdir(str(number))
+        folders = ["a", "b", "c", "d"][:dice.randint(1, 4)]
+        numbers = dice.sample([3, 4, 5, 9, 63, 99, 100, 101, 102, 250], dice.randint(0, 4))
+        print(way, ending, folders, numbers)
+        check_reader(way, ending, folders, numbers)
+        os.chdir("..")
+
+
+@case
+def a_wrapper_that_stands_in_for_its_keeper_signals_nothing_but_the_command():
+    for way, is_over in itertools.product(WAYS, [False, True]):
+        os.mkdir(f"{way}{is_over}")
+        os.chdir(f"{way}{is_over}")
+        reader = subprocess.Popen([*reading("db"), sys.executable, "-c", LEAVE, way, "0", STAY, *WITNESS], **QUIET)
+        command, child = await_begun("command"), await_begun("child")
+        os.kill(parent_of(command), signal.SIGKILL)
+        if is_over:
+            let_go("command")
+        else:
+            reader.terminate()
+        until(lambda: not is_running(command))
+        for _ in range(10):
+            reader.terminate()
+            time.sleep(0.01)
+        check_listed("db", child)
+        assert is_locked()
+        let_go("child")
+        assert reader.wait(30) == 128 + signal.SIGKILL and not is_locked()
+        assert not os.path.exists("signalled"), (way, is_over)
+        os.chdir("..")
