@@ -13,7 +13,7 @@ import ./notices { Notices }
 import ./processes
 import ./records { Closure, Ticket }
 
-const keeper_words: List<Text> = ["/proc/self/exe", "keep", "--"]
+const keeper_words: List<Text> = ["/proc/self/exe", "keep"]
 const reader_signals: List<unix.SignalKind> = [:term, :hup, :usr1, :usr2, :int, :quit, :chld]
 
 // How long a process that maintenance left behind has to end by itself, and again after SIGTERM.
@@ -37,19 +37,21 @@ pub fn CannotRun.exit_code(self) -> u8 {
 // Runs a reader as if there were no wrapper: in our process group, with our streams and terminal.
 //
 // A command may close the descriptors that it's lent, as ssh and sudo do. So it's started by a
-// keeper, a second copy of this program. If either of the two is killed, the other holds the
-// descriptors until the command ends.
-pub fn run_reader(words: Words, lock: folder_lock.Shared, ticket: net.ConnId?) -> Ending {
-  descriptor = lock.lend()
-  var ids: List<net.ConnId> = [descriptor.id()]
-  if ticket is some(id) { ids.push(id) }
-  lent = Run.lending(ids)
-
+// keeper, a second copy of this program, whose arguments begin with `brief`. If either of the two
+// is killed, the other holds the lock until the command ends.
+pub fn run_reader(
+  words: Words,
+  lock: folder_lock.Shared,
+  ticket: net.ConnId?,
+  brief: List<Text>,
+) -> Ending {
   strangers = adopt_orphans()
   sockets.receive_signals(reader_signals, signals => {
     var unsent = List<unix.SignalKind>()
-    keeper = start_in_our_place(keeper_words + words, lent) catch e {
+    keeper = start_in_our_place(keeper_words + brief + ["--"] + words, Run.empty()) catch e {
       io.print_error("polite: this reader has no keeper: can't run {e.program}: {e.reason}")
+      descriptor = lock.lend()
+      lent = Run.lending(ids_of(descriptor, ticket))
       return watch(start_in_our_place(words, lent), :ours, signals, edit unsent)
     }
 
@@ -63,12 +65,18 @@ pub fn run_reader(words: Words, lock: folder_lock.Shared, ticket: net.ConnId?) -
   })
 }
 
-// The keeper's whole job. It has inherited the descriptors, and the command inherits them in turn.
-pub fn keep(words: Words) -> Ending {
+// The keeper's whole job.
+pub fn keep(words: Words, lock: folder_lock.Shared, ticket: net.ConnId?) -> Ending {
+  descriptor = lock.lend()
+  lent = Run.lending(ids_of(descriptor, ticket))
   sockets.receive_signals(reader_signals, signals => {
     var unsent = List<unix.SignalKind>()
-    watch(start_in_our_place(words, Run.empty()), :ours, signals, edit unsent)
+    watch(start_in_our_place(words, lent), :ours, signals, edit unsent)
   })
+}
+
+fn ids_of(lock: net.Conn, ticket: net.ConnId?) -> List<net.ConnId> {
+  if ticket is some(id) { [lock.id(), id] } else { [lock.id()] }
 }
 
 fn start_in_our_place(words: Words, lent: Run) -> exec.ChildId {

@@ -116,13 +116,16 @@ fn Ledger.remove(self, shelf: Shelf, name: Str) {
   @home.remove("{shelf.name}/{name}", durable: false)
 }
 
-// The readers who are still running, oldest first.
+// The readers who are still running, oldest first. Each goes by its wrapper's record while that's
+// running, and then by its keeper's.
 pub fn Ledger.readers(self) -> List<Reader> {
   var running = List<Reader>()
   for reader in @list(:readers, Reader.parse) {
     if @is_held(reader.ticket) { running.push(reader) }
   }
 
+  tickets = Set.of(running.map(reader => reader.ticket))
+  running.retain(reader => not (reader.wrapper is some(ticket) and tickets.has(ticket)))
   running.sorted_by(reader => reader.started)
 }
 
@@ -134,7 +137,7 @@ pub fn Ledger.remove_if_gone(self, reader: Reader) {
   if not @is_held(reader.ticket) { @remove(:readers, reader.name()) }
 }
 
-// Removes the records of readers whose wrapper was killed.
+// Removes the records of readers whose wrapper or keeper was killed.
 pub fn Ledger.remove_gone_readers(self) {
   for reader in @list(:readers, Reader.parse) { @remove_if_gone(reader) }
 }

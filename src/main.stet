@@ -27,8 +27,9 @@ type Polite =
   | read(folder: cli.File, command: commands.Words, Read)
   // run a command with the folder to itself
   | maintain(folder: cli.File, command: commands.Words, Maintain)
-  | status(folder: cli.File)       // show the allowance, any attempt, the readers and their habits
-  | keep(command: commands.Words)  // only for read's own use
+  | status(folder: cli.File)  // show the allowance, any attempt, the readers and their habits
+  // only for read's own use
+  | keep(folder: cli.File, command: commands.Words, Keep)
 
 data Init {
   allowance: PolicySpan?,  // how long attempts may keep readers waiting, in total (at first 2s)
@@ -43,6 +44,10 @@ data Maintain {
   patience: Span = 10m,  // how long to look for a moment
 }
 
+data Keep {
+  wrapper: Text?,  // the wrapper's record
+}
+
 type PolicySpan = Duration
   where 1 <= it.ms() <= allowance.longest_setting_ms, "has to be from 1ms to a year"
 
@@ -52,6 +57,7 @@ Polite is cli.Cli
 Init is cli.Cli
 Read is cli.Cli { kind as "-k --kind KIND" }
 Maintain is cli.Cli
+Keep is cli.Cli
 
 const gave_up: u8 = 75  // This is EX_TEMPFAIL, which means that a later try may work.
 const own_failure: u8 = 125
@@ -74,7 +80,10 @@ fn run(request: Polite) -> u8 {
       }
     }
     :status(folder) => status.print(folder.path())
-    :keep(command) => return exit_code_for(commands.keep(command))
+    :keep(folder, command, options) => {
+      wrapper = if options.wrapper is some(name) { records.Reader.parse(name) } else { none }
+      return exit_code_for(reader.keep(folder.path(), wrapper, command))
+    }
   }
 
   0

@@ -95,8 +95,11 @@ test "status lists the readers who are in, and not those who have left or were k
 
       """
 
+    // Without its wrapper, a reader goes by its keeper's pid until its command ends.
     second.signal(:kill)
     expect first.wait_for_exit(1m) == 0
+    expect run_command("status db").stdout.contains("reader: export (pid 4000005, in for 40s,")
+    scenarios.wait(21s)
     expect run_command("status db").stdout
       == "allowance: 2s of reader waiting per 30s, 2s left by past attempts\nreaders: none\nkind: report (1 visit, usually 1m00s, at most 1m00s)\n"
   })

@@ -2,22 +2,33 @@
 // any that can't be read is taken not to be there.
 import io
 import unix
+import ./records { Reader, Ticket }
 
 // Counted from the state. While a process is stopped, this holds the signal that stopped it.
 const exit_code_field = 49
 
-data Details { parent: Int, has_terminal: Bool, stopped_by: Int? }
+data Details { parent: Int, has_ended: Bool, has_terminal: Bool, stopped_by: Int? }
 
 // The fields of /proc/PID/stat come after the program's name, which may have anything in it.
 fn Details.parse(stat: [u8]) -> Details? {
   fields = (try stat.cut_last(')').1).words().list()
   [state, parent, _, _, terminal, ..] = fields else return none
   stopped_by = if state == "T".bytes { fields.get(exit_code_field)?.to_int() } else { none }
-  Details { parent: try parent.to_int(), has_terminal: terminal != "0".bytes, stopped_by }
+  Details {
+    parent: try parent.to_int(),
+    has_ended: state == "Z".bytes,
+    has_terminal: terminal != "0".bytes,
+    stopped_by,
+  }
 }
 
 fn details_of(pid: Int) -> Details? {
   Details.parse(io.read("/proc/{pid}/stat") catch _ { return none })
+}
+
+fn all_pids() -> List<Int> {
+  names = io.list_names("/proc") catch _ { return [] }
+  names.filter_map(name => name.to_int())
 }
 
 // Its parent, that one's parent, and so on.
@@ -38,6 +49,23 @@ pub fn is_under_administrator(pid: Int) -> Bool {
   words.split(0).get(1) == "maintain".bytes
 }
 
+// A process by which to find a reader. That's the one in its record, unless that has been killed
+// and some other still has the descriptor for its ticket.
+pub fn pid_of(reader: Reader) -> Int {
+  if details_of(reader.pid)?.has_ended == false { return reader.pid }
+  all_pids().sorted().first_where(pid => holds(pid, reader.ticket)) else reader.pid
+}
+
+// A descriptor's fdinfo has a line for each of its locks, which ends with their first and last
+// byte.
+fn holds(pid: Int, ticket: Ticket) -> Bool {
+  numbers = io.list_names("/proc/{pid}/fdinfo") catch _ { return false }
+  numbers.any(number => {
+    details = io.read("/proc/{pid}/fdinfo/{number}") catch _ { return false }
+    details.contains(" {ticket} {ticket}\n")
+  })
+}
+
 pub fn is_terminal_stop(signal: Int) -> Bool {
   unix.SignalKind.of_number(signal) is some(:ttin | :ttou)
 }
@@ -47,8 +75,7 @@ pub fn is_terminal_stop(signal: Int) -> Bool {
 pub fn any_wants_terminal(strangers: [Int]) -> Bool {
   ours = Process.pid()
   if details_of(ours)?.has_terminal != true { return false }
-  names = io.list_names("/proc") catch _ { return false }
-  names.filter_map(name => name.to_int()).any(pid => {
+  all_pids().any(pid => {
     some(signal) = details_of(pid)?.stopped_by else return false
     line = ancestors_of(pid) + [pid]
     is_terminal_stop(signal) and line.has(ours) and not line.any(each => strangers.has(each))
@@ -56,4 +83,4 @@ pub fn any_wants_terminal(strangers: [Int]) -> Bool {
 }
 
 expect Details.parse("7 (a) T (c) S 5 7 7 0")
-  == Details { parent: 5, has_terminal: false, stopped_by: none }
+  == Details { parent: 5, has_ended: false, has_terminal: false, stopped_by: none }

@@ -1,5 +1,6 @@
 // The wrapper that readers use. Trouble with the records, such as a full disk, never stops a
 // reader: it gets a warning, and runs under the folder's lock all the same.
+import exec
 import io
 import net
 import unix
@@ -19,7 +20,7 @@ type Presence { reader: Reader, held: ledger.Held, descriptor: net.Conn }
 
 pub fn read(folder: Path, kind: Kind, words: commands.Words) -> commands.Ending {
   // A reader only goes around the gate if the records can't be used.
-  claim before commands.run_reader(_, _, _) {
+  claim before commands.run_reader(_, _, _, _) {
     enter returned _ or Ledger.open failed _ or enter failed _
   }
 
@@ -34,8 +35,12 @@ pub fn read(folder: Path, kind: Kind, words: commands.Words) -> commands.Ending 
 
   // The maintenance that it waited for may have replaced the records.
   books = Ledger.open(folder) catch e { return read_unrecorded(folder, words, e) }
-  presence = sign_in(books, kind) catch e { return read_unrecorded(folder, words, e) }
-  ending = commands.run_reader(words, lock, presence.descriptor.id())
+  presence = sign_in(books, kind, times.now(), none) catch e {
+    return read_unrecorded(folder, words, e)
+  }
+
+  brief = [exec.path_argument(folder), "--wrapper={presence.reader.name()}"]
+  ending = commands.run_reader(words, lock, presence.descriptor.id(), brief)
   _ = take lock
   sign_out(books, presence) catch e { warn(e) }
   ending
@@ -45,7 +50,32 @@ pub fn read(folder: Path, kind: Kind, words: commands.Words) -> commands.Ending 
 fn read_unrecorded(folder: Path, words: commands.Words, why: io.Error) -> commands.Ending {
   lock = folder_lock.wait_for_shared(folder)
   warn(why)
-  commands.run_reader(words, lock, none)
+  commands.run_reader(words, lock, none, [exec.path_argument(folder)])
+}
+
+// The keeper has a lock and a record of its own, so that it needs nothing that it inherited. It
+// doesn't stop at the gate, since its wrapper is in the folder already.
+pub fn keep(folder: Path, wrapper: Reader?, words: commands.Words) -> commands.Ending {
+  lock = folder_lock.wait_for_shared(folder)
+  reader = wrapper else return commands.keep(words, lock, none)
+  books = Ledger.open(folder) catch e { return keep_unrecorded(words, lock, e) }
+  presence = sign_in(books, reader.kind, reader.started, reader.ticket) catch e {
+    return keep_unrecorded(words, lock, e)
+  }
+
+  ending = commands.keep(words, lock, presence.descriptor.id())
+  _ = take lock
+  withdraw(books, presence) catch e { warn(e) }
+  ending
+}
+
+fn keep_unrecorded(
+  words: commands.Words,
+  lock: folder_lock.Shared,
+  why: io.Error,
+) -> commands.Ending {
+  warn(why)
+  commands.keep(words, lock, none)
 }
 
 fn warn(why: io.Error) { io.print_error("polite: this reader isn't recorded: {why}") }
@@ -152,18 +182,23 @@ fn join_once(books: Ledger, attempt: Closure, edit queued_for: Ticket?) {
   queued_for = attempt.ticket
 }
 
-fn sign_in(books: Ledger, kind: Kind) -> Presence {
+fn sign_in(books: Ledger, kind: Kind, started: Micros, wrapper: Ticket?) -> Presence {
   held = books.take_ticket()
   descriptor = held.lend()
-  reader = Reader { kind, ticket: held.ticket, pid: Process.pid(), started: times.now() }
+  reader = Reader { kind, ticket: held.ticket, pid: Process.pid(), started, wrapper }
   books.add_reader(reader)
   Presence { reader, held, descriptor }
 }
 
-fn sign_out(books: Ledger, take presence: Presence) {
+fn withdraw(books: Ledger, take presence: Presence) {
   reader = copy presence.reader
   _ = take presence
   books.remove_if_gone(reader)
+}
+
+fn sign_out(books: Ledger, take presence: Presence) {
+  reader = copy presence.reader
+  withdraw(books, presence)
 
   stayed = times.between(reader.started, times.now())
   books.add_visit(Visit { kind: reader.kind, ticket: reader.ticket, left_on: times.date(), stayed })

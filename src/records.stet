@@ -11,15 +11,20 @@ pub type Kind = Text
 // Stands for one reader or one attempt, and shows whether it's still alive (see ledger.Held).
 pub type Ticket = Int where 0 <= it <= 1 << 53
 
-// A reader who is in the folder.
-pub data Reader { kind: Kind, ticket: Ticket, pid: Int, started: Micros }
+// A reader who is in the folder. Its wrapper and its keeper each have a record, with their own
+// ticket and process ID, and in the keeper's, `wrapper` is the wrapper's ticket.
+pub data Reader { kind: Kind, ticket: Ticket, pid: Int, started: Micros, wrapper: Ticket? = none }
 
-pub fn Reader.name(self) -> Text { "{@kind},{@ticket},{@pid},{@started}" }
+pub fn Reader.name(self) -> Text {
+  name = "{@kind},{@ticket},{@pid},{@started}"
+  if @wrapper is some(ticket) { "{name},{ticket}" } else { name }
+}
 
 pub fn Reader.parse(name: Str) -> Reader? {
   (kind, some(rest)) = name.cut(',') else return none
-  [ticket, pid, started] = try numbers_in(rest) else return none
-  Reader { kind: try Kind.of(kind), ticket, pid, started }
+  numbers = try numbers_in(rest)
+  ([ticket, pid, started] | [ticket, pid, started, _]) = numbers else return none
+  Reader { kind: try Kind.of(kind), ticket, pid, started, wrapper: numbers.get(3) }
 }
 
 // A reader who has left. `left_on` is a times.date, and every other time here is a times.now.

@@ -1,6 +1,8 @@
 test "a record reads back from its name" (ticket: Ticket, first: Micros, second: Micros) {
   reader = Reader { kind: "daily-report_2.sql", ticket, pid: first, started: second }
   expect Reader.parse(reader.name()) == reader
+  kept = Reader { ..reader, wrapper: first }
+  expect Reader.parse(kept.name()) == kept
   visit = Visit { kind: "report", ticket, left_on: first, stayed: second }
   expect Visit.parse(visit.name()) == visit
   closure = Closure { ticket, pid: 7, allowance: first, reopens_by: second }
@@ -12,6 +14,7 @@ test "a record reads back from its name" (ticket: Ticket, first: Micros, second:
 }
 
 test "other files aren't records" {
-  name = each("", "notes.txt", "a,1,2", "a,1,2,3,4", "a b,1,2,3", ",1,2,3", "a,1,2,-3", "a,01,2,3")
+  name =
+    each("", "notes.txt", "a,1,2", "a,1,2,3,4,5", "a b,1,2,3", ",1,2,3", "a,1,2,-3", "a,01,2,3")
   expect Reader.parse(name) is none
 }

@@ -6,6 +6,7 @@ import ./forecast { Habits }
 import ./gate
 import ./moment { Obstacle, Plan }
 import ./notices { Notices }
+import ./processes
 import ./records { Closure, Reader }
 import ./times { Micros, show }
 
@@ -25,7 +26,7 @@ pub fn describe_reader(reader: Reader, habits: Habits, now: Micros) -> Text {
     some(_) => "about {show(habits.time_left(reader, now))} to go"
   }
 
-  "{reader.kind} (pid {reader.pid}, in for {show(elapsed)}, {outlook})"
+  "{reader.kind} (pid {processes.pid_of(reader)}, in for {show(elapsed)}, {outlook})"
 }
 
 // The kind has to be one of `habits.kinds()`.

@@ -17,7 +17,8 @@ def a_reader_of_two_folders_keeps_both_locks():
     inner = [PROGRAM, "read", "other", "-k", "report", "--", "sh", "-c", 'sh -c "$0" rest &', STAY]
     reader = start("read", "db", "-k", "report", "--", *inner)
     assert reader.wait() == 0
-    assert is_locked() and f"report (pid {reader.pid}," in run("status", "db")[0]
+    assert is_locked()
+    check_listed("db", await_begun("rest"))
     let_go("rest")
     until(lambda: not is_locked())
 

@@ -63,10 +63,10 @@ def a_reader_can_use_the_terminal_and_gets_ctrl_c_once():
 @case
 def the_lock_and_the_record_outlast_a_killed_wrapper():
     reader = start("read", "db", "-k", "report", *staying("report"))
-    await_begun("report")
+    keeper = parent_of(await_begun("report"))
     reader.kill()
     reader.wait()
-    assert is_locked() and f"report (pid {reader.pid}," in run("status", "db")[0]
+    assert is_locked() and f"report (pid {keeper}," in run("status", "db")[0]
     let_go("report")
     until(lambda: not is_locked())
     run("maintain", "db", "--", "true")
@@ -77,8 +77,8 @@ def start_reader_that_closes_its_descriptors():
     return start("read", "db", "-k", "report", "--", "bash", "-c", CLOSE_LENT + STAY, "report")
 
 
-def check_protected_until_it_ends(reader):
-    assert is_locked() and f"report (pid {reader.pid}," in run("status", "db")[0]
+def check_protected_until_it_ends(pid):
+    assert is_locked() and f"report (pid {pid}," in run("status", "db")[0]
     run("maintain", "db", "--patience", "0s", "--", "true", code=75)
     let_go("report")
     until(lambda: not is_locked())
@@ -88,10 +88,10 @@ def check_protected_until_it_ends(reader):
 @case
 def a_command_that_closes_its_descriptors_outlasts_a_killed_wrapper_too():
     reader = start_reader_that_closes_its_descriptors()
-    await_begun("report")
+    keeper = parent_of(await_begun("report"))
     reader.kill()
     reader.wait()
-    check_protected_until_it_ends(reader)
+    check_protected_until_it_ends(keeper)
 
 
 def kill_keeper(reader):
@@ -106,7 +106,7 @@ def kill_keeper(reader):
 def the_wrapper_stands_in_for_a_killed_keeper():
     reader = start_reader_that_closes_its_descriptors()
     kill_keeper(reader)
-    check_protected_until_it_ends(reader)
+    check_protected_until_it_ends(reader.pid)
     finish(reader, 128 + signal.SIGKILL)
 
 
@@ -157,6 +157,21 @@ def orphans_of_a_long_reader_do_not_pile_up():
 def a_process_that_a_reader_leaves_running_is_still_that_reader():
     reader = start("read", "db", "-k", "report", "--", "sh", "-c", 'sh -c "$0" rest &', STAY)
     assert reader.wait() == 0
-    assert is_locked() and f"report (pid {reader.pid}," in run("status", "db")[0]
+    assert is_locked()
+    check_listed("db", await_begun("rest"))
     let_go("rest")
+    until(lambda: not is_locked())
+
+
+@case
+def a_command_is_listed_even_if_its_wrapper_and_its_keeper_are_killed():
+    reader = start("read", "db", "-k", "report", *staying("report"))
+    command = await_begun("report")
+    keeper = parent_of(command)
+    reader.kill()
+    os.kill(keeper, signal.SIGKILL)
+    until(lambda: not is_running(keeper) and not is_running(reader.pid))
+    assert is_locked()
+    check_listed("db", command)
+    let_go("report")
     until(lambda: not is_locked())
