@@ -10,8 +10,10 @@ import unix
 import ./descriptors { Run }
 import ./folder_lock
 import ./notices { Notices }
+import ./orphans { Orphans }
 import ./processes
 import ./records { Closure, Ticket }
+import ./times { Micros }
 
 const keeper_words: List<Text> = ["/proc/self/exe", "keep"]
 const reader_signals: List<unix.SignalKind> = [:term, :hup, :usr1, :usr2, :int, :quit, :chld]
@@ -29,6 +31,19 @@ pub type Words = List<Text> where it.size > 0, "a command is needed after --"
 pub type Ending = exited(u8) | killed(unix.SignalKind)
 pub data CannotRun { program: Text, reason: system.FsError }
 
+fn Ending.name(self) -> Text {
+  match self {
+    :exited(code) => "exited {code}"
+    :killed(kind) => "killed {kind.number}"
+  }
+}
+
+fn Ending.parse(name: [u8]) -> Ending? {
+  [how, digits] = name.words().list() else return none
+  number = try digits.to_int()
+  if how == "killed".bytes { killed_by(number) } else { :exited(try u8.of(number)) }
+}
+
 // These are the codes that a shell gives.
 pub fn CannotRun.exit_code(self) -> u8 {
   if @reason is :missing { 127 } else { 126 }
@@ -36,42 +51,94 @@ pub fn CannotRun.exit_code(self) -> u8 {
 
 // Runs a reader as if there were no wrapper: in our process group, with our streams and terminal.
 //
-// A command may close the descriptors that it's lent, as ssh and sudo do. So it's started by a
-// keeper, a second copy of this program, whose arguments begin with `brief`. If either of the two
-// is killed, the other holds the lock until the command ends.
+// A command may close the descriptors that it's lent, as ssh and sudo do, and so may the processes
+// that it starts. So it's started by a keeper, a second copy of this program, whose arguments begin
+// with `brief`. If either of the two is killed, the other holds the lock until all of those end.
+//
+// Returns how the command ended, and when.
 pub fn run_reader(
   words: Words,
   lock: folder_lock.Shared,
   ticket: net.ConnId?,
   brief: List<Text>,
-) -> Ending {
-  strangers = adopt_orphans()
+) -> (Ending, Micros) {
+  adopted = Orphans.adopt()
   sockets.receive_signals(reader_signals, signals => {
     var unsent = List<unix.SignalKind>()
-    keeper = start_in_our_place(keeper_words + brief + ["--"] + words, Run.empty()) catch e {
+    keeper = Keeper.start(brief, words) catch e {
       io.print_error("polite: this reader has no keeper: can't run {e.program}: {e.reason}")
       descriptor = lock.lend()
       lent = Run.lending(ids_of(descriptor, ticket))
-      return watch(start_in_our_place(words, lent), :ours, signals, edit unsent)
+      outcome = (watch(start_in_our_place(words, lent), :ours, signals, edit unsent), times.now())
+      adopted.wait_for_all(signals)
+      return outcome
     }
+
+    if keeper.listen(signals, edit unsent) is some(ending) { return (ending, times.now()) }
 
     // The keeper turns its command's signal into an exit code, except for SIGINT.
-    ending = watch(keeper, :ours, signals, edit unsent)
+    ending = watch(keeper.child, :ours, signals, edit unsent)
     if ending is :killed(kind) and kind is not :int {
-      watch_orphans(strangers, :ours, signals, edit unsent)
+      watch_orphans(adopted, :ours, signals, edit unsent)
     }
 
-    ending
+    (ending, times.now())
   })
 }
 
-// The keeper's whole job.
-pub fn keep(words: Words, lock: folder_lock.Shared, ticket: net.ConnId?) -> Ending {
-  descriptor = lock.lend()
-  lent = Run.lending(ids_of(descriptor, ticket))
-  sockets.receive_signals(reader_signals, signals => {
+// The keeper writes to `pipe`, and closes it once the command has ended.
+type Keeper { child: exec.ChildId, pipe: net.Conn, passed: Run }
+
+fn Keeper.start(brief: List<Text>, words: Words) -> Keeper {
+  (pipe, its_end) = match take Exec.pipe() {
+    :ok(reading, writing) => (reading, writing)
+    :failed(reason) => fail CannotRun { program: keeper_words[0], reason }
+  }
+
+  (passed, number) = Run.passing(its_end.id())
+  child = start_in_our_place(keeper_words + brief + ["--pipe={number}", "--"] + words, passed)
+  Keeper { child, pipe, passed }
+}
+
+// Passes signals on to the keeper until it closes the pipe. Returns how the command ended if the
+// keeper is staying behind, and otherwise the keeper's own exit says that.
+fn Keeper.listen(
+  self,
+  signals: sockets.SignalQueue,
+  edit unsent: List<unix.SignalKind>,
+) -> Ending? {
+  var said = List<u8>()
+  loop {
+    send(@child, edit unsent)
+    (heard, signal) = tasks.race(() => Net.read(@pipe, edit said, 64), () => signals.next())
+    if signal is some(kind) { take_signal(kind, :ours, edit unsent) }
+    if heard is :closed | :malformed { return Ending.parse(said) }
+  }
+}
+
+// The keeper's whole job. If the command leaves processes behind, the keeper lets its wrapper go,
+// along with all that the wrapper's caller may be waiting for, and stays until they've ended.
+pub fn keep(
+  words: Words,
+  lock: folder_lock.Shared,
+  ticket: net.ConnId?,
+  pipe_number: Int,
+) -> Ending {
+  // It's in the caller's process group, so it catches whatever may be sent to that.
+  sockets.receive_signals(unix.SignalKind.all.filter(kind => kind.can_be_received), signals => {
+    pipe = descriptors.claim_inherited(pipe_number)
+    descriptor = lock.lend()
+    lent = Run.lending(ids_of(descriptor, ticket), pipe_number)
+    adopted = Orphans.adopt()
     var unsent = List<unix.SignalKind>()
-    watch(start_in_our_place(words, lent), :ours, signals, edit unsent)
+    ending = watch(start_in_our_place(words, lent), :ours, signals, edit unsent)
+    if adopted.are_gone() { return ending }
+
+    _ = take lent
+    descriptors.close_inherited(pipe_number)
+    if take pipe is some(open) { _ = Net.write(open, ending.name()) }  // The wrapper may be dead.
+    adopted.wait_for_all(signals)
+    ending
   })
 }
 
@@ -110,17 +177,9 @@ fn watch(
   edit unsent: List<unix.SignalKind>,
 ) -> Ending {
   loop {
-    while not unsent.is_empty() and not Exec.has_ended(child) {
-      _ = Exec.signal(child, unsent.remove(0), false)
-    }
-
+    send(child, edit unsent)
     (ended, signal) = tasks.race(() => exec.wait_for_end(child), () => signals.next())
-    match signal {
-      some(:chld) => while Exec.reap() is :exited(_, _) | :killed(_, _) {}  // Orphans have ended.
-      some(kind) if group is :its_own or not is_from_keyboard(kind) => unsent.push(kind)
-      else => {}
-    }
-
+    if signal is some(kind) { take_signal(kind, group, edit unsent) }
     match ended {
       :exited(code) => return :exited(u8(code))
       :killed(number) => return killed_by(number)
@@ -130,28 +189,29 @@ fn watch(
   }
 }
 
-// Has a command pass to us if its keeper or tracker is killed. Returns the children that we have
-// already, which are no part of it: a shell's `> >(gzip)` makes one.
-fn adopt_orphans() -> List<Int> {
-  _ = Exec.adopt_orphans()  // Without /proc this fails, and there are no orphans to watch.
-  :ok(strangers) = Exec.adopted() else return []
-  strangers
+fn take_signal(kind: unix.SignalKind, group: Group, edit unsent: List<unix.SignalKind>) {
+  if kind is :chld {
+    orphans.reap()
+  } else if reader_signals.has(kind) and (group is :its_own or not is_from_keyboard(kind)) {
+    unsent.push(kind)
+  }
 }
 
-fn first_orphan(strangers: [Int]) -> Int? {
-  :ok(pids) = Exec.adopted() else return none
-  pids.first_where(pid => not strangers.has(pid))
+fn send(child: exec.ChildId, edit unsent: List<unix.SignalKind>) {
+  while not unsent.is_empty() and not Exec.has_ended(child) {
+    _ = Exec.signal(child, unsent.remove(0), false)
+  }
 }
 
 // We can't tell an orphaned command from the other processes that it has left behind, so we wait
 // for all of them, one at a time.
 fn watch_orphans(
-  strangers: [Int],
+  adopted: Orphans,
   group: Group,
   signals: sockets.SignalQueue,
   edit unsent: List<unix.SignalKind>,
 ) {
-  while first_orphan(strangers) is some(pid) {
+  while adopted.all().first() is some(pid) {
     :ok(orphan) = Exec.take_adopted(pid) else continue  // It has just ended.
     _ = watch(orphan.into_id(), group, signals, edit unsent)
   }
@@ -180,7 +240,7 @@ pub fn run_maintenance(
 ) -> Ending {
   descriptor = lock.lend()
   lent = Run.lending([descriptor.id()])
-  strangers = adopt_orphans()
+  adopted = Orphans.adopt()
 
   // Ctrl-Z is dropped, since readers would wait for as long as maintenance was suspended.
   sockets.receive_signals([:tstp], _ => {
@@ -188,8 +248,8 @@ pub fn run_maintenance(
     child = start_tree(words, lent, attempt) catch e {
       // It has begun after all, if its tracker was killed before it could say so. That gives no
       // particular reason. After any other failure, the only orphan is the tracker, as it exits.
-      if e.reason is not :other or first_orphan(strangers) is none { fail e }
-      watch_orphans(strangers, :its_own, stops, edit unsent)
+      if e.reason is not :other or adopted.running().is_empty() { fail e }
+      watch_orphans(adopted, :its_own, stops, edit unsent)
       return Ending.killed(:kill)
     }
 
@@ -207,7 +267,7 @@ pub fn run_maintenance(
         :killed(number) => {
           // It may be the process that tracks the tree that was killed, and the rest runs on.
           if signal is some(kind) { unsent.push(kind) }
-          watch_orphans(strangers, :its_own, stops, edit unsent)
+          watch_orphans(adopted, :its_own, stops, edit unsent)
           return killed_by(number)
         }
         :stopped(number) => if processes.is_terminal_stop(number) { wants_terminal = true }
@@ -218,7 +278,7 @@ pub fn run_maintenance(
       if signal is some(kind) { signal_tree(child, kind) }
 
       // We're only told when the command's first process stops, so the rest are looked for.
-      if not wants_terminal and not processes.any_wants_terminal(strangers) { continue }
+      if not wants_terminal and not processes.any_wants_terminal(adopted.strangers) { continue }
       if kill_at is some(deadline) {
         if Clock.monotonic() >= deadline { signal_tree(child, :kill) }
       } else {

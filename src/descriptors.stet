@@ -6,6 +6,7 @@
 import exec
 import net
 import system
+import ./processes
 
 const first_number = 3  // Those before it are the standard streams.
 const usual_number = 100
@@ -21,19 +22,36 @@ type Inherited = nothing | passable(net.Conn) | fixed
 // This has to be kept until the command has ended, since dropping it closes what was inherited.
 pub type Run { pub readonly first: Int, pub readonly ids: List<net.ConnId>, found: List<Inherited> }
 
-pub fn Run.empty() -> Run { Run { first: first_number, ids: [], found: [] } }
-
-pub fn Run.lending(lent: [net.ConnId]) -> Run {
+// `spare` is a number whose descriptor is for this program alone. If `Run.passing` chose it, then
+// it's in this run or under it, so the command doesn't get it.
+pub fn Run.lending(lent: [net.ConnId], spare: Int? = none) -> Run {
   require not lent.is_empty()
 
-  found = List.filled_by(usual_number + lent.size - first_number, i => inherited(first_number + i))
+  Run.placing(lent, spare, first_quiet_number)
+}
+
+// Gives another copy of this program just one descriptor, and returns the number that it has there.
+pub fn Run.passing(id: net.ConnId) -> (Run, Int) {
+  run = Run.placing([id], none, first_number)
+  number = run.first + run.ids.size - 1
+  (run, number)
+}
+
+fn Run.placing(lent: [net.ConnId], spare: Int?, repeat_until: Int) -> Run {
+  require not lent.is_empty()
+
+  found = List.filled_by(usual_number + lent.size - first_number, i => {
+    number = first_number + i
+    if number == spare { Inherited.nothing } else { inherited(number) }
+  })
+
   lowest = found.find_where(each => each is not :nothing) else found.size
   start = max(lowest - lent.size, 0)
 
   var ids = List<net.ConnId>(), placed = 0
   for at in start..found.size {
     unplaced = lent.size - placed
-    if unplaced <= 0 and (first_number + at >= first_quiet_number or found[at] is :fixed) { break }
+    if unplaced <= 0 and (first_number + at >= repeat_until or found[at] is :fixed) { break }
 
     if found[at] is :passable(descriptor) and ids.size + unplaced < longest_run {
       ids.push(descriptor.id())
@@ -45,6 +63,23 @@ pub fn Run.lending(lent: [net.ConnId]) -> Run {
   }
 
   Run { first: first_number + start, ids, found }
+}
+
+pub fn claim_inherited(number: Int) -> net.Conn? {
+  :passable(descriptor) = take inherited(number) else return none
+  descriptor
+}
+
+// Closes the standard streams and the other inherited descriptors, apart from `spare` and any that
+// are `fixed`, so that nobody waits for this program to let go of a pipe.
+pub fn close_inherited(spare: Int) {
+  for stream in [exec.Stream.input, :output, :error] {
+    if Exec.standard_stream(stream) is :ok(id) { Net.close(id) }
+  }
+
+  for number in processes.our_descriptors() {
+    if number >= first_number and number != spare { _ = inherited(number) }
+  }
 }
 
 fn inherited(number: Int) -> Inherited {

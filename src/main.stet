@@ -46,6 +46,7 @@ data Maintain {
 
 data Keep {
   wrapper: Text?,  // the wrapper's record
+  pipe: Int,       // the descriptor that the wrapper listens to
 }
 
 type PolicySpan = Duration
@@ -82,7 +83,7 @@ fn run(request: Polite) -> u8 {
     :status(folder) => status.print(folder.path())
     :keep(folder, command, options) => {
       wrapper = if options.wrapper is some(name) { records.Reader.parse(name) } else { none }
-      return exit_code_for(reader.keep(folder.path(), wrapper, command))
+      return exit_code_for(reader.keep(folder.path(), wrapper, options.pipe, command))
     }
   }
 

@@ -26,8 +26,11 @@ fn details_of(pid: Int) -> Details? {
   Details.parse(io.read("/proc/{pid}/stat") catch _ { return none })
 }
 
-fn all_pids() -> List<Int> {
-  names = io.list_names("/proc") catch _ { return [] }
+fn all_pids() -> List<Int> { numbers_in("/proc") }
+pub fn our_descriptors() -> List<Int> { numbers_in("/proc/self/fd") }
+
+fn numbers_in(folder: Path) -> List<Int> {
+  names = io.list_names(folder) catch _ { return [] }
   names.filter_map(name => name.to_int())
 }
 
@@ -59,8 +62,7 @@ pub fn pid_of(reader: Reader) -> Int {
 // A descriptor's fdinfo has a line for each of its locks, which ends with their first and last
 // byte.
 fn holds(pid: Int, ticket: Ticket) -> Bool {
-  numbers = io.list_names("/proc/{pid}/fdinfo") catch _ { return false }
-  numbers.any(number => {
+  numbers_in("/proc/{pid}/fdinfo").any(number => {
     details = io.read("/proc/{pid}/fdinfo/{number}") catch _ { return false }
     details.contains(" {ticket} {ticket}\n")
   })

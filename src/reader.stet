@@ -40,9 +40,9 @@ pub fn read(folder: Path, kind: Kind, words: commands.Words) -> commands.Ending 
   }
 
   brief = [exec.path_argument(folder), "--wrapper={presence.reader.name()}"]
-  ending = commands.run_reader(words, lock, presence.descriptor.id(), brief)
+  (ending, ended) = commands.run_reader(words, lock, presence.descriptor.id(), brief)
   _ = take lock
-  sign_out(books, presence) catch e { warn(e) }
+  sign_out(books, presence, ended) catch e { warn(e) }
   ending
 }
 
@@ -50,32 +50,27 @@ pub fn read(folder: Path, kind: Kind, words: commands.Words) -> commands.Ending 
 fn read_unrecorded(folder: Path, words: commands.Words, why: io.Error) -> commands.Ending {
   lock = folder_lock.wait_for_shared(folder)
   warn(why)
-  commands.run_reader(words, lock, none, [exec.path_argument(folder)])
+  commands.run_reader(words, lock, none, [exec.path_argument(folder)]).0
 }
 
 // The keeper has a lock and a record of its own, so that it needs nothing that it inherited. It
 // doesn't stop at the gate, since its wrapper is in the folder already.
-pub fn keep(folder: Path, wrapper: Reader?, words: commands.Words) -> commands.Ending {
+pub fn keep(folder: Path, wrapper: Reader?, pipe: Int, words: commands.Words) -> commands.Ending {
   lock = folder_lock.wait_for_shared(folder)
-  reader = wrapper else return commands.keep(words, lock, none)
-  books = Ledger.open(folder) catch e { return keep_unrecorded(words, lock, e) }
-  presence = sign_in(books, reader.kind, reader.started, reader.ticket) catch e {
-    return keep_unrecorded(words, lock, e)
+  reader = wrapper else return commands.keep(words, lock, none, pipe)
+  (books, presence) = {
+    opened = Ledger.open(folder)
+    signed = sign_in(opened, reader.kind, reader.started, reader.ticket)
+    (opened, signed)
+  } catch e {
+    warn(e)
+    return commands.keep(words, lock, none, pipe)
   }
 
-  ending = commands.keep(words, lock, presence.descriptor.id())
+  ending = commands.keep(words, lock, presence.descriptor.id(), pipe)
   _ = take lock
   withdraw(books, presence) catch e { warn(e) }
   ending
-}
-
-fn keep_unrecorded(
-  words: commands.Words,
-  lock: folder_lock.Shared,
-  why: io.Error,
-) -> commands.Ending {
-  warn(why)
-  commands.keep(words, lock, none)
 }
 
 fn warn(why: io.Error) { io.print_error("polite: this reader isn't recorded: {why}") }
@@ -196,11 +191,11 @@ fn withdraw(books: Ledger, take presence: Presence) {
   books.remove_if_gone(reader)
 }
 
-fn sign_out(books: Ledger, take presence: Presence) {
+fn sign_out(books: Ledger, take presence: Presence, ended: Micros) {
   reader = copy presence.reader
   withdraw(books, presence)
 
-  stayed = times.between(reader.started, times.now())
+  stayed = times.between(reader.started, ended)
   books.add_visit(Visit { kind: reader.kind, ticket: reader.ticket, left_on: times.date(), stayed })
   history = books.history()
   for visit in forecast.outdated(history, reader.kind, times.date()) { books.remove_visit(visit) }
