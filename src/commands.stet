@@ -2,6 +2,7 @@
 // long as they do, even if this program is killed.
 import exec
 import io
+import json { Json }
 import net
 import sockets
 import system
@@ -9,6 +10,7 @@ import tasks
 import unix
 import ./descriptors { Run }
 import ./folder_lock
+import ./news { News }
 import ./notices { Notices }
 import ./orphans { Orphans }
 import ./processes
@@ -31,18 +33,7 @@ pub type Words = List<Text> where it.size > 0, "a command is needed after --"
 pub type Ending = exited(u8) | killed(unix.SignalKind)
 pub data CannotRun { program: Text, reason: system.FsError }
 
-fn Ending.name(self) -> Text {
-  match self {
-    :exited(code) => "exited {code}"
-    :killed(kind) => "killed {kind.number}"
-  }
-}
-
-fn Ending.parse(name: [u8]) -> Ending? {
-  [how, digits] = name.words().list() else return none
-  number = try digits.to_int()
-  if how == "killed".bytes { killed_by(number) } else { :exited(try u8.of(number)) }
-}
+pub Ending is Json
 
 // These are the codes that a shell gives.
 pub fn CannotRun.exit_code(self) -> u8 {
@@ -65,7 +56,12 @@ pub fn run_reader(
   adopted = Orphans.adopt()
   sockets.receive_signals(reader_signals, signals => {
     var unsent = List<unix.SignalKind>()
-    keeper = Keeper.start(brief, words) catch e {
+    (pipe, keepers_end) = news.open_pipe()
+    (passed, number) = Run.passing(keepers_end.id())
+    keeper = start_in_our_place(
+      keeper_words + brief + ["--pipe={number}", "--"] + words,
+      passed,
+    ) catch e {
       io.print_error("polite: this reader has no keeper: can't run {e.program}: {e.reason}")
       descriptor = lock.lend()
       lent = Run.lending(ids_of(descriptor, ticket))
@@ -74,45 +70,51 @@ pub fn run_reader(
       return outcome
     }
 
-    if keeper.listen(signals, edit unsent) is some(ending) { return (ending, times.now()) }
+    _ = take keepers_end
+    told = listen(keeper, pipe, signals, edit unsent)
+    if told.ending is some(ending) { return (ending, times.now()) }
 
     // The keeper turns its command's signal into an exit code, except for SIGINT.
-    ending = watch(keeper.child, :ours, signals, edit unsent)
-    if ending is :killed(kind) and kind is not :int {
-      watch_orphans(adopted, :ours, signals, edit unsent)
+    ending = ending_of(exec.wait_for_end(keeper)) else panic("nothing cuts this wait short")
+    if ending is :exited(_) | :killed(:int) { return (ending, times.now()) }
+
+    if orphaned_command(told, adopted) is some(command) {
+      _ = watch(command, :ours, signals, edit unsent)
     }
 
-    (ending, times.now())
+    ended = times.now()
+    adopted.wait_for_all(signals)
+    (ending, ended)
   })
 }
 
-// The keeper writes to `pipe`, and closes it once the command has ended.
-type Keeper { child: exec.ChildId, pipe: net.Conn, passed: Run }
-
-fn Keeper.start(brief: List<Text>, words: Words) -> Keeper {
-  (pipe, its_end) = match take Exec.pipe() {
-    :ok(reading, writing) => (reading, writing)
-    :failed(reason) => fail CannotRun { program: keeper_words[0], reason }
-  }
-
-  (passed, number) = Run.passing(its_end.id())
-  child = start_in_our_place(keeper_words + brief + ["--pipe={number}", "--"] + words, passed)
-  Keeper { child, pipe, passed }
+// The command of a keeper that was killed, unless it's over. If the keeper had no time to name it,
+// it's only known if it's alone, since what it left behind mustn't be signaled.
+fn orphaned_command(told: News, adopted: Orphans) -> exec.ChildId? {
+  pids = if told.command is some(pid) { [pid] } else { adopted.all() }
+  [pid] = pids else return none
+  :ok(command) = take Exec.take_adopted(pid) else return none
+  command.into_id()
 }
 
-// Passes signals on to the keeper until it closes the pipe. Returns how the command ended if the
-// keeper is staying behind, and otherwise the keeper's own exit says that.
-fn Keeper.listen(
-  self,
+// Passes signals on to the keeper until it hangs up.
+fn listen(
+  keeper: exec.ChildId,
+  pipe: net.Conn,
   signals: sockets.SignalQueue,
   edit unsent: List<unix.SignalKind>,
-) -> Ending? {
+) -> News {
   var said = List<u8>()
   loop {
-    send(@child, edit unsent)
-    (heard, signal) = tasks.race(() => Net.read(@pipe, edit said, 64), () => signals.next())
-    if signal is some(kind) { take_signal(kind, :ours, edit unsent) }
-    if heard is :closed | :malformed { return Ending.parse(said) }
+    send(keeper, edit unsent)
+    (heard, signal) = tasks.race(() => Net.read(pipe, edit said, 64), () => signals.next())
+    match signal {
+      some(:chld) if said.is_empty() => {}  // An orphan that may be the command has to be counted.
+      some(kind) => take_signal(kind, :ours, edit unsent)
+      none => {}
+    }
+
+    if heard is :closed | :malformed { return News.parse(said) }
   }
 }
 
@@ -131,12 +133,14 @@ pub fn keep(
     lent = Run.lending(ids_of(descriptor, ticket), pipe_number)
     adopted = Orphans.adopt()
     var unsent = List<unix.SignalKind>()
-    ending = watch(start_in_our_place(words, lent), :ours, signals, edit unsent)
+    command = start_in_our_place(words, lent)
+    news.tell_command(pipe, Exec.pid(command))
+    ending = watch(command, :ours, signals, edit unsent)
     if adopted.are_gone() { return ending }
 
     _ = take lent
     descriptors.close_inherited(pipe_number)
-    if take pipe is some(open) { _ = Net.write(open, ending.name()) }  // The wrapper may be dead.
+    news.tell_ending(pipe, ending)
     adopted.wait_for_all(signals)
     ending
   })
@@ -180,12 +184,16 @@ fn watch(
     send(child, edit unsent)
     (ended, signal) = tasks.race(() => exec.wait_for_end(child), () => signals.next())
     if signal is some(kind) { take_signal(kind, group, edit unsent) }
-    match ended {
-      :exited(code) => return :exited(u8(code))
-      :killed(number) => return killed_by(number)
-      :gone => panic("nothing else waits for the command")
-      :timed_out => {}
-    }
+    if ending_of(ended) is some(ending) { return ending }
+  }
+}
+
+fn ending_of(result: exec.StopResult) -> Ending? {
+  match result {
+    :exited(code) => :exited(u8(code))
+    :killed(number) => killed_by(number)
+    :gone => panic("nothing else waits for the command")
+    :timed_out => none
   }
 }
 
@@ -203,17 +211,16 @@ fn send(child: exec.ChildId, edit unsent: List<unix.SignalKind>) {
   }
 }
 
-// We can't tell an orphaned command from the other processes that it has left behind, so we wait
+// We can't tell orphaned maintenance from the other processes that it has left behind, so we wait
 // for all of them, one at a time.
 fn watch_orphans(
   adopted: Orphans,
-  group: Group,
   signals: sockets.SignalQueue,
   edit unsent: List<unix.SignalKind>,
 ) {
   while adopted.all().first() is some(pid) {
     :ok(orphan) = Exec.take_adopted(pid) else continue  // It has just ended.
-    _ = watch(orphan.into_id(), group, signals, edit unsent)
+    _ = watch(orphan.into_id(), :its_own, signals, edit unsent)
   }
 }
 
@@ -249,7 +256,7 @@ pub fn run_maintenance(
       // It has begun after all, if its tracker was killed before it could say so. That gives no
       // particular reason. After any other failure, the only orphan is the tracker, as it exits.
       if e.reason is not :other or adopted.running().is_empty() { fail e }
-      watch_orphans(adopted, :its_own, stops, edit unsent)
+      watch_orphans(adopted, stops, edit unsent)
       return Ending.killed(:kill)
     }
 
@@ -267,7 +274,7 @@ pub fn run_maintenance(
         :killed(number) => {
           // It may be the process that tracks the tree that was killed, and the rest runs on.
           if signal is some(kind) { unsent.push(kind) }
-          watch_orphans(adopted, :its_own, stops, edit unsent)
+          watch_orphans(adopted, stops, edit unsent)
           return killed_by(number)
         }
         :stopped(number) => if processes.is_terminal_stop(number) { wants_terminal = true }

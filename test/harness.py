@@ -6,6 +6,7 @@ import fcntl
 import os
 import pty
 import re
+import select
 import signal
 import subprocess
 import time
@@ -91,6 +92,13 @@ def is_running(pid):
             return file.read().rpartition(") ")[2][0] != "Z"
     except (FileNotFoundError, ProcessLookupError):
         return False
+
+
+def kill_and_wait(pid):
+    handle = os.pidfd_open(pid)
+    os.kill(pid, signal.SIGKILL)
+    assert select.select([handle], [], [], 30)[0]
+    os.close(handle)
 
 
 def is_locked(name="db"):

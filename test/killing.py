@@ -44,6 +44,18 @@ def even_if_the_tracker_is_killed_before_it_says_that_the_command_has_begun():
 
 
 @case
+def a_request_to_stop_reaches_a_command_that_its_keeper_had_no_time_to_name():
+    # This is still on one processor, where the command often gets to kill its keeper first.
+    for _ in range(20):
+        reader = start("read", "db", "-k", "report", "--", "sh", "-c", "kill -KILL $PPID; " + STAY, "job")
+        job = await_begun("job")
+        until(lambda: parent_of(job) == reader.pid)
+        until(lambda: reader.terminate() or not is_running(job))
+        reader.communicate(timeout=60)
+        os.remove("job.in")
+
+
+@case
 def a_command_that_cannot_start_is_not_taken_for_one_that_was_killed():
     # A script with no #! line passes the first check, and fails once the lock is won.
     with open("script", "w") as script:

@@ -3,6 +3,7 @@
 import itertools
 import random
 import select
+import shutil
 import sys
 from harness import *
 
@@ -88,7 +89,8 @@ WITNESS = ["sh", "-c", "trap 'touch signalled' HUP INT QUIT TERM USR1 USR2 CONT;
 # Leaves a witness behind with none of its descriptors, in one of these ways, and exits when it's let go.
 WAYS = ["child", "session", "daemon", "relay", "thread"]
 LEAVE = """
-import ctypes, os, subprocess, sys, threading
+import ctypes, os, signal, subprocess, sys, threading
+signal.signal(signal.SIGPIPE, signal.SIG_DFL)  # Python ignores it, and so would the scripts.
 way, code, stay, *witness = sys.argv[1:]
 if os.fork() == 0:
     os.closerange(0, 1000)
@@ -130,7 +132,7 @@ def check_reader(way, ending, folders, numbers):
     code = {"exit": 3, "kill the command": 137, "kill the wrapper": -9}.get(ending, 143)
     assert reader.wait(30) == code
     for output in [reader.stdout, reader.stderr]:
-        assert select.select([output], [], [], 30)[0] and output.read() == b""
+        assert select.select([output], [], [], 30)[0] and (said := output.read()) == b"", said
     unread = select.poll()
     unread.register(reader.stdin, select.POLLERR)
     assert unread.poll(30_000)
@@ -173,7 +175,7 @@ def a_wrapper_that_stands_in_for_its_keeper_signals_nothing_but_the_command():
         os.chdir(f"{way}{is_over}")
         reader = subprocess.Popen([*reading("db"), sys.executable, "-c", LEAVE, way, "0", STAY, *WITNESS], **QUIET)
         command, child = await_begun("command"), await_begun("child")
-        os.kill(parent_of(command), signal.SIGKILL)
+        kill_and_wait(parent_of(command))
         if is_over:
             let_go("command")
         else:
@@ -188,3 +190,35 @@ def a_wrapper_that_stands_in_for_its_keeper_signals_nothing_but_the_command():
         assert reader.wait(30) == 128 + signal.SIGKILL and not is_locked()
         assert not os.path.exists("signalled"), (way, is_over)
         os.chdir("..")
+
+
+@case
+def a_wrapper_that_has_no_keeper_waits_itself():
+    # It can't start a second copy of itself once its file may not be run.
+    shutil.copy(PROGRAM, "polite")
+    folder = os.open("db", os.O_RDONLY)
+    fcntl.flock(folder, fcntl.LOCK_EX)
+    script = python("Popen(child); open('/dev/fd/3', 'w').write('hi'); sys.exit(3)")
+    reader = subprocess.Popen(["bash", "-c", 'exec ./polite read db -k x -- "$@" 3>&1', "bash", *script],
+                              stdout=subprocess.PIPE, stderr=subprocess.PIPE, text=True)
+    until(lambda: os.path.samefile(f"/proc/{reader.pid}/exe", "polite"))
+    os.chmod("polite", 0o644)
+    os.close(folder)
+    child = await_begun("child")
+    until(lambda: parent_of(child) == reader.pid)
+    check_maintenance_waits("db")
+    output, messages = finish(reader, 3)
+    assert output == "hi" and "has no keeper" in messages
+
+
+@case
+def the_visit_is_the_commands_own_and_no_record_is_left():
+    began = time.monotonic()
+    assert subprocess.call(reading("db") + python("Popen(child)"), timeout=30, **QUIET) == 0
+    took = time.monotonic() - began
+    time.sleep(0.2)
+    let_go("child")
+    until(lambda: not polites_processes())
+    [visit] = os.listdir("db/.polite/history")
+    assert int(visit.split(",")[-1]) <= took * 1e6
+    assert os.listdir("db/.polite/readers") == []

@@ -1,6 +1,5 @@
 #!/usr/bin/env python3
 """The wrapper leaves a reader's command as it would be without it, but holds the lock for it."""
-import select
 import signal
 from harness import *
 
@@ -96,10 +95,8 @@ def a_command_that_closes_its_descriptors_outlasts_a_killed_wrapper_too():
 
 def kill_keeper(reader):
     command = await_begun("report")
-    keeper = parent_of(command)
-    handle = os.pidfd_open(keeper)
-    os.kill(keeper, signal.SIGKILL)
-    assert select.select([handle], [], [], 30)[0] and parent_of(command) == reader.pid
+    kill_and_wait(parent_of(command))
+    assert parent_of(command) == reader.pid
 
 
 @case
@@ -167,10 +164,8 @@ def a_process_that_a_reader_leaves_running_is_still_that_reader():
 def a_command_is_listed_even_if_its_wrapper_and_its_keeper_are_killed():
     reader = start("read", "db", "-k", "report", *staying("report"))
     command = await_begun("report")
-    keeper = parent_of(command)
-    reader.kill()
-    os.kill(keeper, signal.SIGKILL)
-    until(lambda: not is_running(keeper) and not is_running(reader.pid))
+    kill_and_wait(reader.pid)
+    kill_and_wait(parent_of(command))
     assert is_locked()
     check_listed("db", command)
     let_go("report")
