@@ -463,6 +463,63 @@ test "status counts a dead attempt as the next administrator will" {
   })
 }
 
+// Returns an administrator who is behind a reader of three seconds, and a reader who has queued for
+// 95ms and so looks at the gate again in 5ms. The allowance is 1s.
+fn start_attempt_with_queue(window: Str) -> (HostProcess, HostProcess) {
+  expect run_command("init db --allowance 1s --window {window}").exit_code == 0
+  _ = start_command("read db -k job vacuum")
+  scenarios.wait(100ms)
+  admin = start_command("maintain db peek")
+  scenarios.wait(100ms)
+  queued = start_command("read db -k peek peek")
+  scenarios.wait(95ms)
+  (admin, queued)
+}
+
+test "an attempt that's killed at the gate ends when its reader gets in, and is reported once" {
+  with_folder(() => {
+    (window, later, left) = each(("1h", 3s, "900ms"), ("2s", 6s, "1s"), ("1h", 24h, "1s"))
+    (admin, _) = start_attempt_with_queue(window)
+    admin.signal(:kill)
+    scenarios.wait(later)
+    expect run_command("status db").stdout.contains(", {left} left")
+
+    next = run_command("maintain db --patience 0s peek")
+    expect next.exit_code == 0 and next.stderr.count("was cut short") == 1
+    again = run_command("maintain db --patience 0s peek")
+    expect again.exit_code == 0 and not again.stderr.contains("was cut short")
+  })
+}
+
+test "so does one that's killed in its job, and its cost comes back a window later" {
+  with_folder(() => {
+    expect run_command("init db --allowance 1s --window 2s").exit_code == 0
+    admin = start_command("maintain db report")
+    scenarios.wait(100ms)
+    queued = start_command("read db -k peek peek")
+    scenarios.wait(1500ms)
+    admin.signal(:kill)
+    expect queued.wait_for_exit(3s) == 0
+
+    scenarios.wait(500ms)
+    expect run_command("status db").stdout.contains(", 0s left")
+    scenarios.wait(5500ms)
+    expect run_command("status db").stdout.contains(", 1s left")
+    expect run_command("maintain db --patience 0s peek").exit_code == 0
+  })
+}
+
+test "if no reader gets in, a killed attempt is charged until it's found" {
+  with_folder(() => {
+    (admin, queued) = start_attempt_with_queue("1h")
+    queued.signal(:kill)
+    admin.signal(:kill)
+    scenarios.wait(3s)
+    next = run_command("maintain db --patience 0s peek")
+    expect next.exit_code == 75 and next.stderr.contains("was cut short")
+  })
+}
+
 // The programs `stay MS` and `work MS` tell this when they're in the folder.
 port Room {
   enter(is_maintenance: Bool)
