@@ -520,6 +520,60 @@ test "if no reader gets in, a killed attempt is charged until it's found" {
   })
 }
 
+// The allowance has to be under a second.
+fn ms_left() -> Int {
+  shown = run_command("status db").stdout
+  if shown.contains(", 0s left") { return 0 }
+  shown.cut_text("ms left").0.cut_last(' ').1?.to_int() else panic("status shows what's left")
+}
+
+// When a reader came and when it got in, in milliseconds.
+data Passage { came: Int, entered: Int }
+
+test "a killed attempt costs what its readers waited, until a window after the first got in" (
+  visitors_after: [u8; 4],
+  killed_after: u8,
+  is_in_job: Bool,
+  found_after: u8,
+) {
+  with_folder(() => {
+    expect run_command("init db --allowance 900ms --window 10s").exit_code == 0
+    if not is_in_job { start_unrecorded_report() }
+    admin = start_command("maintain db --patience 0s vacuum")
+    scenarios.wait(1ms)
+
+    // The last reader comes after the kill, so that there's always one who gets in.
+    (killed, passages) = tasks.all(
+      () => {
+        _ = tasks.sleep(1ms * (killed_after / 2))
+        admin.signal(:kill)
+        scenarios.now()
+      },
+      () => tasks.map(visitors_after.map(after => Int(after / 2)) + [500], after => {
+        _ = tasks.sleep(1ms * after)
+        came = scenarios.now()
+        Passage { came, entered: came + time_readers(1) }
+      }),
+    )
+
+    // Those who hadn't noticed when the first got in had 50ms at most to go.
+    ended = passages.map(each => each.entered).min() else panic("there are readers")
+    cost = passages.sum(each => max(ended - each.came, 0))
+    expect ended >= killed and passages.all(each => each.entered <= max(ended + 50, each.came))
+
+    looks = [(ended + 2000, cost), (ended + 9999, cost), (ended + 10_000, 0), (ended + 60_000, 0)]
+    for number, (time, spent) in looks {
+      scenarios.wait(Duration.from_ms(time - scenarios.now()))
+      expect ms_left() == 900 - spent
+      if number == found_after % 4 {
+        next = start_command("maintain db --patience 0s peek")
+        scenarios.wait(0ms)
+        expect ms_left() == 900 - spent and next.stderr().count("was cut short") == 1
+      }
+    }
+  })
+}
+
 // The programs `stay MS` and `work MS` tell this when they're in the folder.
 port Room {
   enter(is_maintenance: Bool)
