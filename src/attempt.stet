@@ -170,7 +170,7 @@ fn drain(folder: Path, books: Ledger, closure: Closure, stops: sockets.SignalQue
 }
 
 // Opens the gate, and charges the allowance for the whole queue. Returns when its readers arrived.
-pub fn reopen(books: Ledger, turn: Turn, closure: Closure) -> List<Micros> {
+fn reopen(books: Ledger, turn: Turn, closure: Closure) -> List<Micros> {
   claim if succeeds { Ledger.open_gate returned _ }
   claim before Ledger.open_gate(_, _, opened, charge) {
     opened == closure

@@ -9,10 +9,10 @@ import json
 import net
 import system
 import ./allowance { Policy, SettingMs }
-import ./records { Arrival, Charge, Closure, Reader, Ticket, Visit }
+import ./records { Arrival, Charge, Closure, Reader, Sequel, Ticket, Visit }
 import ./times { Micros }
 
-// Each of these is a folder of records of one type.
+// Each of these is a folder of records of one type, except that the queue also has the sequels.
 type Shelf = readers | history | gate | queue | charges
 
 pub data BadPolicy { file: Text, why: json.Error }
@@ -96,7 +96,7 @@ pub fn Held.lend(self) -> net.Conn {
   }
 }
 
-fn Ledger.is_held(self, ticket: Ticket) -> Bool {
+pub fn Ledger.is_held(self, ticket: Ticket) -> Bool {
   match Disk.is_locked(@tickets.handle, ticket, 1) {
     :locked => true
     :unlocked => false
@@ -181,6 +181,7 @@ pub fn Ledger.open_gate(self, _turn: Turn, closure: Closure, charge: Charge) {
   from = "{Shelf.gate.name}/{closure.name()}"
   @home.rename(from, "{Shelf.charges.name}/{charge.name()}", durable: false)
   for arrival in @list(:queue, Arrival.parse) { @remove(:queue, arrival.name()) }
+  for sequel in @list(:queue, Sequel.parse) { @remove(:queue, sequel.name()) }
 }
 
 pub fn Ledger.join_queue(self, closure: Closure) {
@@ -196,6 +197,17 @@ pub fn Ledger.arrivals(self, closure: Closure) -> List<Micros> {
   }
 
   @list(:queue, Arrival.parse).filter(each => each.attempt == closure.ticket).map(each => each.at)
+}
+
+// When readers got in after this attempt's administrator had died.
+pub fn Ledger.entries(self, closure: Closure) -> List<Micros> {
+  @list(:queue, Sequel.parse).filter(each => each.attempt == closure.ticket).map(each => each.at)
+}
+
+// Another reader may have got in at the same moment.
+pub fn Ledger.add_entry(self, closure: Closure, at: Micros) {
+  entry = Sequel { event: :entered, attempt: closure.ticket, at }
+  @add(:queue, entry.name()) catch io.Error { reason: :exists, .. } {}
 }
 
 pub fn Ledger.charges(self) -> List<Charge> { @list(:charges, Charge.parse) }

@@ -5,6 +5,7 @@ import system
 import ./allowance
 import ./attempt
 import ./commands
+import ./dead
 import ./ledger { Ledger }
 import ./maintenance
 import ./reader
@@ -14,8 +15,9 @@ import ./status
 
 // The rules on the gate and the charges are claims of these functions, so nothing goes around them.
 claim never uses Ledger.close_gate except [attempt.run]
-claim never uses Ledger.open_gate except [attempt.reopen]
+claim never uses Ledger.open_gate except [attempt.reopen, maintenance.settle]
 claim never uses Ledger.remove_charge except [maintenance.settle]
+claim never uses Ledger.add_entry except [dead.note_entry]
 claim never uses attempt.run except [maintenance.try_once]
 claim never uses commands.run_maintenance except [attempt.run]
 claim never uses commands.run_reader except [reader.read]

@@ -447,12 +447,19 @@ test "status shows an attempt while it's alive, and its cost afterward" {
 
 test "status counts a dead attempt as the next administrator will" {
   with_folder(() => {
-    (dead_for, left) = each((500ms, "1.4s"), (1s, "900ms"), (2s, "0s"))
+    (gets_in, dead_for, left) = each(
+      (false, 500ms, "1.4s"),
+      (false, 1s, "900ms"),
+      (false, 2s, "0s"),
+      (true, 500ms, "1.9s"),
+      (true, 2s, "1.9s"),
+    )
     admin = start_doomed_attempt()
-    _ = start_command("read db -k peek peek")
-    scenarios.wait(100ms)
+    queued = start_command("read db -k peek peek")
+    scenarios.wait(95ms)
+    if not gets_in { queued.signal(:kill) }
     admin.signal(:kill)
-    scenarios.wait(dead_for)
+    scenarios.wait(5ms + dead_for)
 
     before = run_command("status db").stdout
     expect before.contains(", {left} left")
@@ -478,7 +485,7 @@ fn start_attempt_with_queue(window: Str) -> (HostProcess, HostProcess) {
 
 test "an attempt that's killed at the gate ends when its reader gets in, and is reported once" {
   with_folder(() => {
-    (window, later, left) = each(("1h", 3s, "900ms"), ("2s", 6s, "1s"), ("1h", 24h, "1s"))
+    (window, later, left) = each(("1h", 3s, "900ms"), ("2s", 6s, "1s"), ("1m", 10m, "1s"))
     (admin, _) = start_attempt_with_queue(window)
     admin.signal(:kill)
     scenarios.wait(later)
@@ -517,6 +524,19 @@ test "if no reader gets in, a killed attempt is charged until it's found" {
     scenarios.wait(3s)
     next = run_command("maintain db --patience 0s peek")
     expect next.exit_code == 75 and next.stderr.contains("was cut short")
+  })
+}
+
+test "so it is if no reader can record getting in, though they all do get in" {
+  with_folder(() => {
+    (admin, queued) = start_attempt_with_queue("1h")
+    scenarios.main_host().edit_disk(disk => disk.denied.push("db/.polite/queue"))
+    admin.signal(:kill)
+    expect queued.wait_for_exit(10ms) == 0
+    expect queued.stderr().contains("can't record that a killed attempt is over")
+    scenarios.main_host().edit_disk(disk => disk.denied.clear())
+    scenarios.wait(3s)
+    expect run_command("maintain db --patience 0s peek").exit_code == 75
   })
 }
 

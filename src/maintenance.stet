@@ -4,6 +4,7 @@ import unix
 import ./allowance { Policy }
 import ./attempt
 import ./commands
+import ./dead
 import ./forecast
 import ./ledger { Ledger, Turn }
 import ./moment { Caution, Obstacle }
@@ -132,14 +133,17 @@ fn try_once(
 }
 
 // An attempt keeps the turn until it's over, so any closure that's found now was left by the dead.
-// Its gate opened at that death, but nobody knows when that was, so it's charged up to now.
 fn settle(books: Ledger, turn: Turn, policy: Policy) {
   // Every one is charged and reported.
   claim if succeeds {
-    last Ledger.closures returned dead and every closure in dead {
-      any attempt.reopen(_, _, charged) returned _ { charged == closure }
+    last Ledger.closures returned found and every closure in found {
+      any Ledger.open_gate(_, _, charged, _) returned _ { charged == closure }
         and any reports.found_dead(reported) returned _ { reported == closure }
     }
+  }
+
+  claim before Ledger.open_gate(_, _, opened, charge) {
+    last dead.owed(_, asked) returned owed and asked == opened and charge == owed
   }
 
   // No charge is forgotten while it still counts.
@@ -150,7 +154,7 @@ fn settle(books: Ledger, turn: Turn, policy: Policy) {
   }
 
   for closure in books.closures() {
-    _ = attempt.reopen(books, turn, closure)
+    books.open_gate(turn, closure, dead.owed(books, closure))
     reports.found_dead(closure)
   }
 

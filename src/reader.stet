@@ -5,6 +5,7 @@ import io
 import net
 import unix
 import ./commands
+import ./dead
 import ./folder_lock
 import ./forecast
 import ./gate
@@ -35,6 +36,10 @@ pub fn read(folder: Path, kind: Kind, words: commands.Words) -> commands.Ending 
 
   // The maintenance that it waited for may have replaced the records.
   books = Ledger.open(folder) catch e { return read_unrecorded(folder, words, e) }
+  dead.note_entry(books, lock) catch e {
+    io.print_error("polite: can't record that a killed attempt is over: {e}")
+  }
+
   presence = sign_in(books, kind, times.now(), none) catch e {
     return read_unrecorded(folder, words, e)
   }

@@ -58,6 +58,20 @@ pub fn Arrival.parse(name: Str) -> Arrival? {
   Arrival { attempt, nonce, at }
 }
 
+// Something that happened after an attempt's administrator died.
+pub data Sequel { event: Event, attempt: Ticket, at: Micros }
+
+pub type Event =
+  | entered  // A reader got in.
+
+pub fn Sequel.name(self) -> Text { "{@event.name},{@attempt},{@at}" }
+
+pub fn Sequel.parse(name: Str) -> Sequel? {
+  (event, some(rest)) = name.cut(',') else return none
+  [attempt, at] = try numbers_in(rest) else return none
+  Sequel { event: try Event.from_name(event), attempt, at }
+}
+
 // The reader waiting that an attempt caused, once it's over.
 pub data Charge { ticket: Ticket, ended: Micros, cost: Micros }
 

@@ -1,6 +1,6 @@
 // Says what's going on in a folder, and changes nothing.
+import ./dead
 import ./forecast { Habits }
-import ./gate
 import ./ledger { Ledger }
 import ./reports
 import ./times
@@ -14,21 +14,23 @@ pub fn print(folder: Path) {
   // A dead attempt counts as it would if an administrator found it now. One that has only just
   // ended is among the charges instead, so those are read last.
   var charges = books.charges()
-  dead = closures.filter(
+  cut_short = closures.filter(
     closure => live != closure and not charges.any(charge => charge.ticket == closure.ticket)
   )
-  for closure in dead {
-    charges.push(gate.charge(closure, books.arrivals(closure), times.now()))
-  }
+  for closure in cut_short { charges.push(dead.owed(books, closure)) }
 
   unspent = policy.unspent(charges, times.now())
   Console.print(
     "allowance: {reports.describe_policy(policy)}, {times.show(unspent)} left by past attempts"
   )
-  for closure in dead {
-    Console.print(
-      "attempt: pid {closure.pid} was cut short, and its queue counts as waiting until maintain next runs"
-    )
+  for closure in cut_short {
+    ending = if books.entries(closure).is_empty() {
+      "its queue counts as waiting until a reader gets in or maintain runs"
+    } else {
+      "ended when a reader got in"
+    }
+
+    Console.print("attempt: pid {closure.pid} was cut short, and {ending}")
   }
 
   if live is some(closure) {

@@ -1,0 +1,50 @@
+// An attempt whose administrator was killed. Nobody saw it die, so it ends when the first reader
+// gets in afterward, or when an administrator finds it.
+import ./folder_lock
+import ./gate
+import ./ledger { Ledger }
+import ./records { Charge, Closure }
+import ./times
+
+// A reader who has the lock knows that no dead attempt's job is left to hold anyone back.
+pub fn note_entry(books: Ledger, _lock: folder_lock.Shared) {
+  // An attempt is never said to have ended at a time when it may still have been alive.
+  claim before Ledger.add_entry(_, closure, at) {
+    last Ledger.is_held(_, asked) returned false
+      and asked == closure.ticket
+      and after Ledger.is_held(_, _) returned _ { times.now called }
+      and last times.now returned now
+      and at == now
+  }
+
+  for closure in books.closures() {
+    if books.is_held(closure.ticket) { continue }
+
+    // An entry that seems to be in the future is from before the machine last started.
+    entries = books.entries(closure)
+    now = times.now()
+    if not entries.any(entry => entry <= now) { books.add_entry(closure, now) }
+  }
+}
+
+// What the attempt owes if it's found now.
+pub fn owed(books: Ledger, closure: Closure) -> Charge {
+  claim if succeeds {
+    result.ticket == closure.ticket
+      and last Ledger.arrivals(_, queued_for) returned arrivals
+      and queued_for == closure
+      and last Ledger.entries(_, entered_after) returned entries
+      and entered_after == closure
+      and last times.now returned now
+      and after Ledger.arrivals(_, _) returned _ { times.now called }
+      and (result.ended == now or entries.has(result.ended))
+      and result.ended <= now
+      and entries.all(entry => result.ended <= entry)
+      and result.cost == min(gate.total_wait(arrivals, result.ended), 1 << 53)
+  }
+
+  arrivals = books.arrivals(closure)
+  first_entry = books.entries(closure).min()
+  now = times.now()
+  gate.charge(closure, arrivals, min(first_entry else now, now))
+}
