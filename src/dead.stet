@@ -1,5 +1,5 @@
 // An attempt whose administrator was killed. Nobody saw it die, so it ends when the first reader
-// gets in afterward, or when an administrator finds it.
+// gets in afterward, or when an administrator finds it with nobody still waiting.
 import ./folder_lock
 import ./gate
 import ./ledger { Ledger }
@@ -47,4 +47,17 @@ pub fn owed(books: Ledger, closure: Closure) -> Charge {
   first_entry = books.entries(closure).min()
   now = times.now()
   gate.charge(closure, arrivals, min(first_entry else now, now))
+}
+
+// Whether readers are still queued behind the attempt's job, which can outlast its administrator.
+pub fn is_holding_readers_back(folder: Path, books: Ledger, closure: Closure) -> Bool {
+  claim if succeeds and not result {
+    folder_lock.try_shared returned some(_)
+      or last Ledger.arrivals returned arrivals and arrivals.is_empty()
+      or last Ledger.entries returned entries and not entries.is_empty()
+  }
+
+  not books.arrivals(closure).is_empty()
+    and books.entries(closure).is_empty()
+    and folder_lock.try_shared(folder) is none
 }

@@ -9,7 +9,7 @@ import json
 import net
 import system
 import ./allowance { Policy, SettingMs }
-import ./records { Arrival, Charge, Closure, Reader, Sequel, Ticket, Visit }
+import ./records { Arrival, Charge, Closure, Event, Reader, Sequel, Ticket, Visit }
 import ./times { Micros }
 
 // Each of these is a folder of records of one type, except that the queue also has the sequels.
@@ -199,15 +199,28 @@ pub fn Ledger.arrivals(self, closure: Closure) -> List<Micros> {
   @list(:queue, Arrival.parse).filter(each => each.attempt == closure.ticket).map(each => each.at)
 }
 
-// When readers got in after this attempt's administrator had died.
-pub fn Ledger.entries(self, closure: Closure) -> List<Micros> {
-  @list(:queue, Sequel.parse).filter(each => each.attempt == closure.ticket).map(each => each.at)
+fn Ledger.times_of(self, closure: Closure, event: Event) -> List<Micros> {
+  @list(:queue, Sequel.parse)
+    .filter(each => each.attempt == closure.ticket and each.event == event)
+    .map(each => each.at)
 }
 
-// Another reader may have got in at the same moment.
-pub fn Ledger.add_entry(self, closure: Closure, at: Micros) {
-  entry = Sequel { event: :entered, attempt: closure.ticket, at }
-  @add(:queue, entry.name()) catch io.Error { reason: :exists, .. } {}
+// Two readers may get in at the same moment.
+fn Ledger.add_sequel(self, closure: Closure, event: Event, at: Micros) {
+  sequel = Sequel { event, attempt: closure.ticket, at }
+  @add(:queue, sequel.name()) catch io.Error { reason: :exists, .. } {}
+}
+
+// When readers got in after this attempt's administrator had died.
+pub fn Ledger.entries(self, closure: Closure) -> List<Micros> { @times_of(closure, :entered) }
+pub fn Ledger.add_entry(self, closure: Closure, at: Micros) { @add_sequel(closure, :entered, at) }
+
+pub fn Ledger.was_reported(self, closure: Closure) -> Bool {
+  not @times_of(closure, :reported).is_empty()
+}
+
+pub fn Ledger.mark_reported(self, _turn: Turn, closure: Closure) {
+  @add_sequel(closure, :reported, times.now())
 }
 
 pub fn Ledger.charges(self) -> List<Charge> { @list(:charges, Charge.parse) }

@@ -104,8 +104,8 @@ fn try_once(
   // The plan is made from the folder's policy, and from all the charges as they stand once any dead
   // attempt's has been added.
   claim before moment.advise(policy, charges, _, _, now) {
-    settle returned _
-      and after settle(_, _, _) returned _ { Ledger.charges called }
+    settle returned true
+      and after settle(_, _, _, _) returned _ { Ledger.charges called }
       and last Ledger.charges returned listed
       and listed == charges
       and last Ledger.policy returned saved
@@ -115,7 +115,7 @@ fn try_once(
       and time == now
   }
 
-  claim before settle(_, _, policy) { last Ledger.policy returned saved and saved == policy }
+  claim before settle(_, _, _, policy) { last Ledger.policy returned saved and saved == policy }
 
   turn = books.try_turn() else return :put_off(:other_administrator)
 
@@ -123,7 +123,7 @@ fn try_once(
   if not books.is_current(folder) { return :records_replaced }
 
   policy = books.policy()
-  settle(books, turn, policy)
+  if not settle(folder, books, turn, policy) { return :put_off(:other_administrator) }
 
   outlook = forecast.outlook(books.readers(), books.history(), times.now(), times.date())
   match moment.advise(policy, books.charges(), outlook, caution, times.now()) {
@@ -133,17 +133,25 @@ fn try_once(
 }
 
 // An attempt keeps the turn until it's over, so any closure that's found now was left by the dead.
-fn settle(books: Ledger, turn: Turn, policy: Policy) {
-  // Every one is charged and reported.
-  claim if succeeds {
+// Returns false if one can't be charged yet, because its readers are still waiting.
+fn settle(folder: Path, books: Ledger, turn: Turn, policy: Policy) -> Bool {
+  // Every one is charged, and reported unless it has been already.
+  claim if succeeds and result {
     last Ledger.closures returned found and every closure in found {
       any Ledger.open_gate(_, _, charged, _) returned _ { charged == closure }
-        and any reports.found_dead(reported) returned _ { reported == closure }
+        and (any reports.found_dead(reported, _) returned _ { reported == closure }
+          or any Ledger.was_reported(_, asked) returned true { asked == closure })
     }
   }
 
+  // It's charged what it owes once its readers have stopped waiting.
   claim before Ledger.open_gate(_, _, opened, charge) {
-    last dead.owed(_, asked) returned owed and asked == opened and charge == owed
+    last dead.owed(_, asked) returned owed
+      and asked == opened
+      and charge == owed
+      and last dead.is_holding_readers_back(_, _, looked_at) returned false
+      and looked_at == opened
+      and after dead.is_holding_readers_back(_, _, _) returned _ { dead.owed called }
   }
 
   // No charge is forgotten while it still counts.
@@ -154,11 +162,21 @@ fn settle(books: Ledger, turn: Turn, policy: Policy) {
   }
 
   for closure in books.closures() {
-    books.open_gate(turn, closure, dead.owed(books, closure))
-    reports.found_dead(closure)
+    is_news = not books.was_reported(closure)
+    is_over = not dead.is_holding_readers_back(folder, books, closure)
+    if is_over {
+      books.open_gate(turn, closure, dead.owed(books, closure))
+    } else if is_news {
+      books.mark_reported(turn, closure)
+    }
+
+    if is_news { reports.found_dead(closure, is_over) }
+    if not is_over { return false }
   }
 
   for charge in books.charges() {
     if not policy.counts(charge, times.now()) { books.remove_charge(turn, charge) }
   }
+
+  true
 }

@@ -170,7 +170,10 @@ fn enter(folder: Path, books: Ledger) -> folder_lock.Shared {
     }
 
     if folder_lock.try_shared(folder) is some(lock) { return lock }
-    if closure is some(attempt) { join_once(books, attempt, edit queued_for) }
+
+    // The job of a dead administrator can still have the lock.
+    holder = closure else books.closures().first()
+    if holder is some(attempt) { join_once(books, attempt, edit queued_for) }
     times.sleep(lock_poll_interval)
   }
 }

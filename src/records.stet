@@ -62,7 +62,8 @@ pub fn Arrival.parse(name: Str) -> Arrival? {
 pub data Sequel { event: Event, attempt: Ticket, at: Micros }
 
 pub type Event =
-  | entered  // A reader got in.
+  | entered   // A reader got in.
+  | reported  // An administrator reported it, but it was too soon to charge it.
 
 pub fn Sequel.name(self) -> Text { "{@event.name},{@attempt},{@at}" }
 

@@ -104,8 +104,14 @@ pub fn abandoned(
   }
 }
 
-pub fn found_dead(closure: Closure) {
-  say("an attempt by pid {closure.pid} was cut short, and is now charged to the allowance")
+pub fn found_dead(closure: Closure, is_charged: Bool) {
+  charge = if is_charged {
+    "is now charged to the allowance"
+  } else {
+    "will be charged once its command has ended"
+  }
+
+  say("an attempt by pid {closure.pid} was cut short, and {charge}")
 }
 
 pub fn gave_up(attempts: Int) {

@@ -25,7 +25,7 @@ pub fn print(folder: Path) {
   )
   for closure in cut_short {
     ending = if books.entries(closure).is_empty() {
-      "its queue counts as waiting until a reader gets in or maintain runs"
+      "its queue counts as waiting until a reader gets in or maintain charges it"
     } else {
       "ended when a reader got in"
     }
