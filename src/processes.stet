@@ -16,7 +16,7 @@ fn Details.parse(stat: [u8]) -> Details? {
   stopped_by = if state == "T".bytes { fields.get(exit_code_field)?.to_int() } else { none }
   Details {
     parent: try parent.to_int(),
-    has_ended: state == "Z".bytes,
+    has_ended: state == "Z".bytes or state == "X".bytes,
     has_terminal: terminal != "0".bytes,
     stopped_by,
   }
@@ -56,7 +56,10 @@ pub fn is_under_administrator(pid: Int) -> Bool {
 // and some other still has the descriptor for its ticket.
 pub fn pid_of(reader: Reader) -> Int {
   if details_of(reader.pid)?.has_ended == false { return reader.pid }
-  all_pids().sorted().first_where(pid => holds(pid, reader.ticket)) else reader.pid
+  holders = all_pids().filter(pid => holds(pid, reader.ticket))
+  topmost =
+    holders.first_where(pid => details_of(pid) is some(details) and not holders.has(details.parent))
+  topmost else reader.pid
 }
 
 // A descriptor's fdinfo has a line for each of its locks, which ends with their first and last
@@ -86,3 +89,5 @@ pub fn any_wants_terminal(strangers: [Int]) -> Bool {
 
 expect Details.parse("7 (a) T (c) S 5 7 7 0")
   == Details { parent: 5, has_ended: false, has_terminal: false, stopped_by: none }
+
+expect ["Z", "X"].all(state => Details.parse("7 (a) {state} 5 7 7 0")?.has_ended == true)
