@@ -18,7 +18,8 @@ pub fn note_entry(books: Ledger, _lock: folder_lock.Shared) {
   }
 
   for closure in books.closures() {
-    if books.is_held(closure.ticket) { continue }
+    // An attempt that ends by itself removes its closure before it lets go of its ticket.
+    if books.is_held(closure.ticket) or not books.closures().has(closure) { continue }
 
     // An entry that seems to be in the future is from before the machine last started.
     entries = books.entries(closure)

@@ -540,6 +540,29 @@ test "so it is if no reader can record getting in, though they all do get in" {
   })
 }
 
+test "wherever a reader is held up, it doesn't take an attempt that has finished for a dead one" {
+  with_folder(() => {
+    admin = start_doomed_attempt()
+    admin.signal(:stop)
+    scenarios.wait(3s)  // The gate opens by itself, and the attempt is still there.
+    (_, stopped) = sim.pause_at_file_operation(
+      each(1..=40),
+      10s,
+      () => run_command("read db -k peek peek"),
+      _ => {
+        admin.signal(:term)
+        admin.signal(:cont)
+        admin.wait_for_exit(1s)
+      },
+    )
+
+    expect stopped == some(143)
+    scenarios.main_host().edit_disk(disk => {
+      expect not disk.files.keys().any(path => path.contains("queue/"))
+    })
+  })
+}
+
 // The allowance has to be under a second.
 fn ms_left() -> Int {
   shown = run_command("status db").stdout
