@@ -126,6 +126,19 @@ pub fn keep(
   ticket: net.ConnId?,
   pipe_number: Int,
 ) -> Ending {
+  // It only ends once nothing is left, and it signals nothing but the command.
+  claim if succeeds {
+    last Orphans.are_gone returned true
+      and after start_in_our_place(_, _) returned _ { Orphans.are_gone called }
+  }
+
+  claim before start_in_our_place(_, _) { Orphans.adopt called }
+  claim before Exec.signal(child, _, is_for_group) {
+    not is_for_group and last start_in_our_place returned command and child == command
+  }
+
+  claim never uses Exec.take_adopted
+
   // It's in the caller's process group, so it catches whatever may be sent to that.
   sockets.receive_signals(unix.SignalKind.all.filter(kind => kind.can_be_received), signals => {
     pipe = descriptors.claim_inherited(pipe_number)
