@@ -53,9 +53,11 @@ pub fn owed(books: Ledger, closure: Closure) -> Charge {
 // Whether readers are still queued behind the attempt's job, which can outlast its administrator.
 pub fn is_holding_readers_back(folder: Path, books: Ledger, closure: Closure) -> Bool {
   claim if succeeds and not result {
-    folder_lock.try_shared returned some(_)
-      or last Ledger.arrivals returned arrivals and arrivals.is_empty()
-      or last Ledger.entries returned entries and not entries.is_empty()
+    any folder_lock.try_shared(tried) returned some(_) { identical(tried, folder) }
+      or any Ledger.arrivals(_, asked) returned queue { asked == closure and queue.is_empty() }
+      or any Ledger.entries(_, asked) returned entries {
+        asked == closure and not entries.is_empty()
+      }
   }
 
   not books.arrivals(closure).is_empty()
