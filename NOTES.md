@@ -1,35 +1,42 @@
 # Notes
 
 ## Open questions
-- **Is "reader waiting" a total?** It's taken as one: four readers who each wait half a second have spent two seconds. So a long queue ends an attempt sooner than a short one.
-- **When does a spent allowance come back?** SPEC.md doesn't say. The folder has one allowance, and what an attempt costs counts against it for a window of time after the attempt ends.
-- **Does the allowance stop maintenance that has begun?** No, since that could leave the data half changed. What readers wait meanwhile is charged to the allowance, and so holds back the next attempt.
-- **What does a killed attempt cost?** Nobody knows when it died, so it's charged up to when it's found. That's safe for readers, but after a KILL with anyone in the queue, the next `maintain` will usually wait a whole window, however much later it's run.
-- **Is a process that a reader leaves behind still a reader?** Only if it keeps its descriptors, and a Python script's children don't. So if such a script is stopped, maintenance can overlap its child. Waiting for every descendant would close that gap, but then a daemon that a reader starts, such as ssh's, would keep maintenance out for good.
-- **May maintenance replace the folder itself?** Only as its last step, since readers get into the new one at once. A lock outside the folder would allow it at any step, but `flock FOLDER` would no longer work with polite.
-- **Is a repeated signal better than a lost one?** It's taken to be. A reader's command gets three copies of a signal that's sent to its whole process group. That includes Ctrl-C, if neither standard input nor standard error is the terminal.
-- **Should the allowance outlast a reboot?** Charges are timed from the machine's start, so it doesn't. And unless `maintain` removes it first, an old charge counts again for one window when the machine has been up as long.
+- **Does finding a killed attempt end it while its job still keeps readers waiting?** It's taken not to, since it would then be charged less than they waited (rule 7). That `maintain` reports it and waits, and it's charged once they can get in.
+- **May maintenance signal a reader of another folder that its own command started?** It does, with all that the reader left behind, since they're its command's processes too. Sparing them would let a daemon keep the maintained folder locked for good.
 
 ## Rules that must always hold
-1. Maintenance never runs while a reader does.
-2. Maintenance never kills a reader, or sends it any signal.
+1. Maintenance never overlaps a reader or any process that a reader started, unless the process of polite's that was left to guard it has been killed.
+2. Maintenance never kills or signals a reader, or anything that it left behind.
 3. An attempt stops holding readers back once its allowance of their waiting is spent.
 4. Administrators share one allowance, so several of them can't keep readers waiting longer than one could.
 5. A dead maintenance command never leaves the gate closed.
 6. Every attempt is reported, and an abandoned one says who spoiled it.
+7. A killed attempt is never charged less than its readers waited, apart from the moment that they take to notice.
 
 ## Other rules
 **Readers**
-- A reader is its command, and any process of that command's that keeps the descriptors it was lent, as with flock(1). So it goes on, still protected, if its wrapper is killed.
-- The command is started by a keeper, a second process of polite's, which protects it even if it closes those descriptors. If the keeper can't be started, as without /proc, the reader gets a warning and runs without one.
-- If the keeper is killed, the wrapper waits for the command and all that it left running, and exits with 137. Meanwhile it passes signals to just one of those. If both are killed, only the descriptors protect the command.
+- A reader is its command and every process descended from it, until the last of them ends, whatever descriptors they keep and whatever session they join. That goes for each of several nested wrappers, and if a wrapper is killed.
+- The wrapper returns as soon as its command ends. What's left behind is never signaled, and is guarded by the keeper, which ends with the last of it.
+- By then the keeper has closed the caller's streams, pipes and files. It can't close an inherited folder, device or datagram socket, so a caller's flock on a folder lasts as long as it does.
+- The keeper stays in the caller's process group, and doesn't end for any signal that it can catch.
+- If the keeper can't be started, the reader gets a warning, and the wrapper itself waits for what's left behind. Without /proc it can't, and only their descriptors protect them.
+- If the keeper is killed while the command runs, the wrapper waits for the command and all that it left running, and exits with 137. Meanwhile it passes signals to the command alone, or to nobody if the keeper died too soon to say which process that is.
 - A command, a reader's or an administrator's, inherits polite's descriptors, so it also holds the locks of any wrappers around that one. Those that it's lent are 100 and 101, or else just under the lowest inherited one. Below 20 they're repeated, since scripts redirect those numbers.
-- If there's no room under the lowest, an inherited folder or device that's in the way is replaced, as with `3>/dev/null`. So is the 63rd descriptor in a row. That can cost a command an enclosing wrapper's lock, with three wrappers and a descriptor below 9, or with two and over a dozen in a row. That lock then only lasts until the wrapper inside it ends.
+- If there's no room under the lowest, an inherited folder or device that's in the way is replaced, as with `3>/dev/null`. So is the 63rd descriptor in a row. That can cost a command its copy of an enclosing wrapper's lock, with three wrappers and a descriptor below 9, or with two and over a dozen in a row. That wrapper's own processes still hold it.
 - The wrapper passes on TERM, HUP, USR1 and USR2. It passes on INT and QUIT only if neither its standard input nor its standard error is a terminal, since a terminal sends those to the command itself.
+- A repeated signal is better than a lost one. So a reader's command gets three copies of one that's sent to its whole process group. That includes Ctrl-C, if neither standard input nor standard error is the terminal.
 - A reader that can't be recorded, as on a full disk or before `init`, gets a warning, ignores the gate and runs under the lock.
-- The pid in a report is the wrapper's.
-- A visit is learned from however the command ended, unless the wrapper was killed.
+- The pid in a report is the wrapper's, and once that has gone, the keeper's. If that was killed too, it's a process that kept its descriptors, if /proc lets this user see one.
+- A visit is the command's own, without what it left behind. It's learned from however the command ended, unless the wrapper was killed.
 - A reader who is killed in the queue still counts as waiting until the attempt ends.
+
+**The allowance**
+- Waiting is a total: four readers who each wait half a second have spent two seconds. What an attempt costs comes back one window after it ends.
+- The allowance doesn't stop maintenance that has begun. What readers wait meanwhile is charged, and so holds back the next attempt.
+- A killed attempt ends when the first reader gets in after its death, or when an administrator finds it with nobody queued behind its job, if that's sooner. It costs what its queue had waited by then, including readers who came after the kill. `status` counts it as if it were found now.
+- The next `maintain` reports a killed attempt as cut short, once, however old it is.
+- A reader who can't record getting in gets a warning. If none could, the attempt is charged until it's found.
+- The allowance doesn't outlast a reboot, since charges are timed from the machine's start. Unless `maintain` removes it first, an old charge counts again for one window when the machine has been up as long.
 
 **Choosing a moment**
 - A reader is expected to stay for the median of its kind's visits that lasted longer than it has so far. One that has outlasted them all, or is the first of its kind, is expected to overstay by as much again.
@@ -45,7 +52,6 @@
 - TERM, INT, HUP or QUIT abandons an attempt whose command hasn't begun. It's reported and charged like any other, and `maintain` then ends by that signal. Once the command has begun, it's passed the signal instead. That goes for INT even after a script's `&`, though not for HUP under nohup.
 - If standard error stalls while readers are held back, `maintain` carries on, and prints its lines once the gate is open.
 - An attempt that ends in an error, as when its command won't start, names the error in place of a spoiler.
-- A dead administrator's attempt is charged as if it lasted until the next administrator found it. Until then, `status` counts it as if it were found now.
 - Processes that the command leaves behind get 2 s to end, then TERM, and 2 s later KILL. So start a daemon through a service manager, and not from the command.
 - If the command was passed TERM or INT, what it leaves behind gets up to 60 s to end.
 - If `maintain` is killed while its command runs, the command gets TERM, and 2 s later KILL. Readers get in once all its processes are gone.
