@@ -1,17 +1,18 @@
 # Notes
 
 ## Open questions
-- **Does finding a killed attempt end it while its job still keeps readers waiting?** It's taken not to, since it would then be charged less than they waited (rule 7). That `maintain` reports it and waits, and it's charged once they can get in.
-- **May maintenance signal a reader of another folder that its own command started?** It does, with all that the reader left behind, since they're its command's processes too. Sparing them would let a daemon keep the maintained folder locked for good.
+- **Must TERM reach every process at the limit even if the command's tracker was killed?** It's taken to be enough that it reaches the orphans and the groups that they lead. Any other process gets it when its parent ends, and KILL in any case. Reaching those sooner needs the right to signal any process, which package.stet denies for the sake of rule 2.
 
 ## Rules that must always hold
-1. Maintenance never overlaps a reader or any process that a reader started, unless the process of polite's that was left to guard it has been killed.
-2. Maintenance never kills or signals a reader, or anything that it left behind.
+1. Maintenance never overlaps a reader or any process that a reader started, unless the process of polite's that was left to guard it has been killed. That goes for maintenance that's being stopped too.
+2. Maintenance never kills or signals a reader, or anything that it left behind. A reader of another folder that maintenance's own command starts is one of that command's processes, and is stopped with them.
 3. An attempt stops holding readers back once its allowance of their waiting is spent.
 4. Administrators share one allowance, so several of them can't keep readers waiting longer than one could.
 5. A dead maintenance command never leaves the gate closed.
 6. Every attempt is reported, and an abandoned one says who spoiled it.
-7. A killed attempt is never charged less than its readers waited, apart from the moment that they take to notice.
+7. A killed attempt is never charged less than its readers waited, apart from the moment that they take to notice. So finding it doesn't end it while its job keeps readers waiting.
+8. With a limit, maintenance keeps the folder for at most 2 s past it, and the moment that its processes take to die, unless `maintain` is frozen or killed, or can't signal them.
+9. A named job never begins if the readers already queued would overspend the attempt's allowance by waiting for its expected length.
 
 ## Other rules
 **Readers**
@@ -47,6 +48,18 @@
 - While the allowance is spent there's no attempt, even on an empty folder.
 - `--patience` doesn't cut an attempt short, and `--patience 0s` looks once.
 
+**A named job**
+- Its name is spelled like a kind, but jobs and kinds are separate. The folder remembers how long its last 32 runs held the lock, counting only those that exited 0 or reached a limit. The time that one took to stop is included.
+- Its expected length is the median of those (the longer of two middle ones), or the limit if that's shorter. One with no runs is planned like a command with no name, whatever its limit.
+- The forecast has readers arrive at the recent rate until the job ends, and all wait until then, including those who come while the folder clears. A reader who is expected to outstay the allowance is reported in place of the job's length.
+- An attempt is abandoned once its queue's waiting so far, plus the expected length for each reader in it, is more than its allowance. It's charged what was really waited. Only `maintain` judges this, so if that's frozen, the gate opens when the allowance is spent.
+- If the command replaces the folder or its records, the run is recorded in the new ones. If it can't be recorded, there's a warning, and the exit code stands.
+
+**A limit**
+- It's from 1 ms to a year, and counts from when the lock is won. Every process of the command then gets TERM, and 2 s later KILL. No other grace outlasts that, though one that ends sooner still does.
+- If any was still running at the limit, `maintain` says so and exits 124, however the command ended, and doesn't try again. It keeps the lock until they've all gone, even those that it can't signal.
+- A `maintain` that was frozen at the limit sends TERM when it's continued, and KILL 2 s after that. If the command has ended by then, its exit code stands.
+
 **Maintenance**
 - Administrators take turns, in no particular order. One who is frozen in their turn holds up the other administrators. They only hold up readers past the allowance if they had already won the lock.
 - TERM, INT, HUP or QUIT abandons an attempt whose command hasn't begun. It's reported and charged like any other, and `maintain` then ends by that signal. Once the command has begun, it's passed the signal instead. That goes for INT even after a script's `&`, though not for HUP under nohup.
@@ -55,10 +68,10 @@
 - Processes that the command leaves behind get 2 s to end, then TERM, and 2 s later KILL. So start a daemon through a service manager, and not from the command.
 - If the command was passed TERM or INT, what it leaves behind gets up to 60 s to end.
 - If `maintain` is killed while its command runs, the command gets TERM, and 2 s later KILL. Readers get in once all its processes are gone.
-- The command's processes are tracked by one that `ps` shows as stet-exec. If that's killed, the command is too, and `maintain` holds the lock until the rest have ended by themselves. Meanwhile it passes signals to just one of those.
+- The command's processes are tracked by one that `ps` shows as stet-exec. If that's killed, the command is too, and `maintain` holds the lock until the rest have ended by themselves, or been stopped at a limit. Meanwhile it passes signals to just one of those.
 - The command can't keep readers waiting on a person. It gets no input from a terminal, and isn't suspended by Ctrl-Z. If any of its processes tries to use the terminal, it gets TERM within a second, and KILL if one is still trying 2 s later.
 - `read` or `maintain` from inside the same folder's maintenance is refused, since it would wait for itself. That isn't noticed if it can't use the records, or was started through another service, such as ssh.
 - A command may replace the folder, or its records, but only as its last step, since the lock is on the old one and new readers get in at once. Those who were waiting go on to the new one, or fail with 125 if they look while there's none.
-- Two maintenance commands that each wait for the other's folder wait for good, and so do the readers of both. A `maintain` inside a reader of the same folder waits until its patience runs out.
+- Two maintenance commands that each wait for the other's folder wait for good, and so do the readers of both, unless one has a limit. A `maintain` inside a reader of the same folder waits until its patience runs out.
 - `maintain` fails if it can't write its records. `flock FOLDER COMMAND` is then still safe, though it has no gate.
 - The allowance and the window can each be from 1 ms to a year. `init` keeps whichever isn't given.
