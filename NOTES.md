@@ -58,7 +58,7 @@
 **A limit**
 - It's from 1 ms to a year, and counts from when the lock is won. Every process of the command then gets TERM, and 2 s later KILL. No other grace outlasts that, though one that ends sooner still does.
 - If any was still running at the limit, `maintain` says so and exits 124, however the command ended, and doesn't try again. It keeps the lock until they've all gone, even those that it can't signal.
-- A `maintain` that was frozen at the limit sends TERM when it's continued, and KILL 2 s after that. If the command has ended by then, its exit code stands.
+- A `maintain` that was frozen at the limit sends TERM when it's continued, and KILL 2 s after that. If the command has ended by then, its exit code stands. If only the command's tracker is frozen, TERM is put off until KILL, which comes on time.
 
 **Maintenance**
 - Administrators take turns, in no particular order. One who is frozen in their turn holds up the other administrators. They only hold up readers past the allowance if they had already won the lock.

@@ -6,17 +6,19 @@ import ./commands
 import ./folder_lock
 import ./forecast
 import ./gate
+import ./jobs { Job }
 import ./ledger { Ledger, Turn }
 import ./moment { Plan }
 import ./notices { Notices }
 import ./records { Closure, Reader }
 import ./reports
+import ./timer { Timer }
 import ./times { Micros }
 
 const poll_interval: Micros = 5000
 
 // `signal` is the signal that ended the attempt, if one did.
-pub type Outcome = ran(commands.Ending) | abandoned(signal: unix.SignalKind?)
+pub type Outcome = ran(jobs.Finish) | abandoned(signal: unix.SignalKind?)
 
 // `spoilers` are the readers who were last seen in the folder while the gate was closed.
 type Drained =
@@ -35,7 +37,7 @@ pub fn run(
   books: Ledger,
   turn: Turn,
   plan: Plan,
-  words: commands.Words,
+  job: Job,
   stops: sockets.SignalQueue,
 ) -> Outcome {
   claim before Ledger.close_gate(_, _, closure) {
@@ -66,7 +68,7 @@ pub fn run(
   }
 
   // Maintenance only starts if the allowance was still unspent after the lock was won.
-  claim before commands.run_maintenance(_, _, _, _, _) {
+  claim before commands.run_maintenance(_, _, _, _, _, _) {
     last gate.closed_for returned some(_)
       and after folder_lock.try_exclusive(_) returned _ { gate.closed_for called }
   }
@@ -84,7 +86,7 @@ pub fn run(
   }
 
   var notices = Notices.new()
-  carry_out(number, folder, books, turn, closure, words, stops, edit notices) catch e {
+  carry_out(number, folder, books, turn, closure, job, stops, edit notices) catch e {
     // If this fails too, the next administrator charges the attempt as a dead one.
     _ = reopen(books, turn, closure) catch _ { [] }
     notices.catch_up()
@@ -99,7 +101,7 @@ fn carry_out(
   books: Ledger,
   turn: Turn,
   closure: Closure,
-  words: commands.Words,
+  job: Job,
   stops: sockets.SignalQueue,
   edit notices: Notices,
 ) -> Outcome {
@@ -113,21 +115,25 @@ fn carry_out(
       :abandoned(signal)
     }
     :empty(lock) => {
-      reports.got_lock(edit notices, number, times.now() - closed_at)
-      ending = commands.run_maintenance(words, lock, closure.ticket, stops, edit notices)
+      won_at = times.now()
+      reports.got_lock(edit notices, number, won_at - closed_at)
+      var timer = Timer.new(won_at, job.limit)
+      ending =
+        commands.run_maintenance(job.words, lock, closure.ticket, edit timer, stops, edit notices)
       _ = take lock
+      finish: jobs.Finish = if timer.has_run_out() { :reached_limit } else { :ended(ending) }
 
       // The command has run, so its exit code matters more than our records.
       arrivals = reopen(books, turn, closure) catch e {
         notices.catch_up()
         reports.finished_uncharged(number, e)
-        return :ran(ending)
+        return :ran(finish)
       }
 
       ended = times.now()
       notices.catch_up()
       reports.finished(number, arrivals, ended)
-      :ran(ending)
+      :ran(finish)
     }
   }
 }

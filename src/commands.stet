@@ -15,6 +15,7 @@ import ./notices { Notices }
 import ./orphans { Orphans }
 import ./processes
 import ./records { Closure, Ticket }
+import ./timer { Timer }
 import ./times { Micros }
 
 const keeper_words: List<Text> = ["/proc/self/exe", "keep"]
@@ -250,11 +251,12 @@ pub fn check_runnable(words: Words) {
 // Runs maintenance as a tree of processes, which has the lock until all of them are gone. So no
 // part of it can overlap a reader, and no part can stay behind and keep the readers out.
 //
-// It's passed the requests to stop that arrive in `stops`.
+// It's passed the requests to stop that arrive in `stops`, and the signals that `timer` calls for.
 pub fn run_maintenance(
   words: Words,
   lock: folder_lock.Exclusive,
   attempt: Ticket,
+  edit timer: Timer,
   stops: sockets.SignalQueue,
   edit notices: Notices,
 ) -> Ending {
@@ -276,9 +278,16 @@ pub fn run_maintenance(
     Exec.defer_reaping(child, true)  // This lets us ask about leftovers after it has ended.
     var wants_terminal = false, kill_at: MonotonicTime? = none
     loop {
-      (change, signal) =
-        tasks.race(() => Exec.wait(child), () => stops.next(wait: terminal_look_interval))
-      if change is :exited(_) | :killed(_) and Exec.killed_leftovers(child) {
+      var pause = terminal_look_interval
+      if not Exec.has_ended(child) {
+        keep_to_limit([child.id()], edit timer, edit notices)
+        pause = timer.pause(times.now(), pause)
+      }
+
+      (change, signal) = tasks.race(() => Exec.wait(child), () => stops.next(wait: pause))
+      if change is :exited(_) | :killed(_)
+          and Exec.killed_leftovers(child)
+          and not timer.has_run_out() {
         notices.say("maintenance left processes running, and they were stopped")
       }
 
@@ -309,6 +318,15 @@ pub fn run_maintenance(
       }
     }
   })
+}
+
+// Only call this while maintenance is still running.
+fn keep_to_limit(children: [exec.ChildId], edit timer: Timer, edit notices: Notices) {
+  kind = timer.take_signal(times.now()) else return
+  for child in children { signal_tree(child, kind) }
+  if kind is :term and timer.limit is some(limit) {
+    notices.say("maintenance is being stopped at its limit of {times.show(limit)}")
+  }
 }
 
 fn start_tree(words: Words, lent: Run, attempt: Ticket) -> exec.Child {

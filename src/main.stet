@@ -6,6 +6,7 @@ import ./allowance
 import ./attempt
 import ./commands
 import ./dead
+import ./jobs { Job }
 import ./ledger { Ledger }
 import ./maintenance
 import ./reader
@@ -34,8 +35,8 @@ type Polite =
   | keep(folder: cli.File, command: commands.Words, Keep)
 
 data Init {
-  allowance: PolicySpan?,  // how long attempts may keep readers waiting, in total (at first 2s)
-  window: PolicySpan?,     // how long until what an attempt spent comes back (at first 30s)
+  allowance: SettingSpan?,  // how long attempts may keep readers waiting, in total (at first 2s)
+  window: SettingSpan?,     // how long until what an attempt spent comes back (at first 30s)
 }
 
 data Read {
@@ -44,6 +45,7 @@ data Read {
 
 data Maintain {
   patience: Span = 10m,  // how long to look for a moment
+  limit: SettingSpan?,   // stop the command once it has had the lock for this long
 }
 
 data Keep {
@@ -51,7 +53,7 @@ data Keep {
   pipe: Int,       // the descriptor that the wrapper listens to
 }
 
-type PolicySpan = Duration
+type SettingSpan = Duration
   where 1 <= it.ms() <= allowance.longest_setting_ms, "has to be from 1ms to a year"
 
 type Span = Duration where it >= 0s, "can't be negative"
@@ -59,10 +61,11 @@ type Span = Duration where it >= 0s, "can't be negative"
 Polite is cli.Cli
 Init is cli.Cli
 Read is cli.Cli { kind as "-k --kind KIND" }
-Maintain is cli.Cli
+Maintain is cli.Cli { limit as "--limit TIME" }
 Keep is cli.Cli
 
-const gave_up: u8 = 75  // This is EX_TEMPFAIL, which means that a later try may work.
+const gave_up: u8 = 75         // This is EX_TEMPFAIL, which means that a later try may work.
+const reached_limit: u8 = 124  // This is what timeout(1) gives.
 const own_failure: u8 = 125
 
 fn run(request: Polite) -> u8 {
@@ -72,10 +75,11 @@ fn run(request: Polite) -> u8 {
       return exit_code_for(reader.read(folder.path(), options.kind, command))
     :maintain(folder, command, options) => return match maintenance.maintain(
       folder.path(),
-      command,
+      Job { words: command, limit: options.limit?.micros() },
       options.patience,
     ) {
-      :ran(ending) => exit_code_for(ending)
+      :ran(:ended(ending)) => exit_code_for(ending)
+      :ran(:reached_limit) => reached_limit
       :gave_up => gave_up
       :stopped(signal) => {
         Signals.exit_with_signal(signal)

@@ -6,6 +6,7 @@ import ./attempt
 import ./commands
 import ./dead
 import ./forecast
+import ./jobs { Job }
 import ./ledger { Ledger, Turn }
 import ./moment { Caution, Obstacle }
 import ./reports
@@ -16,31 +17,26 @@ const first_backoff = 250ms
 const longest_backoff = 30s
 const reminder_interval = 30s
 
-pub type Outcome = ran(commands.Ending) | gave_up | stopped(unix.SignalKind)
+pub type Outcome = ran(jobs.Finish) | gave_up | stopped(unix.SignalKind)
 
 type Try = attempted(attempt.Outcome) | put_off(Obstacle) | records_replaced
 
-pub fn maintain(folder: Path, words: commands.Words, patience: Duration) -> Outcome {
+pub fn maintain(folder: Path, job: Job, patience: Duration) -> Outcome {
   claim commands.run_maintenance.calls.size <= 1
 
   // No other process is given an attempt's ticket, so its gate opens when this one dies.
   claim never uses ledger.Held.lend
 
-  commands.check_runnable(words)
+  commands.check_runnable(job.words)
 
   // These are caught throughout, so that an attempt that they end is still charged and reported.
   sockets.receive_signals(
     [:term, :hup, :int, :quit],
-    stops => keep_trying(folder, words, patience, stops),
+    stops => keep_trying(folder, job, patience, stops),
   )
 }
 
-fn keep_trying(
-  folder: Path,
-  words: commands.Words,
-  patience: Duration,
-  stops: sockets.SignalQueue,
-) -> Outcome {
+fn keep_trying(folder: Path, job: Job, patience: Duration, stops: sockets.SignalQueue) -> Outcome {
   claim commands.run_maintenance.calls.size <= 1
 
   var books = Ledger.open(folder)
@@ -51,11 +47,11 @@ fn keep_trying(
   var attempts = 0, backoff = first_backoff, remind_at = began
   loop {
     caution: Caution = if Clock.monotonic() - began < patience / 2 { :careful } else { :hurried }
-    tried = try_once(attempts + 1, folder, books, caution, words, stops)
+    tried = try_once(attempts + 1, folder, books, caution, job, stops)
     patience_left = patience - (Clock.monotonic() - began)
     var pause = look_interval
     match tried {
-      :attempted(:ran(ending)) => return :ran(ending)
+      :attempted(:ran(finish)) => return :ran(finish)
       :attempted(:abandoned(some(signal))) => return :stopped(signal)
       :attempted(:abandoned(none)) => {
         attempts += 1
@@ -88,7 +84,7 @@ fn try_once(
   folder: Path,
   books: Ledger,
   caution: Caution,
-  words: commands.Words,
+  job: Job,
   stops: sockets.SignalQueue,
 ) -> Try {
   claim before attempt.run(_, _, _, _, plan, _, _) {
@@ -128,7 +124,7 @@ fn try_once(
   outlook = forecast.outlook(books.readers(), books.history(), times.now(), times.date())
   match moment.advise(policy, books.charges(), outlook, caution, times.now()) {
     :wait(obstacle) => :put_off(obstacle)
-    :attempt(plan) => :attempted(attempt.run(number, folder, books, turn, plan, words, stops))
+    :attempt(plan) => :attempted(attempt.run(number, folder, books, turn, plan, job, stops))
   }
 }
 

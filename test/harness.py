@@ -44,6 +44,14 @@ def start_at_terminal(*words):
     return keyboard, start(*words, stdin=terminal, start_new_session=True, preexec_fn=take_terminal)
 
 
+def stalled_pipe(room):
+    """Returns the ends of a pipe that takes just this many more bytes, until someone reads it."""
+    reading, writing = os.pipe()
+    size = fcntl.fcntl(writing, fcntl.F_SETPIPE_SZ, 4096)
+    os.write(writing, b"\n" * (size - room))
+    return reading, writing
+
+
 def finish(process, code=0):
     """Waits for a process, checks its exit code, and returns its output and its messages."""
     output, messages = process.communicate(timeout=60)

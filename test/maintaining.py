@@ -151,14 +151,6 @@ def every_process_of_maintenance_is_refused_and_no_other():
     finish(visitor)
 
 
-def stalled_pipe(room):
-    """Returns the ends of a pipe that takes just this many more bytes, until someone reads it."""
-    reading, writing = os.pipe()
-    size = fcntl.fcntl(writing, fcntl.F_SETPIPE_SZ, 4096)
-    os.write(writing, b"\n" * (size - room))
-    return reading, writing
-
-
 @case
 def a_stalled_log_keeps_no_reader_out():
     reading, writing = stalled_pipe(room=100)  # This is enough to announce the attempt.
