@@ -27,6 +27,9 @@ const leftover_grace = 2s
 // How often to look for a process of maintenance that's waiting for the terminal.
 const terminal_look_interval = 1s
 
+// How often to look for new orphans while maintenance is being stopped without its tracker.
+const orphan_look_interval = 50ms
+
 // Lists the tickets of the attempts that a process is maintenance for.
 const attempts_variable = "POLITE_ATTEMPTS"
 
@@ -226,15 +229,36 @@ fn send(child: exec.ChildId, edit unsent: List<unix.SignalKind>) {
 }
 
 // We can't tell orphaned maintenance from the other processes that it has left behind, so we wait
-// for all of them, one at a time.
+// for all of them. None is reaped until the end, so that a group can be signaled through its leader
+// even once that has ended.
 fn watch_orphans(
   adopted: Orphans,
   signals: sockets.SignalQueue,
   edit unsent: List<unix.SignalKind>,
+  edit timer: Timer,
+  edit notices: Notices,
 ) {
-  while adopted.all().first() is some(pid) {
-    :ok(orphan) = Exec.take_adopted(pid) else continue  // It has just ended.
-    _ = watch(orphan.into_id(), :its_own, signals, edit unsent)
+  var taken = List<exec.ChildId>()
+  loop {
+    running = copy taken.first_where(orphan => not Exec.has_ended(orphan))
+    found = adopted.all()
+    for pid in found {
+      :ok(orphan) = take Exec.take_adopted(pid) else continue
+      if timer.has_run_out() { signal_tree(orphan, :term) }
+      taken.push(orphan.into_id())
+    }
+
+    if running is none and found.is_empty() { return }
+
+    // Processes that keep handing over to new ones may never be seen running.
+    keep_to_limit(taken, edit timer, edit notices)
+    watched = running else continue
+    send(watched, edit unsent)
+    pause =
+      timer.pause(times.now(), if timer.has_run_out() { orphan_look_interval } else { forever })
+    (_, signal) =
+      tasks.race(() => Exec.wait_without_reaping(watched), () => signals.next(wait: pause))
+    if signal is some(kind) { unsent.push(kind) }
   }
 }
 
@@ -271,7 +295,7 @@ pub fn run_maintenance(
       // It has begun after all, if its tracker was killed before it could say so. That gives no
       // particular reason. After any other failure, the only orphan is the tracker, as it exits.
       if e.reason is not :other or adopted.running().is_empty() { fail e }
-      watch_orphans(adopted, stops, edit unsent)
+      watch_orphans(adopted, stops, edit unsent, edit timer, edit notices)
       return Ending.killed(:kill)
     }
 
@@ -292,11 +316,18 @@ pub fn run_maintenance(
       }
 
       match change {
-        :exited(code) => return Ending.exited(u8(code))
+        :exited(code) => {
+          // The tracker gives up on a process that it can't kill, but readers still have to wait.
+          if timer.has_run_out() {
+            watch_orphans(adopted, stops, edit unsent, edit timer, edit notices)
+          }
+
+          return Ending.exited(u8(code))
+        }
         :killed(number) => {
           // It may be the process that tracks the tree that was killed, and the rest runs on.
           if signal is some(kind) { unsent.push(kind) }
-          watch_orphans(adopted, stops, edit unsent)
+          watch_orphans(adopted, stops, edit unsent, edit timer, edit notices)
           return killed_by(number)
         }
         :stopped(number) => if processes.is_terminal_stop(number) { wants_terminal = true }
@@ -361,10 +392,11 @@ pub fn refuse_if_part_of(attempt: Closure) {
 
 fn enclosing_attempts() -> Text { "{Env.get(attempts_variable) else ""}" }
 
-// A stopped process only acts on a signal once it's continued.
+// A stopped process only acts on a signal once it's continued. An orphan may lead no group.
 fn signal_tree(child: exec.Child, kind: unix.SignalKind) {
-  _ = Exec.signal(child, kind, true)
-  _ = Exec.signal(child, :cont, true)
+  for each in [kind, :cont] {
+    if Exec.signal(child, each, true) is :failed(:invalid) { _ = Exec.signal(child, each, false) }
+  }
 }
 
 fn command_of(words: Words) -> exec.Command { exec.any_program(words[0], words[1..]) }

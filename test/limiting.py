@@ -59,6 +59,60 @@ def a_frozen_tracker_does_not_hold_up_the_limit():
     check_stopped('kill -STOP $PPID; exec sh -c "$0" child', has_grace=False)
 
 
+def kill_tracker(admin):
+    tracker = await_begun("child")
+    while parent_of(tracker) != admin.pid:
+        tracker = parent_of(tracker)
+    kill_and_wait(tracker)
+
+
+@case
+def nor_does_one_that_is_killed_before_the_limit():
+    # The script dies with its tracker. That leaves a process in its group, one that leads another,
+    # and one whose parent dies of TERM.
+    check_stopped("""sh -c 'trap : TERM; sh -c "$0" child; true' "$0" & setsid sh -c "$0" daemon &
+                     sh -c 'setsid sh -c "$0" late; true' "$0" & wait""",
+                  writers=["child", "daemon", "late"], limit=1, meanwhile=kill_tracker)
+
+
+@case
+def or_after_it():
+    check_stopped('trap : TERM; setsid sh -c "$0" child; true',
+                  meanwhile=lambda admin: until(lambda: os.path.exists("child.term")) or kill_tracker(admin))
+
+
+@case
+def or_as_the_command_begins():
+    check_stopped('setsid sh -c "$0" child & kill -KILL $PPID')
+
+
+@case
+def without_the_tracker_kill_reaches_any_depth_and_spares_a_stranger():
+    nested = 'trap "" TERM; if [ $1 = 0 ]; then sh -c "$2" child; else setsid sh -c "$0" "$0" $(($1 - 1)) "$2"; fi; true'
+    admin = subprocess.Popen(["bash", "-c", 'exec "$@" > >(cat; touch filtered)', "bash", PROGRAM, "maintain", "db",
+                              "--limit", "1s", "--", "sh", "-c", nested, nested, "20", WRITER],
+                             stderr=subprocess.PIPE, text=True)
+    child = await_begun("child")
+    running = time.monotonic()
+    kill_tracker(admin)
+    finish(admin, 124)
+    assert time.monotonic() <= running + 3 + SLACK
+    assert not is_running(child) and not is_locked() and os.path.exists("filtered")
+
+
+@case
+def orphans_that_keep_handing_over_to_new_ones_are_stopped_too():
+    began = time.monotonic()
+    relay = 'trap "" TERM; hop() { sleep 0.002; if [ $SECONDS -lt 20 ]; then hop & fi; }; hop; kill -KILL $PPID'
+    finish(start_job(0.5, relay), 124)
+    assert time.monotonic() - began < 10 and not is_locked()
+
+
+@case
+def orphans_that_end_in_time_have_not_reached_the_limit():
+    assert "limit" not in finish(start_job(20, "sleep 0.2 & kill -KILL $PPID"), 128 + signal.SIGKILL)[1]
+
+
 @case
 def the_exit_code_is_124_however_the_command_ends():
     for ending in ["exit 0", "exit 7", "kill -INT $$", "kill -KILL $$"]:
