@@ -121,18 +121,21 @@ fn carry_out(
       ending =
         commands.run_maintenance(job.words, lock, closure.ticket, edit timer, stops, edit notices)
       _ = take lock
+      held = times.between(won_at, times.now())
       finish: jobs.Finish = if timer.has_run_out() { :reached_limit } else { :ended(ending) }
 
       // The command has run, so its exit code matters more than our records.
-      arrivals = reopen(books, turn, closure) catch e {
+      {
+        arrivals = reopen(books, turn, closure)
+        ended = times.now()
+        notices.catch_up()
+        reports.finished(number, arrivals, ended)
+      } catch e {
         notices.catch_up()
         reports.finished_uncharged(number, e)
-        return :ran(finish)
       }
 
-      ended = times.now()
-      notices.catch_up()
-      reports.finished(number, arrivals, ended)
+      job.record(folder, closure.ticket, finish, held)
       :ran(finish)
     }
   }

@@ -1,8 +1,34 @@
-// What an administrator asks to have run.
+// What an administrator asks to have run, and what's remembered of its runs.
 import ./commands { Ending, Words }
+import ./forecast
+import ./ledger { Ledger }
+import ./records { Kind, Ticket, Visit }
+import ./reports
 import ./times { Micros }
 
 // `limit` is how long it may keep the lock before it's stopped.
-pub data Job { words: Words, limit: Micros? }
+pub data Job { words: Words, name: Kind?, limit: Micros? }
 
 pub type Finish = ended(Ending) | reached_limit
+
+// `held` is how long the job had the lock. Trouble with the records only gets a warning.
+pub fn Job.record(self, folder: Path, attempt: Ticket, finish: Finish, held: Micros) {
+  name = @name else return
+  if finish is not :ended(:exited(0)) | :reached_limit { return }
+
+  add_run(folder, Visit {
+    kind: name,
+    ticket: attempt,
+    left_on: times.date(),
+    stayed: held,
+  }) catch e {
+    reports.say("can't record this run of {name}: {e}")
+  }
+}
+
+fn add_run(folder: Path, run: Visit) {
+  books = Ledger.open(folder)  // The job may have replaced the records.
+  books.add_run(run)
+  runs = books.runs()
+  for old_run in forecast.outdated(runs, run.kind, times.date()) { books.remove_run(old_run) }
+}

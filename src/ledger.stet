@@ -12,7 +12,8 @@ import ./allowance { Policy, SettingMs }
 import ./records { Arrival, Charge, Closure, Event, Reader, Sequel, Ticket, Visit }
 import ./times { Micros }
 
-// Each of these is a folder of records of one type, except that the queue also has the sequels.
+// Each of these is a folder of records of one type, except that the queue also has the sequels, and
+// the charges also have the jobs' runs.
 type Shelf = readers | history | gate | queue | charges
 
 pub data BadPolicy { file: Text, why: json.Error }
@@ -225,3 +226,9 @@ pub fn Ledger.mark_reported(self, _turn: Turn, closure: Closure) {
 
 pub fn Ledger.charges(self) -> List<Charge> { @list(:charges, Charge.parse) }
 pub fn Ledger.remove_charge(self, _turn: Turn, charge: Charge) { @remove(:charges, charge.name()) }
+
+// Runs are kept with the charges, since every administrator can write there, whenever the folder
+// was prepared.
+pub fn Ledger.runs(self) -> List<Visit> { @list(:charges, Visit.parse) }
+pub fn Ledger.add_run(self, run: Visit) { @add(:charges, run.name()) }
+pub fn Ledger.remove_run(self, run: Visit) { @remove(:charges, run.name()) }

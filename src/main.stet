@@ -30,7 +30,8 @@ type Polite =
   | read(folder: cli.File, command: commands.Words, Read)
   // run a command with the folder to itself
   | maintain(folder: cli.File, command: commands.Words, Maintain)
-  | status(folder: cli.File)  // show the allowance, any attempt, the readers and their habits
+  // show the allowance, any attempt, the readers, their habits and the jobs
+  | status(folder: cli.File)
   // only for read's own use
   | keep(folder: cli.File, command: commands.Words, Keep)
 
@@ -45,6 +46,7 @@ data Read {
 
 data Maintain {
   patience: Span = 10m,  // how long to look for a moment
+  job: records.Kind?,    // a name by which to learn the command's length, and plan for it
   limit: SettingSpan?,   // stop the command once it has had the lock for this long
 }
 
@@ -61,7 +63,7 @@ type Span = Duration where it >= 0s, "can't be negative"
 Polite is cli.Cli
 Init is cli.Cli
 Read is cli.Cli { kind as "-k --kind KIND" }
-Maintain is cli.Cli { limit as "--limit TIME" }
+Maintain is cli.Cli { job as "--job NAME", limit as "--limit TIME" }
 Keep is cli.Cli
 
 const gave_up: u8 = 75         // This is EX_TEMPFAIL, which means that a later try may work.
@@ -75,7 +77,7 @@ fn run(request: Polite) -> u8 {
       return exit_code_for(reader.read(folder.path(), options.kind, command))
     :maintain(folder, command, options) => return match maintenance.maintain(
       folder.path(),
-      Job { words: command, limit: options.limit?.micros() },
+      Job { words: command, name: options.job, limit: options.limit?.micros() },
       options.patience,
     ) {
       :ran(:ended(ending)) => exit_code_for(ending)

@@ -27,7 +27,8 @@ pub fn Reader.parse(name: Str) -> Reader? {
   Reader { kind: try Kind.of(kind), ticket, pid, started, wrapper: numbers.get(3) }
 }
 
-// A reader who has left. `left_on` is a times.date, and every other time here is a times.now.
+// A reader who has left, or a past run of a named job, whose name is then its `kind`. `left_on` is
+// a times.date, and every other time here is a times.now.
 pub data Visit { kind: Kind, ticket: Ticket, left_on: Micros, stayed: Micros }
 
 pub fn Visit.name(self) -> Text { "{@kind},{@ticket},{@left_on},{@stayed}" }

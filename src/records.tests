@@ -20,3 +20,8 @@ test "other files aren't records" {
     each("", "notes.txt", "a,1,2", "a,1,2,3,4,5", "a b,1,2,3", ",1,2,3", "a,1,2,-3", "a,01,2,3")
   expect Reader.parse(name) is none
 }
+
+test "a run and a charge, which share a shelf, aren't taken for each other" {
+  expect Charge.parse(Visit { kind: "1", ticket: 2, left_on: 3, stayed: 4 }.name()) is none
+  expect Visit.parse(Charge { ticket: 1, ended: 2, cost: 3 }.name()) is none
+}

@@ -29,12 +29,12 @@ pub fn describe_reader(reader: Reader, habits: Habits, now: Micros) -> Text {
   "{reader.kind} (pid {processes.pid_of(reader)}, in for {show(elapsed)}, {outlook})"
 }
 
-// The kind has to be one of `habits.kinds()`.
-pub fn describe_kind(kind: Str, habits: Habits) -> Text {
-  stays = habits.stays_of(kind)
-  usual = show(stays[stays.size / 2])
+// Describes a kind or a job, which has to be one of `habits.kinds()`.
+pub fn describe_habit(name: Str, habits: Habits, noun: Str) -> Text {
+  stays = habits.stays_of(name)
+  usual = show(habits.usual_stay(name) else panic("it has been seen"))
   longest = show(stays[stays.size - 1])
-  "{kind} ({stays.size.with_noun("visit", "visits")}, usually {usual}, at most {longest})"
+  "{name} ({stays.size.with_noun(noun, "{noun}s")}, usually {usual}, at most {longest})"
 }
 
 // Standard output belongs to the user's command.

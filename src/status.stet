@@ -47,5 +47,12 @@ pub fn print(folder: Path) {
     Console.print("reader: {reports.describe_reader(reader, habits, now)}")
   }
 
-  for kind in habits.kinds() { Console.print("kind: {reports.describe_kind(kind, habits)}") }
+  for kind in habits.kinds() {
+    Console.print("kind: {reports.describe_habit(kind, habits, "visit")}")
+  }
+
+  jobs = Habits.learn(books.runs())
+  for name in jobs.kinds() {
+    Console.print("job: {reports.describe_habit(name, jobs, "run")}")
+  }
 }

@@ -62,3 +62,9 @@ def however_the_records_are_replaced_those_who_were_waiting_use_the_new_ones():
         # The second administrator mustn't begin before the first has finished.
         check_everyone_follows(f"rm -f finished; {script}; sleep 0.2; touch finished")
         os.chdir("..")
+
+
+@case
+def a_job_that_replaces_the_folder_is_remembered_in_the_new_one():
+    run("maintain", "db", "--job", "rebuild", "--", "sh", "-c", "cp -a db new; mv db old; mv new db")
+    assert "job: rebuild (1 run," in run("status", "db")[0]
