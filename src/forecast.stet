@@ -55,20 +55,26 @@ fn time_left_after(sorted_stays: [Micros], elapsed: Micros) -> Micros {
 }
 
 // What would happen if the gate closed now: who would leave last, how soon, and how much waiting
-// the readers who came meanwhile would add up.
-pub data Outlook { slowest: Reader?, clears_in: Micros, cost: Micros }
+// the readers who came meanwhile would add up. That includes the job, if its length is known.
+pub data Outlook { slowest: Reader?, clears_in: Micros, cost: Micros, job_length: Micros? = none }
   where slowest is not none or clears_in == 0
 
-pub fn outlook(readers: [Reader], history: [Visit], now: Micros, date: Micros) -> Outlook {
+pub fn outlook(
+  readers: [Reader],
+  history: [Visit],
+  now: Micros,
+  date: Micros,
+  job_length: Micros? = none,
+) -> Outlook {
   habits = Habits.learn(history)
-  slowest = readers.max_by(reader => habits.safe_time_left(reader, now))
-    else return Outlook { slowest: none, clears_in: 0, cost: 0 }
-  clears_in = habits.safe_time_left(slowest, now)
+  slowest = copy readers.max_by(reader => habits.safe_time_left(reader, now))
+  clears_in = if slowest is some(reader) { habits.safe_time_left(reader, now) } else { 0 }
 
-  // Those who arrive while the folder clears wait for half of that time, on average.
-  queued = arrival_rate(readers, history, now, date) * F64(clears_in)
-  cost = (queued * F64(clears_in) / 2.0).round().to_int_clamped(0, times.longest)
-  Outlook { slowest, clears_in, cost }
+  // Those who arrive while the gate is closed wait for half of that time, on average.
+  closed_for = F64(clears_in + (job_length else 0))
+  queued = arrival_rate(readers, history, now, date) * closed_for
+  cost = (queued * closed_for / 2.0).round().to_int_clamped(0, times.longest)
+  Outlook { slowest, clears_in, cost, job_length }
 }
 
 // Readers per microsecond, of late. Each kind is measured over its own span, since the history of a

@@ -60,3 +60,17 @@ test "a kind's margin shrinks as its visits add up" {
 
   expect clears_in == [2100, 1100, 200]
 }
+
+test "the readers who would come before a job ends all wait for the rest of it" {
+  second = 1_000_000
+  now = 100 * second
+  lookups = List.filled_by(21, i => visit("lookup", 0, now - (i * second / 10) - 1))
+
+  // Ten a second come for two seconds, or for three if the folder takes one to clear.
+  expect outlook([], lookups, now, now, 2 * second).cost / 1000 == 19_999
+  report = Reader { kind: "report", ticket: 1, pid: 1, started: now - second }
+  expect outlook([report], lookups, now, now, 2 * second).cost / 1000 == 44_999
+
+  expect outlook([], lookups, now, now, times.longest).cost == times.longest
+  expect outlook([], lookups, now, now + 60 * second, times.longest).cost == 0
+}

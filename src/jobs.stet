@@ -11,6 +11,12 @@ pub data Job { words: Words, name: Kind?, limit: Micros? }
 
 pub type Finish = ended(Ending) | reached_limit
 
+// Is none if the job has no name or no runs, whatever its limit.
+pub fn Job.expected_length(self, runs: [Visit]) -> Micros? {
+  usual = try forecast.Habits.learn(runs).usual_stay(try @name)
+  min(usual, @limit else usual)
+}
+
 // `held` is how long the job had the lock. Trouble with the records only gets a warning.
 pub fn Job.record(self, folder: Path, attempt: Ticket, finish: Finish, held: Micros) {
   name = @name else return

@@ -968,3 +968,55 @@ test "a run that can't be recorded gets a warning, and keeps its exit code" {
     expect admin.stderr().count("polite: can't record this run of compact: ") == 1
   })
 }
+
+// Starts a lookup every 50ms for this long.
+fn send_lookups(time: Duration) {
+  for _ in 0..time.ms() / 50 {
+    _ = start_command("read db -k lookup peek")
+    scenarios.wait(50ms)
+  }
+}
+
+test "a job that would keep too many readers waiting is held back, until the allowance is raised" {
+  with_folder(() => {
+    expect run_job("compact", 1s) == 0
+    send_lookups(3s)
+    held_back = start_command("maintain db --job compact --patience 1s timed")
+    send_lookups(1100ms)
+    expect held_back.exit_code() == 75 and not held_back.stderr().contains("closing the gate")
+    expect held_back.stderr().starts_with(
+      "polite: waiting for a lull (the job takes about 1s, so readers would wait about 9.7s in all, with 2s to spend)\n"
+    )
+
+    expect run_command("init db --allowance 1m").exit_code == 0
+    admin = start_command("maintain db --job compact --patience 1s timed")
+    send_lookups(1100ms)
+    expect admin.exit_code() == 0
+  })
+}
+
+test "the same traffic doesn't hold back a job with no runs, or one with a short enough limit" {
+  with_folder(() => {
+    expect run_job("compact", 1s) == 0
+    send_lookups(3s)
+    (options, code) =
+      each(("--job new", 0), ("--job lookup --limit 5s", 0), ("--job compact --limit 300ms", 124))
+    expect run_command("maintain db --patience 0s {options} timed").exit_code == code
+  })
+}
+
+test "a job that's longer than the allowance runs if nobody has read for a minute, and to its end" {
+  with_folder(() => {
+    expect run_job("compact", 3s) == 0
+    if each(false, true) {
+      send_lookups(1s)
+      expect run_command("maintain db --job compact --patience 0s timed").exit_code == 75
+      scenarios.wait(1m)
+    }
+
+    admin = start_command("maintain db --job compact --patience 0s timed")
+    scenarios.wait(100ms)
+    expect 2900 <= time_readers(1) <= 2950
+    expect admin.exit_code() == 0 and Exec.signals.is_empty()
+  })
+}

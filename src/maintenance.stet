@@ -121,7 +121,8 @@ fn try_once(
   policy = books.policy()
   if not settle(folder, books, turn, policy) { return :put_off(:other_administrator) }
 
-  outlook = forecast.outlook(books.readers(), books.history(), times.now(), times.date())
+  length = job.expected_length(books.runs())
+  outlook = forecast.outlook(books.readers(), books.history(), times.now(), times.date(), length)
   match moment.advise(policy, books.charges(), outlook, caution, times.now()) {
     :wait(obstacle) => :put_off(obstacle)
     :attempt(plan) => :attempted(attempt.run(number, folder, books, turn, plan, job, stops))

@@ -20,6 +20,7 @@ pub type Obstacle =
   | queue_passing
   | slow_reader(Reader)
   | crowd(expected_cost: Micros, unspent: Micros)
+  | long_job(length: Micros, expected_cost: Micros, unspent: Micros)
 
 pub type Advice = attempt(Plan) | wait(Obstacle)
 
@@ -61,7 +62,10 @@ pub fn advise(
     return :wait(:slow_reader(reader))
   }
 
-  if outlook.cost * caution.margin > unspent { return :wait(:crowd(outlook.cost, unspent)) }
+  if outlook.cost * caution.margin > unspent {
+    length = outlook.job_length else return :wait(:crowd(outlook.cost, unspent))
+    return :wait(:long_job(length, outlook.cost, unspent))
+  }
 
   limit = max(outlook.clears_in + policy.allowance(), shortest_limit)
   :attempt(Plan { allowance: unspent, limit, expected: outlook.clears_in })

@@ -20,6 +20,14 @@ test "quick readers are an obstacle if too many would queue behind them" {
   expect advise(policy, [], outlook(1000, 2 * second), :hurried, 0) is :attempt(_)
 }
 
+test "a job's forecast has to fit like any other, but its length alone is no obstacle" {
+  busy = Outlook { slowest: none, clears_in: 0, cost: 2 * second, job_length: second }
+  expect advise(policy, [], busy, :careful, 0) == :wait(:long_job(second, 2 * second, 2 * second))
+  expect advise(policy, [], busy, :hurried, 0) is :attempt(_)
+  quiet = Outlook { ..busy, cost: 0, job_length: times.longest }
+  expect advise(policy, [], quiet, :careful, 0) is :attempt(_)
+}
+
 test "the last queue gets through before the next attempt, which gets what's left" {
   charges = [Charge { ticket: 1, ended: second, cost: 1_500_000 }]
   expect advise(policy, charges, outlook(0), :careful, second + rest - 1) == :wait(:queue_passing)

@@ -46,11 +46,16 @@ pub fn waiting(obstacle: Obstacle, habits: Habits, now: Micros) {
     :allowance_spent => "the spent allowance to come back"
     :queue_passing => "the last attempt's queue to pass"
     :slow_reader(reader) => describe_reader(reader, habits, now)
-    :crowd(cost, unspent) =>
-      "a lull (readers would wait about {show(cost)} in all, with {show(unspent)} to spend)"
+    :crowd(cost, unspent) => "a lull ({describe_forecast(cost, unspent)})"
+    :long_job(length, cost, unspent) =>
+      "a lull (the job takes about {show(length)}, so {describe_forecast(cost, unspent)})"
   }
 
   say("waiting for {cause}")
+}
+
+fn describe_forecast(cost: Micros, unspent: Micros) -> Text {
+  "readers would wait about {show(cost)} in all, with {show(unspent)} to spend"
 }
 
 pub fn closing(number: Int, plan: Plan) {
