@@ -17,13 +17,17 @@ import ./times { Micros }
 
 const poll_interval: Micros = 5000
 
-// `signal` is the signal that ended the attempt, if one did.
-pub type Outcome = ran(jobs.Finish) | abandoned(signal: unix.SignalKind?)
+pub type Outcome = ran(jobs.Finish) | abandoned(Cause)
+
+pub type Cause =
+  | gate_opened  // Its allowance was spent, or its time was up.
+  | no_room      // Its queue couldn't also have waited for the job.
+  | signal(unix.SignalKind)
 
 // `spoilers` are the readers who were last seen in the folder while the gate was closed.
 type Drained =
   | empty(folder_lock.Exclusive)
-  | abandoned(signal: unix.SignalKind?, arrivals: List<Micros>, spoilers: List<Reader>)
+  | abandoned(cause: Cause, arrivals: List<Micros>, spoilers: List<Reader>)
 
 spec fn has_closed(closure: Closure) -> Bool {
   any Ledger.close_gate(_, _, closed) returned _ { closed == closure }
@@ -86,7 +90,17 @@ pub fn run(
   }
 
   var notices = Notices.new()
-  carry_out(number, folder, books, turn, closure, job, stops, edit notices) catch e {
+  carry_out(
+    number,
+    folder,
+    books,
+    turn,
+    closure,
+    job,
+    plan.job_length,
+    stops,
+    edit notices,
+  ) catch e {
     // If this fails too, the next administrator charges the attempt as a dead one.
     _ = reopen(books, turn, closure) catch _ { [] }
     notices.catch_up()
@@ -102,17 +116,18 @@ fn carry_out(
   turn: Turn,
   closure: Closure,
   job: Job,
+  job_length: Micros?,
   stops: sockets.SignalQueue,
   edit notices: Notices,
 ) -> Outcome {
   closed_at = times.now()
   books.close_gate(turn, closure)
-  match take drain(folder, books, closure, stops) {
-    :abandoned(signal, arrivals, spoilers) => {
+  match take drain(folder, books, closure, job_length, stops) {
+    :abandoned(cause, arrivals, spoilers) => {
       _ = reopen(books, turn, closure)
       habits = forecast.Habits.learn(books.history())
-      reports.abandoned(number, closure, signal, arrivals, spoilers, habits, times.now())
-      :abandoned(signal)
+      reports.abandoned(number, closure, cause, arrivals, spoilers, habits, times.now())
+      :abandoned(cause)
     }
     :empty(lock) => {
       won_at = times.now()
@@ -141,7 +156,13 @@ fn carry_out(
   }
 }
 
-fn drain(folder: Path, books: Ledger, closure: Closure, stops: sockets.SignalQueue) -> Drained {
+fn drain(
+  folder: Path,
+  books: Ledger,
+  closure: Closure,
+  job_length: Micros?,
+  stops: sockets.SignalQueue,
+) -> Drained {
   // The gate is judged by this attempt's queue and the time, both read since the lock was tried.
   claim before gate.closed_for(_, arrivals, now) {
     last Ledger.arrivals(_, asked) returned queue
@@ -156,12 +177,14 @@ fn drain(folder: Path, books: Ledger, closure: Closure, stops: sockets.SignalQue
 
   // It doesn't sleep past the gate's opening, or give up before that unless it's told to.
   claim before times.sleep(time) { last gate.closed_for returned some(left) and time <= left }
-  claim if succeeds and result is :abandoned(none, _, _) { last gate.closed_for returned none }
+  claim if succeeds and result is :abandoned(:gate_opened, _, _) {
+    last gate.closed_for returned none
+  }
 
   var spoilers: List<Reader>? = none
   loop {
     if stops.next(wait: 0s) is some(signal) {
-      return :abandoned(signal, books.arrivals(closure), spoilers else books.readers())
+      return :abandoned(:signal(signal), books.arrivals(closure), spoilers else books.readers())
     }
 
     // The gate is looked at last. If it's still closed, then none of these readers came in from the
@@ -169,8 +192,13 @@ fn drain(folder: Path, books: Ledger, closure: Closure, stops: sockets.SignalQue
     inside = books.readers()
     lock = folder_lock.try_exclusive(folder)
     arrivals = books.arrivals(closure)
-    time_left = gate.closed_for(closure, arrivals, times.now())
-      else return :abandoned(none, arrivals, spoilers else inside)
+    now = times.now()
+    if job_length is some(length) and not gate.has_room(closure, arrivals, length, now) {
+      return :abandoned(:no_room, arrivals, spoilers else inside)
+    }
+
+    time_left = gate.closed_for(closure, arrivals, now)
+      else return :abandoned(:gate_opened, arrivals, spoilers else inside)
     if take lock is some(won) { return :empty(won) }
 
     spoilers = inside

@@ -40,6 +40,11 @@ pub fn closed_for(closure: Closure, arrivals: [Micros], now: Micros) -> Micros? 
   min(unspent.ceil_div(arrivals.size), time_to_limit)
 }
 
+// Whether the queue would stay within the allowance if it also waited for a job of this length.
+pub fn has_room(closure: Closure, arrivals: [Micros], length: Micros, now: Micros) -> Bool {
+  i128(waited(arrivals, now)) + i128(arrivals.size) * i128(length) <= i128(closure.allowance)
+}
+
 // What an attempt owes if it ends now. A cost too large to record is more than any allowance.
 pub fn charge(closure: Closure, arrivals: [Micros], now: Micros) -> Charge {
   claim result.ended == now and result.cost == min(total_wait(arrivals, now), times.longest)

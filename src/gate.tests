@@ -16,6 +16,13 @@ test "an arrival in the future earns no credit" {
   expect closed_for(closure, [0, 1 << 53], 100) is none
 }
 
+test "a job has room while each queued reader could also wait for it" {
+  expect has_room(closure, [0, 0], 40, 10) and not has_room(closure, [0, 0], 40, 11)
+  expect not has_room(closure, [0, 0, 0], 40, 0)
+  expect has_room(closure, [], times.longest, 999)
+  expect not has_room(closure, List.filled(5000, Micros(0)), times.longest, 0)
+}
+
 test "matches a count of each tick that each reader waits" (arrivals: List<u8>, now: u8) {
   var ticks = 0
   for tick in 0..Int(now) { ticks += arrivals.count(arrival => arrival <= tick) }

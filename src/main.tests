@@ -1020,3 +1020,90 @@ test "a job that's longer than the allowance runs if nobody has read for a minut
     expect admin.exit_code() == 0 and Exec.signals.is_empty()
   })
 }
+
+// Returns an administrator whose job is known to take 800ms, and who has just closed the gate
+// behind a report that has this long to go.
+fn start_planned_attempt(report_left: Duration, options: Str = "--patience 0s") -> HostProcess {
+  expect run_job("compact", 800ms) == 0
+  Exec.register("report", Script { steps: [:sleep(100ms + report_left)] })
+  _ = start_command("read db -k report report")
+  scenarios.wait(100ms)
+  admin = start_command("maintain db --job compact {options} vacuum")
+  scenarios.wait(1ms)
+  expect admin.stderr().contains("closing the gate")
+  admin
+}
+
+test "an attempt is abandoned once its queue couldn't also wait for the job" {
+  with_folder(() => {
+    admin = start_planned_attempt(2900ms)
+    expect 200 <= time_readers(2) <= 215
+    expect admin.exit_code() == 75 and not commands_run().has(["vacuum"])
+    expect admin.stderr() == """
+      polite: attempt 1: closing the gate (2s of waiting to spend, expected to clear in 100ms)
+      polite: attempt 1: abandoned because the job wouldn't fit, and 2 readers waited 408ms in all
+      polite: attempt 1: spoiled by report (pid 4000003, in for 305ms, first of its kind)
+      polite: gave up after 1 attempt
+
+      """
+    expect run_command("status db").stdout.contains(", 1.6s left")
+  })
+}
+
+test "that's at once for a third reader, and another moment is then looked for" {
+  with_folder(() => {
+    admin = start_planned_attempt(2900ms, "--patience 2m")
+    expect time_readers(3) <= 15
+    expect admin.stderr()
+      .contains("attempt 1: abandoned because the job wouldn't fit, and 3 readers")
+    expect admin.wait_for_exit(2m) == 0 and admin.stderr().contains("attempt 2: got the lock")
+  })
+}
+
+test "the job runs if the folder clears while there's still room, which a limit makes more of" {
+  with_folder(() => {
+    (readers, options, code) = each((2, "", 0), (3, "--limit 500ms", 124), (4, "--limit 500ms", 75))
+    admin = start_planned_attempt(101ms, "--patience 0s {options}")
+    _ = time_readers(readers)
+    expect admin.exit_code() == code and commands_run().has(["vacuum"]) == (code != 75)
+  })
+}
+
+test "a queue that has no room stops the job even if the folder has just cleared" {
+  with_folder(() => {
+    admin = start_planned_attempt(3ms)  // Both happen before its next look.
+    expect time_readers(3) <= 15
+    expect admin.exit_code() == 75 and not commands_run().has(["vacuum"])
+    expect admin.stderr().contains("wouldn't fit") and admin.stderr().contains("spoiled by report")
+  })
+}
+
+test "room is judged by what's left of the allowance" {
+  with_folder(() => {
+    scenarios.write_file("db/.polite/charges/1,0,1300000", "")
+    expect run_command("init db --window 8760h").exit_code == 0
+    scenarios.wait(1s)
+    admin = start_planned_attempt(2900ms)
+    expect time_readers(1) <= 15 and admin.stderr().contains("wouldn't fit")
+  })
+}
+
+test "whenever readers come, a job only begins if its queue can afford it, and nothing else stops it" (
+  visitors_after: [u8; 4],
+  report_left: u8,
+) {
+  with_folder(() => {
+    // The administrator looks every 5ms, and nothing else happens at those times.
+    won_at = Int(report_left) / 5 * 10 + 10
+    admin = start_planned_attempt(Duration.from_ms(won_at - 2))
+    arrivals = visitors_after.map(after => Int(after) * 5 + 1)
+    _ = tasks.map(arrivals, at => {
+      _ = tasks.sleep(Duration.from_ms(at - 1))
+      time_readers(1)
+    })
+
+    cost = arrivals.filter(at => at < won_at).sum(at => won_at + 800 - at)
+    expect admin.wait_for_exit(5s) == if cost <= 2000 { 0 } else { 75 }
+    expect commands_run().has(["vacuum"]) == (cost <= 2000)
+  })
+}

@@ -52,8 +52,8 @@ fn keep_trying(folder: Path, job: Job, patience: Duration, stops: sockets.Signal
     var pause = look_interval
     match tried {
       :attempted(:ran(finish)) => return :ran(finish)
-      :attempted(:abandoned(some(signal))) => return :stopped(signal)
-      :attempted(:abandoned(none)) => {
+      :attempted(:abandoned(:signal(signal))) => return :stopped(signal)
+      :attempted(:abandoned(:gate_opened | :no_room)) => {
         attempts += 1
         pause = backoff
         backoff = min(backoff * 2, longest_backoff)

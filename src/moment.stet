@@ -11,8 +11,9 @@ const rest: Micros = 250_000
 const shortest_limit: Micros = 1_000_000
 
 // `allowance` is the reader waiting that the attempt may cause, and `limit` is how long it may
-// last. `expected` is how long the folder should take to empty.
-pub data Plan { allowance: Micros, limit: Int, expected: Micros }
+// last. `expected` is how long the folder should take to empty, and `job_length` how long the job
+// should take after that.
+pub data Plan { allowance: Micros, limit: Int, expected: Micros, job_length: Micros? = none }
 
 pub type Obstacle =
   | other_administrator
@@ -68,5 +69,10 @@ pub fn advise(
   }
 
   limit = max(outlook.clears_in + policy.allowance(), shortest_limit)
-  :attempt(Plan { allowance: unspent, limit, expected: outlook.clears_in })
+  :attempt(Plan {
+    allowance: unspent,
+    limit,
+    expected: outlook.clears_in,
+    job_length: outlook.job_length,
+  })
 }

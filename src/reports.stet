@@ -1,7 +1,7 @@
 // The words that administrators read.
 import io
-import unix
 import ./allowance { Policy }
+import ./attempt { Cause }
 import ./forecast { Habits }
 import ./gate
 import ./moment { Obstacle, Plan }
@@ -83,7 +83,7 @@ pub fn failed(number: Int) { say("attempt {number}: abandoned because of an erro
 pub fn abandoned(
   number: Int,
   closure: Closure,
-  stop: unix.SignalKind?,
+  cause: Cause,
   arrivals: [Micros],
   spoilers: [Reader],
   habits: Habits,
@@ -91,12 +91,11 @@ pub fn abandoned(
 ) {
   // The queue moved on when the gate opened, even if the administrator was frozen then.
   waited = min(gate.waited(arrivals, min(now, closure.reopens_by)), closure.allowance)
-  why: Text = if stop is some(signal) {
-    "of SIG{signal.name.upper_ascii()}"
-  } else if waited == closure.allowance {
-    "its allowance is spent"
-  } else {
-    "the readers overstayed"
+  why: Text = match cause {
+    :signal(kind) => "of SIG{kind.name.upper_ascii()}"
+    :no_room => "the job wouldn't fit"
+    :gate_opened if waited == closure.allowance => "its allowance is spent"
+    :gate_opened => "the readers overstayed"
   }
 
   say("attempt {number}: abandoned because {why}, and {describe_queue(arrivals, waited)}")
