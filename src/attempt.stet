@@ -77,6 +77,25 @@ pub fn run(
       and after folder_lock.try_exclusive(_) returned _ { gate.closed_for called }
   }
 
+  // A job of known length only starts if its queue still had room for it after the lock was won.
+  claim before commands.run_maintenance(_, _, _, _, _, _) {
+    if plan.job_length is some(length) {
+      last gate.has_room(closure, _, judged, _) returned true
+        and judged == length
+        and has_closed(closure)
+        and after folder_lock.try_exclusive(_) returned _ { gate.has_room called }
+    }
+  }
+
+  // The job is timed against its own limit, from a time that was read after the lock was won.
+  claim before commands.run_maintenance(_, _, _, timer, _, _) {
+    timer.limit == job.limit
+      and timer.stopped_at is none
+      and last times.now returned now
+      and timer.began == now
+      and after folder_lock.try_exclusive(_) returned _ { times.now called }
+  }
+
   // Standard error can stall for good, so it's never waited for while readers may be held back.
   claim before Stderr.write(_) { Ledger.close_gate never called or reopen called }
 
@@ -175,11 +194,26 @@ fn drain(
       }
   }
 
-  // It doesn't sleep past the gate's opening, or give up before that unless it's told to.
+  // So is the room for the job.
+  claim before gate.has_room(_, arrivals, _, now) {
+    last Ledger.arrivals(_, asked) returned queue
+      and asked == closure
+      and queue == arrivals
+      and last times.now returned time
+      and time == now
+      and after folder_lock.try_exclusive(_) returned _ {
+        Ledger.arrivals called and times.now called
+      }
+  }
+
+  // It doesn't sleep past the gate's opening, or give up before that unless it's told to or the job
+  // has no room.
   claim before times.sleep(time) { last gate.closed_for returned some(left) and time <= left }
   claim if succeeds and result is :abandoned(:gate_opened, _, _) {
     last gate.closed_for returned none
   }
+
+  claim if succeeds and result is :abandoned(:no_room, _, _) { last gate.has_room returned false }
 
   var spoilers: List<Reader>? = none
   loop {

@@ -42,6 +42,11 @@ pub fn closed_for(closure: Closure, arrivals: [Micros], now: Micros) -> Micros? 
 
 // Whether the queue would stay within the allowance if it also waited for a job of this length.
 pub fn has_room(closure: Closure, arrivals: [Micros], length: Micros, now: Micros) -> Bool {
+  claim result == (total_wait(arrivals, now) + arrivals.size * length <= closure.allowance)
+
+  // So if the job starts now and takes that long, they haven't overspent when it ends.
+  claim if result { total_wait(arrivals, now + length) <= closure.allowance }
+
   i128(waited(arrivals, now)) + i128(arrivals.size) * i128(length) <= i128(closure.allowance)
 }
 

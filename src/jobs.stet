@@ -19,6 +19,10 @@ pub fn Job.expected_length(self, runs: [Visit]) -> Micros? {
 
 // `held` is how long the job had the lock. Trouble with the records only gets a warning.
 pub fn Job.record(self, folder: Path, attempt: Ticket, finish: Finish, held: Micros) {
+  claim before Ledger.add_run(_, run) {
+    @name == run.kind and run.stayed == held and finish is :ended(:exited(0)) | :reached_limit
+  }
+
   name = @name else return
   if finish is not :ended(:exited(0)) | :reached_limit { return }
 

@@ -111,6 +111,17 @@ fn try_once(
       and time == now
   }
 
+  // It's made for the job's expected length, going by its runs as they stand in this turn.
+  claim before moment.advise(_, _, outlook, _, _) {
+    last Job.expected_length(asked, runs) returned length
+      and asked == job
+      and outlook.job_length == length
+      and last Ledger.runs returned listed
+      and listed == runs
+  }
+
+  claim before Ledger.runs(_) { Ledger.try_turn returned some(_) }
+
   claim before settle(_, _, _, policy) { last Ledger.policy returned saved and saved == policy }
 
   turn = books.try_turn() else return :put_off(:other_administrator)

@@ -47,6 +47,12 @@ pub fn advise(
   // The gate is never closed behind a reader who is expected to outstay the allowance.
   claim if result is :attempt(plan) { outlook.clears_in <= plan.allowance }
 
+  // Nor if the waiting that's forecast is more than that. The job is judged by the same length at
+  // the gate.
+  claim if result is :attempt(plan) {
+    outlook.cost <= plan.allowance and plan.job_length == outlook.job_length
+  }
+
   // An empty folder with nothing charged to it is always tried.
   claim if charges.is_empty() and outlook.clears_in == 0 and outlook.cost == 0 {
     result is :attempt(_)

@@ -12,6 +12,8 @@ pub type Timer {
   pub readonly stopped_at: Micros? = none,
   pub readonly has_killed: Bool = false,
 }
+  claim if @stopped_at is some(time) { @limit is some(limit) and time >= @began + limit }
+  claim if @has_killed { @stopped_at is not none }
 
 pub fn Timer.new(began: Micros, limit: Micros?) -> Timer { Timer { began, limit } }
 
@@ -19,6 +21,24 @@ pub fn Timer.has_run_out(self) -> Bool { @stopped_at is not none }
 
 // The signal that every process should get now. Only ask while some process is still running.
 pub fn Timer.take_signal(edit self, now: Micros) -> unix.SignalKind? {
+  claim @began == old @began and @limit == old @limit
+
+  // Nothing is signaled before its limit, or without one.
+  claim if result is not none { @limit is some(limit) and now >= @began + limit }
+
+  // TERM comes as soon as the limit has, and KILL whenever 2s have passed since.
+  claim match old @stopped_at {
+    none => if @limit is some(limit) and now >= @began + limit {
+      result == some(:term) and @stopped_at == now
+    } else {
+      result is none and @stopped_at is none
+    }
+    some(time) => @stopped_at == time
+      and if now >= time + 2_000_000 { result == some(:kill) } else { result is none }
+  }
+
+  claim @has_killed == (old @has_killed or result == some(:kill))
+
   if now < try @next_step() { return none }
   if @has_run_out() {
     @has_killed = true
@@ -31,6 +51,15 @@ pub fn Timer.take_signal(edit self, now: Micros) -> unix.SignalKind? {
 
 // How long to wait before asking again, which is `longest` unless a new signal is due sooner.
 pub fn Timer.pause(self, now: Micros, longest: Duration) -> Duration {
+  // Whoever waits this long misses neither signal.
+  claim if @stopped_at is none and @limit is some(limit) {
+    result.micros() <= max(@began + limit - now, 0)
+  }
+
+  claim if @stopped_at is some(time) and not @has_killed {
+    result.micros() <= max(time + 2_000_000 - now, 0)
+  }
+
   step = @next_step() else return longest
   if @has_killed { return longest }
   min(max(step - now, 0) * 1us, longest)
