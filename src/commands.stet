@@ -69,7 +69,7 @@ pub fn run_reader(
       io.print_error("polite: this reader has no keeper: can't run {e.program}: {e.reason}")
       descriptor = lock.lend()
       lent = Run.lending(ids_of(descriptor, ticket))
-      outcome = (watch(start_in_our_place(words, lent), :ours, signals, edit unsent), times.now())
+      outcome = (watch(start_in_our_place(words, lent), signals, edit unsent), times.now())
       adopted.wait_for_all(signals)
       return outcome
     }
@@ -82,9 +82,7 @@ pub fn run_reader(
     ending = ending_of(exec.wait_for_end(keeper)) else panic("nothing cuts this wait short")
     if ending is :exited(_) | :killed(:int) { return (ending, times.now()) }
 
-    if orphaned_command(told, adopted) is some(command) {
-      _ = watch(command, :ours, signals, edit unsent)
-    }
+    if orphaned_command(told, adopted) is some(command) { _ = watch(command, signals, edit unsent) }
 
     ended = times.now()
     adopted.wait_for_all(signals)
@@ -114,7 +112,7 @@ fn listen(
     (heard, signal) = tasks.race(() => Net.read(pipe, edit said, 64), () => signals.next())
     match signal {
       some(:chld) if said.is_empty() => {}  // An orphan that may be the command has to be counted.
-      some(kind) => take_signal(kind, :ours, edit unsent)
+      some(kind) => take_signal(kind, edit unsent)
       none => {}
     }
 
@@ -152,7 +150,7 @@ pub fn keep(
     var unsent = List<unix.SignalKind>()
     command = start_in_our_place(words, lent)
     news.tell_command(pipe, Exec.pid(command))
-    ending = watch(command, :ours, signals, edit unsent)
+    ending = watch(command, signals, edit unsent)
     if adopted.are_gone() { return ending }
 
     _ = take lent
@@ -187,20 +185,17 @@ fn start_in_our_place(words: Words, lent: Run) -> exec.ChildId {
   }
 }
 
-// The process group that a command is in.
-type Group = ours | its_own
-
-// Passes signals on to a child until it ends. Any that come too late for it are left in `unsent`.
+// Passes signals on to a reader's command until it ends. Any that come too late for it are left in
+// `unsent`.
 fn watch(
   child: exec.ChildId,
-  group: Group,
   signals: sockets.SignalQueue,
   edit unsent: List<unix.SignalKind>,
 ) -> Ending {
   loop {
     send(child, edit unsent)
     (ended, signal) = tasks.race(() => exec.wait_for_end(child), () => signals.next())
-    if signal is some(kind) { take_signal(kind, group, edit unsent) }
+    if signal is some(kind) { take_signal(kind, edit unsent) }
     if ending_of(ended) is some(ending) { return ending }
   }
 }
@@ -214,10 +209,10 @@ fn ending_of(result: exec.StopResult) -> Ending? {
   }
 }
 
-fn take_signal(kind: unix.SignalKind, group: Group, edit unsent: List<unix.SignalKind>) {
+fn take_signal(kind: unix.SignalKind, edit unsent: List<unix.SignalKind>) {
   if kind is :chld {
     orphans.reap()
-  } else if reader_signals.has(kind) and (group is :its_own or not is_from_keyboard(kind)) {
+  } else if reader_signals.has(kind) and not is_from_keyboard(kind) {
     unsent.push(kind)
   }
 }
