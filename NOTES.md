@@ -2,6 +2,7 @@
 
 ## Open questions
 - **Must TERM reach every process at the limit even if the command's tracker was killed?** It's taken to be enough that it reaches the orphans and the groups that they lead. Any other process gets it when its parent ends, and KILL in any case. Reaching those sooner needs the right to signal any process, which package.stet denies for the sake of rule 2.
+- **Without a limit, should readers wait for a leftover that `maintain` can't signal, as under sudo?** It's given up on within 10 s of its KILL, and readers then get in unless it kept the lock's descriptor, which breaks rule 1. That's left as it was, since nothing is to change without the new options. With a limit, they wait until it ends.
 
 ## Rules that must always hold
 1. Maintenance never overlaps a reader or any process that a reader started, unless the process of polite's that was left to guard it has been killed. That goes for maintenance that's being stopped too.

@@ -312,8 +312,8 @@ pub fn run_maintenance(
 
       match change {
         :exited(code) => {
-          // The tracker gives up on a process that it can't kill, but readers still have to wait.
-          if timer.has_run_out() {
+          // The tracker gives up on a process that it can't kill, which may yet reach the limit.
+          if timer.limit is not none {
             watch_orphans(adopted, stops, edit unsent, edit timer, edit notices)
           }
 
