@@ -195,8 +195,10 @@ fn drain(
   }
 
   // So is the room for the job.
-  claim before gate.has_room(_, arrivals, _, now) {
-    last Ledger.arrivals(_, asked) returned queue
+  claim before gate.has_room(judged, arrivals, length, now) {
+    judged == closure
+      and job_length == length
+      and last Ledger.arrivals(_, asked) returned queue
       and asked == closure
       and queue == arrivals
       and last times.now returned time

@@ -110,7 +110,10 @@ def orphans_that_keep_handing_over_to_new_ones_are_stopped_too():
 
 @case
 def orphans_that_end_in_time_have_not_reached_the_limit():
-    assert "limit" not in finish(start_job(20, "sleep 0.2 & kill -KILL $PPID"), 128 + signal.SIGKILL)[1]
+    admin = start("maintain", "db", "--limit", "1m", "--", "sh", "-c", 'sh -c "$0" child; true', STAY)
+    kill_tracker(admin)
+    let_go("child")
+    assert "limit" not in finish(admin, 128 + signal.SIGKILL)[1]
 
 
 @case
