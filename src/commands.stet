@@ -286,10 +286,18 @@ pub fn run_maintenance(
   // Ctrl-Z is dropped, since readers would wait for as long as maintenance was suspended.
   sockets.receive_signals([:tstp], _ => {
     var unsent = List<unix.SignalKind>()
-    child = start_tree(words, lent, attempt) catch e {
+
+    // A start that's held up, as by a frozen tracker, kills the whole tree when its time is up.
+    time_to_start = max(timer.time_to_kill(times.now()), leftover_grace)
+    child = tasks.limit_waits(time_to_start, () => start_tree(words, lent, attempt)) catch e {
+      if timer.time_to_kill(times.now()) == 0s { keep_to_limit([], edit timer, edit notices) }
+
       // It has begun after all, if its tracker was killed before it could say so. That gives no
       // particular reason. After any other failure, the only orphan is the tracker, as it exits.
-      if e.reason is not :other or adopted.running().is_empty() { fail e }
+      if not timer.has_run_out() and (e.reason is not :other or adopted.running().is_empty()) {
+        fail e
+      }
+
       watch_orphans(adopted, stops, edit unsent, edit timer, edit notices)
       return Ending.killed(:kill)
     }

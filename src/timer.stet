@@ -65,6 +65,12 @@ pub fn Timer.pause(self, now: Micros, longest: Duration) -> Duration {
   min(max(step - now, 0) * 1us, longest)
 }
 
+// How long it is until KILL, if TERM is sent at the limit.
+pub fn Timer.time_to_kill(self, now: Micros) -> Duration {
+  limit = @limit else return forever
+  max(@began + limit + grace - now, 0) * 1us
+}
+
 fn Timer.next_step(self) -> Int? {
   if @stopped_at is some(time) { time + grace } else { @began + try @limit }
 }
