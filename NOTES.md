@@ -1,8 +1,7 @@
 # Notes
 
 ## Open questions
-- **Must TERM reach every process at the limit even if the command's tracker was killed?** It's taken to be enough that it reaches the orphans and the groups that they lead. Any other process gets it when its parent ends, and KILL in any case. Reaching those sooner needs the right to signal any process, which package.stet denies for the sake of rule 2.
-- **Without a limit, should readers wait for a leftover that `maintain` can't signal, as under sudo?** It's given up on within 10 s of its KILL, and readers then get in unless it kept the lock's descriptor, which breaks rule 1. That's left as it was, since nothing is to change without the new options. With a limit, they wait until it ends.
+None.
 
 ## Rules that must always hold
 1. Maintenance never overlaps a reader or any process that a reader started, unless the process of polite's that was left to guard it has been killed. That goes for maintenance that's being stopped too.
@@ -14,6 +13,8 @@
 7. A killed attempt is never charged less than its readers waited, apart from the moment that they take to notice. So finding it doesn't end it while its job keeps readers waiting.
 8. With a limit, maintenance keeps the folder for at most 2 s past it, and the moment that its processes take to die, unless `maintain` is frozen or killed, or can't signal them.
 9. A named job never begins if the readers already queued would overspend the attempt's allowance by waiting for its expected length.
+10. A reader with patience gets in or gives up within that time, and the moment that it takes to notice, even if `maintain` is frozen or killed.
+11. A reader who gives up never runs its command, and one who got in is never stopped by its patience.
 
 ## Other rules
 **Readers**
@@ -30,7 +31,13 @@
 - A reader that can't be recorded, as on a full disk or before `init`, gets a warning, ignores the gate and runs under the lock.
 - The pid in a report is the wrapper's, and once that has gone, the keeper's. If that was killed too, it's a process that kept its descriptors, if /proc lets this user see one.
 - A visit is the command's own, without what it left behind. It's learned from however the command ended, unless the wrapper was killed.
-- A reader who is killed in the queue still counts as waiting until the attempt ends.
+- A reader who is killed in the queue still counts as waiting until the attempt ends, whatever its patience.
+
+**A reader's patience**
+- It counts from when `read` starts, and covers all waiting to get in, whether or not the reader can be recorded. The reader looks one last time when it runs out, so `0s` looks once.
+- A reader who gives up adds no visit, and has left the queue. What it had waited by then still counts toward the allowance, and it's among the readers who "waited" in reports and in `status`.
+- It's counted as giving up by the attempt that was holding it back at its last look, even if that was its first. One who can't record that gets a warning and isn't counted, and if it had queued, it counts as waiting until the attempt ends. One who gives up just as the attempt ends may be missed.
+- When an attempt ends, however it went, `maintain` says how many readers gave up, if any did. For a killed attempt, that's said by the `maintain` that charges it.
 
 **The allowance**
 - Waiting is a total: four readers who each wait half a second have spent two seconds. What an attempt costs comes back one window after it ends.
@@ -53,12 +60,13 @@
 - Its name is spelled like a kind, but jobs and kinds are separate. The folder remembers how long its last 32 runs held the lock, counting only those that exited 0 or reached a limit. The time that one took to stop is included.
 - Its expected length is the median of those (the longer of two middle ones), or the limit if that's shorter. One with no runs is planned like a command with no name, whatever its limit.
 - The forecast has readers arrive at the recent rate until the job ends, and all wait until then, including those who come while the folder clears. A reader who is expected to outstay the allowance is reported in place of the job's length.
-- An attempt is abandoned once its queue's waiting so far, plus the expected length for each reader in it, is more than its allowance. It's charged what was really waited. Only `maintain` judges this, so if that's frozen, the gate opens when the allowance is spent.
+- An attempt is abandoned once its queue's waiting so far, plus the expected length for each reader who is still in it, is more than its allowance. It's charged what was really waited. Only `maintain` judges this, so if that's frozen, the gate opens when the allowance is spent.
 - If the command replaces the folder or its records, the run is recorded in the new ones. If it can't be recorded, there's a warning, and the exit code stands.
 
 **A limit**
 - It's from 1 ms to a year, and counts from when the lock is won. Every process of the command then gets TERM, and 2 s later KILL. No other grace outlasts that, though one that ends sooner still does.
 - If any was still running at the limit, `maintain` says so and exits 124, however the command ended, and doesn't try again. It keeps the lock until they've all gone, even those that it can't signal.
+- If the command's tracker was killed, TERM reaches the orphans and the groups that they lead. Any other process gets it when its parent ends, and KILL in any case.
 - A `maintain` that was frozen at the limit sends TERM when it's continued, and KILL 2 s after that. If the command has ended by then, its exit code stands. If only the command's tracker is frozen, TERM is put off until KILL, which comes on time.
 
 **Maintenance**
@@ -67,12 +75,13 @@
 - If standard error stalls while readers are held back, `maintain` carries on, and prints its lines once the gate is open.
 - An attempt that ends in an error, as when its command won't start, names the error in place of a spoiler.
 - Processes that the command leaves behind get 2 s to end, then TERM, and 2 s later KILL. So start a daemon through a service manager, and not from the command.
+- If `maintain` can't signal one of those, as under sudo, it keeps the lock until that ends, with or without a limit.
 - If the command was passed TERM or INT, what it leaves behind gets up to 60 s to end.
 - If `maintain` is killed while its command runs, the command gets TERM, and 2 s later KILL. Readers get in once all its processes are gone.
 - The command's processes are tracked by one that `ps` shows as stet-exec. If that's killed, the command is too, and `maintain` holds the lock until the rest have ended by themselves, or been stopped at a limit. Meanwhile it passes signals to just one of those.
 - The command can't keep readers waiting on a person. It gets no input from a terminal, and isn't suspended by Ctrl-Z. If any of its processes tries to use the terminal, it gets TERM within a second, and KILL if one is still trying 2 s later.
 - `read` or `maintain` from inside the same folder's maintenance is refused, since it would wait for itself. That isn't noticed if it can't use the records, or was started through another service, such as ssh.
 - A command may replace the folder, or its records, but only as its last step, since the lock is on the old one and new readers get in at once. Those who were waiting go on to the new one, or fail with 125 if they look while there's none.
-- Two maintenance commands that each wait for the other's folder wait for good, and so do the readers of both, unless one has a limit. A `maintain` inside a reader of the same folder waits until its patience runs out.
+- Two maintenance commands that each wait for the other's folder wait for good, and so do the readers of both, unless a limit or a reader's patience ends that. A `maintain` inside a reader of the same folder waits until its patience runs out.
 - `maintain` fails if it can't write its records. `flock FOLDER COMMAND` is then still safe, though it has no gate.
 - The allowance and the window can each be from 1 ms to a year. `init` keeps whichever isn't given.
