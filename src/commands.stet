@@ -312,16 +312,21 @@ pub fn run_maintenance(
       }
 
       (change, signal) = tasks.race(() => Exec.wait(child), () => stops.next(wait: pause))
-      if change is :exited(_) | :killed(_)
-          and Exec.killed_leftovers(child)
-          and not timer.has_run_out() {
-        notices.say("maintenance left processes running, and they were stopped")
+      had_leftovers = change is :exited(_) | :killed(_) and Exec.killed_leftovers(child)
+      if had_leftovers and not timer.has_run_out() {
+        fate = if adopted.running().is_empty() {
+          "they were stopped"
+        } else {
+          "they can't be stopped"
+        }
+
+        notices.say("maintenance left processes running, and {fate}")
       }
 
       match change {
         :exited(code) => {
-          // The tracker gives up on a process that it can't kill, which may yet reach the limit.
-          if timer.limit is not none {
+          // The tracker gives up on a process that it can't kill, but readers still have to wait.
+          if had_leftovers or timer.limit is not none {
             watch_orphans(adopted, stops, edit unsent, edit timer, edit notices)
           }
 

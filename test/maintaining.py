@@ -46,7 +46,7 @@ def maintain_stands_in_for_a_killed_tracker():
 def a_process_that_is_left_behind_cannot_keep_the_folder():
     leave_daemon = 'setsid sh -c "$0" daemon & until [ -e daemon.in ]; do sleep 0.01; done'
     _, messages = run("maintain", "db", "--", "sh", "-c", leave_daemon, STAY)
-    assert "left processes running" in messages
+    assert "left processes running, and they were stopped" in messages
     assert not is_locked() and not is_running(await_begun("daemon"))
 
 
