@@ -10,7 +10,7 @@ import ./jobs { Job }
 import ./ledger { Ledger, Turn }
 import ./moment { Plan }
 import ./notices { Notices }
-import ./records { Closure, Reader }
+import ./records { Arrival, Closure, Reader }
 import ./reports
 import ./timer { Timer }
 import ./times { Micros }
@@ -27,7 +27,7 @@ pub type Cause =
 // `spoilers` are the readers who were last seen in the folder while the gate was closed.
 type Drained =
   | empty(folder_lock.Exclusive)
-  | abandoned(cause: Cause, arrivals: List<Micros>, spoilers: List<Reader>)
+  | abandoned(cause: Cause, arrivals: List<Arrival>, spoilers: List<Reader>)
 
 spec fn has_closed(closure: Closure) -> Bool {
   any Ledger.close_gate(_, _, closed) returned _ { closed == closure }
@@ -242,8 +242,8 @@ fn drain(
   }
 }
 
-// Opens the gate, and charges the allowance for the whole queue. Returns when its readers arrived.
-fn reopen(books: Ledger, turn: Turn, closure: Closure) -> List<Micros> {
+// Opens the gate, and charges the allowance for the whole queue. Returns that queue.
+fn reopen(books: Ledger, turn: Turn, closure: Closure) -> List<Arrival> {
   claim if succeeds { Ledger.open_gate returned _ }
   claim before Ledger.open_gate(_, _, opened, charge) {
     opened == closure

@@ -1,32 +1,47 @@
 // When the gate is closed. Queued readers and the administrator each work this out for themselves
 // from the same records, so the gate opens on time even if the administrator is frozen.
 //
-// `arrivals` are the times at which readers joined the queue.
-import ./records { Charge, Closure }
+// `arrivals` are the readers who joined the queue, including those who have since given up.
+import ./records { Arrival, Charge, Closure }
 import ./times { Micros }
 
-pub spec fn total_wait(arrivals: [Micros], now: Int) -> Int {
-  arrivals.sum(arrival => if arrival < now { now - arrival } else { 0 })
+pub spec fn total_wait(arrivals: [Arrival], now: Int) -> Int {
+  arrivals.sum(arrival => wait_of(arrival, now))
 }
 
-pub spec fn is_closed(closure: Closure, arrivals: [Micros], now: Int) -> Bool {
+spec fn wait_of(arrival: Arrival, now: Int) -> Int {
+  until = if arrival.left is some(left) and left < now { left } else { now }
+  if arrival.at < until { until - arrival.at } else { 0 }
+}
+
+spec fn has_left(arrival: Arrival, now: Int) -> Bool { arrival.left is some(left) and left <= now }
+
+pub spec fn is_closed(closure: Closure, arrivals: [Arrival], now: Int) -> Bool {
   total_wait(arrivals, now) < closure.allowance and now < closure.reopens_by
 }
 
 // How long the readers have waited, all added together.
-pub fn waited(arrivals: [Micros], now: Micros) -> Int {
+pub fn waited(arrivals: [Arrival], now: Micros) -> Int {
   claim result == total_wait(arrivals, now)
 
-  arrivals.sum(arrival => max(now - arrival, 0))
+  arrivals.sum(arrival => max(min(arrival.left else now, now) - arrival.at, 0))
+}
+
+fn still_waiting(arrivals: [Arrival], now: Micros) -> Int {
+  claim result == arrivals.count(arrival => not has_left(arrival, now))
+
+  arrivals.count(arrival => arrival.left is none or arrival.left is some(left) and left > now)
 }
 
 // How long the gate is sure to stay closed if nobody else arrives, or none if it's open.
-pub fn closed_for(closure: Closure, arrivals: [Micros], now: Micros) -> Micros? {
+pub fn closed_for(closure: Closure, arrivals: [Arrival], now: Micros) -> Micros? {
   claim (result is not none) == is_closed(closure, arrivals, now)
 
   // Nobody is held back who has waited for the whole allowance.
   claim if result is not none {
-    every arrival in arrivals { now - arrival < closure.allowance }
+    every arrival in arrivals {
+      has_left(arrival, now) or now - arrival.at < closure.allowance
+    }
   }
 
   // So whoever sleeps for this long doesn't miss the opening.
@@ -36,22 +51,27 @@ pub fn closed_for(closure: Closure, arrivals: [Micros], now: Micros) -> Micros? 
   if unspent <= 0 or now >= closure.reopens_by { return none }
 
   time_to_limit = closure.reopens_by - now
-  if arrivals.is_empty() { return time_to_limit }
-  min(unspent.ceil_div(arrivals.size), time_to_limit)
+  waiting = still_waiting(arrivals, now)
+  if waiting == 0 { return time_to_limit }
+  min(unspent.ceil_div(waiting), time_to_limit)
 }
 
-// Whether the queue would stay within the allowance if it also waited for a job of this length.
-pub fn has_room(closure: Closure, arrivals: [Micros], length: Micros, now: Micros) -> Bool {
-  claim result == (total_wait(arrivals, now) + arrivals.size * length <= closure.allowance)
+// Whether the queue would stay within the allowance if those still in it also waited for a job of
+// this length.
+pub fn has_room(closure: Closure, arrivals: [Arrival], length: Micros, now: Micros) -> Bool {
+  claim result
+    == (total_wait(arrivals, now) + arrivals.count(arrival => not has_left(arrival, now)) * length
+      <= closure.allowance)
 
   // So if the job starts now and takes that long, they haven't overspent when it ends.
   claim if result { total_wait(arrivals, now + length) <= closure.allowance }
 
-  i128(waited(arrivals, now)) + i128(arrivals.size) * i128(length) <= i128(closure.allowance)
+  i128(waited(arrivals, now)) + i128(still_waiting(arrivals, now)) * i128(length)
+    <= i128(closure.allowance)
 }
 
 // What an attempt owes if it ends now. A cost too large to record is more than any allowance.
-pub fn charge(closure: Closure, arrivals: [Micros], now: Micros) -> Charge {
+pub fn charge(closure: Closure, arrivals: [Arrival], now: Micros) -> Charge {
   claim result.ended == now and result.cost == min(total_wait(arrivals, now), times.longest)
 
   Charge { ticket: closure.ticket, ended: now, cost: min(waited(arrivals, now), times.longest) }
@@ -60,8 +80,8 @@ pub fn charge(closure: Closure, arrivals: [Micros], now: Micros) -> Charge {
 // Once a gate has opened, neither time nor more readers can close it again.
 pub proof fn stays_open(
   closure: Closure,
-  arrivals: [Micros],
-  more: [Micros],
+  arrivals: [Arrival],
+  more: [Arrival],
   now: Int,
   later: Int,
 ) {

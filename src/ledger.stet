@@ -190,14 +190,25 @@ pub fn Ledger.join_queue(self, closure: Closure) {
   @add(:queue, arrival.name())
 }
 
-// When each reader joined this attempt's queue.
-pub fn Ledger.arrivals(self, closure: Closure) -> List<Micros> {
+// Each reader who joined this attempt's queue. One who has left has a second record, which stands
+// in for its first. That's not done by a rename, since a listing that's under way could miss both
+// names.
+pub fn Ledger.arrivals(self, closure: Closure) -> List<Arrival> {
   claim if succeeds {
     last Ledger.list<Arrival> returned queue
-      and result == queue.filter(each => each.attempt == closure.ticket).map(each => each.at)
+      and result == queue.filter(each => each.attempt == closure.ticket and is_latest(each, queue))
   }
 
-  @list(:queue, Arrival.parse).filter(each => each.attempt == closure.ticket).map(each => each.at)
+  queue = @list(:queue, Arrival.parse)
+  gone = Set.of(queue.filter(each => each.left is not none).map(each => each.nonce))
+  queue.filter(
+    each => each.attempt == closure.ticket and (each.left is not none or not gone.has(each.nonce))
+  )
+}
+
+spec fn is_latest(record: Arrival, queue: [Arrival]) -> Bool {
+  record.left is not none
+    or not queue.any(other => other.nonce == record.nonce and other.left is not none)
 }
 
 fn Ledger.times_of(self, closure: Closure, event: Event) -> List<Micros> {

@@ -49,14 +49,19 @@ pub fn Closure.parse(name: Str) -> Closure? {
   Closure { ticket, pid, allowance, reopens_by }
 }
 
-// A reader who was held back by an attempt. `nonce` tells apart those who came at the same time.
-pub data Arrival { attempt: Ticket, nonce: Int, at: Micros }
+// A reader who was held back by an attempt. `nonce` tells apart those who came at the same time,
+// and `left` is when it gave up waiting.
+pub data Arrival { attempt: Ticket, nonce: Int, at: Micros, left: Micros? = none }
 
-pub fn Arrival.name(self) -> Text { "{@attempt},{@nonce},{@at}" }
+pub fn Arrival.name(self) -> Text {
+  name = "{@attempt},{@nonce},{@at}"
+  if @left is some(time) { "{name},{time}" } else { name }
+}
 
 pub fn Arrival.parse(name: Str) -> Arrival? {
-  [attempt, nonce, at] = try numbers_in(name) else return none
-  Arrival { attempt, nonce, at }
+  numbers = try numbers_in(name)
+  ([attempt, nonce, at] | [attempt, nonce, at, _]) = numbers else return none
+  Arrival { attempt, nonce, at, left: numbers.get(3) }
 }
 
 // Something that happened after an attempt's administrator died.

@@ -9,6 +9,8 @@ test "a record reads back from its name" (ticket: Ticket, first: Micros, second:
   expect Closure.parse(closure.name()) == closure
   arrival = Arrival { attempt: ticket, nonce: first, at: second }
   expect Arrival.parse(arrival.name()) == arrival
+  departed = Arrival { ..arrival, left: first }
+  expect Arrival.parse(departed.name()) == departed and Sequel.parse(departed.name()) is none
   sequel = Sequel { event: each(Event.all), attempt: ticket, at: first }
   expect Sequel.parse(sequel.name()) == sequel and Arrival.parse(sequel.name()) is none
   charge = Charge { ticket, ended: first, cost: second }

@@ -7,14 +7,14 @@ import ./gate
 import ./moment { Obstacle, Plan }
 import ./notices { Notices }
 import ./processes
-import ./records { Closure, Reader }
+import ./records { Arrival, Closure, Reader }
 import ./times { Micros, show }
 
 pub fn describe_policy(policy: Policy) -> Text {
   "{show(policy.allowance())} of reader waiting per {show(policy.window())}"
 }
 
-pub fn describe_attempt(closure: Closure, arrivals: [Micros], now: Micros) -> Text {
+pub fn describe_attempt(closure: Closure, arrivals: [Arrival], now: Micros) -> Text {
   "pid {closure.pid}, for which {describe_queue(arrivals, gate.waited(arrivals, now))} so far"
 }
 
@@ -67,7 +67,7 @@ pub fn got_lock(edit notices: Notices, number: Int, took: Int) {
   notices.say("attempt {number}: got the lock after {show(took)}")
 }
 
-pub fn finished(number: Int, arrivals: [Micros], now: Micros) {
+pub fn finished(number: Int, arrivals: [Arrival], now: Micros) {
   say(
     "attempt {number}: maintenance is over, and {describe_queue(arrivals, gate.waited(arrivals, now))}"
   )
@@ -84,7 +84,7 @@ pub fn abandoned(
   number: Int,
   closure: Closure,
   cause: Cause,
-  arrivals: [Micros],
+  arrivals: [Arrival],
   spoilers: [Reader],
   habits: Habits,
   now: Micros,
@@ -122,7 +122,7 @@ pub fn gave_up(attempts: Int) {
   say("gave up after {attempts.with_noun("attempt", "attempts")}")
 }
 
-fn describe_queue(arrivals: [Micros], waited: Int) -> Text {
+fn describe_queue(arrivals: [Arrival], waited: Int) -> Text {
   if arrivals.is_empty() { return "no reader waited" }
   "{arrivals.size.with_noun("reader", "readers")} waited {show(waited)} in all"
 }
