@@ -3,6 +3,7 @@
 import exec
 import io
 import net
+import ./patience { GaveUp }
 
 // Only this module makes these, so code that takes one has the lock.
 pub type Shared { lock: io.Lock }
@@ -14,8 +15,12 @@ pub fn try_shared(folder: Path) -> Shared? {
   Shared { lock }
 }
 
-pub fn wait_for_shared(folder: Path) -> Shared {
-  Shared { lock: io.lock("{folder}/", shared: true) }
+pub fn wait_for_shared(folder: Path, longest: Duration = forever) -> Shared {
+  lock = io.lock("{folder}/", longest, shared: true) catch io.Error { reason: :busy, .. } {
+    fail GaveUp {}
+  }
+
+  Shared { lock }
 }
 
 // Returns none if anyone has the folder.

@@ -185,9 +185,24 @@ pub fn Ledger.open_gate(self, _turn: Turn, closure: Closure, charge: Charge) {
   for sequel in @list(:queue, Sequel.parse) { @remove(:queue, sequel.name()) }
 }
 
-pub fn Ledger.join_queue(self, closure: Closure) {
-  arrival = Arrival { attempt: closure.ticket, nonce: Random.below(1 << 53), at: times.now() }
+fn arrive(closure: Closure) -> Arrival {
+  Arrival { attempt: closure.ticket, nonce: Random.below(1 << 53), at: times.now() }
+}
+
+pub fn Ledger.join_queue(self, closure: Closure) -> Arrival {
+  arrival = arrive(closure)
   @add(:queue, arrival.name())
+  arrival
+}
+
+pub fn Ledger.leave_queue(self, arrival: Arrival) {
+  @add(:queue, Arrival { ..arrival, left: times.now() }.name())
+}
+
+// Joins and leaves in one step, so that no job is abandoned for want of room for this reader.
+pub fn Ledger.decline_queue(self, closure: Closure) {
+  arrival = arrive(closure)
+  @add(:queue, Arrival { ..arrival, left: arrival.at }.name())
 }
 
 // Each reader who joined this attempt's queue. One who has left has a second record, which stands

@@ -9,6 +9,7 @@ import ./dead
 import ./jobs { Job }
 import ./ledger { Ledger }
 import ./maintenance
+import ./patience
 import ./reader
 import ./records
 import ./reports
@@ -42,6 +43,7 @@ data Init {
 
 data Read {
   kind: records.Kind,  // a name for readers that take about as long as this one
+  patience: Span?,     // give up unless it gets in within this time
 }
 
 data Maintain {
@@ -62,7 +64,7 @@ type Span = Duration where it >= 0s, "can't be negative"
 
 Polite is cli.Cli
 Init is cli.Cli
-Read is cli.Cli { kind as "-k --kind KIND" }
+Read is cli.Cli { kind as "-k --kind KIND", patience as "--patience TIME" }
 Maintain is cli.Cli { job as "--job NAME", limit as "--limit TIME" }
 Keep is cli.Cli
 
@@ -74,7 +76,7 @@ fn run(request: Polite) -> u8 {
   match request {
     :init(folder, options) => init(folder.path(), options)
     :read(folder, command, options) =>
-      return exit_code_for(reader.read(folder.path(), options.kind, command))
+      return exit_code_for(reader.read(folder.path(), options.kind, options.patience, command))
     :maintain(folder, command, options) => return match maintenance.maintain(
       folder.path(),
       Job { words: command, name: options.job, limit: options.limit?.micros() },
@@ -125,6 +127,7 @@ fn main() -> u8 {
         own_failure,
         "polite: this is part of the folder's maintenance, and would wait for itself",
       )
+      patience.GaveUp(_) => io.report(gave_up, "polite: gave up waiting")
       ledger.BadPolicy(bad) => io.report(own_failure, "polite: {bad.file} is damaged: {bad.why}")
       io.Error(failure) if failure.reason is :missing and failure.path.contains(".polite") =>
         io.report(own_failure, "polite: {failure}, so run polite init first")

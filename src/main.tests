@@ -1107,3 +1107,156 @@ test "whenever readers come, a job only begins if its queue can afford it, and n
     expect commands_run().has(["vacuum"]) == (cost <= 2000)
   })
 }
+
+// Runs readers who all have to give up, and returns how many milliseconds the slowest one took.
+fn time_quitters(count: Int, patience: Str) -> Int {
+  began = scenarios.now()
+  readers = List.filled_by(count, _ => start_command("read db -k page --patience {patience} fail"))
+  for process in readers {
+    expect process.wait_for_exit(1m) == 75 and process.stderr() == "polite: gave up waiting\n"
+  }
+
+  expect not commands_run().has(["fail"])
+  scenarios.now() - began
+}
+
+test "patience has no effect on a reader who is in" {
+  with_folder(() => {
+    Exec.register("slow", Script { steps: [:sleep(1s)], code: 7 })
+    patience = each("0s", "1us", "200ms", "9000h", "2000000h")
+    began = scenarios.now()
+    expect run_command("read db -k page --patience {patience} slow")
+      == CommandResult { exit_code: 7 }
+    expect scenarios.now() - began == 1000 and Exec.signals.is_empty()
+  })
+}
+
+test "patience is a time that isn't negative" {
+  with_folder(() => {
+    for patience in ["-1s", "soon", "5"] {
+      expect run_command("read db -k page --patience {patience} peek").exit_code == 2
+    }
+
+    expect commands_run().is_empty()
+  })
+}
+
+test "a reader gives up on a job, adds no visit, and is charged what it waited" {
+  with_folder(() => {
+    admin = start_command("maintain db vacuum")
+    scenarios.wait(100ms)
+    expect time_quitters(1, "200ms") == 200
+    scenarios.wait(1s)
+    expect run_command("status db").stdout.contains("for which 1 reader waited 200ms in all so far")
+    expect admin.wait_for_exit(3s) == 0 and habits_shown() == []
+    expect run_command("status db").stdout.contains(", 1.8s left")
+  })
+}
+
+test "a reader with enough patience gets in, and may stay past it" {
+  with_folder(() => {
+    admin = start_command("maintain db vacuum")
+    scenarios.wait(2100ms)
+    reader = start_command("read db -k page --patience {each("901ms", "5s")} report")
+    scenarios.wait(950ms)
+    expect commands_run() == [["vacuum"], ["report"]] and admin.exit_code() == 0
+    expect reader.wait_for_exit(1m) == 0 and reader.stderr() == "" and Exec.signals.is_empty()
+    expect not admin.stderr().contains("gave up")
+  })
+}
+
+test "readers give up at the gate, and leave the rest of the allowance to those who stay" {
+  with_folder(() => {
+    _ = start_doomed_attempt()
+    expect time_quitters(1, "0s") == 0 and time_quitters(4, "105ms") == 105
+    expect 1580 <= time_readers(1) <= 1590
+  })
+}
+
+test "readers who give up can spend the whole allowance between them" {
+  with_folder(() => {
+    admin = start_doomed_attempt()
+    expect time_quitters(4, "450ms") == 450
+    expect run_command("read db -k page --patience 450ms peek") == CommandResult {}
+    scenarios.wait(10ms)
+    expect admin.stderr().contains("its allowance is spent, and 5 readers waited 2s in all")
+  })
+}
+
+test "a job needs no room for readers who have given up" {
+  with_folder(() => {
+    admin = start_planned_attempt(900ms)
+    expect time_quitters(2, "50ms") == 50
+    scenarios.wait(749ms)
+    expect 3100 <= time_readers(1) <= 3160
+    expect admin.exit_code() == 0 and commands_run().last_items(2) == [["vacuum"], ["peek"]]
+  })
+}
+
+test "nor, even for a moment, for one who only looks once" {
+  with_folder(() => {
+    admin = start_planned_attempt(150ms)
+    for _ in 0..2 { _ = start_command("read db -k peek peek") }
+    scenarios.wait(1ms)
+    _ = sim.pause_at_file_operation(each(1..=30), 20ms, () => time_quitters(1, "0s"), _ => {})
+    expect admin.wait_for_exit(5s) == 0
+  })
+}
+
+test "one patience covers the gate and the job, whatever becomes of the administrator" {
+  with_folder(() => {
+    _ = start_command("read db -k report vacuum")
+    scenarios.wait(100ms)
+    expect run_command("init db --allowance 1m").exit_code == 0
+    admin = start_command("maintain db report")
+    scenarios.wait(2700ms)
+    (waited, _) = tasks.all(
+      () => time_quitters(1, "333ms"),
+      () => {
+        _ = tasks.sleep(each(100ms, 300ms))
+        if each(false, true) { admin.signal(:stop) }
+      },
+    )
+
+    expect waited == 333
+  })
+}
+
+test "a reader who can't be recorded gives up too, with what's left of its patience" {
+  with_folder(() => {
+    _ = start_command("maintain db vacuum")
+    scenarios.wait(100ms)
+    is_early = each(false, true)
+    if is_early { scenarios.remove_file("db/.polite/tickets") }
+    reader = start_command("read db -k page --patience 300ms fail")
+    scenarios.wait(120ms)
+    scenarios.main_host().edit_disk(disk => disk.denied.push("db/.polite/gate"))
+    scenarios.wait(179ms)
+    expect reader.exit_code() is none and reader.wait_for_exit(2ms) == 75
+    expect reader.stderr().contains("isn't recorded")
+      and reader.stderr().ends_with("gave up waiting\n")
+    expect commands_run() == [["vacuum"]]
+  })
+}
+
+test "a reader who can't record leaving the queue gives up all the same" {
+  with_folder(() => {
+    _ = start_command("maintain db vacuum")
+    scenarios.wait(2100ms)  // The gate's time is up, so the reader won't keep looking at the queue.
+    reader = start_command("read db -k page --patience 300ms fail")
+    scenarios.wait(100ms)
+    scenarios.main_host().edit_disk(disk => disk.denied.push("db/.polite/queue"))
+    expect reader.wait_for_exit(201ms) == 75 and reader.stderr().contains("can't record that")
+    expect commands_run() == [["vacuum"]]
+  })
+}
+
+test "a killed attempt isn't charged for a reader past its giving up" {
+  with_folder(() => {
+    admin = start_doomed_attempt()
+    expect time_quitters(1, "300ms") == 300
+    admin.signal(:kill)
+    scenarios.wait(10s)
+    expect run_command("status db").stdout.contains(", 1.7s left")
+  })
+}

@@ -10,7 +10,8 @@ import ./folder_lock
 import ./forecast
 import ./gate
 import ./ledger { Ledger }
-import ./records { Closure, Kind, Reader, Ticket, Visit }
+import ./patience { GaveUp, Patience }
+import ./records { Arrival, Closure, Kind, Reader, Ticket, Visit }
 import ./times { Micros }
 
 const gate_poll_interval: Micros = 10_000
@@ -19,7 +20,13 @@ const lock_poll_interval: Micros = 50_000
 // A reader's record, and the descriptor that keeps its ticket held.
 type Presence { reader: Reader, held: ledger.Held, descriptor: net.Conn }
 
-pub fn read(folder: Path, kind: Kind, words: commands.Words) -> commands.Ending {
+// Fails with GaveUp if the reader isn't in within `longest_wait`.
+pub fn read(
+  folder: Path,
+  kind: Kind,
+  longest_wait: Duration?,
+  words: commands.Words,
+) -> commands.Ending {
   // A reader only goes around the gate if the records can't be used.
   claim before commands.run_reader(_, _, _, _) {
     enter returned _ or Ledger.open failed _ or enter failed _
@@ -30,18 +37,19 @@ pub fn read(folder: Path, kind: Kind, words: commands.Words) -> commands.Ending 
     Ledger.open failed _ or enter failed _ or sign_in failed _
   }
 
-  lock = enter(folder, Ledger.open(folder)) catch io.Error(e) {
-    return read_unrecorded(folder, words, e)
+  patience = Patience { began: times.now(), limit: longest_wait }
+  lock = enter(folder, Ledger.open(folder), patience) catch io.Error(e) {
+    return read_unrecorded(folder, patience, words, e)
   }
 
   // The maintenance that it waited for may have replaced the records.
-  books = Ledger.open(folder) catch e { return read_unrecorded(folder, words, e) }
+  books = Ledger.open(folder) catch e { return read_unrecorded(folder, patience, words, e) }
   dead.note_entry(books, lock) catch e {
     io.print_error("polite: can't record that a killed attempt is over: {e}")
   }
 
   presence = sign_in(books, kind, times.now(), none) catch e {
-    return read_unrecorded(folder, words, e)
+    return read_unrecorded(folder, patience, words, e)
   }
 
   brief = [exec.path_argument(folder), "--wrapper={presence.reader.name()}"]
@@ -52,8 +60,17 @@ pub fn read(folder: Path, kind: Kind, words: commands.Words) -> commands.Ending 
 }
 
 // Such a reader ignores the gate, since nobody would count its waiting.
-fn read_unrecorded(folder: Path, words: commands.Words, why: io.Error) -> commands.Ending {
-  lock = folder_lock.wait_for_shared(folder)
+fn read_unrecorded(
+  folder: Path,
+  patience: Patience,
+  words: commands.Words,
+  why: io.Error,
+) -> commands.Ending {
+  lock = folder_lock.wait_for_shared(folder, patience.time_left(times.now())) catch GaveUp(e) {
+    warn(why)
+    fail e
+  }
+
   warn(why)
   commands.run_reader(words, lock, none, [exec.path_argument(folder)]).0
 }
@@ -101,7 +118,7 @@ spec fn has_just_found_lock_taken() -> Bool {
 
 // Waits at the gate while it's closed, and then for any maintenance that's running. Either wait
 // puts the reader in the attempt's queue, so that the allowance is charged for it.
-fn enter(folder: Path, books: Ledger) -> folder_lock.Shared {
+fn enter(folder: Path, books: Ledger, patience: Patience) -> folder_lock.Shared {
   // It stays behind a closed gate: it only tries the lock if there's no attempt, or that attempt's
   // gate has opened.
   claim before folder_lock.try_shared(_) {
@@ -151,17 +168,19 @@ fn enter(folder: Path, books: Ledger) -> folder_lock.Shared {
         or has_just_found_lock_taken())
   }
 
-  var queued_for: Ticket? = none, passed: Ticket? = none
+  var place: Arrival? = none, passed: Ticket? = none
   loop {
     invariant if passed is some(ticket) { has_seen_open(ticket) }
-    invariant if queued_for is some(ticket) { has_joined(ticket) }
-    invariant if last Ledger.join_queue(_, joined) returned _ { queued_for == joined.ticket }
+    invariant if place is some(arrival) { has_joined(arrival.attempt) }
+    invariant if last Ledger.join_queue(_, joined) returned _ { place?.attempt == joined.ticket }
 
     closure = books.live_closure()
     if closure is some(attempt) and passed != attempt.ticket {
       if gate.closed_for(attempt, books.arrivals(attempt), times.now()) is some(time_left) {
-        if queued_for == attempt.ticket { times.sleep(min(time_left, gate_poll_interval)) }
-        join_once(books, attempt, edit queued_for)
+        pause = patience.pause(times.now(), min(time_left, gate_poll_interval))
+          else give_up(books, attempt, place)
+        if place?.attempt == attempt.ticket { times.sleep(pause) }
+        join_once(books, attempt, edit place)
         continue
       }
 
@@ -173,16 +192,31 @@ fn enter(folder: Path, books: Ledger) -> folder_lock.Shared {
 
     // The job of a dead administrator can still have the lock.
     holder = closure else books.closures().first()
-    if holder is some(attempt) { join_once(books, attempt, edit queued_for) }
-    times.sleep(lock_poll_interval)
+    pause = patience.pause(times.now(), lock_poll_interval) else give_up(books, holder, place)
+    if holder is some(attempt) { join_once(books, attempt, edit place) }
+    times.sleep(pause)
   }
 }
 
-fn join_once(books: Ledger, attempt: Closure, edit queued_for: Ticket?) {
-  if queued_for == attempt.ticket { return }
+fn join_once(books: Ledger, attempt: Closure, edit place: Arrival?) {
+  if place?.attempt == attempt.ticket { return }
   commands.refuse_if_part_of(attempt)
-  books.join_queue(attempt)
-  queued_for = attempt.ticket
+  place = books.join_queue(attempt)
+}
+
+// `holder` is the attempt that's keeping the reader out, unless that's another program.
+fn give_up(books: Ledger, holder: Closure?, place: Arrival?) -> never {
+  attempt = holder else fail GaveUp {}
+  if place is some(arrival) and arrival.attempt == attempt.ticket {
+    books.leave_queue(arrival) catch e {
+      io.print_error("polite: can't record that this reader has left the queue: {e}")
+    }
+  } else {
+    commands.refuse_if_part_of(attempt)
+    books.decline_queue(attempt)
+  }
+
+  fail GaveUp {}
 }
 
 fn sign_in(books: Ledger, kind: Kind, started: Micros, wrapper: Ticket?) -> Presence {
