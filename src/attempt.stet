@@ -51,7 +51,7 @@ pub fn run(
   // It's this attempt's own closure that's judged, and opened and charged.
   claim Ledger.close_gate.calls.size <= 1
   claim before gate.closed_for(closure, _, _) { has_closed(closure) }
-  claim before reopen(_, _, closure) { has_closed(closure) }
+  claim before reopen(_, _, closure, _) { has_closed(closure) }
   claim reopen called or not Ledger.close_gate called
 
   claim commands.run_maintenance.calls.size <= 1
@@ -108,8 +108,8 @@ pub fn run(
     reopens_by: times.now() + plan.limit,
   }
 
-  var notices = Notices.new()
-  carry_out(
+  var notices = Notices.new(), quitters = 0
+  outcome = carry_out(
     number,
     folder,
     books,
@@ -119,13 +119,18 @@ pub fn run(
     plan.job_length,
     stops,
     edit notices,
+    edit quitters,
   ) catch e {
     // If this fails too, the next administrator charges the attempt as a dead one.
-    _ = reopen(books, turn, closure) catch _ { [] }
+    _ = reopen(books, turn, closure, edit quitters) catch _ { [] }
     notices.catch_up()
+    reports.quitters(number, quitters)
     reports.failed(number)
     fail e
   }
+
+  reports.quitters(number, quitters)
+  outcome
 }
 
 fn carry_out(
@@ -138,12 +143,13 @@ fn carry_out(
   job_length: Micros?,
   stops: sockets.SignalQueue,
   edit notices: Notices,
+  edit quitters: Int,
 ) -> Outcome {
   closed_at = times.now()
   books.close_gate(turn, closure)
   match take drain(folder, books, closure, job_length, stops) {
     :abandoned(cause, arrivals, spoilers) => {
-      _ = reopen(books, turn, closure)
+      _ = reopen(books, turn, closure, edit quitters)
       habits = forecast.Habits.learn(books.history())
       reports.abandoned(number, closure, cause, arrivals, spoilers, habits, times.now())
       :abandoned(cause)
@@ -160,7 +166,7 @@ fn carry_out(
 
       // The command has run, so its exit code matters more than our records.
       {
-        arrivals = reopen(books, turn, closure)
+        arrivals = reopen(books, turn, closure, edit quitters)
         ended = times.now()
         notices.catch_up()
         reports.finished(number, arrivals, ended)
@@ -243,7 +249,10 @@ fn drain(
 }
 
 // Opens the gate, and charges the allowance for the whole queue. Returns that queue.
-fn reopen(books: Ledger, turn: Turn, closure: Closure) -> List<Arrival> {
+//
+// `quitters` is raised to the number who gave up, even if this fails. It's never lowered, since a
+// second call may find their records gone.
+fn reopen(books: Ledger, turn: Turn, closure: Closure, edit quitters: Int) -> List<Arrival> {
   claim if succeeds { Ledger.open_gate returned _ }
   claim before Ledger.open_gate(_, _, opened, charge) {
     opened == closure
@@ -257,6 +266,8 @@ fn reopen(books: Ledger, turn: Turn, closure: Closure) -> List<Arrival> {
   }
 
   arrivals = books.arrivals(closure)
-  books.open_gate(turn, closure, gate.charge(closure, arrivals, times.now()))
+  now = times.now()
+  quitters = max(quitters, gate.quitters(arrivals, now))
+  books.open_gate(turn, closure, gate.charge(closure, arrivals, now))
   arrivals
 }

@@ -70,6 +70,12 @@ pub fn has_room(closure: Closure, arrivals: [Arrival], length: Micros, now: Micr
     <= i128(closure.allowance)
 }
 
+// How many readers gave up on an attempt that ended at this time. Any who came later were kept out
+// by something else.
+pub fn quitters(arrivals: [Arrival], ended: Micros) -> Int {
+  arrivals.count(arrival => arrival.left is not none and arrival.at <= ended)
+}
+
 // What an attempt owes if it ends now. A cost too large to record is more than any allowance.
 pub fn charge(closure: Closure, arrivals: [Arrival], now: Micros) -> Charge {
   claim result.ended == now and result.cost == min(total_wait(arrivals, now), times.longest)

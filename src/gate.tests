@@ -74,3 +74,10 @@ test "matches a count of ticks when readers leave, even at odd times" (
   remaining = stays.count(((_, left)) => not (left is some(time) and time <= now))
   expect has_room(closure, queue, length, now) == (ticks + remaining * length <= 100)
 }
+
+test "a reader who came after an attempt ended didn't give up on it" {
+  expect quitters(
+    came_at([0]) + [gave_up(0, 30), gave_up(40, 60), gave_up(50, 50), gave_up(51, 52)],
+    50,
+  ) == 3
+}

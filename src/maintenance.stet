@@ -6,6 +6,7 @@ import ./attempt
 import ./commands
 import ./dead
 import ./forecast
+import ./gate
 import ./jobs { Job }
 import ./ledger { Ledger, Turn }
 import ./moment { Caution, Obstacle }
@@ -172,14 +173,18 @@ fn settle(folder: Path, books: Ledger, turn: Turn, policy: Policy) -> Bool {
   for closure in books.closures() {
     is_news = not books.was_reported(closure)
     is_over = not dead.is_holding_readers_back(folder, books, closure)
+    var quitters = 0
     if is_over {
-      books.open_gate(turn, closure, dead.owed(books, closure))
+      charge = dead.owed(books, closure)
+      quitters = gate.quitters(books.arrivals(closure), charge.ended)
+      books.open_gate(turn, closure, charge)
     } else if is_news {
       books.mark_reported(turn, closure)
     }
 
     if is_news { reports.found_dead(closure, is_over) }
     if not is_over { return false }
+    reports.quitters_of_dead(closure, quitters)
   }
 
   for charge in books.charges() {

@@ -118,6 +118,18 @@ pub fn found_dead(closure: Closure, is_charged: Bool) {
   say("an attempt by pid {closure.pid} was cut short, and {charge}")
 }
 
+pub fn quitters(number: Int, count: Int) { say_quitters("attempt {number}", count) }
+
+pub fn quitters_of_dead(closure: Closure, count: Int) {
+  say_quitters("the attempt by pid {closure.pid}", count)
+}
+
+fn say_quitters(attempt: Str, count: Int) {
+  if count > 0 {
+    say("{attempt}: {count.with_noun("reader", "readers")} gave up")
+  }
+}
+
 pub fn gave_up(attempts: Int) {
   say("gave up after {attempts.with_noun("attempt", "attempts")}")
 }
