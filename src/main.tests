@@ -1242,7 +1242,7 @@ test "a reader who can't be recorded gives up too, with what's left of its patie
 test "a reader who can't record leaving the queue gives up all the same" {
   with_folder(() => {
     _ = start_command("maintain db vacuum")
-    scenarios.wait(2100ms)  // The gate's time is up, so the reader won't keep looking at the queue.
+    scenarios.wait(2100ms)  // The gate's time is up, so the reader won't look at the queue.
     reader = start_command("read db -k page --patience 300ms fail")
     scenarios.wait(100ms)
     scenarios.main_host().edit_disk(disk => disk.denied.push("db/.polite/queue"))

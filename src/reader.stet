@@ -123,7 +123,9 @@ fn enter(folder: Path, books: Ledger, patience: Patience) -> folder_lock.Shared 
   // gate has opened.
   claim before folder_lock.try_shared(_) {
     last Ledger.live_closure returned found
-      and if found is some(attempt) { has_seen_open(attempt.ticket) }
+      and if found is some(attempt) {
+        has_seen_open(attempt.ticket) or last times.now returned now and now >= attempt.reopens_by
+      }
       and after times.sleep(_) returned _ { Ledger.live_closure called }
   }
 
@@ -137,6 +139,10 @@ fn enter(folder: Path, books: Ledger, patience: Patience) -> folder_lock.Shared 
       and last times.now returned time
       and time == now
       and after Ledger.live_closure(_) returned _ { Ledger.arrivals called and times.now called }
+  }
+
+  claim before Ledger.arrivals(_, closure) {
+    last times.now returned now and now < closure.reopens_by
   }
 
   // It's in an attempt's queue before it waits for that attempt at all.
@@ -175,7 +181,9 @@ fn enter(folder: Path, books: Ledger, patience: Patience) -> folder_lock.Shared 
     invariant if last Ledger.join_queue(_, joined) returned _ { place?.attempt == joined.ticket }
 
     closure = books.live_closure()
-    if closure is some(attempt) and passed != attempt.ticket {
+
+    // The queue isn't read once the gate's time is up, since any number may give up on a long job.
+    if closure is some(attempt) and passed != attempt.ticket and times.now() < attempt.reopens_by {
       if gate.closed_for(attempt, books.arrivals(attempt), times.now()) is some(time_left) {
         pause = patience.pause(times.now(), min(time_left, gate_poll_interval))
           else give_up(books, attempt, place)

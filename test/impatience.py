@@ -91,3 +91,17 @@ def maintenance_that_reads_its_own_folder_is_still_refused():
         inner = [PROGRAM, "read", "db", "-k", "check", "--patience", patience, "--", "true"]
         _, messages = run("maintain", "db", "--", *inner, code=125)
         assert "would wait for itself" in messages and "gave up" not in messages, messages
+
+
+@case
+def a_long_job_that_many_have_given_up_on():
+    admin = start("maintain", "db", *staying("job"))
+    await_begun("job")
+    attempt = os.listdir("db/.polite/gate")[0].split(",")[0]
+    for nonce in range(20_000):
+        for name in [f"{attempt},{nonce},1000", f"{attempt},{nonce},1000,1001"]:
+            open("db/.polite/queue/" + name, "w").close()
+    check_gives_up(0.2)
+    let_go("job")
+    assert "attempt 1: 20,001 readers gave up" in finish(admin)[1]
+    assert os.listdir("db/.polite/queue") == []
