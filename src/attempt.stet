@@ -71,6 +71,12 @@ pub fn run(
       or reports.failed called
   }
 
+  // It's also said how many readers gave up, which is no fewer than were counted in its queue.
+  claim after reports.closing(_, _) returned _ { reports.quitters called }
+  claim before reports.quitters(said_of, count) {
+    said_of == number and every gate.quitters(_, _) returned counted { count >= counted }
+  }
+
   // Maintenance only starts if the allowance was still unspent after the lock was won.
   claim before commands.run_maintenance(_, _, _, _, _, _) {
     last gate.closed_for returned some(_)

@@ -20,6 +20,17 @@ pub spec fn is_closed(closure: Closure, arrivals: [Arrival], now: Int) -> Bool {
   total_wait(arrivals, now) < closure.allowance and now < closure.reopens_by
 }
 
+// Only those who are still in the queue add to its waiting.
+proof fn grows_by_those_who_stay(arrivals: [Arrival], now: Int, time: Int) {
+  require time >= 0
+  claim total_wait(arrivals, now + time)
+    <= total_wait(arrivals, now) + arrivals.count(arrival => not has_left(arrival, now)) * time
+
+  if arrivals.size > 0 {
+    grows_by_those_who_stay(arrivals[..arrivals.size - 1], now, time)
+  }
+}
+
 // How long the readers have waited, all added together.
 pub fn waited(arrivals: [Arrival], now: Micros) -> Int {
   claim result == total_wait(arrivals, now)
@@ -52,8 +63,14 @@ pub fn closed_for(closure: Closure, arrivals: [Arrival], now: Micros) -> Micros?
 
   time_to_limit = closure.reopens_by - now
   waiting = still_waiting(arrivals, now)
-  if waiting == 0 { return time_to_limit }
-  min(unspent.ceil_div(waiting), time_to_limit)
+  time_left = if waiting == 0 {
+    time_to_limit
+  } else {
+    min(unspent.ceil_div(waiting), time_to_limit)
+  }
+
+  proof grows_by_those_who_stay(arrivals, now, time_left - 1)
+  time_left
 }
 
 // Whether the queue would stay within the allowance if those still in it also waited for a job of
@@ -66,6 +83,7 @@ pub fn has_room(closure: Closure, arrivals: [Arrival], length: Micros, now: Micr
   // So if the job starts now and takes that long, they haven't overspent when it ends.
   claim if result { total_wait(arrivals, now + length) <= closure.allowance }
 
+  proof grows_by_those_who_stay(arrivals, now, length)
   i128(waited(arrivals, now)) + i128(still_waiting(arrivals, now)) * i128(length)
     <= i128(closure.allowance)
 }
@@ -93,4 +111,17 @@ pub proof fn stays_open(
 ) {
   require now <= later, not is_closed(closure, arrivals, now)
   claim not is_closed(closure, arrivals + more, later)
+}
+
+// Nor can a reader who gives up, since it takes back nothing that it had waited.
+pub proof fn leaving_refunds_nothing(
+  ahead: [Arrival],
+  stayer: Arrival,
+  behind: [Arrival],
+  left: Micros,
+  now: Int,
+) {
+  require stayer.left is none, now <= left
+  claim total_wait(ahead + [Arrival { ..stayer, left }] + behind, now)
+    == total_wait(ahead + [stayer] + behind, now)
 }

@@ -216,6 +216,10 @@ pub fn Ledger.arrivals(self, closure: Closure) -> List<Arrival> {
 
   queue = @list(:queue, Arrival.parse)
   gone = Set.of(queue.filter(each => each.left is not none).map(each => each.nonce))
+  prove every each in queue {
+    (each.left is not none or not gone.has(each.nonce)) == is_latest(each, queue)
+  }
+
   queue.filter(
     each => each.attempt == closure.ticket and (each.left is not none or not gone.has(each.nonce))
   )

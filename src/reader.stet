@@ -37,6 +37,37 @@ pub fn read(
     Ledger.open failed _ or enter failed _ or sign_in failed _
   }
 
+  // A reader who gives up runs nothing, and adds no visit.
+  claim before commands.run_reader(_, _, _, _) {
+    give_up never failed GaveUp(_) and folder_lock.wait_for_shared never failed _
+  }
+
+  claim if fails GaveUp(_) {
+    commands.run_reader never called and Ledger.add_visit never called
+  }
+
+  // Its patience counts from before it first looks, and isn't asked about once its command has
+  // begun.
+  claim before enter(_, _, given) {
+    given.limit == longest_wait
+      and times.now.calls.size == 1
+      and last times.now returned now
+      and given.began == now
+  }
+
+  claim before Patience.time_left(asked, _) {
+    commands.run_reader never called and asked.limit == longest_wait
+  }
+
+  // If it can't be recorded, it waits for the lock for just what's left of that same patience.
+  claim before folder_lock.wait_for_shared(_, longest) {
+    last Patience.time_left(asked, at) returned left
+      and longest == left
+      and last times.now returned now
+      and at == now
+      and every enter(_, _, given) failed _ { given == asked }
+  }
+
   patience = Patience { began: times.now(), limit: longest_wait }
   lock = enter(folder, Ledger.open(folder), patience) catch io.Error(e) {
     return read_unrecorded(folder, patience, words, e)
@@ -116,6 +147,12 @@ spec fn has_just_found_lock_taken() -> Bool {
     and after Ledger.live_closure(_) returned _ { folder_lock.try_shared called }
 }
 
+spec fn has_just_asked(patience: Patience) -> Bool {
+  last Patience.pause(asked, _, _) returned _
+    and asked == patience
+    and after Ledger.live_closure(_) returned _ { Patience.pause called }
+}
+
 // Waits at the gate while it's closed, and then for any maintenance that's running. Either wait
 // puts the reader in the attempt's queue, so that the allowance is charged for it.
 fn enter(folder: Path, books: Ledger, patience: Patience) -> folder_lock.Shared {
@@ -174,6 +211,25 @@ fn enter(folder: Path, books: Ledger, patience: Patience) -> folder_lock.Shared 
         or has_just_found_lock_taken())
   }
 
+  // It never sleeps past its patience, going by a time that was read since it last looked.
+  claim before times.sleep(time) {
+    has_just_asked(patience) and last Patience.pause returned some(pause) and time == pause
+  }
+
+  // It only gives up once that has run out, and it has just been held back.
+  claim if fails GaveUp(_) { give_up called }
+  claim before give_up(_, _, _) {
+    has_just_asked(patience)
+      and last Patience.pause returned none
+      and (has_just_found_gate_closed() or has_just_found_lock_taken())
+  }
+
+  claim before Patience.pause(_, at, _) {
+    last times.now returned now
+      and at == now
+      and after Ledger.live_closure(_) returned _ { times.now called }
+  }
+
   var place: Arrival? = none, passed: Ticket? = none
   loop {
     invariant if passed is some(ticket) { has_seen_open(ticket) }
@@ -214,6 +270,14 @@ fn join_once(books: Ledger, attempt: Closure, edit place: Arrival?) {
 
 // `holder` is the attempt that's keeping the reader out, unless that's another program.
 fn give_up(books: Ledger, holder: Closure?, place: Arrival?) -> never {
+  // It tries to tell that attempt, and only leaves a place that it has in that attempt's queue.
+  claim if fails GaveUp(_) and holder is some(attempt) {
+    Ledger.decline_queue(_, attempt) returned _
+      or place is some(arrival)
+        and arrival.attempt == attempt.ticket
+        and Ledger.leave_queue(_, arrival) called
+  }
+
   attempt = holder else fail GaveUp {}
   if place is some(arrival) and arrival.attempt == attempt.ticket {
     books.leave_queue(arrival) catch e {
