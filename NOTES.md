@@ -35,7 +35,7 @@ None.
 
 **A reader's patience**
 - It counts from when `read` starts, and covers all waiting to get in, whether or not the reader can be recorded. The reader looks one last time when it runs out, so `0s` looks once.
-- A reader who gives up adds no visit, and has left the queue. What it had waited by then still counts toward the allowance, and it's among the readers who "waited" in reports and in `status`.
+- A reader who gives up adds no visit. It has left the queue before it says so, though it only exits once standard error takes the line. What it had waited by then still counts toward the allowance, and it's among the readers who "waited" in reports and in `status`.
 - It's counted as giving up by the attempt that was holding it back at its last look, even if that was its first. One who can't record that gets a warning and isn't counted, and if it had queued, it counts as waiting until the attempt ends. One who gives up just as the attempt ends may be missed.
 - When an attempt ends, however it went, `maintain` says how many readers gave up, if any did. For a killed attempt, that's said by the `maintain` that charges it.
 
