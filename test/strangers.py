@@ -27,3 +27,59 @@ def a_limit_stops_the_jobs_daemon_and_not_the_scripts():
     assert admin.wait(30) == 124 and not os.path.exists("done")
     until(lambda: os.path.exists("done"))
     assert not os.path.exists("late")
+
+
+# Notes every signal that it gets, and stays until it's let go.
+WITNESS = 'trap "touch $0.signalled" HUP INT QUIT TERM CONT; ' + STAY
+IN_JOB = "until [ -e job.in ]; do sleep 0.01; done"
+
+# Each leaves a witness that has, by the time the job ends, come to be related to maintain in its own way.
+STRANGERS = {
+    "child": 'sh -c "$WITNESS" stranger &',
+    "orphaned before": '(sh -c "$WITNESS" stranger &)',
+    "orphaned meanwhile": f'(sh -c "$WITNESS" stranger & {IN_JOB}) &',
+    "born meanwhile": f'({IN_JOB}; setsid sh -c "$WITNESS" stranger &) &',
+    "in a dead child's group": """setsid sh -c 'sh -c "$WITNESS" stranger &' & exec python3 -c '
+import os, sys; os.waitid(os.P_ALL, 0, os.WEXITED | os.WNOWAIT); os.execv(sys.argv[1], sys.argv[1:])' "$0" "$@" """,
+    "reader": f"""({IN_JOB}; sh -c "$WITNESS" stranger & "$0" read db -k x -- touch entered) &""",
+}
+
+# The job's daemon has no variable, descriptor, group or parent by which to know it.
+JOB = CLOSE_LENT + f"""(env -i setsid sh -c 'PATH={os.defpath}; {STAY}' daemon &); until [ -e daemon.in ]; do sleep 0.01; done
+    touch job.in; until [ -e stranger.in ]; do sleep 0.01; done; sleep 0.2; """
+
+# Each has maintain's options, the job's last step, and the exit code.
+ENDINGS = {
+    "exit": ([], "exit 7", 7),
+    "exit within a limit": (["--limit", "1h"], "exit 7", 7),
+    "signal": ([], "kill -KILL $$", 137),
+    "limit": (["--limit", "3s"], "sleep 60", 124),
+    "killed tracker": ([], "(sleep 1; touch daemon.go) & kill -KILL $PPID; sleep 60", 137),
+    "killed tracker and limit": (["--limit", "3s"], "kill -KILL $PPID; sleep 60", 124),
+}
+
+
+@case
+def however_it_ends_maintenance_is_all_that_its_command_started_and_nothing_else():
+    for ending, (options, last_step, code) in ENDINGS.items():
+        admins = {}
+        for stranger, script in STRANGERS.items():
+            folder = f"{ending}, {stranger}"
+            os.makedirs(folder + "/db")
+            run("init", folder + "/db")
+            admins[folder] = start_after(script, "maintain", "db", *options, "--", "bash", "-c", JOB + last_step,
+                                         cwd=folder, env=os.environ | {"WITNESS": WITNESS})
+        try:
+            for folder, admin in admins.items():
+                assert admin.wait(30) == code, folder
+                assert not is_running(await_begun(folder + "/daemon")), folder
+                assert is_running(await_begun(folder + "/stranger")), folder
+                until(lambda: not is_locked(folder + "/db"))
+                if folder.endswith("reader"):
+                    until(lambda: os.path.exists(folder + "/entered"))
+        finally:
+            for folder in admins:
+                let_go(folder + "/stranger")
+        for folder in admins:
+            until(lambda: not is_running(await_begun(folder + "/stranger")))
+            assert not os.path.exists(folder + "/stranger.signalled"), folder
