@@ -15,6 +15,7 @@ None.
 9. A named job never begins if the readers already queued would overspend the attempt's allowance by waiting for its expected length.
 10. A reader with patience gets in or gives up within that time, and the moment that it takes to notice, even if `maintain` is frozen or killed.
 11. A reader who gives up never runs its command, and one who got in is never stopped by its patience.
+12. Maintenance never signals or waits for a process that its command didn't start, other than waiting for the folder's lock or its turn, however `maintain` was started.
 
 ## Other rules
 **Readers**
@@ -23,7 +24,7 @@ None.
 - By then the keeper has closed the caller's streams, pipes and files. It can't close an inherited folder, device or datagram socket, so a caller's flock on a folder lasts as long as it does.
 - The keeper stays in the caller's process group, and doesn't end for any signal that it can catch.
 - If the keeper can't be started, the reader gets a warning, and the wrapper itself waits for what's left behind. Without /proc it can't, and only their descriptors protect them.
-- If the keeper is killed while the command runs, the wrapper waits for the command and all that it left running, and exits with 137. Meanwhile it passes signals to the command alone, or to nobody if the keeper died too soon to say which process that is.
+- If the keeper is killed while the command runs, the wrapper waits for the command and all that it left running, and exits with 137. Meanwhile it passes signals to the command alone, or to nobody if the keeper died too soon to say which process that is. A wrapper that stands in for its keeper also waits for the orphans of any children that it had from a script's `exec`.
 - A command, a reader's or an administrator's, inherits polite's descriptors, so it also holds the locks of any wrappers around that one. Those that it's lent are 100 and 101, or else just under the lowest inherited one. Below 20 they're repeated, since scripts redirect those numbers.
 - If there's no room under the lowest, an inherited folder or device that's in the way is replaced, as with `3>/dev/null`. So is the 63rd descriptor in a row. That can cost a command its copy of an enclosing wrapper's lock, with three wrappers and a descriptor below 9, or with two and over a dozen in a row. That wrapper's own processes still hold it.
 - The wrapper passes on TERM, HUP, USR1 and USR2. It passes on INT and QUIT only if neither its standard input nor its standard error is a terminal, since a terminal sends those to the command itself.
@@ -78,6 +79,8 @@ None.
 - If `maintain` can't signal one of those, as under sudo, it keeps the lock until that ends, with or without a limit.
 - If the command was passed TERM or INT, what it leaves behind gets up to 60 s to end.
 - If `maintain` is killed while its command runs, the command gets TERM, and 2 s later KILL. Readers get in once all its processes are gone.
+- A `maintain` that already has children, as after a script's `exec`, or is a container's first process, hands its work to a deputy, which `ps` shows as `/proc/self/exe maintain`. Reports still give the first one's pid. If the deputy can't be started, it fails with 125, and if the deputy is killed, that's a killed `maintain`, which exits 137.
+- The deputy is passed TERM, INT, HUP and QUIT, and takes two of a kind within 200 ms for one. It dies with the first process, but carries on if only that one is frozen.
 - The command's processes are tracked by one that `ps` shows as stet-exec. If that's killed, the command is too, and `maintain` holds the lock until the rest have ended by themselves, or been stopped at a limit. Meanwhile it passes signals to just one of those.
 - The command can't keep readers waiting on a person. It gets no input from a terminal, and isn't suspended by Ctrl-Z. If any of its processes tries to use the terminal, it gets TERM within a second, and KILL if one is still trying 2 s later.
 - `read` or `maintain` from inside the same folder's maintenance is refused, since it would wait for itself. That isn't noticed if it can't use the records, or was started through another service, such as ssh.

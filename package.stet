@@ -5,9 +5,9 @@ limits src/main.stet
   may edit args
   may read /proc
   may run anything
-  only src/commands may use exec.any_program
+  only src/commands, src/deputy may use exec.any_program
   only src/descriptors may use system.any_setting
 
   // Only a command's own wrapper or keeper can signal it. Nothing here can signal a stranger.
   nobody may use ProcessControl, Exec.signal_adopted
-  only src/commands may use Exec.signal
+  only src/commands, src/deputy may use Exec.signal

@@ -3,6 +3,7 @@
 import sockets
 import unix
 import ./commands
+import ./deputy
 import ./folder_lock
 import ./forecast
 import ./gate
@@ -109,9 +110,10 @@ pub fn run(
   reports.closing(number, plan)
   closure = Closure {
     ticket: held.ticket,
-    pid: Process.pid(),
+    pid: deputy.principal() else Process.pid(),
     allowance: plan.allowance,
     reopens_by: times.now() + plan.limit,
+    runner: Process.pid(),
   }
 
   var notices = Notices.new(), quitters = 0

@@ -8,6 +8,7 @@ import sockets
 import system
 import tasks
 import unix
+import ./deputy { Echoes }
 import ./descriptors { Run }
 import ./folder_lock
 import ./news { News }
@@ -18,7 +19,8 @@ import ./records { Closure, Ticket }
 import ./timer { Timer }
 import ./times { Micros }
 
-const keeper_words: List<Text> = ["/proc/self/exe", "keep"]
+pub const this_program = "/proc/self/exe"
+const keeper_words: List<Text> = [this_program, "keep"]
 const reader_signals: List<unix.SignalKind> = [:term, :hup, :usr1, :usr2, :int, :quit, :chld]
 
 // How long a process that maintenance left behind has to end by itself, and again after SIGTERM.
@@ -91,8 +93,9 @@ pub fn run_reader(
 }
 
 // The command of a keeper that was killed, unless it's over. If the keeper had no time to name it,
-// it's only known if it's alone, since what it left behind mustn't be signaled.
+// it's only known if it's alone and can't be a stranger's, since nothing else may be signaled.
 fn orphaned_command(told: News, adopted: Orphans) -> exec.ChildId? {
+  if told.command is none and adopted.may_be_mixed { return none }
   pids = if told.command is some(pid) { [pid] } else { adopted.all() }
   [pid] = pids else return none
   :ok(command) = take Exec.take_adopted(pid) else return none
@@ -200,7 +203,7 @@ fn watch(
   }
 }
 
-fn ending_of(result: exec.StopResult) -> Ending? {
+pub fn ending_of(result: exec.StopResult) -> Ending? {
   match result {
     :exited(code) => :exited(u8(code))
     :killed(number) => killed_by(number)
@@ -271,6 +274,7 @@ pub fn check_runnable(words: Words) {
 // part of it can overlap a reader, and no part can stay behind and keep the readers out.
 //
 // It's passed the requests to stop that arrive in `stops`, and the signals that `timer` calls for.
+// Every other process below this one is taken for part of it, which maintenance.maintain sees to.
 pub fn run_maintenance(
   words: Words,
   lock: folder_lock.Exclusive,
@@ -303,7 +307,7 @@ pub fn run_maintenance(
     }
 
     Exec.defer_reaping(child, true)  // This lets us ask about leftovers after it has ended.
-    var wants_terminal = false, kill_at: MonotonicTime? = none
+    var wants_terminal = false, kill_at: MonotonicTime? = none, echoes = Echoes.new()
     loop {
       var pause = terminal_look_interval
       if not Exec.has_ended(child) {
@@ -343,10 +347,10 @@ pub fn run_maintenance(
         :closed | :malformed => panic("nothing else waits for the command")
       }
 
-      if signal is some(kind) { signal_tree(child, kind) }
+      if signal is some(kind) and not echoes.is_echo(kind) { signal_tree(child, kind) }
 
       // We're only told when the command's first process stops, so the rest are looked for.
-      if not wants_terminal and not processes.any_wants_terminal(adopted.strangers) { continue }
+      if not wants_terminal and not processes.any_wants_terminal() { continue }
       if kill_at is some(deadline) {
         if Clock.monotonic() >= deadline { signal_tree(child, :kill) }
       } else {
@@ -395,7 +399,9 @@ pub data InsideMaintenance {}
 // Either sign can be missing: sudo clears the variable, and /proc may hide the administrator.
 pub fn refuse_if_part_of(attempt: Closure) {
   is_named = enclosing_attempts().words().any(word => word.to_int() == attempt.ticket)
-  if is_named or processes.is_under_administrator(attempt.pid) { fail InsideMaintenance {} }
+  if is_named or processes.is_under_administrator(attempt.runner else attempt.pid) {
+    fail InsideMaintenance {}
+  }
 }
 
 fn enclosing_attempts() -> Text { "{Env.get(attempts_variable) else ""}" }

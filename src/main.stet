@@ -82,7 +82,7 @@ fn run(request: Polite) -> u8 {
       Job { words: command, name: options.job, limit: options.limit?.micros() },
       options.patience,
     ) {
-      :ran(:ended(ending)) => exit_code_for(ending)
+      :ran(:ended(ending)) | :delegated(ending) => exit_code_for(ending)
       :ran(:reached_limit) => reached_limit
       :gave_up => gave_up
       :stopped(signal) => {

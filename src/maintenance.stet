@@ -5,20 +5,28 @@ import ./allowance { Policy }
 import ./attempt
 import ./commands
 import ./dead
+import ./deputy
 import ./forecast
 import ./gate
 import ./jobs { Job }
 import ./ledger { Ledger, Turn }
 import ./moment { Caution, Obstacle }
+import ./orphans { Orphans }
 import ./reports
 import ./times
+
+const stop_signals: List<unix.SignalKind> = [:term, :hup, :int, :quit]
 
 const look_interval = 25ms
 const first_backoff = 250ms
 const longest_backoff = 30s
 const reminder_interval = 30s
 
-pub type Outcome = ran(jobs.Finish) | gave_up | stopped(unix.SignalKind)
+pub type Outcome =
+  | ran(jobs.Finish)
+  | gave_up
+  | stopped(unix.SignalKind)
+  | delegated(commands.Ending)
 
 type Try = attempted(attempt.Outcome) | put_off(Obstacle) | records_replaced
 
@@ -28,13 +36,21 @@ pub fn maintain(folder: Path, job: Job, patience: Duration) -> Outcome {
   // No other process is given an attempt's ticket, so its gate opens when this one dies.
   claim never uses ledger.Held.lend
 
+  // A job is only run by a process to which nobody else's orphans can come.
+  claim before commands.run_maintenance(_, _, _, _, _, _) {
+    any Orphans.adopt() returned adopted { not adopted.may_be_mixed }
+  }
+
   commands.check_runnable(job.words)
+  if Orphans.adopt().may_be_mixed {
+    return match deputy.delegate(stop_signals) {
+      :killed(signal) if stop_signals.has(signal) => :stopped(signal)
+      ending => :delegated(ending)
+    }
+  }
 
   // These are caught throughout, so that an attempt that they end is still charged and reported.
-  sockets.receive_signals(
-    [:term, :hup, :int, :quit],
-    stops => keep_trying(folder, job, patience, stops),
-  )
+  sockets.receive_signals(stop_signals, stops => keep_trying(folder, job, patience, stops))
 }
 
 fn keep_trying(folder: Path, job: Job, patience: Duration, stops: sockets.SignalQueue) -> Outcome {

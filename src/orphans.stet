@@ -3,19 +3,23 @@
 import exec
 import sockets
 import tasks
+import unix
 
 // This is only for when the system can't list them, as when it's out of descriptors.
 const retry_interval = 1s
 
 // `strangers` are the children that we had already, which are no part of the command: a shell's
-// `> >(gzip)` makes one.
-pub type Orphans { pub readonly strangers: List<Int>, is_adopting: Bool }
+// `> >(gzip)` makes one. `may_be_mixed` says that some orphans may not be the command's either.
+pub type Orphans { strangers: List<Int>, is_adopting: Bool, pub readonly may_be_mixed: Bool }
 
 // This has to come before the command starts. Without /proc it fails, and none are ever found.
 pub fn Orphans.adopt() -> Orphans {
   is_adopting = Exec.adopt_orphans() is :done
-  :ok(strangers) = Exec.adopted() else return Orphans { strangers: [], is_adopting }
-  Orphans { strangers, is_adopting }
+  strangers = Orphans { strangers: [], is_adopting, may_be_mixed: false }.all()
+
+  // A stranger may leave us orphans, and a container's first process gets everyone's.
+  may_be_mixed = is_adopting and (not strangers.is_empty() or Process.pid() == 1)
+  Orphans { strangers, is_adopting, may_be_mixed }
 }
 
 pub fn Orphans.running(self) -> List<Int> {

@@ -75,15 +75,13 @@ pub fn is_terminal_stop(signal: Int) -> Bool {
   unix.SignalKind.of_number(signal) is some(:ttin | :ttou)
 }
 
-// Whether any process below this one has been stopped for using the terminal. `strangers` are
-// children of ours that are left out, along with theirs.
-pub fn any_wants_terminal(strangers: [Int]) -> Bool {
+// Whether any process below this one has been stopped for using the terminal.
+pub fn any_wants_terminal() -> Bool {
   ours = Process.pid()
   if details_of(ours)?.has_terminal != true { return false }
   all_pids().any(pid => {
     some(signal) = details_of(pid)?.stopped_by else return false
-    line = ancestors_of(pid) + [pid]
-    is_terminal_stop(signal) and line.has(ours) and not line.any(each => strangers.has(each))
+    is_terminal_stop(signal) and ancestors_of(pid).has(ours)
   })
 }
 

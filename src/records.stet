@@ -39,14 +39,27 @@ pub fn Visit.parse(name: Str) -> Visit? {
   Visit { kind: try Kind.of(kind), ticket, left_on, stayed }
 }
 
-// An attempt that has closed the gate. `allowance` is the reader waiting that it may cause.
-pub data Closure { ticket: Ticket, pid: Int, allowance: Micros, reopens_by: Micros }
+// An attempt that has closed the gate. `allowance` is the reader waiting that it may cause. `pid`
+// is the process that the administrator started, and `runner` is that one or its deputy, whichever
+// runs the job. Earlier versions didn't record it.
+pub data Closure {
+  ticket: Ticket,
+  pid: Int,
+  allowance: Micros,
+  reopens_by: Micros,
+  runner: Int? = none,
+}
 
-pub fn Closure.name(self) -> Text { "{@ticket},{@pid},{@allowance},{@reopens_by}" }
+pub fn Closure.name(self) -> Text {
+  name = "{@ticket},{@pid},{@allowance},{@reopens_by}"
+  if @runner is some(pid) { "{name},{pid}" } else { name }
+}
 
 pub fn Closure.parse(name: Str) -> Closure? {
-  [ticket, pid, allowance, reopens_by] = try numbers_in(name) else return none
-  Closure { ticket, pid, allowance, reopens_by }
+  numbers = try numbers_in(name)
+  ([ticket, pid, allowance, reopens_by] | [ticket, pid, allowance, reopens_by, _]) =
+    numbers else return none
+  Closure { ticket, pid, allowance, reopens_by, runner: numbers.get(4) }
 }
 
 // A reader who was held back by an attempt. `nonce` tells apart those who came at the same time,

@@ -7,6 +7,8 @@ test "a record reads back from its name" (ticket: Ticket, first: Micros, second:
   expect Visit.parse(visit.name()) == visit
   closure = Closure { ticket, pid: 7, allowance: first, reopens_by: second }
   expect Closure.parse(closure.name()) == closure
+  delegated = Closure { ..closure, runner: 8 }
+  expect Closure.parse(delegated.name()) == delegated
   arrival = Arrival { attempt: ticket, nonce: first, at: second }
   expect Arrival.parse(arrival.name()) == arrival
   departed = Arrival { ..arrival, left: first }

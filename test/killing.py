@@ -12,13 +12,15 @@ def check_lock(wrapper, victim, opening, begin):
     while parent_of(helper) != process.pid:
         helper = parent_of(helper)
 
-    os.kill(helper if victim == "helper" else process.pid, signal.SIGKILL)
+    # The command's parent is the helper too, unless maintain has a deputy.
+    parent = parent_of(job if wrapper[0] == "read" else parent_of(job))
+    os.kill({"wrapper": process.pid, "helper": helper, "parent": parent}[victim], signal.SIGKILL)
     for _ in range(20):
         assert is_locked() or not is_running(job), (wrapper, victim, opening, begin)
         time.sleep(0.01)
     let_go("job")
     until(lambda: not is_locked())
-    finish(process, 128 + signal.SIGKILL if victim == "helper" else -signal.SIGKILL)
+    finish(process, -signal.SIGKILL if victim == "wrapper" else 128 + signal.SIGKILL)
     os.remove("job.in")
     os.remove("job.go")
 
@@ -26,7 +28,7 @@ def check_lock(wrapper, victim, opening, begin):
 @case
 def the_lock_and_the_command_end_together():
     wrappers = [["read", "db", "-k", "report"], ["maintain", "db"]]
-    for choice in itertools.product(wrappers, ["wrapper", "helper"], ["", CLOSE_LENT], [start, start_with_filter]):
+    for choice in itertools.product(wrappers, ["wrapper", "helper", "parent"], ["", CLOSE_LENT], [start, start_with_filter]):
         check_lock(*choice)
 
 

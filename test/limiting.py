@@ -61,7 +61,7 @@ def a_frozen_tracker_does_not_hold_up_the_limit():
 
 def kill_tracker(admin):
     tracker = await_begun("child")
-    while parent_of(tracker) != admin.pid:
+    while not open(f"/proc/{tracker}/cmdline").read().startswith("stet-exec"):
         tracker = parent_of(tracker)
     kill_and_wait(tracker)
 

@@ -83,3 +83,56 @@ def however_it_ends_maintenance_is_all_that_its_command_started_and_nothing_else
         for folder in admins:
             until(lambda: not is_running(await_begun(folder + "/stranger")))
             assert not os.path.exists(folder + "/stranger.signalled"), folder
+
+
+def start_with_child(*words, **options):
+    return start_after("sh -c 'while kill -0 $PPID; do sleep 0.05; done' 2> /dev/null > /dev/null &", *words, **options)
+
+
+@case
+def maintain_still_passes_on_its_streams_descriptors_and_arguments():
+    folder = os.fsdecode(b"caf\xe9")
+    os.rename("db", folder)
+    with open("extra", "w") as extra:
+        admin = start_with_child("maintain", folder, "--", "sh", "-c", f'cat; echo "$0" > /dev/fd/{extra.fileno()}; exit 7', "--",
+                                 stdin=subprocess.PIPE, stdout=subprocess.PIPE, pass_fds=[extra.fileno()])
+    assert admin.communicate(b"in", timeout=30)[0] == b"in" and admin.returncode == 7
+    assert open("extra").read() == "--\n" and open("log").read().count("maintenance is over") == 1
+
+
+@case
+def it_goes_by_its_own_pid_and_opens_the_gate_if_it_is_stopped_or_killed():
+    run("init", "db", "--allowance", "1h")
+    report = start("read", "db", "-k", "report", *staying("report"))
+    await_begun("report")
+    for stop in [signal.SIGTERM, signal.SIGINT, signal.SIGKILL]:
+        admin = start_with_child("maintain", "db", "--", "true")
+        until(lambda: f"attempt: pid {admin.pid}, for which" in run("status", "db")[0])
+        admin.send_signal(stop)
+        assert admin.wait(30) == -stop
+        run("read", "db", "-k", "peek", "--patience", "10s", "--", "true")
+        assert stop == signal.SIGKILL or f"abandoned because of {stop.name}" in open("log").read()
+    let_go("report")
+    finish(report)
+    assert f"pid {admin.pid} was cut short" in run("maintain", "db", "--", "true")[1]
+
+
+@case
+def its_job_hears_a_signal_once_whether_or_not_it_was_for_the_group():
+    # The job counts each delivery, however close together they come.
+    count = "import os, signal, time; signal.signal(15, lambda *_: 0); log = os.open('heard', os.O_WRONLY | os.O_NONBLOCK); " \
+            "signal.set_wakeup_fd(log); open('job.in', 'w'); time.sleep(2)"
+    open("heard", "w").close()
+    admin = start_with_child("maintain", "db", "--", "python3", "-c", count, process_group=0)
+    until(lambda: has_begun("job"))
+    os.killpg(admin.pid, signal.SIGTERM)
+    time.sleep(0.3)
+    admin.terminate()
+    assert admin.wait(30) == 0 and os.path.getsize("heard") == 2
+
+
+@case
+def a_job_that_reads_its_own_folder_is_still_refused():
+    inner = ["env", "-i", PROGRAM, "read", "db", "-k", "check", "--", "/bin/true"]
+    assert start_with_child("maintain", "db", "--", *inner).wait(30) == 125
+    assert "would wait for itself" in open("log").read()
