@@ -1388,3 +1388,90 @@ test "however impatient readers interleave, each runs or is counted, and is char
       == max(990 - spans.sum(((came, patience)) => (job_ends - came).clamp(0, patience)), 0)
   })
 }
+
+// Returns an administrator who keeps readers out for a minute, with its job or else at the gate.
+fn start_long_attempt(allowance: Str, is_in_job: Bool) -> HostProcess {
+  expect run_command("init db --allowance {allowance} --window 1h").exit_code == 0
+  if not is_in_job { start_unrecorded_report() }
+  admin = start_command("maintain db --patience 0s report")
+  scenarios.wait(1ms)
+  admin
+}
+
+// The work that forty queued readers do in two seconds, and then one who looks once, going by the
+// memory that they ask for. That grows with each file operation, and each record that's read.
+fn burden(allowance: Str, is_in_job: Bool, past_quitters: Int) -> (Int, Int) {
+  admin = start_long_attempt(allowance, is_in_job)
+  admin.signal(:stop)  // This leaves just the readers' work.
+  scenarios.main_host().edit_disk(disk => {
+    closure = disk.files.keys().filter_map(path => copy path.cut_text("gate/").1).join("")
+    for nonce in 0..past_quitters {
+      disk.files["db/.polite/queue/{closure.cut(',').0},{nonce},1,1"] = []
+    }
+  })
+
+  queue = List.filled_by(40, _ => {
+    scenarios.wait(1ms)
+    start_command("read db -k peek peek")
+  })
+
+  scenarios.wait(200ms)
+  work = sim.bytes_allocated(() => scenarios.wait(2s))
+  look = sim.bytes_allocated(() => _ = time_quitters(1, "0s"))
+  expect queue.all(process => process.exit_code() is none)
+  admin.signal(:kill)
+  scenarios.wait(1m)
+  (work, look)
+}
+
+test "a queue is about as little work under any allowance, behind a job or at the gate" {
+  set_time_limit(120s)
+  with_folder(() => {
+    (least_work, least_look) = burden("1ms", true, 0)
+    is_in_job = each(false, true)
+    (allowance, past_quitters) = each(("5m", 0), ("24h", 0), ("24h", 300))
+    (work, look) = burden(allowance, is_in_job, past_quitters)
+    expect work <= least_work * 3 / 2
+
+    // At the gate, a newcomer has to add up the queue once.
+    if is_in_job { expect look <= least_look * 3 / 2 }
+  })
+}
+
+// These come together after `after` times 10ms. Any with patience have that many times 10ms.
+data Party { after: u8, size: u8, patience: u8?, is_killed: Bool }
+
+test "however a queue grows and shrinks, a large allowance opens the gate on time by itself" (
+  parties: [Party; 4],
+) {
+  with_folder(() => {
+    start_long_attempt("12s", false).signal(:stop)
+    (stayed, _) = tasks.all(
+      () => time_readers(1),
+      () => tasks.map(parties, party => {
+        _ = tasks.sleep(10ms * party.after)
+        option = if party.patience is some(time) { "--patience {Int(time) * 10}ms" } else { "" }
+        readers =
+          List.filled_by(party.size % 8, _ => start_command("read db -k peek {option} peek"))
+        _ = tasks.sleep(1ms)
+        if party.is_killed and party.patience is none {
+          for process in readers { process.signal(:kill) }
+        }
+
+        for process in readers { expect process.wait_for_exit(1m) is not none }
+      }),
+    )
+
+    // One who was killed counts as waiting, so the first reader is out when all this reaches 12s.
+    opens_at = List.filled_by(12_001, ms => ms).partition_point(time => {
+      time + parties.sum(party => {
+        Int(party.size % 8) * (time - Int(party.after) * 10).clamp(
+          0,
+          party.patience.map(most => Int(most) * 10) else 12_000,
+        )
+      }) < 12_000
+    })
+
+    expect opens_at - 1 <= stayed <= opens_at + 50
+  })
+}
