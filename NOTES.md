@@ -13,7 +13,7 @@ None.
 7. A killed attempt is never charged less than its readers waited, apart from the moment that they take to notice. So finding it doesn't end it while its job keeps readers waiting.
 8. With a limit, maintenance keeps the folder for at most 2 s past it, and the moment that its processes take to die, unless `maintain` is frozen or killed, or can't signal them.
 9. A named job never begins if the readers already queued would overspend the attempt's allowance by waiting for its expected length.
-10. A reader with patience gets in or gives up within that time, and the moment that it takes to notice, even if `maintain` is frozen or killed.
+10. A reader with patience gets in or gives up within that time, and the moment that it takes to notice, even if `maintain` is frozen or killed, or hundreds are queued under a large allowance.
 11. A reader who gives up never runs its command, and one who got in is never stopped by its patience.
 12. Maintenance never signals or waits for a process that its command didn't start, other than waiting for the folder's lock or its turn, however `maintain` was started.
 
@@ -32,6 +32,7 @@ None.
 - A reader that can't be recorded, as on a full disk or before `init`, gets a warning, ignores the gate and runs under the lock.
 - The pid in a report is the wrapper's, and once that has gone, the keeper's. If that was killed too, it's a process that kept its descriptors, if /proc lets this user see one.
 - A visit is the command's own, without what it left behind. It's learned from however the command ended, unless the wrapper was killed.
+- A queued reader looks every 50 ms, or every 10 ms at the closed gate of an attempt with at most 2s to spend. It also wakes when it expects the allowance to be spent. If `maintain` is frozen and a crowd comes just before that, it can be late by a millisecond for each reader who was queued.
 - A reader who is killed in the queue still counts as waiting until the attempt ends, whatever its patience.
 
 **A reader's patience**

@@ -57,6 +57,13 @@ pub fn run(
 
   claim commands.run_maintenance.calls.size <= 1
 
+  // Readers are only told that the job has begun if the lock was won with the gate still closed.
+  claim before Ledger.begin_job(_, closure) {
+    has_closed(closure)
+      and folder_lock.try_exclusive returned some(_)
+      and last gate.closed_for returned some(_)
+  }
+
   // An abandoned attempt runs nothing, opens the gate, and is reported.
   claim if succeeds and result is :abandoned(_) {
     commands.run_maintenance never called
@@ -164,6 +171,7 @@ fn carry_out(
     }
     :empty(lock) => {
       won_at = times.now()
+      _begun = books.begin_job(closure)
       reports.got_lock(edit notices, number, won_at - closed_at)
       var timer = Timer.new(won_at, job.limit)
       ending =

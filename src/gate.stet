@@ -38,7 +38,7 @@ pub fn waited(arrivals: [Arrival], now: Micros) -> Int {
   arrivals.sum(arrival => max(min(arrival.left else now, now) - arrival.at, 0))
 }
 
-fn still_waiting(arrivals: [Arrival], now: Micros) -> Int {
+pub fn still_waiting(arrivals: [Arrival], now: Micros) -> Int {
   claim result == arrivals.count(arrival => not has_left(arrival, now))
 
   arrivals.count(arrival => arrival.left is none or arrival.left is some(left) and left > now)

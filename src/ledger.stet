@@ -82,10 +82,15 @@ pub fn Ledger.change_policy(
 pub type Held { pub readonly ticket: Ticket, file: io.File }
 
 pub fn Ledger.take_ticket(self) -> Held {
-  held = Held { ticket: Random.below(1 << 53), file: @home.open("tickets") }
-  match Disk.lock(held.file.handle, held.ticket, 1, :shared) {
-    :done => held
-    :failed(reason) => fail held.file.error(reason)
+  ticket = Random.below(1 << 53)
+  Held { ticket, file: @lock_byte(ticket) }
+}
+
+fn Ledger.lock_byte(self, at: Int) -> io.File {
+  file = @home.open("tickets")
+  match Disk.lock(file.handle, at, 1, :shared) {
+    :done => file
+    :failed(reason) => fail file.error(reason)
   }
 }
 
@@ -97,8 +102,17 @@ pub fn Held.lend(self) -> net.Conn {
   }
 }
 
-pub fn Ledger.is_held(self, ticket: Ticket) -> Bool {
-  match Disk.is_locked(@tickets.handle, ticket, 1) {
+pub fn Ledger.is_held(self, ticket: Ticket) -> Bool { @is_byte_locked(ticket) }
+
+// An attempt says that its job has begun by locking a second byte, past all the tickets. That lasts
+// until the result is dropped.
+pub fn Ledger.begin_job(self, closure: Closure) -> io.File { @lock_byte(job_byte(closure)) }
+pub fn Ledger.has_begun_job(self, closure: Closure) -> Bool { @is_byte_locked(job_byte(closure)) }
+
+fn job_byte(closure: Closure) -> Int { (1 << 54) + closure.ticket }
+
+fn Ledger.is_byte_locked(self, at: Int) -> Bool {
+  match Disk.is_locked(@tickets.handle, at, 1) {
     :locked => true
     :unlocked => false
     :failed(reason) => fail @tickets.error(reason)

@@ -8,14 +8,12 @@ import ./commands
 import ./dead
 import ./folder_lock
 import ./forecast
-import ./gate
 import ./ledger { Ledger }
+import ./lookout { Lookout }
 import ./patience { GaveUp, Patience }
 import ./records { Arrival, Closure, Kind, Reader, Ticket, Visit }
 import ./times { Micros }
-
-const gate_poll_interval: Micros = 10_000
-const lock_poll_interval: Micros = 50_000
+import ./gate
 
 // A reader's record, and the descriptor that keeps its ticket held.
 type Presence { reader: Reader, held: ledger.Held, descriptor: net.Conn }
@@ -130,7 +128,7 @@ fn warn(why: io.Error) { io.print_error("polite: this reader isn't recorded: {wh
 
 // These say what `enter` has seen and done so far.
 spec fn has_seen_open(attempt: Ticket) -> Bool {
-  any gate.closed_for(closure, _, _) returned none { closure.ticket == attempt }
+  any Lookout.held_for(_, _, closure) returned none { closure.ticket == attempt }
 }
 
 spec fn has_joined(attempt: Ticket) -> Bool {
@@ -138,8 +136,8 @@ spec fn has_joined(attempt: Ticket) -> Bool {
 }
 
 spec fn has_just_found_gate_closed() -> Bool {
-  last gate.closed_for returned some(_)
-    and after Ledger.live_closure(_) returned _ { gate.closed_for called }
+  last Lookout.held_for returned some(_)
+    and after Ledger.live_closure(_) returned _ { Lookout.held_for called }
 }
 
 spec fn has_just_found_lock_taken() -> Bool {
@@ -166,7 +164,15 @@ fn enter(folder: Path, books: Ledger, patience: Patience) -> folder_lock.Shared 
       and after times.sleep(_) returned _ { Ledger.live_closure called }
   }
 
-  // It judges the gate by the live attempt's own queue and the time, both read afresh.
+  // It's the live attempt's gate that it watches, and it judges that by the attempt's own queue and
+  // the time, both read afresh.
+  claim before Lookout.held_for(_, _, closure) {
+    last Ledger.live_closure returned some(attempt)
+      and attempt == closure
+      and last times.now returned now
+      and now < closure.reopens_by
+  }
+
   claim before gate.closed_for(closure, arrivals, now) {
     last Ledger.live_closure returned some(attempt)
       and attempt == closure
@@ -178,9 +184,7 @@ fn enter(folder: Path, books: Ledger, patience: Patience) -> folder_lock.Shared 
       and after Ledger.live_closure(_) returned _ { Ledger.arrivals called and times.now called }
   }
 
-  claim before Ledger.arrivals(_, closure) {
-    last times.now returned now and now < closure.reopens_by
-  }
+  claim never uses Ledger.arrivals except [Lookout.held_for]
 
   // It's in an attempt's queue before it waits for that attempt at all.
   claim before times.sleep(_) {
@@ -194,13 +198,13 @@ fn enter(folder: Path, books: Ledger, patience: Patience) -> folder_lock.Shared 
       and not (last Ledger.join_queue(_, joined) returned _ and joined.ticket == closure.ticket)
   }
 
-  // It passes an open gate. It only sleeps while the gate is sure to be closed, or if the lock is
+  // It passes an open gate. It only sleeps for as long as its lookout says, or if the lock is
   // taken, and then looks again within 50ms.
   claim before times.sleep(time) {
     time <= 50_000
       and (has_just_found_lock_taken()
         or has_just_found_gate_closed()
-          and last gate.closed_for returned some(left)
+          and last Lookout.held_for returned some(left)
           and time <= left)
   }
 
@@ -230,7 +234,7 @@ fn enter(folder: Path, books: Ledger, patience: Patience) -> folder_lock.Shared 
       and after Ledger.live_closure(_) returned _ { times.now called }
   }
 
-  var place: Arrival? = none, passed: Ticket? = none
+  var place: Arrival? = none, passed: Ticket? = none, watch = Lookout.new()
   loop {
     invariant if passed is some(ticket) { has_seen_open(ticket) }
     invariant if place is some(arrival) { has_joined(arrival.attempt) }
@@ -240,9 +244,8 @@ fn enter(folder: Path, books: Ledger, patience: Patience) -> folder_lock.Shared 
 
     // The queue isn't read once the gate's time is up, since any number may give up on a long job.
     if closure is some(attempt) and passed != attempt.ticket and times.now() < attempt.reopens_by {
-      if gate.closed_for(attempt, books.arrivals(attempt), times.now()) is some(time_left) {
-        pause = patience.pause(times.now(), min(time_left, gate_poll_interval))
-          else give_up(books, attempt, place)
+      if watch.held_for(books, attempt) is some(time) {
+        pause = patience.pause(times.now(), time) else give_up(books, attempt, place)
         if place?.attempt == attempt.ticket { times.sleep(pause) }
         join_once(books, attempt, edit place)
         continue
@@ -256,7 +259,7 @@ fn enter(folder: Path, books: Ledger, patience: Patience) -> folder_lock.Shared 
 
     // The job of a dead administrator can still have the lock.
     holder = closure else books.closures().first()
-    pause = patience.pause(times.now(), lock_poll_interval) else give_up(books, holder, place)
+    pause = patience.pause(times.now(), lookout.slow_interval) else give_up(books, holder, place)
     if holder is some(attempt) { join_once(books, attempt, edit place) }
     times.sleep(pause)
   }

@@ -42,7 +42,23 @@ def burden_behind_job(allowance):
     return burden
 
 
+def burden_at_gate():
+    run("init", "db", "--allowance", "24h")
+    report = start("read", "db", "-k", "report", *staying("report"))
+    await_begun("report")
+    admin = start("maintain", "db", "--", "true")
+    until(lambda: os.listdir("db/.polite/gate"))
+    queue = start_queue(300)
+    burden = cores_used(queue, 4)
+    check_patience()
+    let_go("report")
+    for process in [admin, report] + queue:
+        finish(process)
+    return burden
+
+
 @case
-def behind_a_job():
-    small, large = burden_behind_job("2s"), burden_behind_job("24h")
-    assert large <= 2 * small, (small, large)
+def behind_a_job_or_at_the_gate():
+    small, *large = burden_behind_job("2s"), burden_behind_job("24h"), burden_at_gate()
+    print(small, large)
+    assert max(large) <= 2 * small

@@ -1,0 +1,70 @@
+// How a queued reader watches the gate. If every reader kept reading the whole queue, the work
+// would grow as the square of its length. A small allowance is spent before that matters. Under a
+// large one, readers mostly just look to see that the attempt is still there.
+import ./gate
+import ./ledger { Ledger }
+import ./records { Arrival, Closure, Ticket }
+import ./times { Micros }
+
+const small_allowance: Micros = 2_000_000
+const quick_interval: Micros = 10_000
+pub const slow_interval: Micros = 50_000
+
+// Readers are processes, so they hardly come closer together than this.
+const arrival_gap: Micros = 100
+
+// A longer queue is read less often, by this much for each reader who is waiting in it.
+const rest_per_reader: Micros = 1000
+
+// The gate of this attempt is taken to be closed until `recount_at`.
+pub type Lookout { attempt: Ticket? = none, recount_at: Int = 0 }
+
+pub fn Lookout.new() -> Lookout { Lookout {} }
+
+// How long to wait before looking again, or none if the gate is open.
+pub fn Lookout.held_for(edit self, books: Ledger, attempt: Closure) -> Micros? {
+  // It only says that the gate is open if it has just found it so, and never hides that.
+  claim if succeeds {
+    (result is none) == (last gate.closed_for(judged, _, _) returned none and judged == attempt)
+  }
+
+  // It holds a reader back behind a job, or else for no longer than the gate was sure to stay
+  // closed if nobody else came, when this attempt's queue was last read.
+  claim if succeeds and result is some(time) {
+    time <= 50_000
+      and (last Ledger.has_begun_job(_, asked) returned true and asked == attempt
+        or last gate.closed_for returned some(left) and time <= left
+        or old @attempt == attempt.ticket
+          and last times.now returned now
+          and now + time <= old @recount_at)
+  }
+
+  claim @attempt == old @attempt and @recount_at == old @recount_at
+    or @attempt == attempt.ticket
+      and last gate.closed_for(_, _, now) returned some(left)
+      and @recount_at <= now + left
+
+  if attempt.allowance > small_allowance {
+    // There's no need to judge the gate once the job has the lock.
+    if books.has_begun_job(attempt) { return slow_interval }
+    trusted_for = @recount_at - times.now()
+    if @attempt == attempt.ticket and trusted_for > 0 { return min(trusted_for, slow_interval) }
+  }
+
+  arrivals = books.arrivals(attempt)
+  now = times.now()
+  time_left = try gate.closed_for(attempt, arrivals, now)
+  if attempt.allowance <= small_allowance { return min(time_left, quick_interval) }
+
+  @attempt = attempt.ticket
+  @recount_at = now + min(time_left, time_to_recount(attempt, arrivals, now, time_left))
+  min(time_left, slow_interval)
+}
+
+// Newcomers bring the gate's opening forward. But it stays closed for as long as neither they nor
+// those who are already waiting can have spent half of what's left.
+fn time_to_recount(attempt: Closure, arrivals: [Arrival], now: Micros, time_left: Micros) -> Int {
+  unspent = attempt.allowance - gate.waited(arrivals, now)
+  safe_time = min(time_left / 2, (unspent * arrival_gap).isqrt())
+  max(safe_time, max(gate.still_waiting(arrivals, now) * rest_per_reader, slow_interval))
+}
