@@ -110,3 +110,109 @@ def one_that_restores_a_backup_keeps_the_earlier_charges_too():
     assert first in charges() and first[2] >= 500_000 and second[2] >= 700_000
     left = float(re.search(r", ([\d.]+)s left", run("status", "db")[0])[1])
     assert abs(60 - (first[2] + second[2]) / 1e6 - left) <= 0.051
+
+
+# Each gets the folder `backup`, which was copied during an earlier job that had a queue.
+REPLACEMENTS = {
+    "none": ":",
+    "copy": "cp -a db new; mv db old; mv new db",
+    "plain copy": "cp -r db new; mv db old; mv new db",
+    "hard links": "cp -al db new; mv db old; mv new db",
+    "backup": "mv db old; mv backup db",
+    "backup in place": "cp -a backup/. db",
+    "backup's gate in place": "cp -a backup/.polite/gate db/.polite",
+    "new folder": 'mkdir new; "$1" init new; mv db old; mv new db',
+    "link": "cp -a db new; mv db old; ln -s new db",
+    "new records": 'mv db/.polite old; "$1" init db',
+    "copy, and failure": "cp -a db new; mv db old; mv new db; exit 3",
+}
+
+
+@case
+def whatever_replaces_the_records_they_have_each_charge_once_and_no_attempt():
+    for name, script in REPLACEMENTS.items():
+        for window in ["1h", "1ms"]:  # With the second, the backup's attempt has been forgotten.
+            os.makedirs(f"{name} {window}/db")
+            os.chdir(f"{name} {window}")
+            run("init", "db", "--allowance", "1h", "--window", window)
+            run_with_queue("first", 1, 0, "cp -a db backup")
+            earlier = charges() if window == "1h" else []
+
+            admin = start("maintain", "db", "--", "sh", "-c", f"{STAY}; {script}", "second", PROGRAM)
+            await_begun("second")
+            ticket = int(os.listdir("db/.polite/gate")[0].split(",")[0])
+            run("read", "db", "-k", "page", "--patience", "0s", "--", "true", code=75)
+            open(f"db/.polite/queue/{ticket},1,1000,8000", "w").close()  # This reader waited 7 ms.
+            let_go("second")
+            messages = finish(admin, 3 if "failure" in name else 0)[1]
+
+            assert [charge for charge in charges() if charge[0] != ticket] == earlier, (name, window)
+            assert [cost for each, _, cost in charges() if each == ticket] == [7000], (name, window)
+            assert os.listdir("db/.polite/gate") == [] and "couldn't" not in messages, (name, window, messages)
+            later = run("status", "db")[0] + run("maintain", "db", "--", "true")[1]
+            assert "cut short" not in later and "gave up" not in later, (name, window, later)
+            os.chdir("..")
+
+
+@case
+def a_folder_that_is_swapped_in_keeps_its_own_policy_charges_and_killed_attempt():
+    os.mkdir("new")
+    run("init", "new", "--allowance", "7s", "--window", "2h")
+    run("maintain", "new", "--", "true")
+    killed = start("maintain", "new", *staying("killed"))
+    await_begun("killed")
+    killed.kill()
+    until(lambda: not is_locked("new"))
+    run("maintain", "db", "--", "sh", "-c", "mv db old; mv new db")
+    assert len(charges()) == 2 and "7s of reader waiting per 2h00m" in run("status", "db")[0]
+    assert f"pid {killed.pid} was cut short" in run("maintain", "db", "--", "true")[1]
+
+
+@case
+def missing_records_get_a_warning():
+    run("init", "db", "--allowance", "1h", "--window", "1h")
+    run("maintain", "db", "--", "true")
+    messages = run_with_queue("job", 1, 0.1, "cp -a db new; mv db old; mv new db; rm -r old")
+    assert "couldn't be charged" in messages and "cut short" not in run("status", "db")[0], messages
+    assert len(charges()) == 2 and max(cost for _, _, cost in charges()) >= 100_000
+    assert "couldn't be charged" in run("maintain", "db", "--", "sh", "-c", "mv db old; mkdir db; exit 7", code=7)[1]
+
+
+@case
+def an_administrator_who_gets_to_the_copy_first_is_not_disturbed_or_waited_for():
+    run("init", "db", "--allowance", "1h", "--window", "1h")
+    first = start("maintain", "db", "--", "sh", "-c", "cp -a db new; mv db old; mv new db; " + STAY, "first")
+    await_begun("first")
+    second = start("maintain", "db", *staying("second"))
+    await_begun("second")
+    reader = start("read", "db", "-k", "page", "--", "true")
+    until(lambda: os.listdir("db/.polite/queue"))
+    let_go("first")
+    finish(first)
+    let_go("second")
+    assert "1 reader waited" in finish(second)[1]
+    finish(reader)
+    assert len(charges()) == 2
+
+
+@case
+def readers_who_were_queued_are_charged_to_the_next_attempt_on_the_new_folder():
+    for number, cleanup in enumerate([":", "rm -r old"]):
+        os.makedirs(f"{number}/db")
+        os.chdir(str(number))
+        run("init", "db", "--allowance", "1h")
+        first = start_replacing(f'mkdir new; "$1" init new --allowance 1h; mv db old; mv new db; {cleanup}')
+        reader = start("read", "db", "-k", "page", "--", "true")
+        until(lambda: os.listdir("db/.polite/queue"))
+        reader.send_signal(signal.SIGSTOP)  # So it doesn't get in between the jobs.
+        try:
+            let_go("first")
+            finish(first)
+            second = start("maintain", "db", *staying("second"))
+            await_begun("second")
+        finally:
+            reader.send_signal(signal.SIGCONT)
+        until(lambda: os.listdir("db/.polite/queue"))
+        let_go("second")
+        assert "1 reader waited" in finish(second)[1] and finish(reader) == ("", "")
+        os.chdir("..")
