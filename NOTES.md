@@ -1,7 +1,7 @@
 # Notes
 
 ## Open questions
-None.
+- Records that were copied during an attempt, and put in place other than by a job, make the next `maintain` call that attempt cut short and charge it. They look just like those of a `maintain` that was killed after its job swapped in a copy, which rules 6 and 7 say must be reported and charged. Those rules were kept. Should such an attempt be dropped instead?
 
 ## Rules that must always hold
 1. Maintenance never overlaps a reader or any process that a reader started, unless the process of polite's that was left to guard it has been killed. That goes for maintenance that's being stopped too.
@@ -16,6 +16,7 @@ None.
 10. A reader with patience gets in or gives up within that time, and the moment that it takes to notice, even if `maintain` is frozen or killed, or hundreds are queued under a large allowance.
 11. A reader who gives up never runs its command, and one who got in is never stopped by its patience.
 12. Maintenance never signals or waits for a process that its command didn't start, other than waiting for the folder's lock or its turn, however `maintain` was started.
+13. The allowance is charged what readers waited, once, even if its job replaces the folder.
 
 ## Other rules
 **Readers**
@@ -47,6 +48,8 @@ None.
 - A killed attempt ends when the first reader gets in after its death, or when an administrator finds it with nobody queued behind its job, if that's sooner. It costs what its queue had waited by then, including readers who came after the kill. `status` counts it as if it were found now.
 - The next `maintain` reports a killed attempt as cut short, once, however old it is.
 - A reader who can't record getting in gets a warning. If none could, the attempt is charged until it's found.
+- However a job ends, the records that are then at the folder's path get its charge and the window's earlier ones, and keep their own. Any attempt that was copied into them is over, and isn't reported again. One that was killed in those very records still is, unless their tickets file has been changed since, as by chmod.
+- An administrator who starts on a copy after the swap, and before the job's `maintain` has finished, takes that attempt for a killed one. Its guess at the charge is then replaced, but its own attempt may have had too much to spend.
 - The allowance doesn't outlast a reboot, since charges are timed from the machine's start. Unless `maintain` removes it first, an old charge counts again for one window when the machine has been up as long.
 
 **Choosing a moment**
@@ -85,7 +88,7 @@ None.
 - The command's processes are tracked by one that `ps` shows as stet-exec. If that's killed, the command is too, and `maintain` holds the lock until the rest have ended by themselves, or been stopped at a limit. Meanwhile it passes signals to just one of those.
 - The command can't keep readers waiting on a person. It gets no input from a terminal, and isn't suspended by Ctrl-Z. If any of its processes tries to use the terminal, it gets TERM within a second, and KILL if one is still trying 2 s later.
 - `read` or `maintain` from inside the same folder's maintenance is refused, since it would wait for itself. That isn't noticed if it can't use the records, or was started through another service, such as ssh.
-- A command may replace the folder, or its records, but only as its last step, since the lock is on the old one and new readers get in at once. Those who were waiting go on to the new one, or fail with 125 if they look while there's none.
+- A command may replace the folder, or its records, but only as its last step, since the lock is on the old one and new readers get in at once. Those who were waiting go on to the new one, and join the queue of any attempt there, or fail with 125 if they look while there's none.
 - Two maintenance commands that each wait for the other's folder wait for good, and so do the readers of both, unless a limit or a reader's patience ends that. A `maintain` inside a reader of the same folder waits until its patience runs out.
 - `maintain` fails if it can't write its records. `flock FOLDER COMMAND` is then still safe, though it has no gate.
 - The allowance and the window can each be from 1 ms to a year. `init` keeps whichever isn't given.

@@ -7,11 +7,12 @@ import ./deputy
 import ./folder_lock
 import ./forecast
 import ./gate
+import ./handover
 import ./jobs { Job }
 import ./ledger { Ledger, Turn }
 import ./moment { Plan }
 import ./notices { Notices }
-import ./records { Arrival, Closure, Reader }
+import ./records { Arrival, Charge, Closure, Reader }
 import ./reports
 import ./timer { Timer }
 import ./times { Micros }
@@ -91,6 +92,20 @@ pub fn run(
       and after folder_lock.try_exclusive(_) returned _ { gate.closed_for called }
   }
 
+  // Once a job has run, the records that are then at the folder's path are given the charges from
+  // before it, and the one for this attempt if that was made.
+  claim after commands.run_maintenance(_, _, _, _, _, _) returned _ { handover.hand_over called }
+  claim before commands.run_maintenance(_, _, _, _, _, _) { Ledger.charges returned _ }
+  claim before handover.hand_over(path, _, _, closure, known) {
+    identical(path, folder)
+      and has_closed(closure)
+      and Ledger.charges.calls.size == 1
+      and any Ledger.charges(_) returned listed {
+        known == listed and reopen failed _
+          or last reopen returned reopened and known == listed + [reopened.1]
+      }
+  }
+
   // A job of known length only starts if its queue still had room for it after the lock was won.
   claim before commands.run_maintenance(_, _, _, _, _, _) {
     if plan.job_length is some(length) {
@@ -114,6 +129,8 @@ pub fn run(
   claim before Stderr.write(_) { Ledger.close_gate never called or reopen called }
 
   held = books.take_ticket()
+  stamp = books.stamp()
+  earlier = books.charges()
   reports.closing(number, plan)
   closure = Closure {
     ticket: held.ticket,
@@ -121,6 +138,7 @@ pub fn run(
     allowance: plan.allowance,
     reopens_by: times.now() + plan.limit,
     runner: Process.pid(),
+    stamp,
   }
 
   var notices = Notices.new(), quitters = 0
@@ -130,6 +148,7 @@ pub fn run(
     books,
     turn,
     closure,
+    earlier,
     job,
     plan.job_length,
     stops,
@@ -137,7 +156,7 @@ pub fn run(
     edit quitters,
   ) catch e {
     // If this fails too, the next administrator charges the attempt as a dead one.
-    _ = reopen(books, turn, closure, edit quitters) catch _ { [] }
+    { _ = reopen(books, turn, closure, edit quitters) } catch _ {}
     notices.catch_up()
     reports.quitters(number, quitters)
     reports.failed(number)
@@ -148,12 +167,14 @@ pub fn run(
   outcome
 }
 
+// `earlier` are the folder's charges, which the job may remove.
 fn carry_out(
   number: Int,
   folder: Path,
   books: Ledger,
   turn: Turn,
   closure: Closure,
+  earlier: List<Charge>,
   job: Job,
   job_length: Micros?,
   stops: sockets.SignalQueue,
@@ -182,11 +203,16 @@ fn carry_out(
 
       // The command has run, so its exit code matters more than our records.
       {
-        arrivals = reopen(books, turn, closure, edit quitters)
-        ended = times.now()
+        (arrivals, charge) = reopen(books, turn, closure, edit quitters)
+        handover.hand_over(folder, books, turn, closure, earlier + [charge]) catch e {
+          reports.not_handed_over(edit notices, number, e)
+        }
+
         notices.catch_up()
-        reports.finished(number, arrivals, ended)
+        reports.finished(number, arrivals, charge.ended)
       } catch e {
+        // One warning will do.
+        handover.hand_over(folder, books, turn, closure, earlier) catch _ {}
         notices.catch_up()
         reports.finished_uncharged(number, e)
       }
@@ -264,12 +290,21 @@ fn drain(
   }
 }
 
-// Opens the gate, and charges the allowance for the whole queue. Returns that queue.
+// Opens the gate, and charges the allowance for the whole queue. Returns that queue, and the
+// charge.
 //
 // `quitters` is raised to the number who gave up, even if this fails. It's never lowered, since a
 // second call may find their records gone.
-fn reopen(books: Ledger, turn: Turn, closure: Closure, edit quitters: Int) -> List<Arrival> {
-  claim if succeeds { Ledger.open_gate returned _ }
+fn reopen(
+  books: Ledger,
+  turn: Turn,
+  closure: Closure,
+  edit quitters: Int,
+) -> (List<Arrival>, Charge) {
+  claim if succeeds {
+    last Ledger.open_gate(_, _, _, charge) returned _ and charge == result.1
+  }
+
   claim before Ledger.open_gate(_, _, opened, charge) {
     opened == closure
       and charge.ticket == closure.ticket
@@ -284,6 +319,7 @@ fn reopen(books: Ledger, turn: Turn, closure: Closure, edit quitters: Int) -> Li
   arrivals = books.arrivals(closure)
   now = times.now()
   quitters = max(quitters, gate.quitters(arrivals, now))
-  books.open_gate(turn, closure, gate.charge(closure, arrivals, now))
-  arrivals
+  charge = gate.charge(closure, arrivals, now)
+  books.open_gate(turn, closure, charge)
+  (arrivals, charge)
 }

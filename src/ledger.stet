@@ -41,8 +41,17 @@ pub fn Ledger.open(folder: Path) -> Ledger {
 // Maintenance may have replaced the folder, or its records, since these were opened.
 pub fn Ledger.is_current(self, folder: Path) -> Bool {
   current = Ledger.open(folder)
-  metadata_of(@home).is_same_file(metadata_of(current.home))
-    and metadata_of(@tickets).is_same_file(metadata_of(current.tickets))
+  @has_same_home(current) and metadata_of(@tickets).is_same_file(metadata_of(current.tickets))
+}
+
+pub fn Ledger.has_same_home(self, other: Ledger) -> Bool {
+  metadata_of(@home).is_same_file(metadata_of(other.home))
+}
+
+// Tells these records from any copy of them. Nothing writes to the tickets file, and no copy can
+// keep its time of change.
+pub fn Ledger.stamp(self) -> Int {
+  metadata_of(@tickets).changed.moment().micros().floor_mod(times.longest)
 }
 
 pub fn Ledger.policy(self) -> Policy {
@@ -199,6 +208,8 @@ pub fn Ledger.open_gate(self, _turn: Turn, closure: Closure, charge: Charge) {
   for sequel in @list(:queue, Sequel.parse) { @remove(:queue, sequel.name()) }
 }
 
+pub fn Ledger.remove_closure(self, _turn: Turn, closure: Closure) { @remove(:gate, closure.name()) }
+
 fn arrive(closure: Closure) -> Arrival {
   Arrival { attempt: closure.ticket, nonce: Random.below(1 << 53), at: times.now() }
 }
@@ -269,6 +280,7 @@ pub fn Ledger.mark_reported(self, _turn: Turn, closure: Closure) {
 }
 
 pub fn Ledger.charges(self) -> List<Charge> { @list(:charges, Charge.parse) }
+pub fn Ledger.add_charge(self, _turn: Turn, charge: Charge) { @add(:charges, charge.name()) }
 pub fn Ledger.remove_charge(self, _turn: Turn, charge: Charge) { @remove(:charges, charge.name()) }
 
 // Runs are kept with the charges, since every administrator can write there, whenever the folder

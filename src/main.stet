@@ -6,6 +6,7 @@ import ./allowance
 import ./attempt
 import ./commands
 import ./dead
+import ./handover
 import ./jobs { Job }
 import ./ledger { Ledger }
 import ./maintenance
@@ -17,8 +18,10 @@ import ./status
 
 // The rules on the gate and the charges are claims of these functions, so nothing goes around them.
 claim never uses Ledger.close_gate except [attempt.run]
-claim never uses Ledger.open_gate except [attempt.reopen, maintenance.settle]
-claim never uses Ledger.remove_charge except [maintenance.settle]
+claim never uses Ledger.open_gate except [attempt.reopen, maintenance.settle, handover.hand_over]
+claim never uses Ledger.remove_charge except [maintenance.settle, handover.charge_once]
+claim never uses Ledger.remove_closure except [handover.hand_over]
+claim never uses handover.hand_over except [attempt.run]
 claim never uses Ledger.add_entry except [dead.note_entry]
 claim never uses attempt.run except [maintenance.try_once]
 claim never uses commands.run_maintenance except [attempt.run]

@@ -112,7 +112,7 @@ fn try_once(
   claim if succeeds and result is not :attempted(:ran(_)) { commands.run_maintenance never called }
 
   claim before Ledger.charges(_) { Ledger.try_turn returned some(_) }
-  claim Ledger.try_turn.calls.size <= 1
+  claim before attempt.run(_, _, _, _, _, _, _) { Ledger.try_turn.calls.size == 1 }
 
   // The plan is made from the folder's policy, and from all the charges as they stand once any dead
   // attempt's has been added.

@@ -153,7 +153,7 @@ spec fn has_just_asked(patience: Patience) -> Bool {
 
 // Waits at the gate while it's closed, and then for any maintenance that's running. Either wait
 // puts the reader in the attempt's queue, so that the allowance is charged for it.
-fn enter(folder: Path, books: Ledger, patience: Patience) -> folder_lock.Shared {
+fn enter(folder: Path, take opened: Ledger, patience: Patience) -> folder_lock.Shared {
   // It stays behind a closed gate: it only tries the lock if there's no attempt, or that attempt's
   // gate has opened.
   claim before folder_lock.try_shared(_) {
@@ -208,7 +208,7 @@ fn enter(folder: Path, books: Ledger, patience: Patience) -> folder_lock.Shared 
           and time <= left)
   }
 
-  claim before Ledger.live_closure(_) {
+  claim before find_attempt(_, _, _) {
     folder_lock.try_shared never returned some(_)
       and (Ledger.live_closure never called
         or has_just_found_gate_closed()
@@ -234,13 +234,13 @@ fn enter(folder: Path, books: Ledger, patience: Patience) -> folder_lock.Shared 
       and after Ledger.live_closure(_) returned _ { times.now called }
   }
 
-  var place: Arrival? = none, passed: Ticket? = none, watch = Lookout.new()
+  var books = opened, place: Arrival? = none, passed: Ticket? = none, watch = Lookout.new()
   loop {
     invariant if passed is some(ticket) { has_seen_open(ticket) }
     invariant if place is some(arrival) { has_joined(arrival.attempt) }
     invariant if last Ledger.join_queue(_, joined) returned _ { place?.attempt == joined.ticket }
 
-    closure = books.live_closure()
+    closure = find_attempt(folder, edit books, place is not none)
 
     // The queue isn't read once the gate's time is up, since any number may give up on a long job.
     if closure is some(attempt) and passed != attempt.ticket and times.now() < attempt.reopens_by {
@@ -263,6 +263,16 @@ fn enter(folder: Path, books: Ledger, patience: Patience) -> folder_lock.Shared 
     if holder is some(attempt) { join_once(books, attempt, edit place) }
     times.sleep(pause)
   }
+}
+
+// The attempt that's under way. One that the reader has waited for may have replaced the records,
+// or removed them, and it then goes on to the new ones.
+fn find_attempt(folder: Path, edit books: Ledger, has_waited: Bool) -> Closure? {
+  if not has_waited { return books.live_closure() }
+  found = books.live_closure() catch io.Error { reason: :missing, .. } { none }
+  if found is not none { return found }
+  books = Ledger.open(folder)
+  books.live_closure()
 }
 
 fn join_once(books: Ledger, attempt: Closure, edit place: Arrival?) {

@@ -41,25 +41,29 @@ pub fn Visit.parse(name: Str) -> Visit? {
 
 // An attempt that has closed the gate. `allowance` is the reader waiting that it may cause. `pid`
 // is the process that the administrator started, and `runner` is that one or its deputy, whichever
-// runs the job. Earlier versions didn't record it.
+// runs the job. `stamp` is that of the records that it was made in. Earlier versions had neither of
+// those.
 pub data Closure {
   ticket: Ticket,
   pid: Int,
   allowance: Micros,
   reopens_by: Micros,
   runner: Int? = none,
-}
+  stamp: Int? = none,
+} where stamp is none or runner is not none
 
 pub fn Closure.name(self) -> Text {
-  name = "{@ticket},{@pid},{@allowance},{@reopens_by}"
-  if @runner is some(pid) { "{name},{pid}" } else { name }
+  var name = "{@ticket},{@pid},{@allowance},{@reopens_by}"
+  if @runner is some(pid) { name.add(",{pid}") }
+  if @stamp is some(stamp) { name.add(",{stamp}") }
+  name
 }
 
 pub fn Closure.parse(name: Str) -> Closure? {
   numbers = try numbers_in(name)
-  ([ticket, pid, allowance, reopens_by] | [ticket, pid, allowance, reopens_by, _]) =
-    numbers else return none
-  Closure { ticket, pid, allowance, reopens_by, runner: numbers.get(4) }
+  if numbers.size > 6 { return none }
+  [ticket, pid, allowance, reopens_by, ..] = numbers else return none
+  Closure { ticket, pid, allowance, reopens_by, runner: numbers.get(4), stamp: numbers.get(5) }
 }
 
 // A reader who was held back by an attempt. `nonce` tells apart those who came at the same time,

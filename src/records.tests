@@ -7,7 +7,7 @@ test "a record reads back from its name" (ticket: Ticket, first: Micros, second:
   expect Visit.parse(visit.name()) == visit
   closure = Closure { ticket, pid: 7, allowance: first, reopens_by: second }
   expect Closure.parse(closure.name()) == closure
-  delegated = Closure { ..closure, runner: 8 }
+  delegated = Closure { ..closure, runner: 8, stamp: each(none, some(Int(second))) }
   expect Closure.parse(delegated.name()) == delegated
   arrival = Arrival { attempt: ticket, nonce: first, at: second }
   expect Arrival.parse(arrival.name()) == arrival

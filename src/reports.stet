@@ -77,6 +77,10 @@ pub fn finished_uncharged(number: Int, why: io.Error) {
   say("attempt {number}: maintenance is over, but couldn't be charged yet: {why}")
 }
 
+pub fn not_handed_over(edit notices: Notices, number: Int, why: io.Error) {
+  notices.say("attempt {number}: the folder that's there now couldn't be charged: {why}")
+}
+
 // The reason comes next, as the program's last line.
 pub fn failed(number: Int) { say("attempt {number}: abandoned because of an error") }
 
