@@ -1475,3 +1475,40 @@ test "however a queue grows and shrinks, a large allowance opens the gate on tim
     expect opens_at - 1 <= stayed <= opens_at + 50
   })
 }
+
+// Starts a reader every 100ms for this long, with the kind that's given for its number.
+fn send_readers(time: Duration, kind_of: fn(Int) -> Text) {
+  for number in 0..time.ms() / 100 {
+    _ = start_command("read db -k {kind_of(number)} peek")
+    scenarios.wait(100ms)
+  }
+}
+
+test "one slow visit doesn't hide the rest of its kind from a named job" {
+  with_folder(() => {
+    expect run_job("compact", 1s) == 0
+    Exec.register("slow", Script { steps: [:sleep(30s)] })
+    _ = start_command("read db -k query slow")
+    send_readers(30200ms, _ => "query")
+    admin = start_command("maintain db --job compact --patience 1s timed")
+    send_readers(1100ms, _ => "query")
+    expect admin.exit_code() == 75
+      and admin.stderr().starts_with(
+        "polite: waiting for a lull (the job takes about 1s, so readers would wait about 4.8s in all"
+      )
+  })
+}
+
+test "nor are readers missed because each has a kind of its own" {
+  with_folder(() => {
+    expect run_job("compact", 2s) == 0
+    is_spread = each(false, true)
+    send_readers(6s, number => if is_spread { "page{number}" } else { "page" })
+    admin = start_command("maintain db --job compact --patience 1s timed")
+    send_readers(1100ms, number => if is_spread { "page{number + 60}" } else { "page" })
+    expect admin.exit_code() == 75
+      and admin.stderr().starts_with(
+        "polite: waiting for a lull (the job takes about 2s, so readers would wait about 19.4s in all"
+      )
+  })
+}
