@@ -74,3 +74,59 @@ test "the readers who would come before a job ends all wait for the rest of it" 
   expect outlook([], lookups, now, now, times.longest).cost == times.longest
   expect outlook([], lookups, now, now + 60 * second, times.longest).cost == 0
 }
+
+// Each of these comes `gap` times 4ms after the one before, and stays for `stay` times 100ms.
+data Comer { gap: u8, stay: u8, kind: u8 }
+
+// What the traffic would cost a job of 1s just as the last of them has come, going by the records
+// that they'd have left.
+fn forecast_after(comers: [Comer]) -> Micros {
+  var visits = List<Visit>(), now = 1
+  for ticket, comer in comers {
+    now += Int(comer.gap) * 4000 + 1
+    stayed = Int(comer.stay) * 100_000
+    visits.push(Visit { kind: "kind{comer.kind}", ticket, left_on: now + stayed, stayed })
+  }
+
+  now += 1
+  var history = List<Visit>(), readers = List<Reader>()
+  for past in visits.sorted_by(past => past.left_on) {
+    if past.left_on > now {
+      readers.push(Reader {
+        kind: past.kind,
+        ticket: past.ticket,
+        pid: 1,
+        started: past.left_on - past.stayed,
+      })
+
+      continue
+    }
+
+    history.push(past)
+    gone = outdated(history, past.kind, past.left_on)
+    history.retain(each => not gone.has(each))
+  }
+
+  (arrival_rate(readers, history, now, now) * 5.0e11).round().to_int_clamped(0, times.longest)
+}
+
+test "the forecast goes by when readers came, whatever their kinds and however long they stayed" (
+  comers: [Comer; 80],
+) {
+  kinds = each(1, 3, 256)
+  mixed = comers.map(comer => Comer { ..comer, kind: u8(Int(comer.kind) % kinds) })
+  expect forecast_after(mixed)
+    == forecast_after(comers.map(comer => Comer { ..comer, stay: 0, kind: 0 }))
+}
+
+test "even if slow visits that end together are all that a kind's last 32 have" {
+  slow = List.filled(40, Comer { gap: 0, stay: 100, kind: 0 })
+  quick = List.filled(100, Comer { gap: 25, stay: 0, kind: 0 })
+  expect 4_900_000 <= forecast_after(slow + quick) <= 5_000_000
+}
+
+test "a reader who came long before doesn't water down a busy spell" (earlier: [u8; 20]) {
+  busy = List.filled(each(8, 20), Comer { gap: 25, stay: 0, kind: 0 })
+  expect forecast_after(earlier.map(gap => Comer { gap, stay: 0, kind: 1 }) + busy)
+    >= forecast_after(busy)
+}
