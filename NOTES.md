@@ -54,6 +54,7 @@
 
 **Choosing a moment**
 - A reader is expected to stay for the median of its kind's visits that lasted longer than it has so far. One that has outlasted them all, or is the first of its kind, is expected to overstay by as much again.
+- The recent rate of readers goes only by when they got in, during the last minute. It's the highest that the last 8 to 32 of them give, or that of them all if there are fewer. One reader alone is no traffic.
 - The plan adds a margin for a kind that's long or has few visits.
 - In the first half of its patience, `maintain` wants the expected drain and its cost to fit in half of the unspent allowance. After that, they only have to fit.
 - Even with nobody queued, an attempt is abandoned once it has lasted its expected time plus the folder's allowance, or one second if that's longer.

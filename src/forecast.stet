@@ -6,15 +6,22 @@ import ./times { Micros }
 const visits_kept_per_kind = 32
 const traffic_window: Micros = 60_000_000
 
+// Traffic is measured over the latest arrivals: this many at most, and at least if there are
+// enough.
+const largest_sample = 32
+const smallest_sample = 8
+
 // The history of a folder, arranged for quick guesses.
 pub type Habits { stays: Map<Text, List<Micros>> }
 
 pub fn Habits.learn(history: [Visit]) -> Habits {
   var stays = Map<Text, List<Micros>>()
-  for visit in history.sorted_by(visit => visit.stayed) {
-    stays.get_or_insert(visit.kind, []).push(visit.stayed)
+  for visit in history.sorted_by(visit => -visit.left_on) {
+    edit of_kind = stays.get_or_insert(visit.kind, [])
+    if of_kind.size < visits_kept_per_kind { of_kind.push(visit.stayed) }
   }
 
+  for _, edit of_kind in stays { of_kind.sort() }
   Habits { stays }
 }
 
@@ -77,32 +84,34 @@ pub fn outlook(
   Outlook { slowest, clears_in, cost, job_length }
 }
 
-// Readers per microsecond, of late. Each kind is measured over its own span, since the history of a
-// frequent kind doesn't reach as far back.
+// Readers per microsecond, of late, going only by when they came. It's the highest that any sample
+// gives, so that one who came long before doesn't hide a busy spell.
 fn arrival_rate(readers: [Reader], history: [Visit], now: Micros, date: Micros) -> F64 {
-  var ages = Map<Text, List<Int>>()
-  for reader in readers {
-    ages.get_or_insert(reader.kind, []).push(now - reader.started)
-  }
-
-  for visit in history {
-    ages.get_or_insert(visit.kind, []).push(date - visit.left_on + visit.stayed)
-  }
+  // A reader that left processes behind has a visit already.
+  visited = Set.of(history.map(visit => visit.ticket))
+  inside = readers.filter(reader => not visited.has(reader.wrapper else reader.ticket))
+  ages = inside.map(reader => now - reader.started) + history.map(visit => date - came_on(visit))
+  recent = ages.filter(age => 0 < age <= traffic_window).sorted()
 
   var rate = 0.0
-  for _, of_kind in ages {
-    recent = of_kind.filter(age => 0 < age <= traffic_window)
-    if recent.max() is some(span) { rate += F64(recent.size - 1) / F64(span) }
+  for newer, span in recent.first_items(largest_sample) {
+    if newer + 1 >= min(smallest_sample, recent.size) { rate = max(rate, F64(newer) / F64(span)) }
   }
 
   rate
 }
 
-// Returns the visits of this kind that are too old to keep. Any that seem to be in the future are
-// from before the date was set back, and go first, or they would crowd out every new one.
+fn came_on(visit: Visit) -> Int { visit.left_on - visit.stayed }
+
+// Returns the visits of this kind that are too old to keep. Its habits need the last to have left,
+// and the traffic needs the last to have come. Any that seem to be in the future are from before
+// the date was set back, and go first, or they would crowd out every new one.
 pub fn outdated(history: [Visit], kind: Kind, date: Micros) -> List<Visit> {
-  newest_first = history
+  last_left = history
     .filter(visit => visit.kind == kind)
     .sorted_by(visit => (visit.left_on > date, -visit.left_on))
-  copy newest_first[min(visits_kept_per_kind, newest_first.size)..]
+  last_came = last_left.sorted_by(visit => (visit.left_on > date, -came_on(visit)))
+  last_left[min(visits_kept_per_kind, last_left.size)..].filter(
+    visit => not last_came.first_items(largest_sample).has(visit)
+  )
 }

@@ -66,10 +66,11 @@ test "the readers who would come before a job ends all wait for the rest of it" 
   now = 100 * second
   lookups = List.filled_by(21, i => visit("lookup", 0, now - (i * second / 10) - 1))
 
-  // Ten a second come for two seconds, or for three if the folder takes one to clear.
+  // Ten a second come for two seconds. With the report, eleven came in the last second, and they go
+  // on for three, since the folder takes one to clear.
   expect outlook([], lookups, now, now, 2 * second).cost / 1000 == 19_999
   report = Reader { kind: "report", ticket: 1, pid: 1, started: now - second }
-  expect outlook([report], lookups, now, now, 2 * second).cost / 1000 == 44_999
+  expect outlook([report], lookups, now, now, 2 * second).cost / 1000 == 49_499
 
   expect outlook([], lookups, now, now, times.longest).cost == times.longest
   expect outlook([], lookups, now, now + 60 * second, times.longest).cost == 0
@@ -129,4 +130,16 @@ test "a reader who came long before doesn't water down a busy spell" (earlier: [
   busy = List.filled(each(8, 20), Comer { gap: 25, stay: 0, kind: 0 })
   expect forecast_after(earlier.map(gap => Comer { gap, stay: 0, kind: 1 }) + busy)
     >= forecast_after(busy)
+}
+
+test "a visit that's only kept for the traffic isn't among its kind's last 32" {
+  history = List.filled_by(32, i => visit("report", 90, 100 + i)) + [visit("report", 1, 99)]
+  expect outdated(history, "report", 200).is_empty()
+  expect Habits.learn(history).stays_of("report") == List.filled(32, Micros(90))
+}
+
+test "a reader whose keeper is still there only came once" {
+  keeper = Reader { kind: "report", ticket: 2, pid: 1, started: 100, wrapper: 1 }
+  history = [Visit { kind: "report", ticket: 1, left_on: 150, stayed: 50 }]
+  expect arrival_rate([keeper], history, 200, 200) == 0.0
 }
