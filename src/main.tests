@@ -1512,3 +1512,24 @@ test "nor are readers missed because each has a kind of its own" {
       )
   })
 }
+
+test "a frozen administrator is charged what its reader waited, and status agrees meanwhile" {
+  with_folder(() => {
+    expect run_command("init db --allowance 1s --window 1h").exit_code == 0
+    Exec.register("report", Script { steps: [:sleep(5s)] })
+    _ = start_command("read db -k report report")
+    scenarios.wait(1ms)
+    admin = start_command("maintain db --patience 0s peek")
+    scenarios.wait(1ms)
+    admin.signal(:stop)
+    scenarios.wait(800ms)
+    expect time_readers(1) == 200
+    scenarios.wait(3s)
+    expect run_command("status db").stdout.contains("1 reader waited 200ms in all so far")
+
+    admin.signal(:cont)
+    expect admin.wait_for_exit(1s) == 75
+    expect admin.stderr().contains("the readers overstayed, and 1 reader waited 200ms in all")
+    expect ms_left() == 800 and not admin.stderr().contains("reader gave up")
+  })
+}
