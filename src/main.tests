@@ -1533,3 +1533,61 @@ test "a frozen administrator is charged what its reader waited, and status agree
     expect ms_left() == 800 and not admin.stderr().contains("reader gave up")
   })
 }
+
+// The cost of all the folder's charges, in milliseconds.
+fn ms_charged() -> Int {
+  var total = 0
+  scenarios.main_host().edit_disk(disk => {
+    for path, _ in disk.files {
+      if records.Charge.parse(path.cut_text("charges/").1 else "") is some(charge) {
+        total += charge.cost
+      }
+    }
+  })
+
+  total / 1000
+}
+
+test "wherever an administrator is frozen, and whatever its fate, it costs what its readers waited" {
+  set_time_limit(120s)
+  with_folder(() => {
+    (allowance, is_spoiled, fate) = each(
+      ("1s", false, Fate.left_alone),
+      ("3s", false, Fate.left_alone),
+      ("1s", false, Fate.killed),
+      ("1s", true, Fate.left_alone),
+      ("3s", true, Fate.told_to_stop),
+      ("1s", true, Fate.killed),
+    )
+    expect run_command("init db --allowance {allowance} --window 1h").exit_code == 0
+    if is_spoiled { start_unrecorded_report() }
+    operation = each(1..=100)
+    admin = start_command("maintain db --patience 0s peek")
+    ((_, frozen), waits) = tasks.all(
+      () => sim.pause_at_file_operation(
+        operation,
+        10s,
+        () => admin.wait_for_exit(1m),
+        _ => {
+          _ = tasks.sleep(5s)
+          match fate {
+            :left_alone => {}
+            :told_to_stop => admin.signal(:term)
+            :killed => admin.signal(:kill)
+          }
+        },
+      ),
+      () => tasks.map([100ms, 800ms], after => {
+        _ = tasks.sleep(after)
+        time_readers(1)
+      }),
+    )
+
+    // So these cover its whole run.
+    if operation == 100 and not is_spoiled { expect frozen is none }
+
+    // This charges a killed attempt. Each reader can take 50ms to notice that it has ended.
+    _ = run_command("maintain db --patience 0s peek")
+    expect waits.sum() - 100 <= ms_charged() <= waits.sum()
+  })
+}
