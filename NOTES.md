@@ -16,7 +16,7 @@
 10. A reader with patience gets in or gives up within that time, and the moment that it takes to notice, even if `maintain` is frozen or killed, or hundreds are queued under a large allowance.
 11. A reader who gives up never runs its command, and one who got in is never stopped by its patience.
 12. Maintenance never signals or waits for a process that its command didn't start, other than waiting for the folder's lock or its turn, however `maintain` was started.
-13. The allowance is charged what readers waited, once, even if its job replaces the folder.
+13. The allowance is charged what readers waited, once, even if `maintain` is frozen or its job replaces the folder.
 
 ## Other rules
 **Readers**
@@ -45,6 +45,7 @@
 **The allowance**
 - Waiting is a total: four readers who each wait half a second have spent two seconds. What an attempt costs comes back one window after it ends.
 - The allowance doesn't stop maintenance that has begun. What readers wait meanwhile is charged, and so holds back the next attempt.
+- A reader stops counting when it gets in, even if its attempt hasn't ended, as when `maintain` is frozen. One who can't record that gets a warning, and counts until the attempt ends. An attempt reports the same waiting that it's charged.
 - A killed attempt ends when the first reader gets in after its death, or when an administrator finds it with nobody queued behind its job, if that's sooner. It costs what its queue had waited by then, including readers who came after the kill. `status` counts it as if it were found now.
 - The next `maintain` reports a killed attempt as cut short, once, however old it is.
 - A reader who can't record getting in gets a warning. If none could, the attempt is charged until it's found.

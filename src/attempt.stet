@@ -27,9 +27,7 @@ pub type Cause =
   | signal(unix.SignalKind)
 
 // `spoilers` are the readers who were last seen in the folder while the gate was closed.
-type Drained =
-  | empty(folder_lock.Exclusive)
-  | abandoned(cause: Cause, arrivals: List<Arrival>, spoilers: List<Reader>)
+type Drained = empty(folder_lock.Exclusive) | abandoned(cause: Cause, spoilers: List<Reader>)
 
 spec fn has_closed(closure: Closure) -> Bool {
   any Ledger.close_gate(_, _, closed) returned _ { closed == closure }
@@ -59,10 +57,11 @@ pub fn run(
   claim commands.run_maintenance.calls.size <= 1
 
   // Readers are only told that the job has begun if the lock was won with the gate still closed.
-  claim before Ledger.begin_job(_, closure) {
+  claim before Ledger.announce(_, closure, stage) {
     has_closed(closure)
-      and folder_lock.try_exclusive returned some(_)
-      and last gate.closed_for returned some(_)
+      and if stage is :job_begun {
+        folder_lock.try_exclusive returned some(_) and last gate.closed_for returned some(_)
+      }
   }
 
   // An abandoned attempt runs nothing, opens the gate, and is reported.
@@ -184,15 +183,15 @@ fn carry_out(
   closed_at = times.now()
   books.close_gate(turn, closure)
   match take drain(folder, books, closure, job_length, stops) {
-    :abandoned(cause, arrivals, spoilers) => {
-      _ = reopen(books, turn, closure, edit quitters)
+    :abandoned(cause, spoilers) => {
+      (arrivals, charge) = reopen(books, turn, closure, edit quitters)
       habits = forecast.Habits.learn(books.history())
-      reports.abandoned(number, closure, cause, arrivals, spoilers, habits, times.now())
+      reports.abandoned(number, closure, cause, arrivals, spoilers, habits, charge.ended)
       :abandoned(cause)
     }
     :empty(lock) => {
       won_at = times.now()
-      _begun = books.begin_job(closure)
+      books.announce(closure, :job_begun)
       reports.got_lock(edit notices, number, won_at - closed_at)
       var timer = Timer.new(won_at, job.limit)
       ending =
@@ -259,16 +258,14 @@ fn drain(
   // It doesn't sleep past the gate's opening, or give up before that unless it's told to or the job
   // has no room.
   claim before times.sleep(time) { last gate.closed_for returned some(left) and time <= left }
-  claim if succeeds and result is :abandoned(:gate_opened, _, _) {
-    last gate.closed_for returned none
-  }
+  claim if succeeds and result is :abandoned(:gate_opened, _) { last gate.closed_for returned none }
 
-  claim if succeeds and result is :abandoned(:no_room, _, _) { last gate.has_room returned false }
+  claim if succeeds and result is :abandoned(:no_room, _) { last gate.has_room returned false }
 
   var spoilers: List<Reader>? = none
   loop {
     if stops.next(wait: 0s) is some(signal) {
-      return :abandoned(:signal(signal), books.arrivals(closure), spoilers else books.readers())
+      return :abandoned(:signal(signal), spoilers else books.readers())
     }
 
     // The gate is looked at last. If it's still closed, then none of these readers came in from the
@@ -278,11 +275,11 @@ fn drain(
     arrivals = books.arrivals(closure)
     now = times.now()
     if job_length is some(length) and not gate.has_room(closure, arrivals, length, now) {
-      return :abandoned(:no_room, arrivals, spoilers else inside)
+      return :abandoned(:no_room, spoilers else inside)
     }
 
     time_left = gate.closed_for(closure, arrivals, now)
-      else return :abandoned(:gate_opened, arrivals, spoilers else inside)
+      else return :abandoned(:gate_opened, spoilers else inside)
     if take lock is some(won) { return :empty(won) }
 
     spoilers = inside
@@ -313,11 +310,16 @@ fn reopen(
       and last times.now returned now
       and charge.ended == now
       and charge.cost == min(gate.total_wait(queue, now), 1 << 53)
-      and after Ledger.arrivals(_, _) returned _ { times.now called }
+      and Ledger.announce(_, closure, :reopened) returned _
+      and after Ledger.announce(_, _, _) returned _ { times.now called }
+      and after times.now() returned _ { Ledger.arrivals called }
   }
 
-  arrivals = books.arrivals(closure)
+  // In this order, the sum is right wherever we're frozen. Nobody is held back after `now`, and
+  // whoever got in before it has said so.
+  books.announce(closure, :reopened)
   now = times.now()
+  arrivals = books.arrivals(closure)
   quitters = max(quitters, gate.quitters(arrivals, now))
   charge = gate.charge(closure, arrivals, now)
   books.open_gate(turn, closure, charge)

@@ -1,7 +1,8 @@
 // When the gate is closed. Queued readers and the administrator each work this out for themselves
 // from the same records, so the gate opens on time even if the administrator is frozen.
 //
-// `arrivals` are the readers who joined the queue, including those who have since given up.
+// `arrivals` are the readers who joined the queue, including those who have since given up or got
+// in.
 import ./records { Arrival, Charge, Closure }
 import ./times { Micros }
 
@@ -91,7 +92,7 @@ pub fn has_room(closure: Closure, arrivals: [Arrival], length: Micros, now: Micr
 // How many readers gave up on an attempt that ended at this time. Any who came later were kept out
 // by something else.
 pub fn quitters(arrivals: [Arrival], ended: Micros) -> Int {
-  arrivals.count(arrival => arrival.left is not none and arrival.at <= ended)
+  arrivals.count(arrival => arrival.left is not none and not arrival.got_in and arrival.at <= ended)
 }
 
 // What an attempt owes if it ends now. A cost too large to record is more than any allowance.

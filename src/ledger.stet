@@ -91,16 +91,13 @@ pub fn Ledger.change_policy(
 pub type Held { pub readonly ticket: Ticket, file: io.File }
 
 pub fn Ledger.take_ticket(self) -> Held {
-  ticket = Random.below(1 << 53)
-  Held { ticket, file: @lock_byte(ticket) }
+  held = Held { ticket: Random.below(1 << 53), file: @home.open("tickets") }
+  lock_byte(held.file, held.ticket)
+  held
 }
 
-fn Ledger.lock_byte(self, at: Int) -> io.File {
-  file = @home.open("tickets")
-  match Disk.lock(file.handle, at, 1, :shared) {
-    :done => file
-    :failed(reason) => fail file.error(reason)
-  }
+fn lock_byte(file: io.File, at: Int) {
+  if Disk.lock(file.handle, at, 1, :shared) is :failed(reason) { fail file.error(reason) }
 }
 
 // Returns a descriptor for a child, who then holds the ticket too.
@@ -113,12 +110,18 @@ pub fn Held.lend(self) -> net.Conn {
 
 pub fn Ledger.is_held(self, ticket: Ticket) -> Bool { @is_byte_locked(ticket) }
 
-// An attempt says that its job has begun by locking a second byte, past all the tickets. That lasts
-// until the result is dropped.
-pub fn Ledger.begin_job(self, closure: Closure) -> io.File { @lock_byte(job_byte(closure)) }
-pub fn Ledger.has_begun_job(self, closure: Closure) -> Bool { @is_byte_locked(job_byte(closure)) }
+// An attempt tells its readers how far it has got by locking other bytes, past all the tickets.
+pub type Stage = job_begun | reopened
 
-fn job_byte(closure: Closure) -> Int { (1 << 54) + closure.ticket }
+pub fn Ledger.announce(self, closure: Closure, stage: Stage) {
+  lock_byte(@tickets, byte_for(closure, stage))
+}
+
+pub fn Ledger.has_reached(self, closure: Closure, stage: Stage) -> Bool {
+  @is_byte_locked(byte_for(closure, stage))
+}
+
+fn byte_for(closure: Closure, stage: Stage) -> Int { ((Int(stage) + 1) << 54) + closure.ticket }
 
 fn Ledger.is_byte_locked(self, at: Int) -> Bool {
   match Disk.is_locked(@tickets.handle, at, 1) {
@@ -222,6 +225,15 @@ pub fn Ledger.join_queue(self, closure: Closure) -> Arrival {
 
 pub fn Ledger.leave_queue(self, arrival: Arrival) {
   @add(:queue, Arrival { ..arrival, left: times.now() }.name())
+}
+
+// For a reader who got in while the attempt was still on record.
+pub fn Ledger.pass_queue(self, closure: Closure, arrival: Arrival) {
+  name = Arrival { ..arrival, left: times.now(), got_in: true }.name()
+  @add(:queue, name)
+
+  // The attempt may just have ended, and cleared its queue.
+  if not @closures().has(closure) { @remove(:queue, name) }
 }
 
 // Joins and leaves in one step, so that no job is abandoned for want of room for this reader.

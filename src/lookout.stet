@@ -23,16 +23,19 @@ pub fn Lookout.new() -> Lookout { Lookout {} }
 
 // How long to wait before looking again, or none if the gate is open.
 pub fn Lookout.held_for(edit self, books: Ledger, attempt: Closure) -> Micros? {
-  // It only says that the gate is open if it has just found it so, and never hides that.
+  // It only says that the gate is open if it has just found it so or been told, and never hides
+  // that.
   claim if succeeds {
-    (result is none) == (last gate.closed_for(judged, _, _) returned none and judged == attempt)
+    (result is none)
+      == (last gate.closed_for(judged, _, _) returned none and judged == attempt
+        or Ledger.has_reached(_, attempt, :reopened) returned true)
   }
 
   // It holds a reader back behind a job, or else for no longer than the gate was sure to stay
   // closed if nobody else came, when this attempt's queue was last read.
   claim if succeeds and result is some(time) {
     time <= 50_000
-      and (last Ledger.has_begun_job(_, asked) returned true and asked == attempt
+      and (Ledger.has_reached(_, attempt, :job_begun) returned true
         or last gate.closed_for returned some(left) and time <= left
         or old @attempt == attempt.ticket
           and last times.now returned now
@@ -44,9 +47,10 @@ pub fn Lookout.held_for(edit self, books: Ledger, attempt: Closure) -> Micros? {
       and last gate.closed_for(_, _, now) returned some(left)
       and @recount_at <= now + left
 
+  if books.has_reached(attempt, :reopened) { return none }
   if attempt.allowance > small_allowance {
     // There's no need to judge the gate once the job has the lock.
-    if books.has_begun_job(attempt) { return slow_interval }
+    if books.has_reached(attempt, :job_begun) { return slow_interval }
     trusted_for = @recount_at - times.now()
     if @attempt == attempt.ticket and trusted_for > 0 { return min(trusted_for, slow_interval) }
   }

@@ -192,6 +192,16 @@ fn enter(folder: Path, take opened: Ledger, patience: Patience) -> folder_lock.S
       and if found is some(attempt) { has_joined(attempt.ticket) }
   }
 
+  // If it gets in past an attempt that it queued for, it tries to record that, and not before.
+  claim if succeeds {
+    Ledger.pass_queue called
+      or not (last Ledger.live_closure returned some(attempt)
+        and last Ledger.join_queue(_, joined) returned _
+        and joined.ticket == attempt.ticket)
+  }
+
+  claim before Ledger.pass_queue(_, _, _) { folder_lock.try_shared returned some(_) }
+
   // It's only counted if it's held back, and not again at each look.
   claim before Ledger.join_queue(_, closure) {
     (has_just_found_gate_closed() or has_just_found_lock_taken())
@@ -255,7 +265,10 @@ fn enter(folder: Path, take opened: Ledger, patience: Patience) -> folder_lock.S
       passed = attempt.ticket
     }
 
-    if folder_lock.try_shared(folder) is some(lock) { return lock }
+    if folder_lock.try_shared(folder) is some(lock) {
+      if closure is some(attempt) { stop_waiting(books, attempt, place) }
+      return lock
+    }
 
     // The job of a dead administrator can still have the lock.
     holder = closure else books.closures().first()
@@ -281,6 +294,18 @@ fn join_once(books: Ledger, attempt: Closure, edit place: Arrival?) {
   place = books.join_queue(attempt)
 }
 
+// The attempt may stay on record long after this reader got in, as when its administrator is
+// frozen.
+fn stop_waiting(books: Ledger, attempt: Closure, place: Arrival?) {
+  arrival = place else return
+  if arrival.attempt != attempt.ticket { return }
+  books.pass_queue(attempt, arrival) catch e { warn_still_queued(e) }
+}
+
+fn warn_still_queued(why: io.Error) {
+  io.print_error("polite: can't record that this reader has left the queue: {why}")
+}
+
 // `holder` is the attempt that's keeping the reader out, unless that's another program.
 fn give_up(books: Ledger, holder: Closure?, place: Arrival?) -> never {
   // It tries to tell that attempt, and only leaves a place that it has in that attempt's queue.
@@ -293,9 +318,7 @@ fn give_up(books: Ledger, holder: Closure?, place: Arrival?) -> never {
 
   attempt = holder else fail GaveUp {}
   if place is some(arrival) and arrival.attempt == attempt.ticket {
-    books.leave_queue(arrival) catch e {
-      io.print_error("polite: can't record that this reader has left the queue: {e}")
-    }
+    books.leave_queue(arrival) catch e { warn_still_queued(e) }
   } else {
     commands.refuse_if_part_of(attempt)
     books.decline_queue(attempt)

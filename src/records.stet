@@ -67,18 +67,26 @@ pub fn Closure.parse(name: Str) -> Closure? {
 }
 
 // A reader who was held back by an attempt. `nonce` tells apart those who came at the same time,
-// and `left` is when it gave up waiting.
-pub data Arrival { attempt: Ticket, nonce: Int, at: Micros, left: Micros? = none }
+// and `left` is when it gave up waiting, or else `got_in`.
+pub data Arrival {
+  attempt: Ticket,
+  nonce: Int,
+  at: Micros,
+  left: Micros? = none,
+  got_in: Bool = false,
+}
 
 pub fn Arrival.name(self) -> Text {
   name = "{@attempt},{@nonce},{@at}"
-  if @left is some(time) { "{name},{time}" } else { name }
+  time = @left else return name
+  if @got_in { "{name},{time},1" } else { "{name},{time}" }
 }
 
 pub fn Arrival.parse(name: Str) -> Arrival? {
   numbers = try numbers_in(name)
-  ([attempt, nonce, at] | [attempt, nonce, at, _]) = numbers else return none
-  Arrival { attempt, nonce, at, left: numbers.get(3) }
+  ([attempt, nonce, at] | [attempt, nonce, at, _] | [attempt, nonce, at, _, 1]) =
+    numbers else return none
+  Arrival { attempt, nonce, at, left: numbers.get(3), got_in: numbers.size == 5 }
 }
 
 // Something that happened after an attempt's administrator died.

@@ -11,7 +11,7 @@ test "a record reads back from its name" (ticket: Ticket, first: Micros, second:
   expect Closure.parse(delegated.name()) == delegated
   arrival = Arrival { attempt: ticket, nonce: first, at: second }
   expect Arrival.parse(arrival.name()) == arrival
-  departed = Arrival { ..arrival, left: first }
+  departed = Arrival { ..arrival, left: first, got_in: each(false, true) }
   expect Arrival.parse(departed.name()) == departed and Sequel.parse(departed.name()) is none
   sequel = Sequel { event: each(Event.all), attempt: ticket, at: first }
   expect Sequel.parse(sequel.name()) == sequel and Arrival.parse(sequel.name()) is none

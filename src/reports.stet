@@ -15,7 +15,7 @@ pub fn describe_policy(policy: Policy) -> Text {
 }
 
 pub fn describe_attempt(closure: Closure, arrivals: [Arrival], now: Micros) -> Text {
-  "pid {closure.pid}, for which {describe_queue(arrivals, gate.waited(arrivals, now))} so far"
+  "pid {closure.pid}, for which {describe_queue(arrivals, now)} so far"
 }
 
 pub fn describe_reader(reader: Reader, habits: Habits, now: Micros) -> Text {
@@ -68,9 +68,7 @@ pub fn got_lock(edit notices: Notices, number: Int, took: Int) {
 }
 
 pub fn finished(number: Int, arrivals: [Arrival], now: Micros) {
-  say(
-    "attempt {number}: maintenance is over, and {describe_queue(arrivals, gate.waited(arrivals, now))}"
-  )
+  say("attempt {number}: maintenance is over, and {describe_queue(arrivals, now)}")
 }
 
 pub fn finished_uncharged(number: Int, why: io.Error) {
@@ -93,16 +91,16 @@ pub fn abandoned(
   habits: Habits,
   now: Micros,
 ) {
-  // The queue moved on when the gate opened, even if the administrator was frozen then.
-  waited = min(gate.waited(arrivals, min(now, closure.reopens_by)), closure.allowance)
+  // The administrator may have been frozen until long after the gate opened.
+  was_spent = gate.waited(arrivals, min(now, closure.reopens_by)) >= closure.allowance
   why: Text = match cause {
     :signal(kind) => "of SIG{kind.name.upper_ascii()}"
     :no_room => "the job wouldn't fit"
-    :gate_opened if waited == closure.allowance => "its allowance is spent"
+    :gate_opened if was_spent => "its allowance is spent"
     :gate_opened => "the readers overstayed"
   }
 
-  say("attempt {number}: abandoned because {why}, and {describe_queue(arrivals, waited)}")
+  say("attempt {number}: abandoned because {why}, and {describe_queue(arrivals, now)}")
   if spoilers.is_empty() {
     say("attempt {number}: spoiled by no recorded reader, so something else may hold the lock")
   }
@@ -138,7 +136,7 @@ pub fn gave_up(attempts: Int) {
   say("gave up after {attempts.with_noun("attempt", "attempts")}")
 }
 
-fn describe_queue(arrivals: [Arrival], waited: Int) -> Text {
+fn describe_queue(arrivals: [Arrival], now: Micros) -> Text {
   if arrivals.is_empty() { return "no reader waited" }
-  "{arrivals.size.with_noun("reader", "readers")} waited {show(waited)} in all"
+  "{arrivals.size.with_noun("reader", "readers")} waited {show(gate.waited(arrivals, now))} in all"
 }
