@@ -1,5 +1,7 @@
 # Reviews
 
+Bugs 1 to 9 have since been fixed, and 10 is open. The owner has decided that the five questions stay as they are, and README.md warns of each.
+
 ## 2027-01-09, at febf22d
 
 Tried, with the built program:
