@@ -1,22 +1,15 @@
 # Notes
 
-## Open questions
-- Records that were copied during an attempt, and put in place other than by a job, make the next `maintain` call that attempt cut short and charge it. They look just like those of a `maintain` that was killed after its job swapped in a copy, which rules 6 and 7 say must be reported and charged. Those rules were kept. Should such an attempt be dropped instead?
-
 ## Rules that must always hold
 1. Maintenance never overlaps a reader or any process that a reader started, unless the process of polite's that was left to guard it has been killed. That goes for maintenance that's being stopped too.
-2. Maintenance never kills or signals a reader, or anything that it left behind. A reader of another folder that maintenance's own command starts is one of that command's processes, and is stopped with them.
-3. An attempt stops holding readers back once its allowance of their waiting is spent.
-4. Administrators share one allowance, so several of them can't keep readers waiting longer than one could.
-5. A dead maintenance command never leaves the gate closed.
-6. Every attempt is reported, and an abandoned one says who spoiled it.
-7. A killed attempt is never charged less than its readers waited, apart from the moment that they take to notice. So finding it doesn't end it while its job keeps readers waiting.
-8. With a limit, maintenance keeps the folder for at most 2 s past it, and the moment that its processes take to die, unless `maintain` is frozen or killed, or can't signal them.
-9. A named job never begins if the readers already queued would overspend the attempt's allowance by waiting for its expected length.
-10. A reader with patience gets in or gives up within that time, and the moment that it takes to notice, even if `maintain` is frozen or killed, or hundreds are queued under a large allowance.
-11. A reader who gives up never runs its command, and one who got in is never stopped by its patience.
-12. Maintenance never signals or waits for a process that its command didn't start, other than waiting for the folder's lock or its turn, however `maintain` was started.
-13. The allowance is charged what readers waited, once, even if `maintain` is frozen or its job replaces the folder.
+2. Maintenance never kills, signals or waits for a process that its command didn't start, however `maintain` was started, except that it waits for the folder's lock and for its turn. So it leaves alone every reader, and all that one left behind. A reader of another folder that the command itself starts is one of the command's processes, and is stopped with them.
+3. An attempt stops holding readers back once its allowance of their waiting is spent. Administrators share one allowance, so several of them can't keep readers waiting longer than one could.
+4. A dead maintenance command never leaves the gate closed.
+5. Every attempt is reported, and an abandoned one says who spoiled it.
+6. The allowance is charged what readers waited, once, even if `maintain` is frozen or its job replaces the folder. A killed attempt is never charged less, apart from the moment that readers take to notice, so finding one doesn't end it while its job keeps them waiting.
+7. With a limit, maintenance keeps the folder for at most 2 s past it, and the moment that its processes take to die, unless `maintain` is frozen or killed, or can't signal them.
+8. A named job never begins if the readers already queued would overspend the attempt's allowance by waiting for its expected length.
+9. A reader with patience gets in or gives up within that time, and the moment that it takes to notice, even if `maintain` is frozen or killed, or hundreds are queued under a large allowance. One who gives up never runs its command, and one who got in is never stopped by its patience.
 
 ## Other rules
 **Readers**
