@@ -13,9 +13,9 @@ def now():
 
 def join_queue():
     """Returns a reader, and times from before and after it began to wait."""
-    size, before = len(os.listdir("db/.polite/queue")), now()
+    size, before = queue_size(), now()
     reader = start("read", "db", "-k", "peek", "--", "true")
-    until(lambda: len(os.listdir("db/.polite/queue")) > size)
+    until(lambda: queue_size() > size)
     return reader, before, now()
 
 

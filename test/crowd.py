@@ -4,29 +4,17 @@ import random
 import signal
 from harness import *
 
+# The arguments for one attempt at a job that stays.
+ONE_TRY = ["--patience", "0s", *staying("job")]
+
 
 def peek():
     return start("read", "db", "-k", "peek", "--", "true")
 
 
-def queue_size():
-    return len(os.listdir("db/.polite/queue"))
-
-
-def close_gate_behind_report(allowance):
-    """Returns a report that stays, and an administrator whose gate is closed."""
-    run("init", "db", "--allowance", allowance, "--window", "1h")
-    # The report is the first of its kind and has only just begun, so it's expected to end soon.
-    report = start("read", "db", "-k", "report", *staying("report"))
-    await_begun("report")
-    admin = start("maintain", "db", "--patience", "0s", *staying("job"))
-    until(lambda: os.listdir("db/.polite/gate"))
-    return report, admin
-
-
 @case
 def a_killed_administrator_leaves_the_gate_open():
-    report, admin = close_gate_behind_report("1h")
+    report, admin = close_gate_behind_report("1h", *ONE_TRY)
     queued = peek()
     until(lambda: queue_size() == 1)
     assert queued.poll() is None
@@ -41,7 +29,7 @@ def a_killed_administrator_leaves_the_gate_open():
 @case
 def an_interrupted_attempt_is_reported_and_charged():
     for stop in [signal.SIGINT, signal.SIGTERM]:
-        report, admin = close_gate_behind_report("1h")
+        report, admin = close_gate_behind_report("1h", *ONE_TRY)
         queued = peek()
         until(lambda: queue_size() == 1)
         admin.send_signal(stop)
@@ -53,13 +41,12 @@ def an_interrupted_attempt_is_reported_and_charged():
         finish(report)
         assert not has_begun("job") and os.listdir("db/.polite/gate") == []
         assert "was cut short" not in run("maintain", "db", "--", "true")[1]
-        os.remove("report.in")
-        os.remove("report.go")
+        forget("report")
 
 
 @case
 def a_frozen_administrator_holds_nobody_past_the_allowance():
-    report, admin = close_gate_behind_report("5s")
+    report, admin = close_gate_behind_report("5s", *ONE_TRY)
     admin.send_signal(signal.SIGSTOP)
     try:
         for queued in [peek() for _ in range(20)]:
@@ -74,7 +61,7 @@ def a_frozen_administrator_holds_nobody_past_the_allowance():
 
 @case
 def a_long_queue_gets_in_after_maintenance():
-    report, admin = close_gate_behind_report("1h")
+    report, admin = close_gate_behind_report("1h", *ONE_TRY)
     quiet = dict(stdout=subprocess.DEVNULL, stderr=None)
     queue = [start("read", "db", "-k", "peek", "--", "test", "-e", "job.go", **quiet) for _ in range(200)]
     until(lambda: queue_size() == 200)

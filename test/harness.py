@@ -89,6 +89,12 @@ def let_go(name):
     open(name + ".go", "w").close()
 
 
+def forget(name):
+    """Lets a name be used again, once its staying command has been let go and has ended."""
+    os.remove(name + ".in")
+    os.remove(name + ".go")
+
+
 def parent_of(pid):
     with open(f"/proc/{pid}/stat") as file:
         return int(file.read().rpartition(") ")[2].split()[1])
@@ -128,6 +134,29 @@ def check_listed(folder, pid):
     while line[-1] not in [0, 1, os.getpid()]:
         line.append(parent_of(line[-1]))
     assert len(listed) == 1 and listed[0] in line[:-1] and is_running(listed[0]), (shown, line)
+
+
+def queue_size():
+    return len(os.listdir("db/.polite/queue"))
+
+
+def start_report():
+    """Returns a reader who stays until "report" is let go.
+
+    It's the first of its kind and has only just begun, so it's expected to end soon.
+    """
+    report = start("read", "db", "-k", "report", *staying("report"))
+    await_begun("report")
+    return report
+
+
+def close_gate_behind_report(allowance, *words, begin=start):
+    """Returns such a report, and a maintain with these arguments whose gate is closed behind it."""
+    run("init", "db", "--allowance", allowance, "--window", "1h")
+    report = start_report()
+    admin = begin("maintain", "db", *words)
+    until(lambda: os.listdir("db/.polite/gate"))
+    return report, admin
 
 
 def case(test):

@@ -66,11 +66,7 @@ def behind_one_whose_administrator_is_dead():
 
 @case
 def a_crowd_at_the_gate_is_counted_exactly():
-    run("init", "db", "--allowance", "1h")
-    report = start("read", "db", "-k", "report", *staying("report"))
-    await_begun("report")
-    admin = start("maintain", "db", "--", "true")
-    until(lambda: os.listdir("db/.polite/gate"))
+    report, admin = close_gate_behind_report("1h", "--", "true")
     patient = start("read", "db", "-k", "peek", "--", "true")
     until(lambda: os.listdir("db/.polite/queue"))
     crowd = [start("read", "db", "-k", "page", "--patience", f"{number % 5 * 50}ms", "--", "touch", "ran")

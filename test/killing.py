@@ -21,8 +21,7 @@ def check_lock(wrapper, victim, opening, begin):
     let_go("job")
     until(lambda: not is_locked())
     finish(process, -signal.SIGKILL if victim == "wrapper" else 128 + signal.SIGKILL)
-    os.remove("job.in")
-    os.remove("job.go")
+    forget("job")
 
 
 @case

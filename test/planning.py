@@ -2,13 +2,12 @@
 """A job's length is learned from real runs, and planned for against real readers."""
 from harness import *
 
+# The arguments for one attempt at the job.
+PLANNED = ["--job", "compact", "--patience", "0s", "--", "touch", "ran"]
+
 
 def learn(seconds):
     run("maintain", "db", "--job", "compact", "--", "sleep", str(seconds))
-
-
-def start_planned():
-    return start("maintain", "db", "--job", "compact", "--patience", "0s", "--", "touch", "ran")
 
 
 @case
@@ -16,22 +15,18 @@ def steady_lookups_hold_a_long_job_back_until_the_allowance_is_raised():
     learn(2)
     for _ in range(40):
         run("read", "db", "-k", "lookup", "--", "true")
-    _, messages = finish(start_planned(), 75)
+    _, messages = run("maintain", "db", *PLANNED, code=75)
     assert "the job takes about" in messages and "closing the gate" not in messages, messages
     run("init", "db", "--allowance", "24h")
-    finish(start_planned())
+    run("maintain", "db", *PLANNED)
 
 
 def check_gate(queued, code):
     """The allowance has room for ten readers to wait for the job, but not for twenty."""
-    run("init", "db", "--allowance", "10m")
     open("db/.polite/charges/compact,1,1,30000000", "w").close()  # This is a run of 30 s.
-    report = start("read", "db", "-k", "report", *staying("report"))
-    await_begun("report")
-    admin = start_planned()
-    until(lambda: os.listdir("db/.polite/gate"))
+    report, admin = close_gate_behind_report("10m", *PLANNED)
     readers = [start("read", "db", "-k", "peek", "--", "true") for _ in range(queued)]
-    until(lambda: admin.poll() is not None if code else len(os.listdir("db/.polite/queue")) == queued)
+    until(lambda: admin.poll() is not None if code else queue_size() == queued)
     let_go("report")
     _, messages = finish(admin, code)
     for reader in readers + [report]:

@@ -7,9 +7,9 @@ SLACK = 1.5
 
 
 def start_queue(count):
-    size = len(os.listdir("db/.polite/queue"))
+    size = queue_size()
     queue = [start("read", "db", "-k", "page", "--", "true", stdout=None, stderr=None) for _ in range(count)]
-    until(lambda: len(os.listdir("db/.polite/queue")) >= size + count)
+    until(lambda: queue_size() >= size + count)
     return queue
 
 
@@ -43,11 +43,7 @@ def burden_behind_job(allowance):
 
 
 def burden_at_gate():
-    run("init", "db", "--allowance", "24h")
-    report = start("read", "db", "-k", "report", *staying("report"))
-    await_begun("report")
-    admin = start("maintain", "db", "--", "true")
-    until(lambda: os.listdir("db/.polite/gate"))
+    report, admin = close_gate_behind_report("24h", "--", "true")
     queue = start_queue(300)
     burden = cores_used(queue, 4)
     check_patience()

@@ -34,8 +34,7 @@ def check_everyone_follows(script):
     shown = run("status", "db")[0]
     let_go("report")
     assert finish(reader) == ("", "") and f"reader: report (pid {reader.pid}," in shown, (script, shown)
-    os.remove("first.in")
-    os.remove("first.go")
+    forget("first")
 
     first = start_replacing(script)
     second = start("maintain", "db", "--", "sh", "-c", '[ -e finished ] && "$0" status db', PROGRAM)
@@ -80,7 +79,7 @@ def run_with_queue(name, readers, waiting, last_step, first_step=":"):
     admin = start("maintain", "db", "--", "sh", "-c", f"{first_step}; {STAY}; {last_step}", name, PROGRAM)
     await_begun(name)
     queue = [start("read", "db", "-k", "page", "--", "true") for _ in range(readers)]
-    until(lambda: len(os.listdir("db/.polite/queue")) >= readers)
+    until(lambda: queue_size() >= readers)
     time.sleep(waiting)
     let_go(name)
     for reader in queue:

@@ -102,18 +102,16 @@ def maintain_still_passes_on_its_streams_descriptors_and_arguments():
 
 @case
 def it_goes_by_its_own_pid_and_opens_the_gate_if_it_is_stopped_or_killed():
-    run("init", "db", "--allowance", "1h")
-    report = start("read", "db", "-k", "report", *staying("report"))
-    await_begun("report")
     for stop in [signal.SIGTERM, signal.SIGINT, signal.SIGKILL]:
-        admin = start_with_child("maintain", "db", "--", "true")
+        report, admin = close_gate_behind_report("1h", "--", "true", begin=start_with_child)
         until(lambda: f"attempt: pid {admin.pid}, for which" in run("status", "db")[0])
         admin.send_signal(stop)
         assert admin.wait(30) == -stop
         run("read", "db", "-k", "peek", "--patience", "10s", "--", "true")
         assert stop == signal.SIGKILL or f"abandoned because of {stop.name}" in open("log").read()
-    let_go("report")
-    finish(report)
+        let_go("report")
+        finish(report)
+        forget("report")
     assert f"pid {admin.pid} was cut short" in run("maintain", "db", "--", "true")[1]
 
 
