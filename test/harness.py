@@ -27,10 +27,20 @@ def start(*words, **options):
     return subprocess.Popen([PROGRAM, *words], **(pipes | options))
 
 
+def start_after(script, *words, last_line='exec "$0" "$@"', shell="sh", **options):
+    """Has a shell run the script and then become the program, which is left the script's children.
+
+    The script gets the program as $0. Messages go to the file "log", since those children would keep a pipe open.
+    """
+    with open("log", "w") as log:
+        quiet = dict(stdin=subprocess.DEVNULL, stdout=subprocess.DEVNULL, stderr=log)
+        return subprocess.Popen([shell, "-c", f"{script}\n{last_line}", PROGRAM, *words], **(quiet | options))
+
+
 def start_with_filter(*words):
-    """Starts the program as a shell does for `> >(gzip)`, which leaves it a child that isn't its own."""
-    return subprocess.Popen(["bash", "-c", 'exec "$@" > >(cat > filtered)', "bash", PROGRAM, *words],
-                            stdin=subprocess.DEVNULL, stderr=subprocess.PIPE, text=True)
+    """Leaves the program a child as `> >(gzip)` does. That makes the file "filtered" at the end of its input."""
+    return start_after("", *words, last_line='exec "$0" "$@" > >(cat; touch filtered)', shell="bash",
+                       stderr=subprocess.PIPE, text=True)
 
 
 def start_at_terminal(*words):

@@ -89,9 +89,7 @@ def or_as_the_command_begins():
 @case
 def without_the_tracker_kill_reaches_any_depth_and_spares_a_stranger():
     nested = 'trap "" TERM; if [ $1 = 0 ]; then sh -c "$2" child; else setsid sh -c "$0" "$0" $(($1 - 1)) "$2"; fi; true'
-    admin = subprocess.Popen(["bash", "-c", 'exec "$@" > >(cat; touch filtered)', "bash", PROGRAM, "maintain", "db",
-                              "--limit", "1s", "--", "sh", "-c", nested, nested, "20", WRITER],
-                             stderr=subprocess.PIPE, text=True)
+    admin = start_with_filter("maintain", "db", "--limit", "1s", "--", "sh", "-c", nested, nested, "20", WRITER)
     child = await_begun("child")
     running = time.monotonic()
     kill_tracker(admin)

@@ -3,12 +3,6 @@
 from harness import *
 
 
-def start_after(script, *words, **options):
-    """Starts the program by exec from a shell, which first runs the script. That gets the program as $0."""
-    quiet = dict(stdin=subprocess.DEVNULL, stdout=subprocess.DEVNULL, stderr=open("log", "w"))
-    return subprocess.Popen(["sh", "-c", f'{script}\nexec "$0" "$@"', PROGRAM, *words], **(quiet | options))
-
-
 @case
 def a_report_on_another_folder_is_not_stopped_or_waited_for():
     os.mkdir("logs")

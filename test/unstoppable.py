@@ -50,9 +50,8 @@ def with_or_without_a_limit():
 @case
 def but_not_for_a_daemon_that_is_no_part_of_the_command():
     # The shell leaves maintain a child, whose own child is orphaned during the job.
-    stranger = 'until [ -e job.in ]; do sleep 0.01; done; sh -c "$0" daemon &'
-    admin = subprocess.Popen(["sh", "-c", 'sh -c "$0" "$1" & shift; exec "$@"', stranger, STAY,
-                              PROGRAM, "maintain", "db", *staying("job")], stderr=subprocess.DEVNULL)
+    script = '(until [ -e job.in ]; do sleep 0.01; done; sh -c "$STAY" daemon &) &'
+    admin = start_after(script, "maintain", "db", *staying("job"), env=os.environ | {"STAY": STAY})
     daemon = await_begun("daemon")
     until(lambda: parent_of(daemon) == admin.pid)
     let_go("job")
