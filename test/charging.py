@@ -28,7 +28,7 @@ def check_charge(early, late, is_found_early, is_tracked=False):
     admin = start("maintain", "db", "--", "sh", "-c", "trap '' TERM; sh -c \"$0\" job; true", STAY)
     job = await_begun("job")
     if not is_tracked:  # The job then stays until it's let go, and not for just 2 s.
-        kill_and_wait(parent_of(parent_of(job)))
+        kill_and_wait(tracker_of(job))
 
     queue = [join_queue() for _ in range(early)]
     last_locked = now()

@@ -110,6 +110,30 @@ def parent_of(pid):
         return int(file.read().rpartition(") ")[2].split()[1])
 
 
+def ancestor_running(words, pid):
+    """Returns the nearest process above this one whose command line begins with these words."""
+    while True:
+        ancestor = pid
+        try:
+            while ancestor := parent_of(ancestor):
+                with open(f"/proc/{ancestor}/cmdline", "rb") as file:
+                    if file.read().replace(b"\0", b" ").startswith(words):
+                        return ancestor
+            assert False, f"{pid} isn't below {words}"
+        except (FileNotFoundError, ProcessLookupError):
+            assert is_running(pid)  # One between them has just ended, so it has other ancestors now.
+
+
+def tracker_of(pid):
+    """The process that maintain starts a job through, which stops the job's processes and waits for them."""
+    return ancestor_running(b"stet-exec", pid)
+
+
+def keeper_of(pid):
+    """The process that a reader's wrapper starts its command through."""
+    return ancestor_running(b"/proc/self/exe keep", pid)
+
+
 def is_running(pid):
     try:
         with open(f"/proc/{pid}/stat") as file:

@@ -52,7 +52,7 @@ def behind_a_job_whose_administrator_is_frozen():
 def behind_one_whose_administrator_is_dead():
     run("init", "db", "--allowance", "1h")
     admin = start("maintain", "db", "--", "sh", "-c", 'sh -c "$0" job; true', STAY)
-    kill_and_wait(parent_of(parent_of(await_begun("job"))))  # Without its tracker, the job stays.
+    kill_and_wait(tracker_of(await_begun("job")))  # Without its tracker, the job stays.
     check_gives_up(0.1)
     kill_and_wait(admin.pid)
     check_gives_up(0.3)

@@ -8,12 +8,11 @@ def check_lock(wrapper, victim, opening, begin):
     # A reader is its command, but maintenance is a whole tree, so there the work is done by a child.
     script = opening + ('exec sh -c "$0" job' if wrapper[0] == "read" else 'sh -c "$0" job; true')
     process = begin(*wrapper, "--", "bash", "-c", script, STAY)
-    job = helper = await_begun("job")
-    while parent_of(helper) != process.pid:
-        helper = parent_of(helper)
+    job = await_begun("job")
+    parent = keeper_of(job) if wrapper[0] == "read" else tracker_of(job)
 
-    # The command's parent is the helper too, unless maintain has a deputy.
-    parent = parent_of(job if wrapper[0] == "read" else parent_of(job))
+    # The wrapper's helper is its own child. That's the command's parent too, unless maintain has a deputy.
+    helper = parent if parent_of(parent) == process.pid else parent_of(parent)
     os.kill({"wrapper": process.pid, "helper": helper, "parent": parent}[victim], signal.SIGKILL)
     for _ in range(20):
         assert is_locked() or not is_running(job), (wrapper, victim, opening, begin)

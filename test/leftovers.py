@@ -77,8 +77,8 @@ def the_caller_does_not_wait_for_what_was_left_behind():
 @case
 def each_of_three_nested_wrappers_keeps_its_lock():
     reader = subprocess.Popen(["bash", "-c", 'exec "$@" 3>log', "bash", *reading("a", "b", "c"), *CHILD], **QUIET)
-    innermost = parent_of(parent_of(await_begun("child")))
-    os.kill(innermost, signal.SIGKILL)
+    innermost_wrapper = parent_of(keeper_of(await_begun("child")))
+    os.kill(innermost_wrapper, signal.SIGKILL)
     assert reader.wait(30) == 128 + signal.SIGKILL
     check_maintenance_waits("a", "b", "c")
 
@@ -175,7 +175,7 @@ def a_wrapper_that_stands_in_for_its_keeper_signals_nothing_but_the_command():
         os.chdir(f"{way}{is_over}")
         reader = subprocess.Popen([*reading("db"), sys.executable, "-c", LEAVE, way, "0", STAY, *WITNESS], **QUIET)
         command, child = await_begun("command"), await_begun("child")
-        kill_and_wait(parent_of(command))
+        kill_and_wait(keeper_of(command))
         if is_over:
             let_go("command")
         else:

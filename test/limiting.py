@@ -60,10 +60,7 @@ def a_frozen_tracker_does_not_hold_up_the_limit():
 
 
 def kill_tracker(admin):
-    tracker = await_begun("child")
-    while not open(f"/proc/{tracker}/cmdline").read().startswith("stet-exec"):
-        tracker = parent_of(tracker)
-    kill_and_wait(tracker)
+    kill_and_wait(tracker_of(await_begun("child")))
 
 
 @case
@@ -125,6 +122,7 @@ def the_exit_code_is_124_however_the_command_ends():
 
 @case
 def a_job_that_ended_while_its_administrator_was_frozen_keeps_its_exit_code():
+    # The job's parent is its tracker, whose own parent is maintain.
     admin = start_job(1, "kill -STOP $(cut -d' ' -f4 /proc/$PPID/stat); touch job.in; exit 7")
     until(lambda: has_begun("job"))
     time.sleep(1.1)

@@ -34,7 +34,7 @@ def so_does_one_that_closes_its_descriptors():
 def maintain_stands_in_for_a_killed_tracker():
     admin = start("maintain", "db", "--", "bash", "-c", CLOSE_LENT + 'sh -c "$0" job; true', STAY)
     job = await_begun("job")
-    os.kill(parent_of(parent_of(job)), signal.SIGKILL)
+    os.kill(tracker_of(job), signal.SIGKILL)
     reader = start("read", "db", "-k", "check", "--", "test", "-e", "job.go")
     until(lambda: os.listdir("db/.polite/queue") or reader.poll() is not None)
     let_go("job")

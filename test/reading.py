@@ -62,7 +62,7 @@ def a_reader_can_use_the_terminal_and_gets_ctrl_c_once():
 @case
 def the_lock_and_the_record_outlast_a_killed_wrapper():
     reader = start("read", "db", "-k", "report", *staying("report"))
-    keeper = parent_of(await_begun("report"))
+    keeper = keeper_of(await_begun("report"))
     reader.kill()
     reader.wait()
     assert is_locked() and f"report (pid {keeper}," in run("status", "db")[0]
@@ -87,7 +87,7 @@ def check_protected_until_it_ends(pid):
 @case
 def a_command_that_closes_its_descriptors_outlasts_a_killed_wrapper_too():
     reader = start_reader_that_closes_its_descriptors()
-    keeper = parent_of(await_begun("report"))
+    keeper = keeper_of(await_begun("report"))
     reader.kill()
     reader.wait()
     check_protected_until_it_ends(keeper)
@@ -95,7 +95,7 @@ def a_command_that_closes_its_descriptors_outlasts_a_killed_wrapper_too():
 
 def kill_keeper(reader):
     command = await_begun("report")
-    kill_and_wait(parent_of(command))
+    kill_and_wait(keeper_of(command))
     assert parent_of(command) == reader.pid
 
 
@@ -165,7 +165,7 @@ def a_command_is_listed_even_if_its_wrapper_and_its_keeper_are_killed():
     reader = start("read", "db", "-k", "report", *staying("report"))
     command = await_begun("report")
     kill_and_wait(reader.pid)
-    kill_and_wait(parent_of(command))
+    kill_and_wait(keeper_of(command))
     assert is_locked()
     check_listed("db", command)
     let_go("report")

@@ -30,9 +30,8 @@ def with_or_without_a_limit():
         run("init", name)
         admin = start("maintain", name, *options, "--", "bash", "-c", CLOSE_LENT + 'setsid sh -c "$0" "$1" & exit 7',
                       STAY, name, preexec_fn=refuse_signals)
-        tracker = leftover = await_begun(name)
-        while parent_of(tracker) != admin.pid:
-            tracker = parent_of(tracker)
+        leftover = await_begun(name)
+        tracker = tracker_of(leftover)
         reader = start("read", name, "-k", "check", "--", "test", "-e", name + ".go")
         runs.append((name, admin, code, tracker, leftover, reader))
 
