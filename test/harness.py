@@ -2,6 +2,7 @@
 
 The scripts wait for things to happen rather than for a set time, so a slow machine can't fail them.
 """
+import contextlib
 import fcntl
 import os
 import pty
@@ -191,6 +192,28 @@ def close_gate_behind_report(allowance, *words, begin=start):
     admin = begin("maintain", "db", *words)
     until(lambda: os.listdir("db/.polite/gate"))
     return report, admin
+
+
+@contextlib.contextmanager
+def one_processor():
+    """Keeps what's started meanwhile to one processor, where a child often runs before its parent goes on."""
+    allowed = os.sched_getaffinity(0)
+    os.sched_setaffinity(0, [min(allowed)])
+    try:
+        yield
+    finally:
+        os.sched_setaffinity(0, allowed)
+
+
+@contextlib.contextmanager
+def one_busy_processor():
+    with one_processor():
+        rival = subprocess.Popen(["timeout", "60", "sh", "-c", "while :; do :; done"])
+        try:
+            yield
+        finally:
+            rival.terminate()
+            rival.wait()
 
 
 def case(test):

@@ -33,26 +33,22 @@ def the_lock_and_the_command_end_together():
 @case
 def even_if_the_tracker_is_killed_before_it_says_that_the_command_has_begun():
     # On one busy processor, the command often gets to freeze its tracker first.
-    os.sched_setaffinity(0, [min(os.sched_getaffinity(0))])
-    rival = subprocess.Popen(["timeout", "60", "sh", "-c", "while :; do :; done"])
-    try:
+    with one_busy_processor():
         for _ in range(10):
             check_lock(["maintain", "db"], "helper", "kill -STOP $PPID; " + CLOSE_LENT, start)
-    finally:
-        rival.terminate()
-        rival.wait()
 
 
 @case
 def a_request_to_stop_reaches_a_command_that_its_keeper_had_no_time_to_name():
-    # This is still on one processor, where the command often gets to kill its keeper first.
-    for _ in range(20):
-        reader = start("read", "db", "-k", "report", "--", "sh", "-c", "kill -KILL $PPID; " + STAY, "job")
-        job = await_begun("job")
-        until(lambda: parent_of(job) == reader.pid)
-        until(lambda: reader.terminate() or not is_running(job))
-        reader.communicate(timeout=60)
-        os.remove("job.in")
+    # On one processor, the command often gets to kill its keeper first.
+    with one_processor():
+        for _ in range(20):
+            reader = start("read", "db", "-k", "report", "--", "sh", "-c", "kill -KILL $PPID; " + STAY, "job")
+            job = await_begun("job")
+            until(lambda: parent_of(job) == reader.pid)
+            until(lambda: reader.terminate() or not is_running(job))
+            reader.communicate(timeout=60)
+            os.remove("job.in")
 
 
 @case
@@ -61,5 +57,6 @@ def a_command_that_cannot_start_is_not_taken_for_one_that_was_killed():
     with open("script", "w") as script:
         script.write("true\n")
     os.chmod("script", 0o755)
-    for _ in range(50):
-        assert "can't run ./script" in run("maintain", "db", "--", "./script", code=126)[1]
+    with one_processor():
+        for _ in range(50):
+            assert "can't run ./script" in run("maintain", "db", "--", "./script", code=126)[1]

@@ -171,9 +171,7 @@ def a_reader_that_the_job_started_is_stopped_with_it_and_no_other():
 @case
 def the_limit_holds_if_the_tracker_is_frozen_before_it_says_that_the_command_has_begun():
     # On one busy processor, the command often gets to freeze its tracker first.
-    os.sched_setaffinity(0, [min(os.sched_getaffinity(0))])
-    rival = subprocess.Popen(["timeout", "60", "sh", "-c", "while :; do :; done"])
-    try:
+    with one_busy_processor():
         folders = [str(number) for number in range(12)]
         for folder in folders:
             os.mkdir(folder)
@@ -184,6 +182,3 @@ def the_limit_holds_if_the_tracker_is_frozen_before_it_says_that_the_command_has
         for admin in admins:
             assert "stopped at its limit" in finish(admin, 124)[1]
         assert time.monotonic() - began < 15 and not any(is_locked(folder) for folder in folders)
-    finally:
-        rival.terminate()
-        rival.wait()
