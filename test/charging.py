@@ -59,12 +59,12 @@ def check_charge(early, late, is_found_early, is_tracked=False):
 
 
 @case
-def when_the_job_ignores_term():
+def a_killed_attempt_is_charged_while_its_job_ignores_term():
     check_charge(early=1, late=0, is_found_early=False, is_tracked=True)
 
 
 @case
-def whenever_its_readers_come_and_whenever_it_is_found():
+def a_killed_attempt_costs_what_was_waited_whenever_readers_come_and_it_is_found():
     for number, ((early, late), is_found_early) in enumerate(itertools.product([(1, 0), (0, 1), (2, 2)], [False, True])):
         os.makedirs(f"{number}/db")
         os.chdir(str(number))

@@ -1,6 +1,8 @@
 """Helpers for the scripts, which run the built program against the real kernel.
 
-The scripts wait for things to happen rather than for a set time, so a slow machine can't fail them.
+Where they can, the scripts wait for things to happen, and give up after 30 or 60 s. They also sleep, to make
+readers wait or to show that something doesn't happen, and some check how long a thing took. Those allow for
+a busy machine, but a very slow one can fail them.
 """
 import contextlib
 import fcntl

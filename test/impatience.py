@@ -18,7 +18,7 @@ def check_gets_in(folder="db"):
 
 
 @case
-def behind_another_programs_lock_with_or_without_records():
+def a_reader_gives_up_behind_another_programs_lock_with_or_without_records():
     os.mkdir("new")
     for folder in ["db", "new"]:
         holder = subprocess.Popen(["flock", folder, *staying(folder)[1:]])
@@ -35,7 +35,7 @@ def behind_another_programs_lock_with_or_without_records():
 
 
 @case
-def behind_a_job_whose_administrator_is_frozen():
+def a_reader_gives_up_behind_a_job_whose_administrator_is_frozen():
     admin = start("maintain", "db", *staying("job"))
     await_begun("job")
     admin.send_signal(signal.SIGSTOP)
@@ -49,7 +49,7 @@ def behind_a_job_whose_administrator_is_frozen():
 
 
 @case
-def behind_one_whose_administrator_is_dead():
+def a_reader_gives_up_behind_a_job_whose_administrator_is_dead():
     run("init", "db", "--allowance", "1h")
     admin = start("maintain", "db", "--", "sh", "-c", 'sh -c "$0" job; true', STAY)
     kill_and_wait(tracker_of(await_begun("job")))  # Without its tracker, the job stays.
@@ -82,7 +82,7 @@ def a_crowd_at_the_gate_is_counted_exactly():
 
 
 @case
-def maintenance_that_reads_its_own_folder_is_still_refused():
+def maintenance_that_reads_its_own_folder_is_refused_whatever_its_patience():
     for patience in ["0s", "1m"]:
         inner = [PROGRAM, "read", "db", "-k", "check", "--patience", patience, "--", "true"]
         _, messages = run("maintain", "db", "--", *inner, code=125)
@@ -90,7 +90,7 @@ def maintenance_that_reads_its_own_folder_is_still_refused():
 
 
 @case
-def a_long_job_that_many_have_given_up_on():
+def a_reader_gives_up_on_time_behind_a_job_that_thousands_have_given_up_on():
     admin = start("maintain", "db", *staying("job"))
     await_begun("job")
     attempt = os.listdir("db/.polite/gate")[0].split(",")[0]

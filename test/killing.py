@@ -31,7 +31,7 @@ def the_lock_and_the_command_end_together():
 
 
 @case
-def even_if_the_tracker_is_killed_before_it_says_that_the_command_has_begun():
+def the_lock_lasts_if_the_tracker_is_killed_before_it_says_that_the_command_has_begun():
     # On one busy processor, the command often gets to freeze its tracker first.
     with one_busy_processor():
         for _ in range(10):

@@ -55,7 +55,7 @@ def the_child_of_a_script_that_was_stopped_is_waited_for():
 
 
 @case
-def so_is_one_in_a_session_of_its_own():
+def a_child_in_a_session_of_its_own_is_waited_for():
     reader = subprocess.Popen(reading("db") + python("Popen(child, start_new_session=True); sys.exit(3)"), **QUIET)
     assert reader.wait(30) == 3
     check_listed("db", await_begun("child"))

@@ -37,12 +37,12 @@ def a_child_that_ignores_term_is_killed_though_its_script_exits_0():
 
 
 @case
-def so_is_one_that_was_left_behind():
+def a_child_that_was_left_behind_and_ignores_term_is_killed():
     check_stopped('setsid sh -c "$0" child &')
 
 
 @case
-def the_minute_that_follows_a_request_to_stop_is_cut_short():
+def the_limit_cuts_short_the_minute_that_follows_a_request_to_stop():
     check_stopped('trap "exit 0" TERM; setsid sh -c "$0" child & wait',
                   meanwhile=lambda admin: time.sleep(0.2) or admin.terminate())
 
@@ -64,7 +64,7 @@ def kill_tracker(admin):
 
 
 @case
-def nor_does_one_that_is_killed_before_the_limit():
+def the_limit_holds_if_the_tracker_is_killed_before_it():
     # The script dies with its tracker. That leaves a process in its group, one that leads another,
     # and one whose parent dies of TERM.
     check_stopped("""sh -c 'trap : TERM; sh -c "$0" child; true' "$0" & setsid sh -c "$0" daemon &
@@ -73,13 +73,13 @@ def nor_does_one_that_is_killed_before_the_limit():
 
 
 @case
-def or_after_it():
+def the_limit_holds_if_the_tracker_is_killed_between_term_and_kill():
     check_stopped('trap : TERM; setsid sh -c "$0" child; true',
                   meanwhile=lambda admin: until(lambda: os.path.exists("child.term")) or kill_tracker(admin))
 
 
 @case
-def or_as_the_command_begins():
+def the_limit_holds_if_the_tracker_is_killed_as_the_command_begins():
     check_stopped('setsid sh -c "$0" child & kill -KILL $PPID')
 
 
@@ -96,7 +96,7 @@ def without_the_tracker_kill_reaches_any_depth_and_spares_a_stranger():
 
 
 @case
-def orphans_that_keep_handing_over_to_new_ones_are_stopped_too():
+def the_limit_stops_orphans_that_keep_handing_over_to_new_ones():
     began = time.monotonic()
     relay = 'trap "" TERM; hop() { sleep 0.002; if [ $SECONDS -lt 20 ]; then hop & fi; }; hop; kill -KILL $PPID'
     finish(start_job(0.5, relay), 124)
@@ -112,7 +112,7 @@ def orphans_that_end_in_time_have_not_reached_the_limit():
 
 
 @case
-def the_exit_code_is_124_however_the_command_ends():
+def the_exit_code_at_a_limit_is_124_however_the_command_ends():
     for ending in ["exit 0", "exit 7", "kill -INT $$", "kill -KILL $$"]:
         finish(start_job(0.3, f"trap '{ending}' TERM; sleep 30 & wait"), 124)
     finish(start_job(0.3, "kill -STOP $$"), 124)

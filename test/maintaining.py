@@ -22,7 +22,7 @@ def a_killed_command_frees_the_folder_only_after_its_processes_are_gone():
 
 
 @case
-def so_does_one_that_closes_its_descriptors():
+def a_killed_command_keeps_the_folder_for_a_job_that_closed_its_descriptors():
     admin = start("maintain", "db", "--", "bash", "-c", CLOSE_LENT + "trap '' TERM; " + STAY, "job")
     job = await_begun("job")
     admin.kill()
@@ -77,7 +77,7 @@ def a_job_cannot_keep_readers_out_by_asking_at_the_terminal():
 
 
 @case
-def nor_can_one_that_asks_under_timeout():
+def a_job_cannot_keep_readers_out_by_asking_at_the_terminal_under_timeout():
     _keyboard, admin = start_at_terminal("maintain", "db", "--", "timeout", "100", "cat", "/dev/tty")
     assert "can't use the terminal" in finish(admin, 128 + signal.SIGTERM)[1]
     assert not is_locked()
@@ -123,7 +123,7 @@ def maintenance_cannot_wait_for_its_own_folder():
 
 
 @case
-def nor_can_a_part_of_it_that_has_lost_its_variables():
+def maintenance_that_has_lost_its_variables_cannot_wait_for_its_own_folder():
     # This is what sudo does to them.
     _, messages = run("maintain", "db", "--", "env", "-i", PROGRAM, "read", "db", "-k", "check", "--", "/bin/true", code=125)
     assert "would wait for itself" in messages

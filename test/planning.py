@@ -41,6 +41,6 @@ def a_queue_with_room_waits_for_the_job():
 
 
 @case
-def one_without_is_let_in():
+def a_queue_without_room_for_the_job_is_let_in():
     messages = check_gate(20, 75)
     assert "because the job wouldn't fit, and 20 readers" in messages and "spoiled by report" in messages, messages

@@ -54,7 +54,7 @@ def burden_at_gate():
 
 
 @case
-def behind_a_job_or_at_the_gate():
+def a_queue_is_little_work_under_a_large_allowance_behind_a_job_or_at_the_gate():
     small, *large = burden_behind_job("2s"), burden_behind_job("24h"), burden_at_gate()
     print(small, large)
     assert max(large) <= 2 * small

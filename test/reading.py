@@ -85,7 +85,7 @@ def check_protected_until_it_ends(pid):
 
 
 @case
-def a_command_that_closes_its_descriptors_outlasts_a_killed_wrapper_too():
+def a_command_that_closes_its_descriptors_is_protected_after_its_wrapper_is_killed():
     reader = start_reader_that_closes_its_descriptors()
     keeper = keeper_of(await_begun("report"))
     reader.kill()
@@ -117,7 +117,7 @@ def a_request_to_stop_reaches_a_command_whose_keeper_was_killed():
 
 
 @case
-def so_does_one_that_comes_before_the_wrapper_has_noticed():
+def a_request_to_stop_reaches_a_command_before_its_wrapper_knows_that_the_keeper_was_killed():
     reader = start_reader_that_closes_its_descriptors()
     await_begun("report")
     reader.send_signal(signal.SIGSTOP)

@@ -99,7 +99,7 @@ def a_job_that_swaps_in_a_copy_spends_the_allowance():
 
 
 @case
-def one_that_restores_a_backup_keeps_the_earlier_charges_too():
+def a_job_that_restores_a_backup_keeps_its_charge_and_the_earlier_ones():
     run("init", "db", "--allowance", "1m", "--window", "1h")
     subprocess.check_call(["cp", "-a", "db", "backup"])
     run_with_queue("first", 1, 0.5, ":")

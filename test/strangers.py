@@ -54,7 +54,7 @@ ENDINGS = {
 
 
 @case
-def however_it_ends_maintenance_is_all_that_its_command_started_and_nothing_else():
+def maintenance_is_all_that_its_command_started_and_nothing_else_however_it_ends():
     for ending, (options, last_step, code) in ENDINGS.items():
         admins = {}
         for stranger, script in STRANGERS.items():
@@ -84,7 +84,7 @@ def start_with_child(*words, **options):
 
 
 @case
-def maintain_still_passes_on_its_streams_descriptors_and_arguments():
+def a_deputy_passes_on_the_streams_descriptors_and_arguments():
     folder = os.fsdecode(b"caf\xe9")
     os.rename("db", folder)
     with open("extra", "w") as extra:
@@ -95,7 +95,7 @@ def maintain_still_passes_on_its_streams_descriptors_and_arguments():
 
 
 @case
-def it_goes_by_its_own_pid_and_opens_the_gate_if_it_is_stopped_or_killed():
+def a_maintain_with_a_deputy_goes_by_its_own_pid_and_opens_the_gate_if_stopped_or_killed():
     for stop in [signal.SIGTERM, signal.SIGINT, signal.SIGKILL]:
         report, admin = close_gate_behind_report("1h", "--", "true", begin=start_with_child)
         until(lambda: f"attempt: pid {admin.pid}, for which" in run("status", "db")[0])
@@ -110,7 +110,7 @@ def it_goes_by_its_own_pid_and_opens_the_gate_if_it_is_stopped_or_killed():
 
 
 @case
-def its_job_hears_a_signal_once_whether_or_not_it_was_for_the_group():
+def a_deputys_job_hears_a_signal_once_whether_or_not_it_was_for_the_group():
     # The job counts each delivery, however close together they come.
     count = "import os, signal, time; signal.signal(15, lambda *_: 0); log = os.open('heard', os.O_WRONLY | os.O_NONBLOCK); " \
             "signal.set_wakeup_fd(log); open('job.in', 'w'); time.sleep(2)"
@@ -124,7 +124,7 @@ def its_job_hears_a_signal_once_whether_or_not_it_was_for_the_group():
 
 
 @case
-def a_job_that_reads_its_own_folder_is_still_refused():
+def a_deputys_job_that_reads_its_own_folder_is_refused():
     inner = ["env", "-i", PROGRAM, "read", "db", "-k", "check", "--", "/bin/true"]
     assert start_with_child("maintain", "db", "--", *inner).wait(30) == 125
     assert "would wait for itself" in open("log").read()

@@ -23,7 +23,7 @@ def refuse_signals():
 
 
 @case
-def with_or_without_a_limit():
+def readers_wait_for_an_unstoppable_leftover_with_or_without_a_limit():
     runs = []
     for name, options, code in [("none", [], 7), ("far", ["--limit", "1h"], 7), ("near", ["--limit", "1s"], 124)]:
         os.mkdir(name)
@@ -47,7 +47,7 @@ def with_or_without_a_limit():
 
 
 @case
-def but_not_for_a_daemon_that_is_no_part_of_the_command():
+def maintain_does_not_wait_for_a_daemon_that_is_no_part_of_the_command():
     # The shell leaves maintain a child, whose own child is orphaned during the job.
     script = '(until [ -e job.in ]; do sleep 0.01; done; sh -c "$STAY" daemon &) &'
     admin = start_after(script, "maintain", "db", *staying("job"), env=os.environ | {"STAY": STAY})
