@@ -193,15 +193,27 @@ fn start_doomed_attempt() -> HostProcess {
   admin
 }
 
-// Runs some instant readers together, and returns how many milliseconds the slowest one took.
-fn time_readers(count: Int) -> Int {
+// Runs copies of a command together, which all have to end in this way. Returns how many
+// milliseconds the slowest one took.
+fn time_together(count: Int, line: Str, exit_code: Int, stderr: Str) -> Int {
   began = scenarios.now()
-  readers = List.filled_by(count, _ => start_command("read db -k peek peek"))
-  for process in readers {
-    expect process.wait_for_exit(1m) == 0 and process.stderr() == ""
+  processes = List.filled_by(count, _ => start_command(line))
+  for process in processes {
+    expect process.wait_for_exit(1m) == exit_code and process.stderr() == stderr
   }
 
   scenarios.now() - began
+}
+
+// Times instant readers, who all have to get in.
+fn time_readers(count: Int) -> Int { time_together(count, "read db -k peek peek", 0, "") }
+
+// Times readers who all have to give up, and run nothing.
+fn time_quitters(count: Int, patience: Str) -> Int {
+  line = "read db -k page --patience {patience} fail"
+  took = time_together(count, line, 75, "polite: gave up waiting\n")
+  expect not commands_run().has(["fail"])
+  took
 }
 
 test "an attempt is abandoned when its queue has spent the allowance, and names its spoiler" {
@@ -969,20 +981,21 @@ test "a run that can't be recorded gets a warning, and keeps its exit code" {
   })
 }
 
-// Starts a lookup every 50ms for this long.
-fn send_lookups(time: Duration) {
-  for _ in 0..time.ms() / 50 {
-    _ = start_command("read db -k lookup peek")
-    scenarios.wait(50ms)
+// Starts an instant reader at each interval for this long, with the kind that's given for its
+// number.
+fn send_readers(time: Duration, interval: Duration, kind_of: fn(Int) -> Text) {
+  for number in 0..time.ms() / interval.ms() {
+    _ = start_command("read db -k {kind_of(number)} peek")
+    scenarios.wait(interval)
   }
 }
 
 test "a job that would keep too many readers waiting is held back, until the allowance is raised" {
   with_folder(() => {
     expect run_job("compact", 1s) == 0
-    send_lookups(3s)
+    send_readers(3s, 50ms, _ => "lookup")
     held_back = start_command("maintain db --job compact --patience 1s timed")
-    send_lookups(1100ms)
+    send_readers(1100ms, 50ms, _ => "lookup")
     expect held_back.exit_code() == 75 and not held_back.stderr().contains("closing the gate")
     expect held_back.stderr().starts_with(
       "polite: waiting for a lull (the job takes about 1s, so readers would wait about 9.7s in all, with 2s to spend)\n"
@@ -990,7 +1003,7 @@ test "a job that would keep too many readers waiting is held back, until the all
 
     expect run_command("init db --allowance 1m").exit_code == 0
     admin = start_command("maintain db --job compact --patience 1s timed")
-    send_lookups(1100ms)
+    send_readers(1100ms, 50ms, _ => "lookup")
     expect admin.exit_code() == 0
   })
 }
@@ -998,7 +1011,7 @@ test "a job that would keep too many readers waiting is held back, until the all
 test "the same traffic doesn't hold back a job with no runs, or one with a short enough limit" {
   with_folder(() => {
     expect run_job("compact", 1s) == 0
-    send_lookups(3s)
+    send_readers(3s, 50ms, _ => "lookup")
     (options, code) =
       each(("--job new", 0), ("--job lookup --limit 5s", 0), ("--job compact --limit 300ms", 124))
     expect run_command("maintain db --patience 0s {options} timed").exit_code == code
@@ -1009,7 +1022,7 @@ test "a job that's longer than the allowance runs if nobody has read for a minut
   with_folder(() => {
     expect run_job("compact", 3s) == 0
     if each(false, true) {
-      send_lookups(1s)
+      send_readers(1s, 50ms, _ => "lookup")
       expect run_command("maintain db --job compact --patience 0s timed").exit_code == 75
       scenarios.wait(1m)
     }
@@ -1106,18 +1119,6 @@ test "whenever readers come, a job only begins if its queue can afford it, and n
     expect admin.wait_for_exit(5s) == if cost <= 2000 { 0 } else { 75 }
     expect commands_run().has(["vacuum"]) == (cost <= 2000)
   })
-}
-
-// Runs readers who all have to give up, and returns how many milliseconds the slowest one took.
-fn time_quitters(count: Int, patience: Str) -> Int {
-  began = scenarios.now()
-  readers = List.filled_by(count, _ => start_command("read db -k page --patience {patience} fail"))
-  for process in readers {
-    expect process.wait_for_exit(1m) == 75 and process.stderr() == "polite: gave up waiting\n"
-  }
-
-  expect not commands_run().has(["fail"])
-  scenarios.now() - began
 }
 
 test "patience has no effect on a reader who is in" {
@@ -1476,22 +1477,14 @@ test "however a queue grows and shrinks, a large allowance opens the gate on tim
   })
 }
 
-// Starts a reader every 100ms for this long, with the kind that's given for its number.
-fn send_readers(time: Duration, kind_of: fn(Int) -> Text) {
-  for number in 0..time.ms() / 100 {
-    _ = start_command("read db -k {kind_of(number)} peek")
-    scenarios.wait(100ms)
-  }
-}
-
 test "one slow visit doesn't hide the rest of its kind from a named job" {
   with_folder(() => {
     expect run_job("compact", 1s) == 0
     Exec.register("slow", Script { steps: [:sleep(30s)] })
     _ = start_command("read db -k query slow")
-    send_readers(30200ms, _ => "query")
+    send_readers(30200ms, 100ms, _ => "query")
     admin = start_command("maintain db --job compact --patience 1s timed")
-    send_readers(1100ms, _ => "query")
+    send_readers(1100ms, 100ms, _ => "query")
     expect admin.exit_code() == 75
       and admin.stderr().starts_with(
         "polite: waiting for a lull (the job takes about 1s, so readers would wait about 4.8s in all"
@@ -1503,9 +1496,9 @@ test "nor are readers missed because each has a kind of its own" {
   with_folder(() => {
     expect run_job("compact", 2s) == 0
     is_spread = each(false, true)
-    send_readers(6s, number => if is_spread { "page{number}" } else { "page" })
+    send_readers(6s, 100ms, number => if is_spread { "page{number}" } else { "page" })
     admin = start_command("maintain db --job compact --patience 1s timed")
-    send_readers(1100ms, number => if is_spread { "page{number + 60}" } else { "page" })
+    send_readers(1100ms, 100ms, number => if is_spread { "page{number + 60}" } else { "page" })
     expect admin.exit_code() == 75
       and admin.stderr().starts_with(
         "polite: waiting for a lull (the job takes about 2s, so readers would wait about 19.4s in all"
