@@ -183,12 +183,35 @@ test "two administrators who change the policy at once both have their way" {
   })
 }
 
-// Starts a minute's report, and an attempt that it will spoil.
-fn start_doomed_attempt() -> HostProcess {
-  _ = start_command("read db -k report report")
-  scenarios.wait(100ms)
-  admin = start_command("maintain db vacuum")
-  scenarios.wait(100ms)
+fn set_policy(allowance: Str, window: Str = "1h") {
+  expect run_command("init db --allowance {allowance} --window {window}").exit_code == 0
+}
+
+// Who is in the folder when an attempt begins.
+type Occupant =
+  | nobody
+  | report(takes: Duration)  // It came 100ms before, and so is expected to end soon.
+  | unrecorded_report        // It stays for a minute, and puts no administrator off.
+
+// Returns an administrator who closed the gate `age` ago. By default, a report will spoil its
+// attempt.
+fn start_attempt(
+  arguments: Str = "vacuum",
+  behind: Occupant = :report(1m),
+  age: Duration = 100ms,
+) -> HostProcess {
+  match behind {
+    :nobody => {}
+    :report(takes) => {
+      Exec.register("report", Script { steps: [:sleep(takes)] })
+      _ = start_command("read db -k report report")
+      scenarios.wait(100ms)
+    }
+    :unrecorded_report => start_unrecorded_report()
+  }
+
+  admin = start_command("maintain db {arguments}")
+  scenarios.wait(age)
   expect admin.stderr().contains("closing the gate")
   admin
 }
@@ -218,7 +241,7 @@ fn time_quitters(count: Int, patience: Str) -> Int {
 
 test "an attempt is abandoned when its queue has spent the allowance, and names its spoiler" {
   with_folder(() => {
-    admin = start_doomed_attempt()
+    admin = start_attempt()
     expect 500 <= time_readers(4) <= 520
     scenarios.wait(10ms)
     expect admin.stderr() == """
@@ -236,7 +259,7 @@ test "the spoilers are all the readers who stayed, and none who left or queued" 
     _ = start_command("read db -k export report")
     _ = start_command("read db -k lookup lookup")
     scenarios.wait(1ms)
-    admin = start_doomed_attempt()
+    admin = start_attempt()
     _ = start_command("read db -k late report")
     scenarios.wait(2100ms)
     spoilers = admin.stderr().lines().filter_map(line => line.cut_text("spoiled by ").1?.cut(' ').0)
@@ -247,7 +270,7 @@ test "the spoilers are all the readers who stayed, and none who left or queued" 
 test "an attempt isn't charged for a reader who queued just as the one before it ended" {
   with_folder(() => {
     scenarios.write_file("db/.polite/queue/1,1,0", "")
-    admin = start_doomed_attempt()
+    admin = start_attempt()
     expect 2000 <= time_readers(1) <= 2010
     scenarios.wait(10ms)
     expect admin.stderr().contains("1 reader waited 2s")
@@ -271,7 +294,7 @@ test "readers who wait for maintenance itself are charged, even once the gate's 
 
 test "a dead administrator's gate opens at once, and its waiting is still charged" {
   with_folder(() => {
-    admin = start_doomed_attempt()
+    admin = start_attempt()
     queued = start_command("read db -k peek peek")
     scenarios.wait(500ms)
     expect queued.exit_code() is none
@@ -288,7 +311,7 @@ test "a dead administrator's gate opens at once, and its waiting is still charge
 test "an attempt that's told to stop says so, names its spoiler, and is charged just what it cost" {
   with_folder(() => {
     stop = each(unix.SignalKind.term, :int, :hup, :quit)
-    admin = start_doomed_attempt()
+    admin = start_attempt()
     queued = start_command("read db -k peek peek")
     scenarios.wait(99ms)
     admin.signal(stop)
@@ -355,7 +378,7 @@ test "whatever the disk does, an attempt that's announced has an outcome" {
 
 test "an administrator who is told to stop between attempts does so at once" {
   with_folder(() => {
-    admin = start_doomed_attempt()
+    admin = start_attempt()
     scenarios.wait(each(2100ms, 10s))  // These are in its pause, and among its later looks.
     admin.signal(:term)
     expect admin.wait_for_exit(1ms) == 143
@@ -365,7 +388,7 @@ test "an administrator who is told to stop between attempts does so at once" {
 
 test "a second administrator gets no allowance of its own" {
   with_folder(() => {
-    _ = start_doomed_attempt()
+    _ = start_attempt()
     second = start_command("maintain db vacuum")
     expect 1000 <= time_readers(2) <= 1020
     for _ in 0..28 {
@@ -445,7 +468,7 @@ test "attempts that an unrecorded holder spoils come less and less often" {
 
 test "status shows an attempt while it's alive, and its cost afterward" {
   with_folder(() => {
-    _ = start_doomed_attempt()
+    _ = start_attempt()
     queued = start_command("read db -k peek peek")
     scenarios.wait(1500ms)
     expect run_command("status db").stdout
@@ -466,9 +489,8 @@ test "status counts a dead attempt as the next administrator will" {
       (true, 500ms, "1.9s"),
       (true, 2s, "1.9s"),
     )
-    admin = start_doomed_attempt()
-    queued = start_command("read db -k peek peek")
-    scenarios.wait(95ms)
+    admin = start_attempt()
+    queued = queue_reader()
     if not gets_in { queued.signal(:kill) }
     admin.signal(:kill)
     scenarios.wait(5ms + dead_for)
@@ -482,23 +504,19 @@ test "status counts a dead attempt as the next administrator will" {
   })
 }
 
-// Returns an administrator who is behind a reader of three seconds, and a reader who has queued for
-// 95ms and so looks at the gate again in 5ms. The allowance is 1s.
-fn start_attempt_with_queue(window: Str) -> (HostProcess, HostProcess) {
-  expect run_command("init db --allowance 1s --window {window}").exit_code == 0
-  _ = start_command("read db -k job vacuum")
-  scenarios.wait(100ms)
-  admin = start_command("maintain db peek")
-  scenarios.wait(100ms)
+// Returns a reader who has queued for 95ms, and so looks at the gate again in 5ms.
+fn queue_reader() -> HostProcess {
   queued = start_command("read db -k peek peek")
   scenarios.wait(95ms)
-  (admin, queued)
+  queued
 }
 
 test "an attempt that's killed at the gate ends when its reader gets in, and is reported once" {
   with_folder(() => {
     (window, later, left) = each(("1h", 3s, "900ms"), ("2s", 6s, "1s"), ("1m", 10m, "1s"))
-    (admin, _) = start_attempt_with_queue(window)
+    set_policy("1s", window)
+    admin = start_attempt("peek", :report(3s))
+    _ = queue_reader()
     admin.signal(:kill)
     scenarios.wait(later)
     expect run_command("status db").stdout.contains(", {left} left")
@@ -512,7 +530,7 @@ test "an attempt that's killed at the gate ends when its reader gets in, and is 
 
 test "so does one that's killed in its job, and its cost comes back a window later" {
   with_folder(() => {
-    expect run_command("init db --allowance 1s --window 2s").exit_code == 0
+    set_policy("1s", "2s")
     admin = start_command("maintain db report")
     scenarios.wait(100ms)
     queued = start_command("read db -k peek peek")
@@ -530,7 +548,9 @@ test "so does one that's killed in its job, and its cost comes back a window lat
 
 test "if no reader gets in, a killed attempt is charged until it's found" {
   with_folder(() => {
-    (admin, queued) = start_attempt_with_queue("1h")
+    set_policy("1s")
+    admin = start_attempt("peek", :report(3s))
+    queued = queue_reader()
     queued.signal(:kill)
     admin.signal(:kill)
     scenarios.wait(3s)
@@ -541,7 +561,9 @@ test "if no reader gets in, a killed attempt is charged until it's found" {
 
 test "so it is if no reader can record getting in, though they all do get in" {
   with_folder(() => {
-    (admin, queued) = start_attempt_with_queue("1h")
+    set_policy("1s")
+    admin = start_attempt("peek", :report(3s))
+    queued = queue_reader()
     scenarios.main_host().edit_disk(disk => disk.denied.push("db/.polite/queue"))
     admin.signal(:kill)
     expect queued.wait_for_exit(10ms) == 0
@@ -554,7 +576,7 @@ test "so it is if no reader can record getting in, though they all do get in" {
 
 test "wherever a reader is held up, it doesn't take an attempt that has finished for a dead one" {
   with_folder(() => {
-    admin = start_doomed_attempt()
+    admin = start_attempt()
     admin.signal(:stop)
     scenarios.wait(3s)  // The gate opens by itself, and the attempt is still there.
     (_, stopped) = sim.pause_at_file_operation(
@@ -592,10 +614,9 @@ test "a killed attempt costs what its readers waited, until a window after the f
   found_after: u8,
 ) {
   with_folder(() => {
-    expect run_command("init db --allowance 900ms --window 10s").exit_code == 0
-    if not is_in_job { start_unrecorded_report() }
-    admin = start_command("maintain db --patience 0s vacuum")
-    scenarios.wait(1ms)
+    set_policy("900ms", "10s")
+    occupant: Occupant = if is_in_job { :nobody } else { :unrecorded_report }
+    admin = start_attempt("--patience 0s vacuum", occupant, 1ms)
 
     // The last reader comes after the kill, so that there's always one who gets in.
     (killed, passages) = tasks.all(
@@ -670,7 +691,7 @@ fn with_watched_folder(scene: fn()) {
     files: [("db/table", "rows")],
     other_programs: program => if program == keeper { main() } else { occupy_room(program) },
     () => {
-      expect run_command("init db --allowance 200ms --window 1h").exit_code == 0
+      set_policy("200ms")
       scene()
       expect not Room.was_shared_with_maintenance
 
@@ -719,7 +740,7 @@ test "administrators who are stopped or killed leave the next no more than the r
   admins: [Administrator; 4],
 ) {
   with_folder(() => {
-    expect run_command("init db --allowance 200ms --window 1h").exit_code == 0
+    set_policy("200ms")
     start_unrecorded_report()  // It puts nobody off, and spoils every attempt.
     (waits, _) = tasks.all(
       () => tasks.map(visitors_after, after => {
@@ -1038,13 +1059,7 @@ test "a job that's longer than the allowance runs if nobody has read for a minut
 // behind a report that has this long to go.
 fn start_planned_attempt(report_left: Duration, options: Str = "--patience 0s") -> HostProcess {
   expect run_job("compact", 800ms) == 0
-  Exec.register("report", Script { steps: [:sleep(100ms + report_left)] })
-  _ = start_command("read db -k report report")
-  scenarios.wait(100ms)
-  admin = start_command("maintain db --job compact {options} vacuum")
-  scenarios.wait(1ms)
-  expect admin.stderr().contains("closing the gate")
-  admin
+  start_attempt("--job compact {options} vacuum", :report(100ms + report_left), 1ms)
 }
 
 test "an attempt is abandoned once its queue couldn't also wait for the job" {
@@ -1168,7 +1183,7 @@ test "a reader with enough patience gets in, and may stay past it" {
 
 test "readers give up at the gate, and leave the rest of the allowance to those who stay" {
   with_folder(() => {
-    _ = start_doomed_attempt()
+    _ = start_attempt()
     expect time_quitters(1, "0s") == 0 and time_quitters(4, "105ms") == 105
     expect 1580 <= time_readers(1) <= 1590
   })
@@ -1176,7 +1191,7 @@ test "readers give up at the gate, and leave the rest of the allowance to those 
 
 test "readers who give up can spend the whole allowance between them" {
   with_folder(() => {
-    admin = start_doomed_attempt()
+    admin = start_attempt()
     expect time_quitters(4, "450ms") == 450
     expect run_command("read db -k page --patience 450ms peek") == CommandResult {}
     scenarios.wait(10ms)
@@ -1254,7 +1269,7 @@ test "a reader who can't record leaving the queue gives up all the same" {
 
 test "a killed attempt isn't charged for a reader past its giving up" {
   with_folder(() => {
-    admin = start_doomed_attempt()
+    admin = start_attempt()
     expect time_quitters(1, "300ms") == 300
     admin.signal(:kill)
     scenarios.wait(10s)
@@ -1284,11 +1299,7 @@ test "an attempt says that a reader gave up on its job, and the next one doesn't
 
 test "an abandoned attempt counts those who gave up at its gate, even at their first look" {
   with_folder(() => {
-    Exec.register("report", Script { steps: [:sleep(4100ms)] })
-    _ = start_command("read db -k report report")
-    scenarios.wait(100ms)
-    admin = start_command("maintain db --patience 0s peek")
-    scenarios.wait(1ms)
+    admin = start_attempt("--patience 0s peek", :report(4100ms), 1ms)
     expect time_quitters(1, "0s") == 0 and time_quitters(1, "100ms") == 100
     expect admin.wait_for_exit(3s) == 75
     expect admin.stderr() == """
@@ -1336,7 +1347,7 @@ test "so does one that ends in any other way" {
 
 test "for a killed attempt, that's said once, by the administrator who charges it" {
   with_folder(() => {
-    admin = start_doomed_attempt()
+    admin = start_attempt()
     expect time_quitters(3, "100ms") == 100
     admin.signal(:kill)
     scenarios.wait(1m)
@@ -1357,7 +1368,7 @@ test "however impatient readers interleave, each runs or is counted, and is char
   job_takes: u8,
 ) {
   with_folder(() => {
-    expect run_command("init db --allowance 990ms --window 1h").exit_code == 0
+    set_policy("990ms")
 
     // Readers only come and go at even times, and the job ends at an odd one.
     job_ends = Int(job_takes) * 2 + 1
@@ -1390,19 +1401,12 @@ test "however impatient readers interleave, each runs or is counted, and is char
   })
 }
 
-// Returns an administrator who keeps readers out for a minute, with its job or else at the gate.
-fn start_long_attempt(allowance: Str, is_in_job: Bool) -> HostProcess {
-  expect run_command("init db --allowance {allowance} --window 1h").exit_code == 0
-  if not is_in_job { start_unrecorded_report() }
-  admin = start_command("maintain db --patience 0s report")
-  scenarios.wait(1ms)
-  admin
-}
-
 // The work that forty queued readers do in two seconds, and then one who looks once, going by the
 // memory that they ask for. That grows with each file operation, and each record that's read.
 fn burden(allowance: Str, is_in_job: Bool, past_quitters: Int) -> (Int, Int) {
-  admin = start_long_attempt(allowance, is_in_job)
+  set_policy(allowance)
+  occupant: Occupant = if is_in_job { :nobody } else { :unrecorded_report }
+  admin = start_attempt("--patience 0s report", occupant, 1ms)
   admin.signal(:stop)  // This leaves just the readers' work.
   scenarios.main_host().edit_disk(disk => {
     closure = disk.files.keys().filter_map(path => copy path.cut_text("gate/").1).join("")
@@ -1446,7 +1450,8 @@ test "however a queue grows and shrinks, a large allowance opens the gate on tim
   parties: [Party; 4],
 ) {
   with_folder(() => {
-    start_long_attempt("12s", false).signal(:stop)
+    set_policy("12s")
+    start_attempt("--patience 0s report", :unrecorded_report, 1ms).signal(:stop)
     (stayed, _) = tasks.all(
       () => time_readers(1),
       () => tasks.map(parties, party => {
@@ -1508,7 +1513,7 @@ test "nor are readers missed because each has a kind of its own" {
 
 test "a frozen administrator is charged what its reader waited, and status agrees meanwhile" {
   with_folder(() => {
-    expect run_command("init db --allowance 1s --window 1h").exit_code == 0
+    set_policy("1s")
     Exec.register("report", Script { steps: [:sleep(5s)] })
     _ = start_command("read db -k report report")
     scenarios.wait(1ms)
@@ -1552,7 +1557,7 @@ test "wherever an administrator is frozen, and whatever its fate, it costs what 
       ("3s", true, Fate.told_to_stop),
       ("1s", true, Fate.killed),
     )
-    expect run_command("init db --allowance {allowance} --window 1h").exit_code == 0
+    set_policy(allowance)
     if is_spoiled { start_unrecorded_report() }
     operation = each(1..=100)
     admin = start_command("maintain db --patience 0s peek")
