@@ -120,7 +120,7 @@ test "the forecast goes by when readers came, whatever their kinds and however l
     == forecast_after(comers.map(comer => Comer { ..comer, stay: 0, kind: 0 }))
 }
 
-test "even if slow visits that end together are all that a kind's last 32 have" {
+test "traffic is seen even if a kind's last 32 visits are all slow ones that ended together" {
   slow = List.filled(40, Comer { gap: 0, stay: 100, kind: 0 })
   quick = List.filled(100, Comer { gap: 25, stay: 0, kind: 0 })
   expect 4_900_000 <= forecast_after(slow + quick) <= 5_000_000

@@ -30,7 +30,7 @@ test "a job has room while each queued reader could also wait for it" {
   expect not has_room(closure, came_at(List.filled(5000, Micros(0))), times.longest, 0)
 }
 
-test "matches a count of each tick that each reader waits" (arrivals: List<u8>, now: u8) {
+test "the gate matches a count of each tick that each reader waits" (arrivals: List<u8>, now: u8) {
   var ticks = 0
   for tick in 0..Int(now) { ticks += arrivals.count(arrival => arrival <= tick) }
   expect (closed_for(closure, came_at(arrivals.map(arrival => Micros(arrival))), now) is none)
@@ -44,13 +44,13 @@ test "a reader who gave up has spent what it waited, and spends no more" {
   expect charge(closure, [gave_up(0, 30), gave_up(7, 7)], 900).cost == 30
 }
 
-test "a job needs no room for it" {
+test "a job needs no room for a reader who gave up" {
   queue = came_at([40]) + [gave_up(0, 30), gave_up(50, 50)]
   expect has_room(closure, queue, 60, 50) and not has_room(closure, queue, 61, 50)
   expect has_room(closure, [gave_up(0, 30)], times.longest, 50)
 }
 
-test "matches a count of ticks when readers leave, even at odd times" (
+test "the gate matches a count of ticks when readers leave, even at odd times" (
   stays: List<(u8, u8?)>,
   now: u8,
   length: u8,

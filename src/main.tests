@@ -528,7 +528,7 @@ test "an attempt that's killed at the gate ends when its reader gets in, and is 
   })
 }
 
-test "so does one that's killed in its job, and its cost comes back a window later" {
+test "an attempt that's killed in its job ends when its reader gets in, and counts for a window" {
   with_folder(() => {
     set_policy("1s", "2s")
     admin = start_command("maintain db report")
@@ -559,7 +559,7 @@ test "if no reader gets in, a killed attempt is charged until it's found" {
   })
 }
 
-test "so it is if no reader can record getting in, though they all do get in" {
+test "if no reader can record getting in, a killed attempt is charged until it's found" {
   with_folder(() => {
     set_policy("1s")
     admin = start_attempt("peek", :report(3s))
@@ -1029,7 +1029,7 @@ test "a job that would keep too many readers waiting is held back, until the all
   })
 }
 
-test "the same traffic doesn't hold back a job with no runs, or one with a short enough limit" {
+test "heavy traffic doesn't hold back a job with no runs, or one with a short enough limit" {
   with_folder(() => {
     expect run_job("compact", 1s) == 0
     send_readers(3s, 50ms, _ => "lookup")
@@ -1078,7 +1078,7 @@ test "an attempt is abandoned once its queue couldn't also wait for the job" {
   })
 }
 
-test "that's at once for a third reader, and another moment is then looked for" {
+test "an attempt whose queue has no room for the job is abandoned at once, and made again later" {
   with_folder(() => {
     admin = start_planned_attempt(2900ms, "--patience 2m")
     expect time_readers(3) <= 15
@@ -1106,7 +1106,7 @@ test "a queue that has no room stops the job even if the folder has just cleared
   })
 }
 
-test "room is judged by what's left of the allowance" {
+test "a job's room is judged by what's left of the allowance" {
   with_folder(() => {
     scenarios.write_file("db/.polite/charges/1,0,1300000", "")
     expect run_command("init db --window 8760h").exit_code == 0
@@ -1209,7 +1209,7 @@ test "a job needs no room for readers who have given up" {
   })
 }
 
-test "nor, even for a moment, for one who only looks once" {
+test "a job needs no room, even for a moment, for a reader who only looks once" {
   with_folder(() => {
     admin = start_planned_attempt(150ms)
     for _ in 0..2 { _ = start_command("read db -k peek peek") }
@@ -1315,7 +1315,7 @@ test "an abandoned attempt counts those who gave up at its gate, even at their f
 
 type Mishap = told_to_stop | no_room | limit | cannot_start | cannot_charge | cannot_read_history
 
-test "so does one that ends in any other way" {
+test "an attempt that's stopped, has no room, reaches its limit or fails says who gave up" {
   with_folder(() => {
     mishap = each(Mishap.all)
     admin = start_planned_attempt(500ms, "--patience 0s --limit 700ms")
@@ -1345,7 +1345,7 @@ test "so does one that ends in any other way" {
   })
 }
 
-test "for a killed attempt, that's said once, by the administrator who charges it" {
+test "the readers who gave up on a killed attempt are reported once, by whoever charges it" {
   with_folder(() => {
     admin = start_attempt()
     expect time_quitters(3, "100ms") == 100
@@ -1497,7 +1497,7 @@ test "one slow visit doesn't hide the rest of its kind from a named job" {
   })
 }
 
-test "nor are readers missed because each has a kind of its own" {
+test "a named job doesn't miss readers because each has a kind of its own" {
   with_folder(() => {
     expect run_job("compact", 2s) == 0
     is_spread = each(false, true)
