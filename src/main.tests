@@ -4,22 +4,34 @@ import sim
 import tasks
 import unix
 import server/scenarios { CommandResult, HostProcess, run_command, start_command }
+import ./scenes/helpers {
+  Fate, Occupant, commands_run, habits_shown, ms_left, run_job, send_readers, set_policy,
+  start_attempt, start_planned_attempt, start_unrecorded_report, time_quitters, time_readers,
+}
+import ./scenes/room { Room, WatchedRoom, with_watched_folder }
 
 with scenarios
+with Room = WatchedRoom.new()
 
-const keeper = "/proc/self/exe"
+pub const keeper = "/proc/self/exe"
 
-// The users' commands that have been started.
-fn commands_run() -> List<List<Text>> { Exec.calls.filter(words => words[0] != keeper) }
-
-// Runs a scene on a machine that has the folder db, and a few programs for the wrapper to run.
-fn with_folder(scene: fn()) {
-  sim.set_max_delay(0ms)  // Calls take no time, so the times in reports are exact.
+// Runs a scene on a machine that has the folder db. `other_program` stands for any command that has
+// no script.
+pub fn on_machine(other_program: fn(Str) -> u8, scene: fn()) {
   scenarios.run(
     main,
     autostart: false,
     files: [("db/table", "rows")],
-    other_programs: _ => main(),
+    other_programs: program => if program == keeper { main() } else { other_program(program) },
+    scene,
+  )
+}
+
+// Runs a scene once db is prepared, with a few programs for the wrapper to run.
+pub fn with_folder(scene: fn()) {
+  sim.set_max_delay(0ms)  // Calls take no time, so the times in reports are exact.
+  on_machine(
+    _ => panic("every command has a script"),
     () => {
       Exec.only_scripts = true
       Exec.register(keeper, Script { is_main: true })
@@ -181,62 +193,6 @@ test "two administrators who change the policy at once both have their way" {
   with_folder(() => {
     scenarios.check_concurrent("init db --allowance 5s", "init db --window 9s", ["status db"])
   })
-}
-
-fn set_policy(allowance: Str, window: Str = "1h") {
-  expect run_command("init db --allowance {allowance} --window {window}").exit_code == 0
-}
-
-// Who is in the folder when an attempt begins.
-type Occupant =
-  | nobody
-  | report(takes: Duration)  // It came 100ms before, and so is expected to end soon.
-  | unrecorded_report        // It stays for a minute, and puts no administrator off.
-
-// Returns an administrator who closed the gate `age` ago. By default, a report will spoil its
-// attempt.
-fn start_attempt(
-  arguments: Str = "vacuum",
-  behind: Occupant = :report(1m),
-  age: Duration = 100ms,
-) -> HostProcess {
-  match behind {
-    :nobody => {}
-    :report(takes) => {
-      Exec.register("report", Script { steps: [:sleep(takes)] })
-      _ = start_command("read db -k report report")
-      scenarios.wait(100ms)
-    }
-    :unrecorded_report => start_unrecorded_report()
-  }
-
-  admin = start_command("maintain db {arguments}")
-  scenarios.wait(age)
-  expect admin.stderr().contains("closing the gate")
-  admin
-}
-
-// Runs copies of a command together, which all have to end in this way. Returns how many
-// milliseconds the slowest one took.
-fn time_together(count: Int, line: Str, exit_code: Int, stderr: Str) -> Int {
-  began = scenarios.now()
-  processes = List.filled_by(count, _ => start_command(line))
-  for process in processes {
-    expect process.wait_for_exit(1m) == exit_code and process.stderr() == stderr
-  }
-
-  scenarios.now() - began
-}
-
-// Times instant readers, who all have to get in.
-fn time_readers(count: Int) -> Int { time_together(count, "read db -k peek peek", 0, "") }
-
-// Times readers who all have to give up, and run nothing.
-fn time_quitters(count: Int, patience: Str) -> Int {
-  line = "read db -k page --patience {patience} fail"
-  took = time_together(count, line, 75, "polite: gave up waiting\n")
-  expect not commands_run().has(["fail"])
-  took
 }
 
 test "an attempt is abandoned when its queue has spent the allowance, and names its spoiler" {
@@ -449,13 +405,6 @@ test "readers who always overlap are drained, at a cost within the allowance" {
   })
 }
 
-fn start_unrecorded_report() {
-  _ = start_command("read db -k report report")
-  scenarios.wait(1s)
-  scenarios.main_host()
-    .edit_disk(disk => disk.files.retain((path, _) => not path.contains("readers/")))
-}
-
 test "attempts that an unrecorded holder spoils come less and less often" {
   with_folder(() => {
     start_unrecorded_report()
@@ -597,13 +546,6 @@ test "wherever a reader is held up, it doesn't take an attempt that has finished
   })
 }
 
-// The allowance has to be under a second.
-fn ms_left() -> Int {
-  shown = run_command("status db").stdout
-  if shown.contains(", 0s left") { return 0 }
-  shown.cut_text("ms left").0.cut_last(' ').1?.to_int() else panic("status shows what's left")
-}
-
 // When a reader came and when it got in, in milliseconds.
 data Passage { came: Int, entered: Int }
 
@@ -650,58 +592,6 @@ test "a killed attempt costs what its readers waited, until a window after the f
   })
 }
 
-// The programs `stay MS` and `work MS` tell this when they're in the folder.
-port Room {
-  enter(is_maintenance: Bool)
-  leave(is_maintenance: Bool)
-}
-
-shared type WatchedRoom {
-  readers: Int = 0,
-  jobs: Int = 0,
-  was_shared_with_maintenance: Bool = false,
-}
-
-WatchedRoom is Room {
-  fn enter(edit self, is_maintenance: Bool) {
-    if @jobs > 0 or (is_maintenance and @readers > 0) { @was_shared_with_maintenance = true }
-    if is_maintenance { @jobs += 1 } else { @readers += 1 }
-  }
-
-  fn leave(edit self, is_maintenance: Bool) {
-    if is_maintenance { @jobs -= 1 } else { @readers -= 1 }
-  }
-}
-
-with Room = WatchedRoom {}
-
-fn occupy_room(program: Str) -> u8 {
-  ms = Env.args().last()?.to_int() else panic("the test says how long to stay")
-  Room.enter(program == "work")
-  _ = tasks.sleep(Duration.from_ms(ms))
-  Room.leave(program == "work")
-  0
-}
-
-// The allowance is 200ms, and none of it comes back during a test.
-fn with_watched_folder(scene: fn()) {
-  scenarios.run(
-    main,
-    autostart: false,
-    files: [("db/table", "rows")],
-    other_programs: program => if program == keeper { main() } else { occupy_room(program) },
-    () => {
-      set_policy("200ms")
-      scene()
-      expect not Room.was_shared_with_maintenance
-
-      // A simulation may shut the machine down, and each command is then passed its SIGTERM.
-      was_shut_down = Signals.received returned :ok(:term)
-      expect Exec.signals.all(kind => was_shut_down and kind is :term | :cont)
-    },
-  )
-}
-
 // Each of these comes `after` milliseconds, and stays for `stay` milliseconds.
 data Visitor { after: u8, stay: u8 }
 
@@ -729,8 +619,6 @@ test "however readers and three administrators interleave, they wait one allowan
     expect codes.all(code => code is 0 | 75)
   })
 }
-
-type Fate = left_alone | told_to_stop | killed
 
 // Each of these comes `after` milliseconds, and meets its fate `lasts` milliseconds later.
 data Administrator { after: u8, lasts: u8, fate: Fate }
@@ -922,19 +810,6 @@ test "a limit is from 1ms to a year" {
   })
 }
 
-// Runs a named job that takes this long, and returns its exit code.
-fn run_job(name: Str, length: Duration, options: Str = "") -> Int {
-  Exec.register("timed", Script { steps: [:sleep(length)] })
-  run_command("maintain db --job {name} {options} timed").exit_code
-}
-
-fn habits_shown() -> List<Text> {
-  shown = run_command("status db").stdout
-  shown.lines()
-    .filter(line => line.starts_with("kind:") or line.starts_with("job:"))
-    .map(line => "{line}")
-}
-
 test "a job's runs are remembered if they exit 0 or reach a limit" {
   with_folder(() => {
     for length in [200ms, 1s, 600ms] { expect run_job("compact", length) == 0 }
@@ -1002,15 +877,6 @@ test "a run that can't be recorded gets a warning, and keeps its exit code" {
   })
 }
 
-// Starts an instant reader at each interval for this long, with the kind that's given for its
-// number.
-fn send_readers(time: Duration, interval: Duration, kind_of: fn(Int) -> Text) {
-  for number in 0..time.ms() / interval.ms() {
-    _ = start_command("read db -k {kind_of(number)} peek")
-    scenarios.wait(interval)
-  }
-}
-
 test "a job that would keep too many readers waiting is held back, until the allowance is raised" {
   with_folder(() => {
     expect run_job("compact", 1s) == 0
@@ -1053,13 +919,6 @@ test "a job that's longer than the allowance runs if nobody has read for a minut
     expect 2900 <= time_readers(1) <= 2950
     expect admin.exit_code() == 0 and Exec.signals.is_empty()
   })
-}
-
-// Returns an administrator whose job is known to take 800ms, and who has just closed the gate
-// behind a report that has this long to go.
-fn start_planned_attempt(report_left: Duration, options: Str = "--patience 0s") -> HostProcess {
-  expect run_job("compact", 800ms) == 0
-  start_attempt("--job compact {options} vacuum", :report(100ms + report_left), 1ms)
 }
 
 test "an attempt is abandoned once its queue couldn't also wait for the job" {
