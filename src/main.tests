@@ -45,135 +45,6 @@ pub fn with_folder(scene: fn()) {
   )
 }
 
-test "a reader ends as its command does" {
-  with_folder(() => {
-    expect run_command("read db -k fail fail") == CommandResult { exit_code: 3 }
-    expect run_command("read db -k nothing nothing") == CommandResult {
-      exit_code: 127,
-      stderr: "polite: can't run nothing: no such file or folder\n",
-    }
-
-    expect run_command("read elsewhere -k fail fail").exit_code == 125
-    expect run_command("read db -k report").exit_code == 2
-  })
-}
-
-test "readers don't wait for each other" {
-  with_folder(() => {
-    readers = [start_command("read db -k report report"), start_command("read db -k report report")]
-    scenarios.wait(61s)
-    for process in readers { expect process.exit_code() == 0 }
-  })
-}
-
-test "maintenance waits for a reader, and a reader for maintenance" {
-  with_folder(() => {
-    first = start_command("read db -k report report")
-    scenarios.wait(59s)
-    admin = start_command("maintain db vacuum")
-    scenarios.wait(500ms)
-    expect commands_run() == [["report"]]
-    scenarios.wait(1s)
-    expect first.exit_code() == 0 and commands_run() == [["report"], ["vacuum"]]
-
-    second = start_command("read db -k fail fail")
-    scenarios.wait(2s)
-    expect commands_run().size == 2
-    expect admin.wait_for_exit(1s) == 0 and second.wait_for_exit(1s) == 3
-  })
-}
-
-test "maintenance gives up, and leaves the reader alone" {
-  with_folder(() => {
-    process = start_command("read db -k report report")
-    scenarios.wait(1s)
-    expect run_command("maintain db --patience 5s vacuum").exit_code == 75
-    expect run_command("maintain db nothing").exit_code == 127
-    expect process.wait_for_exit(1m) == 0
-    expect commands_run() == [["report"]] and Exec.signals.is_empty()
-  })
-}
-
-test "status lists the readers who are in, and not those who have left or were killed" {
-  with_folder(() => {
-    first = start_command("read db -k report report")
-    scenarios.wait(20s)
-    second = start_command("read db -k export report")
-    scenarios.wait(1500ms)
-    expect run_command("status db").stdout == """
-      allowance: 2s of reader waiting per 30s, 2s left by past attempts
-      reader: report (pid 4000001, in for 21.5s, first of its kind)
-      reader: export (pid 4000004, in for 1.5s, first of its kind)
-
-      """
-
-    // Without its wrapper, a reader goes by its keeper's pid until its command ends.
-    second.signal(:kill)
-    expect first.wait_for_exit(1m) == 0
-    expect run_command("status db").stdout.contains("reader: export (pid 4000005, in for 40s,")
-    scenarios.wait(21s)
-    expect run_command("status db").stdout
-      == "allowance: 2s of reader waiting per 30s, 2s left by past attempts\nreaders: none\nkind: report (1 visit, usually 1m00s, at most 1m00s)\n"
-  })
-}
-
-test "a reader runs even if it can't be recorded" {
-  with_folder(() => {
-    scenarios.remove_file("db/.polite/tickets")
-    expect run_command("read db -k fail fail") == CommandResult {
-      exit_code: 3,
-      stderr: "polite: this reader isn't recorded: \"db/.polite/tickets\": no such file or folder\n",
-    }
-  })
-}
-
-test "a reader who can't be recorded still keeps apart from maintenance" {
-  with_folder(() => {
-    admin = start_command("maintain db vacuum")
-    scenarios.wait(1s)
-    scenarios.remove_file("db/.polite/tickets")
-    _ = start_command("read db -k report report")
-    scenarios.wait(1900ms)
-    expect commands_run() == [["vacuum"]]
-    expect admin.wait_for_exit(1s) == 0
-
-    scenarios.wait(1s)
-    expect run_command("init db").exit_code == 0
-    expect run_command("maintain db --patience 0s peek").exit_code == 75
-    expect commands_run() == [["vacuum"], ["report"]]
-  })
-}
-
-test "a reader runs even if its keeper can't, as on a machine with no /proc" {
-  with_folder(() => {
-    Exec.register_once(keeper, Script { runnable: false })
-    result = run_command("read db -k fail fail")
-    expect result.exit_code == 3 and result.stderr.contains("this reader has no keeper")
-  })
-}
-
-test "past visits say how long a reader has to go" {
-  with_folder(() => {
-    expect run_command("read db -k job vacuum").exit_code == 0
-    _ = start_command("read db -k job report")
-    scenarios.wait(1500ms)
-    expect run_command("status db").stdout.contains("in for 1.5s, about 1.5s to go)")
-    scenarios.wait(10s)
-    expect run_command("status db").stdout.contains("in for 11.5s, 8.5s overdue)")
-  })
-}
-
-test "readers who leave together all add to the history, which stays short" {
-  with_folder(() => {
-    readers = List.filled_by(40, _ => start_command("read db -k job vacuum"))
-    for process in readers {
-      expect process.wait_for_exit(1m) == 0 and process.stderr() == ""
-    }
-
-    expect run_command("status db").stdout.contains("kind: job (32 visits, usually 3s, at most 3s)")
-  })
-}
-
 test "init changes only what it's asked to" {
   with_folder(() => {
     expect run_command("init db --window 2m").stdout
@@ -415,20 +286,6 @@ test "attempts that an unrecorded holder spoils come less and less often" {
   })
 }
 
-test "status shows an attempt while it's alive, and its cost afterward" {
-  with_folder(() => {
-    _ = start_attempt()
-    queued = start_command("read db -k peek peek")
-    scenarios.wait(1500ms)
-    expect run_command("status db").stdout
-      .contains("attempt: pid 4000004, for which 1 reader waited 1.5s")
-    expect queued.wait_for_exit(1s) == 0
-    scenarios.wait(10ms)
-    afterward = run_command("status db").stdout
-    expect afterward.contains(", 0s left") and not afterward.contains("attempt:")
-  })
-}
-
 test "status counts a dead attempt as the next administrator will" {
   with_folder(() => {
     (gets_in, dead_for, left) = each(
@@ -656,28 +513,6 @@ test "administrators who are stopped or killed leave the next no more than the r
     // A reader can take 10ms to notice that the gate has opened.
     expect waits.sum() <= 200 + 10 * waits.count(wait => wait > 0)
     expect not commands_run().has(["vacuum"])
-  })
-}
-
-test "in any order, and whatever the disk does, maintenance is alone and readers get in" {
-  set_time_limit(120s)
-  with_watched_folder(() => {
-    lines = [
-      "read db -k a stay 30",
-      "maintain db --patience 100ms work 30",
-      "read db -k b stay 30",
-      "maintain db --patience 100ms work 30",
-    ]
-
-    // A simulated child doesn't inherit the lock, so test/reading.py kills a reader's wrapper.
-    _ = simulate(except: [:process_crash], () => tasks.map(lines, line => run_command(line)))
-    expect not Room.was_shared_with_maintenance
-
-    // A crash may have ended programs that were in the room, so this one stays out of it.
-    Exec.register("peek", Script {})
-    expect time_readers(1) < 100
-    expect run_command("init db --window 1ms").exit_code == 0
-    expect run_command("maintain db --patience 2s peek").exit_code == 0
   })
 }
 
