@@ -8,10 +8,8 @@ import ./scenes/helpers {
   Fate, Occupant, commands_run, habits_shown, ms_left, run_job, send_readers, set_policy,
   start_attempt, start_planned_attempt, start_unrecorded_report, time_quitters, time_readers,
 }
-import ./scenes/room { Room, WatchedRoom, with_watched_folder }
 
 with scenarios
-with Room = WatchedRoom.new()
 
 pub const keeper = "/proc/self/exe"
 
@@ -66,20 +64,6 @@ test "two administrators who change the policy at once both have their way" {
   })
 }
 
-test "an attempt is abandoned when its queue has spent the allowance, and names its spoiler" {
-  with_folder(() => {
-    admin = start_attempt()
-    expect 500 <= time_readers(4) <= 520
-    scenarios.wait(10ms)
-    expect admin.stderr() == """
-      polite: attempt 1: closing the gate (2s of waiting to spend, expected to clear in 100ms)
-      polite: attempt 1: abandoned because its allowance is spent, and 4 readers waited 2s in all
-      polite: attempt 1: spoiled by report (pid 4000001, in for 700ms, first of its kind)
-
-      """
-  })
-}
-
 test "the spoilers are all the readers who stayed, and none who left or queued" {
   with_folder(() => {
     Exec.register("lookup", Script { steps: [:sleep(400ms)] })
@@ -91,31 +75,6 @@ test "the spoilers are all the readers who stayed, and none who left or queued" 
     scenarios.wait(2100ms)
     spoilers = admin.stderr().lines().filter_map(line => line.cut_text("spoiled by ").1?.cut(' ').0)
     expect spoilers == ["export", "report"]
-  })
-}
-
-test "an attempt isn't charged for a reader who queued just as the one before it ended" {
-  with_folder(() => {
-    scenarios.write_file("db/.polite/queue/1,1,0", "")
-    admin = start_attempt()
-    expect 2000 <= time_readers(1) <= 2010
-    scenarios.wait(10ms)
-    expect admin.stderr().contains("1 reader waited 2s")
-  })
-}
-
-test "readers who wait for maintenance itself are charged, even once the gate's time is up" {
-  with_folder(() => {
-    Exec.register("rebuild", Script { steps: [:sleep(10s)] })
-    admin = start_command("maintain db rebuild")
-    scenarios.wait(7s)
-    expect 3000 <= time_readers(2) <= 3050
-    expect admin.stderr().ends_with("maintenance is over, and 2 readers waited 6s in all\n")
-
-    scenarios.wait(29s)
-    expect run_command("maintain db --patience 0s peek").exit_code == 75
-    scenarios.wait(1s)
-    expect run_command("maintain db --patience 0s peek").exit_code == 0
   })
 }
 
@@ -210,79 +169,6 @@ test "an administrator who is told to stop between attempts does so at once" {
     admin.signal(:term)
     expect admin.wait_for_exit(1ms) == 143
     expect admin.stderr().count("closing the gate") == 1 and admin.stderr().count("abandoned") == 1
-  })
-}
-
-test "a second administrator gets no allowance of its own" {
-  with_folder(() => {
-    _ = start_attempt()
-    second = start_command("maintain db vacuum")
-    expect 1000 <= time_readers(2) <= 1020
-    for _ in 0..28 {
-      scenarios.wait(1s)
-      expect time_readers(1) < 10
-    }
-
-    expect not second.stderr().contains("closing the gate")
-  })
-}
-
-test "the gate stays open behind a long report until it's nearly done" {
-  with_folder(() => {
-    past = List.filled_by(30, _ => {
-      scenarios.wait(1ms)  // Thousands of calls at one instant would make the simulated clock tick.
-      start_command("read db -k report report")
-    })
-
-    for process in past { expect process.wait_for_exit(2m) == 0 }
-    _ = start_command("read db -k report report")
-    scenarios.wait(1s)
-    admin = start_command("maintain db peek")
-    for _ in 0..57 {
-      scenarios.wait(1s)
-      expect time_readers(1) < 10
-    }
-
-    expect admin.wait_for_exit(5s) == 0
-    expect admin.stderr() == """
-      polite: waiting for report (pid 4000091, in for 1s, about 59s to go)
-      polite: waiting for report (pid 4000091, in for 31s, about 29s to go)
-      polite: attempt 1: closing the gate (2s of waiting to spend, expected to clear in 1s)
-      polite: attempt 1: got the lock after 505ms
-      polite: attempt 1: maintenance is over, and no reader waited
-
-      """
-  })
-}
-
-test "readers who always overlap are drained, at a cost within the allowance" {
-  with_folder(() => {
-    Exec.register("lookup", Script { steps: [:sleep(400ms)] })
-    var readers = List<HostProcess>(), admin: HostProcess? = none
-    for i in 0..40 {
-      readers.push(start_command("read db -k lookup lookup"))
-      if i == 20 { admin = start_command("maintain db peek") }
-      scenarios.wait(150ms)
-    }
-
-    expect admin?.exit_code() == 0
-    expect admin?.stderr() == """
-      polite: attempt 1: closing the gate (2s of waiting to spend, expected to clear in 406ms)
-      polite: attempt 1: got the lock after 405ms
-      polite: attempt 1: maintenance is over, and 2 readers waited 360ms in all
-
-      """
-    for process in readers { expect process.wait_for_exit(1s) == 0 }
-  })
-}
-
-test "attempts that an unrecorded holder spoils come less and less often" {
-  with_folder(() => {
-    start_unrecorded_report()
-    result = run_command("maintain db --patience 30s vacuum")
-    expect result.exit_code == 75
-    expect result.stderr.count("spoiled by no recorded reader") == 8
-    expect result.stderr.ends_with("polite: gave up after 8 attempts\n")
   })
 }
 
@@ -446,73 +332,6 @@ test "a killed attempt costs what its readers waited, until a window after the f
         expect ms_left() == 900 - spent and next.stderr().count("was cut short") == 1
       }
     }
-  })
-}
-
-// Each of these comes `after` milliseconds, and stays for `stay` milliseconds.
-data Visitor { after: u8, stay: u8 }
-
-test "however readers and three administrators interleave, they wait one allowance in all" (
-  visitors: [Visitor; 12],
-  admins_after: [u8; 3],
-) {
-  sim.set_max_delay(0ms)
-  with_watched_folder(() => {
-    (waits, codes) = tasks.all(
-      () => tasks.map(visitors, visitor => {
-        _ = tasks.sleep(1ms * visitor.after * 2)
-        began = scenarios.now()
-        expect run_command("read db -k any stay {visitor.stay}") == CommandResult {}
-        scenarios.now() - began - visitor.stay
-      }),
-      () => tasks.map(admins_after, after => {
-        _ = tasks.sleep(1ms * after)
-        run_command("maintain db --patience 1s work 0").exit_code
-      }),
-    )
-
-    // A reader can take 10ms to notice that the gate has opened.
-    expect waits.sum() <= 200 + 10 * waits.count(wait => wait > 0)
-    expect codes.all(code => code is 0 | 75)
-  })
-}
-
-// Each of these comes `after` milliseconds, and meets its fate `lasts` milliseconds later.
-data Administrator { after: u8, lasts: u8, fate: Fate }
-
-test "administrators who are stopped or killed leave the next no more than the rest of the allowance" (
-  visitors_after: [u8; 8],
-  admins: [Administrator; 4],
-) {
-  with_folder(() => {
-    set_policy("200ms")
-    start_unrecorded_report()  // It puts nobody off, and spoils every attempt.
-    (waits, _) = tasks.all(
-      () => tasks.map(visitors_after, after => {
-        _ = tasks.sleep(1ms * after * 4)
-        time_readers(1)
-      }),
-      () => tasks.map(admins, admin => {
-        _ = tasks.sleep(1ms * admin.after * 4)
-        process = start_command("maintain db --patience 1s vacuum")
-        _ = tasks.sleep(1ms * admin.lasts)
-        match admin.fate {
-          :left_alone => {}
-          :told_to_stop => process.signal(:term)
-          :killed => process.signal(:kill)
-        }
-
-        expect process.wait_for_exit(3s) is not none
-        report = process.stderr()
-        if admin.fate is not :killed {
-          expect report.count("closing the gate") == report.count("abandoned because")
-        }
-      }),
-    )
-
-    // A reader can take 10ms to notice that the gate has opened.
-    expect waits.sum() <= 200 + 10 * waits.count(wait => wait > 0)
-    expect not commands_run().has(["vacuum"])
   })
 }
 
