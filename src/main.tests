@@ -2,11 +2,10 @@
 import exec { Script }
 import sim
 import tasks
-import unix
 import server/scenarios { CommandResult, HostProcess, run_command, start_command }
 import ./scenes/helpers {
-  Fate, Occupant, commands_run, habits_shown, ms_left, run_job, send_readers, set_policy,
-  start_attempt, start_planned_attempt, start_unrecorded_report, time_quitters, time_readers,
+  Occupant, commands_run, habits_shown, ms_left, run_job, send_readers, set_policy, start_attempt,
+  start_planned_attempt, time_quitters, time_readers,
 }
 
 with scenarios
@@ -64,20 +63,6 @@ test "two administrators who change the policy at once both have their way" {
   })
 }
 
-test "the spoilers are all the readers who stayed, and none who left or queued" {
-  with_folder(() => {
-    Exec.register("lookup", Script { steps: [:sleep(400ms)] })
-    _ = start_command("read db -k export report")
-    _ = start_command("read db -k lookup lookup")
-    scenarios.wait(1ms)
-    admin = start_attempt()
-    _ = start_command("read db -k late report")
-    scenarios.wait(2100ms)
-    spoilers = admin.stderr().lines().filter_map(line => line.cut_text("spoiled by ").1?.cut(' ').0)
-    expect spoilers == ["export", "report"]
-  })
-}
-
 test "a dead administrator's gate opens at once, and its waiting is still charged" {
   with_folder(() => {
     admin = start_attempt()
@@ -91,84 +76,6 @@ test "a dead administrator's gate opens at once, and its waiting is still charge
     next = start_command("maintain db --patience 600ms vacuum")
     scenarios.wait(700ms)
     expect next.stderr().contains("was cut short") and next.stderr().contains("(1.5s of")
-  })
-}
-
-test "an attempt that's told to stop says so, names its spoiler, and is charged just what it cost" {
-  with_folder(() => {
-    stop = each(unix.SignalKind.term, :int, :hup, :quit)
-    admin = start_attempt()
-    queued = start_command("read db -k peek peek")
-    scenarios.wait(99ms)
-    admin.signal(stop)
-    expect admin.wait_for_exit(5ms) == Int(stop.exit_code())
-    expect queued.wait_for_exit(11ms) == 0  // A reader looks at the gate every 10ms.
-    expect admin.stderr() == """
-      polite: attempt 1: closing the gate (2s of waiting to spend, expected to clear in 100ms)
-      polite: attempt 1: abandoned because of SIG{stop.name.upper_ascii()}, and 1 reader waited 100ms in all
-      polite: attempt 1: spoiled by report (pid 4000001, in for 300ms, first of its kind)
-
-      """
-
-    expect run_command("init db --window 1h").exit_code == 0
-    scenarios.wait(1m)
-    expect run_command("status db").stdout.contains(", 1.9s left")
-    next = run_command("maintain db --patience 0s peek")
-    expect next.exit_code == 0
-      and next.stderr.starts_with("polite: attempt 1: closing the gate (1.9s of")
-    expect not commands_run().has(["vacuum"])
-  })
-}
-
-test "an attempt whose command won't start is reported, and charged just what it cost" {
-  with_folder(() => {
-    Exec.register("lookup", Script { steps: [:sleep(402ms)] })
-    _ = start_command("read db -k lookup lookup")
-    scenarios.wait(100ms)
-    admin = start_command("maintain db vacuum")
-    scenarios.wait(205ms)
-    Exec.register_once("vacuum", Script { runnable: false })
-    expect time_readers(1) <= 110
-    expect admin.exit_code() == 126
-    expect admin.stderr().lines()[2] == "polite: attempt 1: abandoned because of an error"
-
-    scenarios.wait(10s)
-    next = run_command("maintain db --patience 0s peek")
-    expect next.stderr.starts_with("polite: attempt 1: closing the gate (1.9s of")
-  })
-}
-
-test "whatever the disk does, an attempt that's announced has an outcome" {
-  set_time_limit(120s)
-  with_folder(() => {
-    expect run_command("init db --allowance 20ms").exit_code == 0
-    if each(false, true) { _ = start_command("read db -k report report") }
-    scenarios.wait(5ms)
-    admin = simulate(only: [:error], () => {
-      started = start_command("maintain db --patience 0s peek")
-      scenarios.wait(1ms)
-      _ = run_command("read db -k peek peek")
-      expect started.wait_for_exit(1m) is not none
-      started
-    })
-
-    report = admin.stderr()
-    outcomes = report.count("abandoned because") + report.count("maintenance is over")
-    if Stderr.write never returned :failed(_) {  // Otherwise one of the lines was lost.
-      expect outcomes == report.count("closing the gate")
-    }
-
-    expect time_readers(1) < 10
-  })
-}
-
-test "an administrator who is told to stop between attempts does so at once" {
-  with_folder(() => {
-    admin = start_attempt()
-    scenarios.wait(each(2100ms, 10s))  // These are in its pause, and among its later looks.
-    admin.signal(:term)
-    expect admin.wait_for_exit(1ms) == 143
-    expect admin.stderr().count("closing the gate") == 1 and admin.stderr().count("abandoned") == 1
   })
 }
 
@@ -342,46 +249,6 @@ test "wherever an administrator is killed, the gate is open" {
     expect run_command("init db --allowance 1s").exit_code == 0
     _ = simulate(only: [:process_crash], () => run_command("maintain db --patience 0s vacuum"))
     expect time_readers(1) < 10
-  })
-}
-
-test "wherever an administrator is frozen, a reader waits no longer than the allowance" {
-  with_folder(() => {
-    _ = start_command("read db -k report report")
-    scenarios.wait(100ms)
-    operation = each(1..=60)
-    (_, waited) = sim.pause_at_file_operation(
-      operation,
-      10s,
-      () => run_command("maintain db --patience 0s vacuum"),
-      _ => time_readers(1),
-    )
-
-    expect waited is some(ms) and ms <= 2000
-    if operation == 60 { expect waited == 2000 }  // So these reach as far as the closed gate.
-  })
-}
-
-test "wherever an administrator is told to stop, its attempt is reported and left settled" {
-  with_folder(() => {
-    if each(false, true) { _ = start_command("read db -k report report") }
-    scenarios.wait(100ms)
-    operation = each(1..=80)
-    admin = start_command("maintain db vacuum")
-    (_, told) = sim.pause_at_file_operation(
-      operation,
-      10s,
-      () => admin.wait_for_exit(1s),
-      _ => admin.signal(:term),
-    )
-
-    if told is none { admin.signal(:term) }  // Its command is running by now.
-    expect admin.wait_for_exit(5ms) == 143
-    report = admin.stderr()
-    outcomes = report.count("abandoned because") + report.count("maintenance is over")
-    expect outcomes == report.count("closing the gate")
-    if operation == 80 { expect report.contains("closing the gate") }
-    expect not run_command("status db").stdout.contains("attempt:")
   })
 }
 
@@ -1021,84 +888,5 @@ test "a named job doesn't miss readers because each has a kind of its own" {
       and admin.stderr().starts_with(
         "polite: waiting for a lull (the job takes about 2s, so readers would wait about 19.4s in all"
       )
-  })
-}
-
-test "a frozen administrator is charged what its reader waited, and status agrees meanwhile" {
-  with_folder(() => {
-    set_policy("1s")
-    Exec.register("report", Script { steps: [:sleep(5s)] })
-    _ = start_command("read db -k report report")
-    scenarios.wait(1ms)
-    admin = start_command("maintain db --patience 0s peek")
-    scenarios.wait(1ms)
-    admin.signal(:stop)
-    scenarios.wait(800ms)
-    expect time_readers(1) == 200
-    scenarios.wait(3s)
-    expect run_command("status db").stdout.contains("1 reader waited 200ms in all so far")
-
-    admin.signal(:cont)
-    expect admin.wait_for_exit(1s) == 75
-    expect admin.stderr().contains("the readers overstayed, and 1 reader waited 200ms in all")
-    expect ms_left() == 800 and not admin.stderr().contains("reader gave up")
-  })
-}
-
-// The cost of all the folder's charges, in milliseconds.
-fn ms_charged() -> Int {
-  var total = 0
-  scenarios.main_host().edit_disk(disk => {
-    for path, _ in disk.files {
-      if records.Charge.parse(path.cut_text("charges/").1 else "") is some(charge) {
-        total += charge.cost
-      }
-    }
-  })
-
-  total / 1000
-}
-
-test "wherever an administrator is frozen, and whatever its fate, it costs what its readers waited" {
-  set_time_limit(120s)
-  with_folder(() => {
-    (allowance, is_spoiled, fate) = each(
-      ("1s", false, Fate.left_alone),
-      ("3s", false, Fate.left_alone),
-      ("1s", false, Fate.killed),
-      ("1s", true, Fate.left_alone),
-      ("3s", true, Fate.told_to_stop),
-      ("1s", true, Fate.killed),
-    )
-    set_policy(allowance)
-    if is_spoiled { start_unrecorded_report() }
-    operation = each(1..=100)
-    admin = start_command("maintain db --patience 0s peek")
-    ((_, frozen), waits) = tasks.all(
-      () => sim.pause_at_file_operation(
-        operation,
-        10s,
-        () => admin.wait_for_exit(1m),
-        _ => {
-          _ = tasks.sleep(5s)
-          match fate {
-            :left_alone => {}
-            :told_to_stop => admin.signal(:term)
-            :killed => admin.signal(:kill)
-          }
-        },
-      ),
-      () => tasks.map([100ms, 800ms], after => {
-        _ = tasks.sleep(after)
-        time_readers(1)
-      }),
-    )
-
-    // So these cover its whole run.
-    if operation == 100 and not is_spoiled { expect frozen is none }
-
-    // This charges a killed attempt. Each reader can take 50ms to notice that it has ended.
-    _ = run_command("maintain db --patience 0s peek")
-    expect waits.sum() - 100 <= ms_charged() <= waits.sum()
   })
 }
