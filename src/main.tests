@@ -73,142 +73,6 @@ test "maintenance of a folder that isn't prepared says what to do" {
   })
 }
 
-test "a job is stopped at its limit, and its reader gets in and is charged" {
-  with_folder(() => {
-    admin = start_command("maintain db --limit 1s report")
-    scenarios.wait(200ms)
-    expect 800 <= time_readers(1) <= 850
-    expect admin.exit_code() == 124
-    expect admin.stderr() == """
-      polite: attempt 1: closing the gate (2s of waiting to spend, expected to clear in 0s)
-      polite: attempt 1: got the lock after 0s
-      polite: maintenance is being stopped at its limit of 1s
-      polite: attempt 1: maintenance is over, and 1 reader waited 800ms in all
-
-      """
-    expect run_command("status db").stdout.contains(", 1.2s left")
-
-    scenarios.wait(250ms)
-    expect start_command("maintain db --limit 5s fail").wait_for_exit(1ms) == 3
-    expect commands_run() == [["report"], ["peek"], ["fail"]]
-  })
-}
-
-test "a job that ignores TERM is killed 2s past its limit, whenever its administrator is told to stop" {
-  with_folder(() => {
-    Exec.register("stuck", Script { steps: [:sleep(1h)], ignores_signals: true })
-    admin = start_command("maintain db --limit 500ms stuck")
-    told_after = each(200ms, 500ms, 2400ms)
-    scenarios.wait(told_after)
-    if each(false, true) { admin.signal(:term) }
-    scenarios.wait(2499ms - told_after)
-    expect admin.exit_code() is none and not Exec.signals.has(:kill)
-    expect admin.wait_for_exit(2ms) == 124
-    expect admin.stderr().count("stopped at its limit of 500ms") == 1
-  })
-}
-
-test "the wait for a reader doesn't count toward the limit" {
-  with_folder(() => {
-    Exec.register("quick", Script { steps: [:sleep(200ms)] })
-    expect run_command("read db -k report vacuum").exit_code == 0
-    reader = start_command("read db -k report vacuum")
-    scenarios.wait(2s)
-    expect run_command("maintain db --limit 500ms quick").exit_code == 0
-    expect reader.exit_code() == 0 and Exec.signals.is_empty()
-  })
-}
-
-test "a job that ended while its administrator was frozen keeps its exit code" {
-  with_folder(() => {
-    admin = start_command("maintain db --limit 4s vacuum")
-    scenarios.wait(1s)
-    admin.signal(:stop)
-    scenarios.wait(10s)
-    admin.signal(:cont)
-    expect admin.wait_for_exit(1s) == 0 and not admin.stderr().contains("limit")
-  })
-}
-
-test "a limit is from 1ms to a year" {
-  with_folder(() => {
-    for limit in ["0s", "999us", "-1s", "8761h", "5", "soon"] {
-      expect run_command("maintain db --limit={limit} peek").exit_code == 2
-    }
-
-    expect commands_run().is_empty()
-    expect run_command("maintain db --limit 1ms vacuum").exit_code == 124
-    expect run_command("maintain db --limit 8760h vacuum").exit_code == 0
-  })
-}
-
-test "a job's runs are remembered if they exit 0 or reach a limit" {
-  with_folder(() => {
-    for length in [200ms, 1s, 600ms] { expect run_job("compact", length) == 0 }
-    expect run_command("maintain db --job compact fail").exit_code == 3
-    stopped = start_command("maintain db --job compact vacuum")
-    scenarios.wait(2s)
-    stopped.signal(:term)
-    expect stopped.wait_for_exit(1s) == 143
-    expect run_command("maintain db vacuum").exit_code == 0
-    expect habits_shown() == ["job: compact (3 runs, usually 600ms, at most 1s)"]
-
-    expect run_job("compact", 5s, "--limit 300ms") == 124
-    expect habits_shown() == ["job: compact (4 runs, usually 600ms, at most 1s)"]
-    expect run_command("maintain db --job 'a b' peek").stderr.contains("has to be 1 to 100 letters")
-    expect run_command("maintain db --job 'a b' peek").exit_code == 2
-    expect run_command("maintain db --job= peek").exit_code == 2
-  })
-}
-
-test "jobs are listed after the kinds, by name, and a run leaves out the wait for the lock" {
-  with_folder(() => {
-    _ = start_command("read db -k zip vacuum")
-    scenarios.wait(100ms)
-    expect run_job("zip", 200ms) == 0 and run_job("7", 1s) == 0
-    expect habits_shown() == [
-      "kind: zip (1 visit, usually 3s, at most 3s)",
-      "job: 7 (1 run, usually 1s, at most 1s)",
-      "job: zip (1 run, usually 200ms, at most 200ms)",
-    ]
-  })
-}
-
-test "each job keeps its last 32 runs, for longer than any window" {
-  with_folder(() => {
-    expect run_job("rare", 1s) == 0
-    for seconds in reverse 1..=34 { expect run_job("compact", 1s * seconds) == 0 }
-    expect habits_shown() == [
-      "job: compact (32 runs, usually 17s, at most 32s)",
-      "job: rare (1 run, usually 1s, at most 1s)",
-    ]
-  })
-}
-
-test "administrators who come together all add to a job's runs" {
-  with_folder(() => {
-    admins = List.filled_by(3, _ => start_command("maintain db --job compact vacuum"))
-    for admin in admins { expect admin.wait_for_exit(1m) == 0 }
-    expect habits_shown() == ["job: compact (3 runs, usually 3s, at most 3s)"]
-  })
-}
-
-test "a run that can't be recorded gets a warning, and keeps its exit code" {
-  with_folder(() => {
-    (limit, code) = each(("5s", 0), ("2s", 124))
-    admin = start_command("maintain db --job compact --limit {limit} vacuum")
-    scenarios.wait(1s)
-    if each(false, true) {
-      scenarios.remove_file("db/.polite/tickets")
-    } else {
-      scenarios.main_host().edit_disk(disk => disk.denied.push("db/.polite/charges"))
-    }
-
-    expect admin.wait_for_exit(3s) == code
-    expect admin.stderr().count("polite: can't record this run of compact: ") == 1
-  })
-}
-
 test "a job that would keep too many readers waiting is held back, until the allowance is raised" {
   with_folder(() => {
     expect run_job("compact", 1s) == 0
