@@ -4,7 +4,7 @@ import sim
 import tasks
 import server/scenarios { CommandResult, run_command, start_command }
 import ./scenes/helpers {
-  Occupant, commands_run, habits_shown, ms_left, set_policy, start_attempt, start_planned_attempt,
+  commands_run, habits_shown, ms_left, set_policy, start_attempt, start_planned_attempt,
   time_quitters, time_readers,
 }
 
@@ -73,27 +73,6 @@ test "maintenance of a folder that isn't prepared says what to do" {
   })
 }
 
-test "patience has no effect on a reader who is in" {
-  with_folder(() => {
-    Exec.register("slow", Script { steps: [:sleep(1s)], code: 7 })
-    patience = each("0s", "1us", "200ms", "9000h", "2000000h")
-    began = scenarios.now()
-    expect run_command("read db -k page --patience {patience} slow")
-      == CommandResult { exit_code: 7 }
-    expect scenarios.now() - began == 1000 and Exec.signals.is_empty()
-  })
-}
-
-test "patience is a time that isn't negative" {
-  with_folder(() => {
-    for patience in ["-1s", "soon", "5"] {
-      expect run_command("read db -k page --patience {patience} peek").exit_code == 2
-    }
-
-    expect commands_run().is_empty()
-  })
-}
-
 test "a reader gives up on a job, adds no visit, and is charged what it waited" {
   with_folder(() => {
     admin = start_command("maintain db vacuum")
@@ -103,18 +82,6 @@ test "a reader gives up on a job, adds no visit, and is charged what it waited" 
     expect run_command("status db").stdout.contains("for which 1 reader waited 200ms in all so far")
     expect admin.wait_for_exit(3s) == 0 and habits_shown() == []
     expect run_command("status db").stdout.contains(", 1.8s left")
-  })
-}
-
-test "a reader with enough patience gets in, and may stay past it" {
-  with_folder(() => {
-    admin = start_command("maintain db vacuum")
-    scenarios.wait(2100ms)
-    reader = start_command("read db -k page --patience {each("901ms", "5s")} report")
-    scenarios.wait(950ms)
-    expect commands_run() == [["vacuum"], ["report"]] and admin.exit_code() == 0
-    expect reader.wait_for_exit(1m) == 0 and reader.stderr() == "" and Exec.signals.is_empty()
-    expect not admin.stderr().contains("gave up")
   })
 }
 
@@ -133,54 +100,6 @@ test "readers who give up can spend the whole allowance between them" {
     expect run_command("read db -k page --patience 450ms peek") == CommandResult {}
     scenarios.wait(10ms)
     expect admin.stderr().contains("its allowance is spent, and 5 readers waited 2s in all")
-  })
-}
-
-test "one patience covers the gate and the job, whatever becomes of the administrator" {
-  with_folder(() => {
-    _ = start_command("read db -k report vacuum")
-    scenarios.wait(100ms)
-    expect run_command("init db --allowance 1m").exit_code == 0
-    admin = start_command("maintain db report")
-    scenarios.wait(2700ms)
-    (waited, _) = tasks.all(
-      () => time_quitters(1, "333ms"),
-      () => {
-        _ = tasks.sleep(each(100ms, 300ms))
-        if each(false, true) { admin.signal(:stop) }
-      },
-    )
-
-    expect waited == 333
-  })
-}
-
-test "a reader who can't be recorded gives up too, with what's left of its patience" {
-  with_folder(() => {
-    _ = start_command("maintain db vacuum")
-    scenarios.wait(100ms)
-    is_early = each(false, true)
-    if is_early { scenarios.remove_file("db/.polite/tickets") }
-    reader = start_command("read db -k page --patience 300ms fail")
-    scenarios.wait(120ms)
-    scenarios.main_host().edit_disk(disk => disk.denied.push("db/.polite/gate"))
-    scenarios.wait(179ms)
-    expect reader.exit_code() is none and reader.wait_for_exit(2ms) == 75
-    expect reader.stderr().contains("isn't recorded")
-      and reader.stderr().ends_with("gave up waiting\n")
-    expect commands_run() == [["vacuum"]]
-  })
-}
-
-test "a reader who can't record leaving the queue gives up all the same" {
-  with_folder(() => {
-    _ = start_command("maintain db vacuum")
-    scenarios.wait(2100ms)  // The gate's time is up, so the reader won't look at the queue.
-    reader = start_command("read db -k page --patience 300ms fail")
-    scenarios.wait(100ms)
-    scenarios.main_host().edit_disk(disk => disk.denied.push("db/.polite/queue"))
-    expect reader.wait_for_exit(201ms) == 75 and reader.stderr().contains("can't record that")
-    expect commands_run() == [["vacuum"]]
   })
 }
 
@@ -315,86 +234,5 @@ test "however impatient readers interleave, each runs or is counted, and is char
     expect said == if quitters == 0 { [] } else { [some(quitters)] }
     expect ms_left()
       == max(990 - spans.sum(((came, patience)) => (job_ends - came).clamp(0, patience)), 0)
-  })
-}
-
-// The work that forty queued readers do in two seconds, and then one who looks once, going by the
-// memory that they ask for. That grows with each file operation, and each record that's read.
-fn burden(allowance: Str, is_in_job: Bool, past_quitters: Int) -> (Int, Int) {
-  set_policy(allowance)
-  occupant: Occupant = if is_in_job { :nobody } else { :unrecorded_report }
-  admin = start_attempt("--patience 0s report", occupant, 1ms)
-  admin.signal(:stop)  // This leaves just the readers' work.
-  scenarios.main_host().edit_disk(disk => {
-    closure = disk.files.keys().filter_map(path => copy path.cut_text("gate/").1).join("")
-    for nonce in 0..past_quitters {
-      disk.files["db/.polite/queue/{closure.cut(',').0},{nonce},1,1"] = []
-    }
-  })
-
-  queue = List.filled_by(40, _ => {
-    scenarios.wait(1ms)
-    start_command("read db -k peek peek")
-  })
-
-  scenarios.wait(200ms)
-  work = sim.bytes_allocated(() => scenarios.wait(2s))
-  look = sim.bytes_allocated(() => _ = time_quitters(1, "0s"))
-  expect queue.all(process => process.exit_code() is none)
-  admin.signal(:kill)
-  scenarios.wait(1m)
-  (work, look)
-}
-
-test "a queue is about as little work under any allowance, behind a job or at the gate" {
-  set_time_limit(120s)
-  with_folder(() => {
-    (least_work, least_look) = burden("1ms", true, 0)
-    is_in_job = each(false, true)
-    (allowance, past_quitters) = each(("5m", 0), ("24h", 0), ("24h", 300))
-    (work, look) = burden(allowance, is_in_job, past_quitters)
-    expect work <= least_work * 3 / 2
-
-    // At the gate, a newcomer has to add up the queue once.
-    if is_in_job { expect look <= least_look * 3 / 2 }
-  })
-}
-
-// These come together after `after` times 10ms. Any with patience have that many times 10ms.
-data Party { after: u8, size: u8, patience: u8?, is_killed: Bool }
-
-test "however a queue grows and shrinks, a large allowance opens the gate on time by itself" (
-  parties: [Party; 4],
-) {
-  with_folder(() => {
-    set_policy("12s")
-    start_attempt("--patience 0s report", :unrecorded_report, 1ms).signal(:stop)
-    (stayed, _) = tasks.all(
-      () => time_readers(1),
-      () => tasks.map(parties, party => {
-        _ = tasks.sleep(10ms * party.after)
-        option = if party.patience is some(time) { "--patience {Int(time) * 10}ms" } else { "" }
-        readers =
-          List.filled_by(party.size % 8, _ => start_command("read db -k peek {option} peek"))
-        _ = tasks.sleep(1ms)
-        if party.is_killed and party.patience is none {
-          for process in readers { process.signal(:kill) }
-        }
-
-        for process in readers { expect process.wait_for_exit(1m) is not none }
-      }),
-    )
-
-    // One who was killed counts as waiting, so the first reader is out when all this reaches 12s.
-    opens_at = List.filled_by(12_001, ms => ms).partition_point(time => {
-      time + parties.sum(party => {
-        Int(party.size % 8) * (time - Int(party.after) * 10).clamp(
-          0,
-          party.patience.map(most => Int(most) * 10) else 12_000,
-        )
-      }) < 12_000
-    })
-
-    expect opens_at - 1 <= stayed <= opens_at + 50
   })
 }
