@@ -53,6 +53,20 @@ test "init changes only what it's asked to" {
   })
 }
 
+test "a damaged policy stops maintain and status, but not a reader" {
+  with_folder(() => {
+    scenarios.write_file("db/.polite/policy.json", `{`)
+    for line in ["maintain db vacuum", "status db"] {
+      refused = run_command(line)
+      expect refused.exit_code == 125
+        and refused.stderr.contains("db/.polite/policy.json is damaged")
+    }
+
+    expect not Exec.calls.has(["vacuum"])
+    expect run_command("read db -k page peek") == CommandResult {} and Exec.calls.has(["peek"])
+  })
+}
+
 test "two administrators who change the policy at once both have their way" {
   with_folder(() => {
     scenarios.check_concurrent("init db --allowance 5s", "init db --window 9s", ["status db"])

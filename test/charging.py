@@ -70,3 +70,26 @@ def a_killed_attempt_costs_what_was_waited_whenever_readers_come_and_it_is_found
         os.chdir(str(number))
         check_charge(early, late, is_found_early)
         os.chdir("..")
+
+
+@case
+def status_and_maintain_say_how_far_a_killed_attempt_has_got():
+    run("init", "db", "--allowance", "2s", "--window", "1h")
+    admin = start("maintain", "db", "--", "sh", "-c", "trap '' TERM; " + STAY, "job")
+    await_begun("job")
+    reader, _, _ = join_queue()
+    time.sleep(0.2)
+    kill_and_wait(admin.pid)
+
+    # The job has 2 s to live.
+    shown = run("status", "db")[0]
+    assert "was cut short, and its queue counts as waiting until a reader gets in or maintain charges it" in shown, shown
+    messages = run("maintain", "db", "--patience", "0s", "--", "true", code=75)[1]
+    assert "was cut short, and will be charged once its command has ended" in messages, messages
+    assert "waiting for another administrator's attempt" in messages, messages
+
+    finish(reader)
+    assert "was cut short, and ended when a reader got in" in run("status", "db")[0]
+    messages = run("maintain", "db", "--patience", "0s", "--", "true", code=75)[1]
+    assert "cut short" not in messages and "waiting for the spent allowance to come back" in messages, messages
+    admin.communicate(timeout=60)

@@ -46,6 +46,11 @@ def start_with_filter(*words):
                        stderr=subprocess.PIPE, text=True)
 
 
+def heed_hangups():
+    """A preexec_fn, in case the scripts themselves are run under nohup."""
+    signal.signal(signal.SIGHUP, signal.SIG_DFL)
+
+
 def start_at_terminal(*words):
     keyboard, terminal = pty.openpty()
     name = os.ttyname(terminal)

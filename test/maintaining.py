@@ -69,6 +69,18 @@ def a_request_to_stop_reaches_the_job():
 
 
 @case
+def what_a_job_leaves_after_a_request_to_stop_is_given_time_to_finish():
+    job = """trap "exit 0" TERM; setsid sh -c "trap '' TERM; touch leftover.in; sleep 6; touch done" & wait"""
+    script = start_after("", "maintain", "db", "--", "sh", "-c", job, shell="bash", stdout=subprocess.PIPE,
+                         last_line='"$0" "$@" & echo $!; wait $!')
+    admin = int(script.stdout.readline())
+    until(lambda: has_begun("leftover"))
+    os.kill(admin, signal.SIGTERM)
+    assert script.wait(30) == 0 and os.path.exists("done")
+    assert "stop" not in open("log").read()
+
+
+@case
 def a_job_cannot_keep_readers_out_by_asking_at_the_terminal():
     _keyboard, admin = start_at_terminal("maintain", "db", "--", "sh", "-c", "cat; echo on; cat /dev/tty")
     output, messages = finish(admin, 128 + signal.SIGTERM)

@@ -29,6 +29,16 @@ def a_request_to_stop_reaches_the_command():
 
 
 @case
+def the_wrapper_passes_on_hup_usr1_and_usr2():
+    for name in ["HUP", "USR1", "USR2"]:
+        reader = start("read", "db", "-k", "report", "--", "sh", "-c", f"trap 'exit 9' {name}; {STAY}", name,
+                       preexec_fn=heed_hangups)
+        await_begun(name)
+        reader.send_signal(signal.Signals["SIG" + name])
+        finish(reader, 9)
+
+
+@case
 def ctrl_c_ends_the_wrapper_as_it_ends_the_command():
     reader = start("read", "db", "-k", "report", *staying("report"), start_new_session=True,
                    preexec_fn=lambda: signal.signal(signal.SIGINT, signal.SIG_DFL))

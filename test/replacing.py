@@ -177,6 +177,28 @@ def missing_records_get_a_warning():
     assert "couldn't be charged" in run("maintain", "db", "--", "sh", "-c", "mv db old; mkdir db; exit 7", code=7)[1]
 
 
+def lines_after_the_lock(script):
+    """Runs a job that exits 7, and returns what maintain says once it has the lock."""
+    _, got_lock, *rest = run("maintain", "db", "--", "sh", "-c", script + "; exit 7", PROGRAM, code=7)[1].splitlines()
+    assert "got the lock" in got_lock
+    return rest
+
+
+@case
+def a_new_folder_with_no_records_gets_a_warning_and_then_the_usual_report():
+    warning, over = lines_after_the_lock("mv db old; mkdir db")
+    assert "the folder that's there now couldn't be charged" in warning, warning
+    assert over.endswith("maintenance is over, and no reader waited"), over
+
+
+@case
+def a_job_that_removes_the_old_records_gets_just_one_warning():
+    [over] = lines_after_the_lock('mkdir new; "$0" init new; mv db old; mv new db; rm -r old')
+    assert re.search(r"maintenance is over, but couldn't be charged yet: .*no such file or folder", over), over
+    [over] = lines_after_the_lock("rm -r db")  # There's then nothing to hand over to, either.
+    assert "maintenance is over, but couldn't be charged yet" in over, over
+
+
 @case
 def an_administrator_who_gets_to_the_copy_first_is_not_disturbed_or_waited_for():
     run("init", "db", "--allowance", "1h", "--window", "1h")

@@ -128,3 +128,21 @@ def a_deputys_job_that_reads_its_own_folder_is_refused():
     inner = ["env", "-i", PROGRAM, "read", "db", "-k", "check", "--", "/bin/true"]
     assert start_with_child("maintain", "db", "--", *inner).wait(30) == 125
     assert "would wait for itself" in open("log").read()
+
+
+@case
+def a_hangup_stops_the_job_unless_maintain_is_under_nohup_with_or_without_a_deputy():
+    for script in ["", "sleep 3 &"]:
+        for prefix, code in [("nohup", 0), ("", 128 + signal.SIGHUP)]:
+            admin = start_after(script, "maintain", "db", *staying("job"), last_line=f'exec {prefix} "$0" "$@"',
+                                preexec_fn=heed_hangups)
+            job = await_begun("job")
+            admin.send_signal(signal.SIGHUP)
+            if prefix:
+                time.sleep(1)
+                assert is_running(job), script
+            else:
+                until(lambda: not is_running(job))
+            let_go("job")
+            assert admin.wait(30) == code, (script, prefix)
+            forget("job")

@@ -1,8 +1,9 @@
 // `maintain` waits for a promising moment before it closes the gate.
 import exec { Script }
+import tasks
 import server/scenarios { HostProcess, run_command, start_command }
 import ../main { with_folder }
-import ./helpers { start_unrecorded_report, time_readers }
+import ./helpers { send_readers, set_policy, start_attempt, start_unrecorded_report, time_readers }
 
 with scenarios
 
@@ -52,6 +53,48 @@ test "readers who always overlap are drained, at a cost within the allowance" {
 
       """
     for process in readers { expect process.wait_for_exit(1s) == 0 }
+  })
+}
+
+test "a crowd that would queue behind a short report is waited out, with no word of a job" {
+  with_folder(() => {
+    set_policy("2s")
+    Exec.register("report", Script { steps: [:sleep(2s)] })
+    (_, result) = tasks.all(
+      () => send_readers(4s, 50ms, _ => "page"),
+      () => {
+        _ = tasks.sleep(2s)
+        _ = start_command("read db -k report report")
+        _ = tasks.sleep(700ms)
+        run_command("maintain db --patience 0s peek")
+      },
+    )
+
+    expect result.exit_code == 75
+    expect result.stderr == """
+      polite: waiting for a lull (readers would wait about 4.9s in all, with 2s to spend)
+      polite: gave up after 0 attempts
+
+      """
+  })
+}
+
+test "an attempt's queue is given time to pass, and the next attempt gets what it left" {
+  with_folder(() => {
+    set_policy("2s")
+    Exec.register("quick", Script { steps: [:sleep(1s)] })
+    admin = start_attempt("quick", :nobody, 500ms)
+    _ = start_command("read db -k page peek")
+    expect admin.wait_for_exit(1s) == 0
+
+    scenarios.wait(each(0ms, 249ms))
+    early = run_command("maintain db --patience 0s peek")
+    expect early.exit_code == 75
+      and early.stderr.starts_with("polite: waiting for the last attempt's queue to pass\n")
+
+    scenarios.wait(300ms)
+    later = run_command("maintain db --patience 0s peek")
+    expect later.exit_code == 0 and later.stderr.contains("(1.5s of waiting to spend")
   })
 }
 

@@ -68,7 +68,7 @@ pub type Fate = left_alone | told_to_stop | killed
 
 // Runs copies of a command together, which all have to end in this way. Returns how many
 // milliseconds the slowest one took.
-pub fn time_together(count: Int, line: Str, exit_code: Int, stderr: Str) -> Int {
+fn time_together(count: Int, line: Str, exit_code: Int, stderr: Str) -> Int {
   began = scenarios.now()
   processes = List.filled_by(count, _ => start_command(line))
   for process in processes {
