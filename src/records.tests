@@ -19,6 +19,17 @@ test "a record reads back from its name" (ticket: Ticket, first: Micros, second:
   expect Charge.parse(charge.name()) == charge
 }
 
+test "records have the names that earlier versions wrote" {
+  arrival = Arrival { attempt: 1, nonce: 2, at: 3 }
+  expect arrival.name() == "1,2,3"
+  expect Arrival { ..arrival, left: 4 }.name() == "1,2,3,4"
+  expect Arrival { ..arrival, left: 4, got_in: true }.name() == "1,2,3,4,1"
+  expect Sequel { event: :entered, attempt: 1, at: 2 }.name() == "entered,1,2"
+  expect Sequel { event: :reported, attempt: 1, at: 2 }.name() == "reported,1,2"
+  expect Visit { kind: "page", ticket: 1, left_on: 2, stayed: 3 }.name() == "page,1,2,3"
+  expect Charge { ticket: 1, ended: 2, cost: 3 }.name() == "1,2,3"
+}
+
 test "other files aren't records" {
   name =
     each("", "notes.txt", "a,1,2", "a,1,2,3,4,5", "a b,1,2,3", ",1,2,3", "a,1,2,-3", "a,01,2,3")

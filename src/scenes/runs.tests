@@ -71,3 +71,18 @@ test "a run that can't be recorded gets a warning, and keeps its exit code" {
     expect admin.stderr().count("polite: can't record this run of compact: ") == 1
   })
 }
+
+test "a run that isn't among the last 32 to end is kept if it's among the last 32 to begin" {
+  with_folder(() => {
+    scenarios.write_file("db/.polite/charges/compact,99,1000,1", "")
+    for ticket in 1..=32 {
+      scenarios.write_file("db/.polite/charges/compact,{ticket},{1000 + ticket},500", "")
+    }
+
+    expect run_job("compact", 1s) == 0
+    expect scenarios.read_file("db/.polite/charges/compact,99,1000,1") is not none
+    expect scenarios.read_file("db/.polite/charges/compact,1,1001,500") is none
+    expect scenarios.read_file("db/.polite/charges/compact,2,1002,500") is not none
+    expect habits_shown() == ["job: compact (32 runs, usually 1ms, at most 1s)"]
+  })
+}
