@@ -5,9 +5,12 @@ limits src/main.stet
   may edit args
   may read /proc
   may run anything
-  only src/commands, src/deputy may use exec.any_program
+  only src/children may use exec.any_program
   only src/descriptors may use system.any_setting
 
-  // Only a command's own wrapper or keeper can signal it. Nothing here can signal a stranger.
+  // It can only signal its own children and their descendants, and never an unrelated process.
   nobody may use ProcessControl, Exec.signal_adopted
-  only src/commands, src/deputy may use Exec.signal
+  only src/children may use Exec.signal
+
+  // A reader's wrapper and keeper start and signal its command, and maintain its job or its deputy.
+  only src/commands, src/deputy may use src/children.stet except src/children.check_runnable

@@ -8,6 +8,7 @@ import sockets
 import system
 import tasks
 import unix
+import ./children
 import ./deputy { Echoes }
 import ./descriptors { Run }
 import ./folder_lock
@@ -19,8 +20,7 @@ import ./records { Closure, Ticket }
 import ./timer { Timer }
 import ./times { Micros }
 
-pub const this_program = "/proc/self/exe"
-const keeper_words: List<Text> = [this_program, "keep"]
+const keeper_words: List<Text> = [children.this_program, "keep"]
 const reader_signals: List<unix.SignalKind> = [:term, :hup, :usr1, :usr2, :int, :quit, :chld]
 
 // How long a process that maintenance left behind has to end by itself, and again after SIGTERM.
@@ -111,7 +111,7 @@ fn listen(
 ) -> News {
   var said = List<u8>()
   loop {
-    send(keeper, edit unsent)
+    children.pass_on(keeper, edit unsent)
     (heard, signal) = tasks.race(() => Net.read(pipe, edit said, 64), () => signals.next())
     match signal {
       some(:chld) if said.is_empty() => {}  // An orphan that may be the command has to be counted.
@@ -168,24 +168,10 @@ fn ids_of(lock: net.Conn, ticket: net.ConnId?) -> List<net.ConnId> {
   if ticket is some(id) { [lock.id(), id] } else { [lock.id()] }
 }
 
+// It's detached, since if we were to take a reader's command down with us, its own children might
+// go on reading with nobody holding the lock.
 fn start_in_our_place(words: Words, lent: Run) -> exec.ChildId {
-  options = exec.Start {
-    input: :inherit,
-    output: :inherit,
-    error: :inherit,
-    group: :inherit,
-    passes_inherited_fds: true,
-    extra_fds: lent.ids,
-    first_extra_fd: lent.first,
-  }
-
-  // If we were to take the command down with us, its own children might go on reading with nobody
-  // holding the lock.
-  match exec.start_detached(command_of(words), options) {
-    :started(child) => child
-    :not_runnable => fail CannotRun { program: words[0], reason: :invalid }
-    :failed(reason) => fail CannotRun { program: words[0], reason }
-  }
+  children.start_detached(words, children.in_our_place(lent))
 }
 
 // Passes signals on to a reader's command until it ends. Any that come too late for it are left in
@@ -196,7 +182,7 @@ fn watch(
   edit unsent: List<unix.SignalKind>,
 ) -> Ending {
   loop {
-    send(child, edit unsent)
+    children.pass_on(child, edit unsent)
     (ended, signal) = tasks.race(() => exec.wait_for_end(child), () => signals.next())
     if signal is some(kind) { take_signal(kind, edit unsent) }
     if ending_of(ended) is some(ending) { return ending }
@@ -220,12 +206,6 @@ fn take_signal(kind: unix.SignalKind, edit unsent: List<unix.SignalKind>) {
   }
 }
 
-fn send(child: exec.ChildId, edit unsent: List<unix.SignalKind>) {
-  while not unsent.is_empty() and not Exec.has_ended(child) {
-    _ = Exec.signal(child, unsent.remove(0), false)
-  }
-}
-
 // We can't tell orphaned maintenance from the other processes that it has left behind, so we wait
 // for all of them. None is reaped until the end, so that a group can be signaled through its leader
 // even once that has ended.
@@ -242,7 +222,7 @@ fn watch_orphans(
     found = adopted.all()
     for pid in found {
       :ok(orphan) = take Exec.take_adopted(pid) else continue
-      if timer.has_run_out() { signal_tree(orphan, :term) }
+      if timer.has_run_out() { children.signal_tree(orphan, :term) }
       taken.push(orphan.into_id())
     }
 
@@ -251,7 +231,7 @@ fn watch_orphans(
     // Processes that keep handing over to new ones may never be seen running.
     keep_to_limit(taken, edit timer, edit notices)
     watched = running else continue
-    send(watched, edit unsent)
+    children.pass_on(watched, edit unsent)
     pause =
       timer.pause(times.now(), if timer.has_run_out() { orphan_look_interval } else { forever })
     (_, signal) =
@@ -263,11 +243,6 @@ fn watch_orphans(
 // A terminal sends Ctrl-C and Ctrl-\ to the whole group, so the command has had those already.
 fn is_from_keyboard(kind: unix.SignalKind) -> Bool {
   kind is :int | :quit and (Terminal.is_terminal(:input) or Terminal.is_terminal(:error))
-}
-
-// Fails if there's no such program, so that a typo costs the readers nothing.
-pub fn check_runnable(words: Words) {
-  exec.check_exists(command_of(words)) catch reason { fail CannotRun { program: words[0], reason } }
 }
 
 // Runs maintenance as a tree of processes, which has the lock until all of them are gone. So no
@@ -347,15 +322,15 @@ pub fn run_maintenance(
         :closed | :malformed => panic("nothing else waits for the command")
       }
 
-      if signal is some(kind) and not echoes.is_echo(kind) { signal_tree(child, kind) }
+      if signal is some(kind) and not echoes.is_echo(kind) { children.signal_tree(child, kind) }
 
       // We're only told when the command's first process stops, so the rest are looked for.
       if not wants_terminal and not processes.any_wants_terminal() { continue }
       if kill_at is some(deadline) {
-        if Clock.monotonic() >= deadline { signal_tree(child, :kill) }
+        if Clock.monotonic() >= deadline { children.signal_tree(child, :kill) }
       } else {
         notices.say("maintenance can't use the terminal, so it's being stopped")
-        signal_tree(child, :term)
+        children.signal_tree(child, :term)
         kill_at = Clock.monotonic() + leftover_grace
         wants_terminal = false
       }
@@ -364,33 +339,23 @@ pub fn run_maintenance(
 }
 
 // Only call this while maintenance is still running.
-fn keep_to_limit(children: [exec.ChildId], edit timer: Timer, edit notices: Notices) {
+fn keep_to_limit(trees: [exec.ChildId], edit timer: Timer, edit notices: Notices) {
   kind = timer.take_signal(times.now()) else return
-  for child in children { signal_tree(child, kind) }
+  for tree in trees { children.signal_tree(tree, kind) }
   if kind is :term and timer.limit is some(limit) {
     notices.say("maintenance is being stopped at its limit of {times.show(limit)}")
   }
 }
 
 fn start_tree(words: Words, lent: Run, attempt: Ticket) -> exec.Child {
-  options = exec.Start {
+  children.start(words, exec.Start {
+    ..children.in_our_place(lent),
     input: if Terminal.is_terminal(:input) { :discard } else { :inherit },
-    output: :inherit,
-    error: :inherit,
     group: :tree(leftover_grace),
     ends_group: :after(leftover_grace),
     parent_death_signal: :term,
     env: [exec.Variable { name: attempts_variable, value: "{attempt} {enclosing_attempts()}" }],
-    passes_inherited_fds: true,
-    extra_fds: lent.ids,
-    first_extra_fd: lent.first,
-  }
-
-  match exec.start(command_of(words), options) {
-    :started(child) => child
-    :not_runnable => fail CannotRun { program: words[0], reason: :invalid }
-    :failed(reason) => fail CannotRun { program: words[0], reason }
-  }
+  })
 }
 
 // Maintenance that waited for its own folder would keep everyone out for good.
@@ -405,15 +370,6 @@ pub fn refuse_if_part_of(attempt: Closure) {
 }
 
 fn enclosing_attempts() -> Text { "{Env.get(attempts_variable) else ""}" }
-
-// A stopped process only acts on a signal once it's continued. An orphan may lead no group.
-fn signal_tree(child: exec.Child, kind: unix.SignalKind) {
-  for each in [kind, :cont] {
-    if Exec.signal(child, each, true) is :failed(:invalid) { _ = Exec.signal(child, each, false) }
-  }
-}
-
-fn command_of(words: Words) -> exec.Command { exec.any_program(words[0], words[1..]) }
 
 fn killed_by(number: Int) -> Ending {
   if unix.SignalKind.of_number(number) is some(kind) { return :killed(kind) }

@@ -6,6 +6,7 @@ import io
 import sockets
 import tasks
 import unix
+import ./children
 import ./commands { Ending }
 import ./orphans
 import ./times { Micros }
@@ -23,33 +24,24 @@ pub fn delegate(stops: List<unix.SignalKind>) -> Ending {
       if commands.ending_of(ended) is some(ending) { return ending }
       match signal {
         some(:chld) => orphans.reap()
-        some(kind) => _ = Exec.signal(child, kind, false)
+        some(kind) => children.signal(child.id(), kind)
         none => {}
       }
     }
   })
 }
 
+// If it can't be started, that's our own failure and not the command's.
 fn start() -> exec.Child {
-  options = exec.Start {
-    input: :inherit,
-    output: :inherit,
-    error: :inherit,
-    group: :inherit,
-    passes_inherited_fds: true,
-  }
-
-  words = Env.args().map(word => "{word}")
-  match exec.start(exec.any_program(commands.this_program, words), options) {
-    :started(child) => child
-    :not_runnable => fail io.error("/proc/self/exe", :invalid)
-    :failed(reason) => fail io.error("/proc/self/exe", reason)
+  words: commands.Words = [children.this_program] + Env.args().map(word => "{word}")
+  children.start(words, children.in_our_place()) catch e {
+    fail io.error("/proc/self/exe", e.reason)
   }
 }
 
 // The process that the administrator started, if this is its deputy.
 pub fn principal() -> Int? {
-  if Process.program_name() is :ok(name) and name == commands.this_program {
+  if Process.program_name() is :ok(name) and name == children.this_program {
     return Process.identity().parent
   }
 

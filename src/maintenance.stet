@@ -3,6 +3,7 @@ import sockets
 import unix
 import ./allowance { Policy }
 import ./attempt
+import ./children
 import ./commands
 import ./dead
 import ./deputy
@@ -41,7 +42,7 @@ pub fn maintain(folder: Path, job: Job, patience: Duration) -> Outcome {
     any Orphans.adopt() returned adopted { not adopted.may_be_mixed }
   }
 
-  commands.check_runnable(job.words)
+  children.check_runnable(job.words)  // So a typo costs the readers nothing.
   if Orphans.adopt().may_be_mixed {
     return match deputy.delegate(stop_signals) {
       :killed(signal) if stop_signals.has(signal) => :stopped(signal)
