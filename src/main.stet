@@ -15,6 +15,7 @@ import ./reader
 import ./records
 import ./reports
 import ./status
+import ./keeper
 
 // The rules on the gate and the charges are claims of these functions, so nothing goes around them.
 claim never uses Ledger.close_gate except [attempt.run]
@@ -25,7 +26,7 @@ claim never uses handover.hand_over except [attempt.run]
 claim never uses Ledger.add_entry except [dead.note_entry]
 claim never uses attempt.run except [maintenance.try_once]
 claim never uses commands.run_maintenance except [attempt.run]
-claim never uses commands.run_reader except [reader.read]
+claim never uses keeper.run_reader except [reader.read]
 
 // Shares a folder between readers and maintenance, without letting a long queue form.
 type Polite =

@@ -6,7 +6,7 @@ import server/scenarios { CommandResult, run_command }
 
 with scenarios
 
-pub const keeper = "/proc/self/exe"
+pub const keeper_program = "/proc/self/exe"
 
 // Runs a scene on a machine that has the folder db. `other_program` stands for any command that has
 // no script.
@@ -15,7 +15,11 @@ pub fn on_machine(other_program: fn(Str) -> u8, scene: fn()) {
     main,
     autostart: false,
     files: [("db/table", "rows")],
-    other_programs: program => if program == keeper { main() } else { other_program(program) },
+    other_programs: program => if program == keeper_program {
+      main()
+    } else {
+      other_program(program)
+    },
     scene,
   )
 }
@@ -27,7 +31,7 @@ pub fn with_folder(scene: fn()) {
     _ => panic("every command has a script"),
     () => {
       Exec.only_scripts = true
-      Exec.register(keeper, Script { is_main: true })
+      Exec.register(keeper_program, Script { is_main: true })
       Exec.register("fail", Script { code: 3 })
       Exec.register("report", Script { steps: [:sleep(60s)] })
       Exec.register("vacuum", Script { steps: [:sleep(3s)] })

@@ -14,6 +14,7 @@ import ./patience { GaveUp, Patience }
 import ./records { Arrival, Closure, Kind, Reader, Ticket, Visit }
 import ./times { Micros }
 import ./gate
+import ./keeper
 
 // A reader's record, and the descriptor that keeps its ticket held.
 type Presence { reader: Reader, held: ledger.Held, descriptor: net.Conn }
@@ -26,7 +27,7 @@ pub fn read(
   words: commands.Words,
 ) -> commands.Ending {
   // A reader only goes around the gate if the records can't be used.
-  claim before commands.run_reader(_, _, _, _) {
+  claim before keeper.run_reader(_, _, _, _) {
     enter returned _ or Ledger.open failed _ or enter failed _
   }
 
@@ -36,12 +37,12 @@ pub fn read(
   }
 
   // A reader who gives up runs nothing, and adds no visit.
-  claim before commands.run_reader(_, _, _, _) {
+  claim before keeper.run_reader(_, _, _, _) {
     give_up never failed GaveUp(_) and folder_lock.wait_for_shared never failed _
   }
 
   claim if fails GaveUp(_) {
-    commands.run_reader never called and Ledger.add_visit never called
+    keeper.run_reader never called and Ledger.add_visit never called
   }
 
   // Its patience counts from before it first looks, and isn't asked about once its command has
@@ -54,7 +55,7 @@ pub fn read(
   }
 
   claim before Patience.time_left(asked, _) {
-    commands.run_reader never called and asked.limit == longest_wait
+    keeper.run_reader never called and asked.limit == longest_wait
   }
 
   // If it can't be recorded, it waits for the lock for just what's left of that same patience.
@@ -82,7 +83,7 @@ pub fn read(
   }
 
   brief = [exec.path_argument(folder), "--wrapper={presence.reader.name()}"]
-  (ending, ended) = commands.run_reader(words, lock, presence.descriptor.id(), brief)
+  (ending, ended) = keeper.run_reader(words, lock, presence.descriptor.id(), brief)
   _ = take lock
   sign_out(books, presence, ended) catch e { warn(e) }
   ending
@@ -101,24 +102,24 @@ fn read_unrecorded(
   }
 
   warn(why)
-  commands.run_reader(words, lock, none, [exec.path_argument(folder)]).0
+  keeper.run_reader(words, lock, none, [exec.path_argument(folder)]).0
 }
 
 // The keeper has a lock and a record of its own, so that it needs nothing that it inherited. It
 // doesn't stop at the gate, since its wrapper is in the folder already.
 pub fn keep(folder: Path, wrapper: Reader?, pipe: Int, words: commands.Words) -> commands.Ending {
   lock = folder_lock.wait_for_shared(folder)
-  reader = wrapper else return commands.keep(words, lock, none, pipe)
+  reader = wrapper else return keeper.keep(words, lock, none, pipe)
   (books, presence) = {
     opened = Ledger.open(folder)
     signed = sign_in(opened, reader.kind, reader.started, reader.ticket)
     (opened, signed)
   } catch e {
     warn(e)
-    return commands.keep(words, lock, none, pipe)
+    return keeper.keep(words, lock, none, pipe)
   }
 
-  ending = commands.keep(words, lock, presence.descriptor.id(), pipe)
+  ending = keeper.keep(words, lock, presence.descriptor.id(), pipe)
   _ = take lock
   withdraw(books, presence) catch e { warn(e) }
   ending

@@ -2,12 +2,12 @@
 // machine, and each of the other files has the scenes for one rule.
 import exec { Script }
 import server/scenarios { HostProcess, run_command, start_command }
-import ../main { keeper }
+import ../main { keeper_program }
 
 with scenarios
 
 // The users' commands that have been started.
-pub fn commands_run() -> List<List<Text>> { Exec.calls.filter(words => words[0] != keeper) }
+pub fn commands_run() -> List<List<Text>> { Exec.calls.filter(words => words[0] != keeper_program) }
 
 pub fn set_policy(allowance: Str, window: Str = "1h") {
   expect run_command("init db --allowance {allowance} --window {window}").exit_code == 0

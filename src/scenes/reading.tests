@@ -1,7 +1,7 @@
 // A reader runs as it would without its wrapper, whether or not it can be recorded.
 import exec { Script }
 import server/scenarios { CommandResult, run_command, start_command }
-import ../main { keeper, with_folder }
+import ../main { keeper_program, with_folder }
 
 with scenarios
 
@@ -38,7 +38,7 @@ test "a reader runs even if it can't be recorded" {
 
 test "a reader runs even if its keeper can't, as on a machine with no /proc" {
   with_folder(() => {
-    Exec.register_once(keeper, Script { runnable: false })
+    Exec.register_once(keeper_program, Script { runnable: false })
     result = run_command("read db -k fail fail")
     expect result.exit_code == 3 and result.stderr.contains("this reader has no keeper")
   })
