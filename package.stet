@@ -13,4 +13,4 @@ limits src/main.stet
   only src/children may use Exec.signal
 
   // A reader's wrapper and keeper start and signal its command, and maintain its job or its deputy.
-  only src/commands, src/keeper, src/deputy may use src/children.stet except src/children.check_runnable
+  only src/keeper, src/supervisor, src/deputy may use src/children.stet except src/children.check_runnable

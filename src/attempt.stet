@@ -2,7 +2,6 @@
 // time.
 import sockets
 import unix
-import ./commands
 import ./deputy
 import ./folder_lock
 import ./forecast
@@ -14,6 +13,7 @@ import ./moment { Plan }
 import ./notices { Notices }
 import ./records { Arrival, Charge, Closure, Reader }
 import ./reports
+import ./supervisor
 import ./timer { Timer }
 import ./times { Micros }
 
@@ -54,7 +54,7 @@ pub fn run(
   claim before reopen(_, _, closure, _) { has_closed(closure) }
   claim reopen called or not Ledger.close_gate called
 
-  claim commands.run_maintenance.calls.size <= 1
+  claim supervisor.run_maintenance.calls.size <= 1
 
   // Readers are only told that the job has begun if the lock was won with the gate still closed.
   claim before Ledger.announce(_, closure, stage) {
@@ -66,7 +66,7 @@ pub fn run(
 
   // An abandoned attempt runs nothing, opens the gate, and is reported.
   claim if succeeds and result is :abandoned(_) {
-    commands.run_maintenance never called
+    supervisor.run_maintenance never called
       and Ledger.open_gate returned _
       and reports.abandoned called
   }
@@ -86,15 +86,15 @@ pub fn run(
   }
 
   // Maintenance only starts if the allowance was still unspent after the lock was won.
-  claim before commands.run_maintenance(_, _, _, _, _, _) {
+  claim before supervisor.run_maintenance(_, _, _, _, _, _) {
     last gate.closed_for returned some(_)
       and after folder_lock.try_exclusive(_) returned _ { gate.closed_for called }
   }
 
   // Once a job has run, the records that are then at the folder's path are given the charges from
   // before it, and the one for this attempt if that was made.
-  claim after commands.run_maintenance(_, _, _, _, _, _) returned _ { handover.hand_over called }
-  claim before commands.run_maintenance(_, _, _, _, _, _) { Ledger.charges returned _ }
+  claim after supervisor.run_maintenance(_, _, _, _, _, _) returned _ { handover.hand_over called }
+  claim before supervisor.run_maintenance(_, _, _, _, _, _) { Ledger.charges returned _ }
   claim before handover.hand_over(path, _, _, closure, known) {
     identical(path, folder)
       and has_closed(closure)
@@ -106,7 +106,7 @@ pub fn run(
   }
 
   // A job of known length only starts if its queue still had room for it after the lock was won.
-  claim before commands.run_maintenance(_, _, _, _, _, _) {
+  claim before supervisor.run_maintenance(_, _, _, _, _, _) {
     if plan.job_length is some(length) {
       last gate.has_room(closure, _, judged, _) returned true
         and judged == length
@@ -116,7 +116,7 @@ pub fn run(
   }
 
   // The job is timed against its own limit, from a time that was read after the lock was won.
-  claim before commands.run_maintenance(_, _, _, timer, _, _) {
+  claim before supervisor.run_maintenance(_, _, _, timer, _, _) {
     timer.limit == job.limit
       and timer.stopped_at is none
       and last times.now returned now
@@ -195,7 +195,7 @@ fn carry_out(
       reports.got_lock(edit notices, number, won_at - closed_at)
       var timer = Timer.new(won_at, job.limit)
       ending =
-        commands.run_maintenance(job.words, lock, closure.ticket, edit timer, stops, edit notices)
+        supervisor.run_maintenance(job.words, lock, closure.ticket, edit timer, stops, edit notices)
       _ = take lock
       held = times.between(won_at, times.now())
       finish: jobs.Finish = if timer.has_run_out() { :reached_limit } else { :ended(ending) }

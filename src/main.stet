@@ -10,11 +10,13 @@ import ./handover
 import ./jobs { Job }
 import ./ledger { Ledger }
 import ./maintenance
+import ./nesting
 import ./patience
 import ./reader
 import ./records
 import ./reports
 import ./status
+import ./supervisor
 import ./keeper
 
 // The rules on the gate and the charges are claims of these functions, so nothing goes around them.
@@ -25,7 +27,7 @@ claim never uses Ledger.remove_closure except [handover.hand_over]
 claim never uses handover.hand_over except [attempt.run]
 claim never uses Ledger.add_entry except [dead.note_entry]
 claim never uses attempt.run except [maintenance.try_once]
-claim never uses commands.run_maintenance except [attempt.run]
+claim never uses supervisor.run_maintenance except [attempt.run]
 claim never uses keeper.run_reader except [reader.read]
 
 // Shares a folder between readers and maintenance, without letting a long queue form.
@@ -127,7 +129,7 @@ fn main() -> u8 {
     match e {
       commands.CannotRun(failure) =>
         io.report(failure.exit_code(), "polite: can't run {failure.program}: {failure.reason}")
-      commands.InsideMaintenance(_) => io.report(
+      nesting.InsideMaintenance(_) => io.report(
         own_failure,
         "polite: this is part of the folder's maintenance, and would wait for itself",
       )

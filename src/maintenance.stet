@@ -12,8 +12,10 @@ import ./gate
 import ./jobs { Job }
 import ./ledger { Ledger, Turn }
 import ./moment { Caution, Obstacle }
+import ./nesting
 import ./orphans { Orphans }
 import ./reports
+import ./supervisor
 import ./times
 
 const stop_signals: List<unix.SignalKind> = [:term, :hup, :int, :quit]
@@ -32,13 +34,13 @@ pub type Outcome =
 type Try = attempted(attempt.Outcome) | put_off(Obstacle) | records_replaced
 
 pub fn maintain(folder: Path, job: Job, patience: Duration) -> Outcome {
-  claim commands.run_maintenance.calls.size <= 1
+  claim supervisor.run_maintenance.calls.size <= 1
 
   // No other process is given an attempt's ticket, so its gate opens when this one dies.
   claim never uses ledger.Held.lend
 
   // A job is only run by a process to which nobody else's orphans can come.
-  claim before commands.run_maintenance(_, _, _, _, _, _) {
+  claim before supervisor.run_maintenance(_, _, _, _, _, _) {
     any Orphans.adopt() returned adopted { not adopted.may_be_mixed }
   }
 
@@ -55,10 +57,10 @@ pub fn maintain(folder: Path, job: Job, patience: Duration) -> Outcome {
 }
 
 fn keep_trying(folder: Path, job: Job, patience: Duration, stops: sockets.SignalQueue) -> Outcome {
-  claim commands.run_maintenance.calls.size <= 1
+  claim supervisor.run_maintenance.calls.size <= 1
 
   var books = Ledger.open(folder)
-  if books.live_closure() is some(closure) { commands.refuse_if_part_of(closure) }
+  if books.live_closure() is some(closure) { nesting.refuse_if_part_of(closure) }
   books.remove_gone_readers()
 
   began = Clock.monotonic()
@@ -109,8 +111,10 @@ fn try_once(
     last moment.advise returned :attempt(advised) and advised == plan
   }
 
-  claim commands.run_maintenance.calls.size <= 1
-  claim if succeeds and result is not :attempted(:ran(_)) { commands.run_maintenance never called }
+  claim supervisor.run_maintenance.calls.size <= 1
+  claim if succeeds and result is not :attempted(:ran(_)) {
+    supervisor.run_maintenance never called
+  }
 
   claim before Ledger.charges(_) { Ledger.try_turn returned some(_) }
   claim before attempt.run(_, _, _, _, _, _, _) { Ledger.try_turn.calls.size == 1 }

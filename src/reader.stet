@@ -8,12 +8,13 @@ import ./commands
 import ./dead
 import ./folder_lock
 import ./forecast
+import ./gate
 import ./ledger { Ledger }
 import ./lookout { Lookout }
+import ./nesting
 import ./patience { GaveUp, Patience }
 import ./records { Arrival, Closure, Kind, Reader, Ticket, Visit }
 import ./times { Micros }
-import ./gate
 import ./keeper
 
 // A reader's record, and the descriptor that keeps its ticket held.
@@ -291,7 +292,7 @@ fn find_attempt(folder: Path, edit books: Ledger, has_waited: Bool) -> Closure? 
 
 fn join_once(books: Ledger, attempt: Closure, edit place: Arrival?) {
   if place?.attempt == attempt.ticket { return }
-  commands.refuse_if_part_of(attempt)
+  nesting.refuse_if_part_of(attempt)
   place = books.join_queue(attempt)
 }
 
@@ -321,7 +322,7 @@ fn give_up(books: Ledger, holder: Closure?, place: Arrival?) -> never {
   if place is some(arrival) and arrival.attempt == attempt.ticket {
     books.leave_queue(arrival) catch e { warn_still_queued(e) }
   } else {
-    commands.refuse_if_part_of(attempt)
+    nesting.refuse_if_part_of(attempt)
     books.decline_queue(attempt)
   }
 
