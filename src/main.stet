@@ -8,6 +8,7 @@ import ./commands
 import ./dead
 import ./handover
 import ./jobs { Job }
+import ./keeper
 import ./ledger { Ledger }
 import ./maintenance
 import ./nesting
@@ -17,7 +18,6 @@ import ./records
 import ./reports
 import ./status
 import ./supervisor
-import ./keeper
 
 // The rules on the gate and the charges are claims of these functions, so nothing goes around them.
 claim never uses Ledger.close_gate except [attempt.run]

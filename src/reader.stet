@@ -9,13 +9,13 @@ import ./dead
 import ./folder_lock
 import ./forecast
 import ./gate
+import ./keeper
 import ./ledger { Ledger }
 import ./lookout { Lookout }
 import ./nesting
 import ./patience { GaveUp, Patience }
 import ./records { Arrival, Closure, Kind, Reader, Ticket, Visit }
 import ./times { Micros }
-import ./keeper
 
 // A reader's record, and the descriptor that keeps its ticket held.
 type Presence { reader: Reader, held: ledger.Held, descriptor: net.Conn }
