@@ -1,5 +1,6 @@
 // One attempt: close the gate, wait for the folder to empty, and run maintenance if it does in
 // time.
+import io
 import sockets
 import unix
 import ./deputy
@@ -29,6 +30,23 @@ pub type Cause =
 // `spoilers` are the readers who were last seen in the folder while the gate was closed.
 type Drained = empty(folder_lock.Exclusive) | abandoned(cause: Cause, spoilers: List<Reader>)
 
+// An attempt that has been announced. `earlier` are the folder's charges, which its job may remove.
+type Attempt {
+  number: Int,
+  folder: Path,
+  books: read Ledger,
+  turn: read Turn,
+  closure: Closure,
+  earlier: List<Charge>,
+}
+
+// Why there's no more need to hold readers back. `took` is how long the job had the lock.
+type Ended = ran(jobs.Finish, took: Micros) | abandoned(cause: Cause, spoilers: List<Reader>)
+
+// `quitters` is how many readers gave up, which may be known even if the charge then failed.
+type Reopening { bill: Bill, quitters: Int }
+type Bill = charged(Charge, arrivals: List<Arrival>) | failed(io.Error)
+
 spec fn has_closed(closure: Closure) -> Bool {
   any Ledger.close_gate(_, _, closed) returned _ { closed == closure }
     or any Ledger.close_gate(_, _, closed) failed _ { closed == closure }
@@ -51,7 +69,7 @@ pub fn run(
   // It's this attempt's own closure that's judged, and opened and charged.
   claim Ledger.close_gate.calls.size <= 1
   claim before gate.closed_for(closure, _, _) { has_closed(closure) }
-  claim before reopen(_, _, closure, _) { has_closed(closure) }
+  claim before reopen(_, _, closure) { has_closed(closure) }
   claim reopen called or not Ledger.close_gate called
 
   claim supervisor.run_maintenance.calls.size <= 1
@@ -99,9 +117,12 @@ pub fn run(
     identical(path, folder)
       and has_closed(closure)
       and Ledger.charges.calls.size == 1
+      and last reopen returned reopened
       and any Ledger.charges(_) returned listed {
-        known == listed and reopen failed _
-          or last reopen returned reopened and known == listed + [reopened.1]
+        match reopened.bill {
+          :charged(charge, _) => known == listed + [charge]
+          :failed(_) => known == listed
+        }
       }
   }
 
@@ -127,12 +148,12 @@ pub fn run(
   // Standard error can stall for good, so it's never waited for while readers may be held back.
   claim before Stderr.write(_) { Ledger.close_gate never called or reopen called }
 
-  held = books.take_ticket()
+  ticket_lock = books.take_ticket()
   stamp = books.stamp()
   earlier = books.charges()
   reports.closing(number, plan)
   closure = Closure {
-    ticket: held.ticket,
+    ticket: ticket_lock.ticket,
     pid: deputy.principal() else Process.pid(),
     allowance: plan.allowance,
     reopens_by: times.now() + plan.limit,
@@ -140,86 +161,104 @@ pub fn run(
     stamp,
   }
 
-  var notices = Notices.new(), quitters = 0
-  outcome = carry_out(
-    number,
-    folder,
-    books,
-    turn,
-    closure,
-    earlier,
-    job,
-    plan.job_length,
-    stops,
-    edit notices,
-    edit quitters,
-  ) catch e {
-    // If this fails too, the next administrator charges the attempt as a dead one.
-    { _ = reopen(books, turn, closure, edit quitters) } catch _ {}
+  attempt = Attempt { number, folder, books, turn, closure, earlier }
+  var notices = Notices.new()
+  ended = attempt.hold_readers_back(job, plan.job_length, stops, edit notices) catch e {
+    // If this fails too, the next administrator charges the attempt as a killed one.
+    reopened = reopen(books, turn, closure)
     notices.catch_up()
-    reports.quitters(number, quitters)
-    reports.failed(number)
+    attempt.report_error(reopened.quitters)
     fail e
   }
 
-  reports.quitters(number, quitters)
-  outcome
+  match ended {
+    :abandoned(cause, spoilers) => {
+      attempt.abandon(cause, spoilers)
+      :abandoned(cause)
+    }
+    :ran(finish, took) => {
+      quitters = attempt.conclude(edit notices)
+      job.record(folder, closure.ticket, finish, took)
+      reports.quitters(number, quitters)
+      :ran(finish)
+    }
+  }
 }
 
-// `earlier` are the folder's charges, which the job may remove.
-fn carry_out(
-  number: Int,
-  folder: Path,
-  books: Ledger,
-  turn: Turn,
-  closure: Closure,
-  earlier: List<Charge>,
+// Closes the gate, and runs the job if the folder empties in time. The folder's lock is free again
+// afterward, but the gate has yet to be reopened.
+fn Attempt.hold_readers_back(
+  self,
   job: Job,
   job_length: Micros?,
   stops: sockets.SignalQueue,
   edit notices: Notices,
-  edit quitters: Int,
-) -> Outcome {
+) -> Ended {
   closed_at = times.now()
-  books.close_gate(turn, closure)
-  match take drain(folder, books, closure, job_length, stops) {
-    :abandoned(cause, spoilers) => {
-      (arrivals, charge) = reopen(books, turn, closure, edit quitters)
-      habits = forecast.Habits.learn(books.history())
-      reports.abandoned(number, closure, cause, arrivals, spoilers, habits, charge.ended)
-      :abandoned(cause)
-    }
-    :empty(lock) => {
-      won_at = times.now()
-      books.announce(closure, :job_begun)
-      reports.got_lock(edit notices, number, won_at - closed_at)
-      var timer = Timer.new(won_at, job.limit)
-      ending =
-        supervisor.run_maintenance(job.words, lock, closure.ticket, edit timer, stops, edit notices)
-      _ = take lock
-      held = times.between(won_at, times.now())
-      finish: jobs.Finish = if timer.has_run_out() { :reached_limit } else { :ended(ending) }
+  @books.close_gate(@turn, @closure)
+  lock = match take drain(@folder, @books, @closure, job_length, stops) {
+    :abandoned(cause, spoilers) => return :abandoned(cause, spoilers)
+    :empty(won) => won
+  }
 
-      // The command has run, so its exit code matters more than our records.
-      {
-        (arrivals, charge) = reopen(books, turn, closure, edit quitters)
-        handover.hand_over(folder, books, turn, closure, earlier + [charge]) catch e {
-          reports.not_handed_over(edit notices, number, e)
-        }
+  won_at = times.now()
+  @books.announce(@closure, :job_begun)
+  reports.got_lock(edit notices, @number, won_at - closed_at)
+  var timer = Timer.new(won_at, job.limit)
+  ending =
+    supervisor.run_maintenance(job.words, lock, @closure.ticket, edit timer, stops, edit notices)
+  _ = take lock
 
-        notices.catch_up()
-        reports.finished(number, arrivals, charge.ended)
-      } catch e {
-        // One warning will do.
-        handover.hand_over(folder, books, turn, closure, earlier) catch _ {}
-        notices.catch_up()
-        reports.finished_uncharged(number, e)
+  finish: jobs.Finish = if timer.has_run_out() { :reached_limit } else { :ended(ending) }
+  :ran(finish, times.between(won_at, times.now()))
+}
+
+// Reopens the gate of an attempt whose job never began, and says who spoiled it.
+fn Attempt.abandon(self, cause: Cause, spoilers: [Reader]) {
+  reopened = reopen(@books, @turn, @closure)
+  match reopened.bill {
+    :charged(charge, arrivals) => {
+      history = @books.history() catch e {
+        @report_error(reopened.quitters)
+        fail e
       }
 
-      job.record(folder, closure.ticket, finish, held)
-      :ran(finish)
+      habits = forecast.Habits.learn(history)
+      reports.abandoned(@number, @closure, cause, arrivals, spoilers, habits, charge.ended)
+      reports.quitters(@number, reopened.quitters)
+    }
+    :failed(why) => {
+      // A second try may yet charge it, though the first may have cleared part of its queue.
+      retried = reopen(@books, @turn, @closure)
+      @report_error(max(reopened.quitters, retried.quitters))
+      fail why
     }
   }
+}
+
+// Reopens the gate after the job, hands over the charges and reports. The job's exit code matters
+// more than our records, so trouble with those only gets a warning. Returns how many readers gave
+// up.
+fn Attempt.conclude(self, edit notices: Notices) -> Int {
+  reopened = reopen(@books, @turn, @closure)
+  known = if reopened.bill is :charged(charge, _) { @earlier + [charge] } else { @earlier }
+  handover.hand_over(@folder, @books, @turn, @closure, known) catch e {
+    // If the charge failed too, its warning will do for both.
+    if reopened.bill is :charged(_, _) { reports.not_handed_over(edit notices, @number, e) }
+  }
+
+  notices.catch_up()
+  match reopened.bill {
+    :charged(charge, arrivals) => reports.finished(@number, arrivals, charge.ended)
+    :failed(why) => reports.finished_uncharged(@number, why)
+  }
+
+  reopened.quitters
+}
+
+fn Attempt.report_error(self, quitters: Int) {
+  reports.quitters(@number, quitters)
+  reports.failed(@number)
 }
 
 fn drain(
@@ -287,19 +326,11 @@ fn drain(
   }
 }
 
-// Opens the gate, and charges the allowance for the whole queue. Returns that queue, and the
-// charge.
-//
-// `quitters` is raised to the number who gave up, even if this fails. It's never lowered, since a
-// second call may find their records gone.
-fn reopen(
-  books: Ledger,
-  turn: Turn,
-  closure: Closure,
-  edit quitters: Int,
-) -> (List<Arrival>, Charge) {
-  claim if succeeds {
-    last Ledger.open_gate(_, _, _, charge) returned _ and charge == result.1
+// Tells the readers to go, and charges the allowance for the whole queue.
+fn reopen(books: Ledger, turn: Turn, closure: Closure) -> Reopening {
+  claim match result.bill {
+    :charged(billed, _) => last Ledger.open_gate(_, _, _, charge) returned _ and charge == billed
+    :failed(_) => Ledger.announce failed _ or Ledger.arrivals failed _ or Ledger.open_gate failed _
   }
 
   claim before Ledger.open_gate(_, _, opened, charge) {
@@ -315,13 +346,20 @@ fn reopen(
       and after times.now() returned _ { Ledger.arrivals called }
   }
 
-  // In this order, the sum is right wherever we're frozen. Nobody is held back after `now`, and
-  // whoever got in before it has said so.
-  books.announce(closure, :reopened)
-  now = times.now()
-  arrivals = books.arrivals(closure)
-  quitters = max(quitters, gate.quitters(arrivals, now))
-  charge = gate.charge(closure, arrivals, now)
-  books.open_gate(turn, closure, charge)
-  (arrivals, charge)
+  var quitters = 0
+  bill = {
+    // In this order, the sum is right wherever we're frozen. Nobody is held back after `now`, and
+    // whoever got in before it has said so.
+    books.announce(closure, :reopened)
+    now = times.now()
+    arrivals = books.arrivals(closure)
+    quitters = gate.quitters(arrivals, now)
+    charge = gate.charge(closure, arrivals, now)
+    books.open_gate(turn, closure, charge)
+    Bill.charged(charge, arrivals)
+  } catch e {
+    Bill.failed(e)
+  }
+
+  Reopening { bill, quitters }
 }
