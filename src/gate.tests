@@ -1,10 +1,12 @@
 const closure = Closure { ticket: 1, pid: 1, allowance: 100, reopens_by: 1000 }
 
 fn came_at(moments: [Micros]) -> List<Arrival> {
-  moments.map(at => Arrival { attempt: 1, nonce: 0, at })
+  moments.map(at => Arrival { attempt_ticket: 1, nonce: 0, at })
 }
 
-fn gave_up(at: Micros, left: Micros) -> Arrival { Arrival { attempt: 1, nonce: 0, at, left } }
+fn gave_up(at: Micros, left: Micros) -> Arrival {
+  Arrival { attempt_ticket: 1, nonce: 0, at, left }
+}
 
 test "a longer queue spends the allowance sooner" {
   expect closed_for(closure, came_at([0]), 0) == 100
@@ -56,7 +58,7 @@ test "the gate matches a count of ticks when readers leave, even at odd times" (
   length: u8,
 ) {
   queue = stays.map(((at, left)) => Arrival {
-    attempt: 1,
+    attempt_ticket: 1,
     nonce: 0,
     at,
     left: left.map(time => Micros(time)),

@@ -6,9 +6,9 @@ import ./ledger { Ledger, Turn }
 import ./records { Charge, Closure }
 import ./times
 
-// `known` are the charges of the old records, `books`. They include the one for `attempt`, unless
+// `known` are the charges of the old records, `books`. They include the one for `closure`, unless
 // that failed, as when the job removed them. It then goes by any copy of its queue.
-pub fn hand_over(folder: Path, books: Ledger, turn: Turn, attempt: Closure, known: [Charge]) {
+pub fn hand_over(folder: Path, books: Ledger, turn: Turn, closure: Closure, known: [Charge]) {
   heir = Ledger.open(folder)
   is_elsewhere = not heir.has_same_home(books)
 
@@ -16,18 +16,18 @@ pub fn hand_over(folder: Path, books: Ledger, turn: Turn, attempt: Closure, know
   _heirs_turn = if is_elsewhere { heir.try_turn() } else { none }
 
   var owed = copy known
-  if not owed.any(charge => charge.ticket == attempt.ticket) {
-    owed.push(gate.charge(attempt, heir.arrivals(attempt), times.now()))
+  if not owed.any(charge => charge.ticket == closure.ticket) {
+    owed.push(gate.charge(closure, heir.arrivals(closure), times.now()))
   }
 
   // Every attempt on the old records has ended, so a copy of one mustn't be taken for a killed one.
   stamp = heir.stamp()
-  for closure in heir.closures() {
-    if is_elsewhere and closure.stamp == stamp { continue }
-    if owed.first_where(charge => charge.ticket == closure.ticket) is some(charge) {
-      heir.open_gate(turn, closure, charge)
+  for found in heir.closures() {
+    if is_elsewhere and found.stamp == stamp { continue }
+    if owed.first_where(charge => charge.ticket == found.ticket) is some(charge) {
+      heir.open_gate(turn, found, charge)
     } else {
-      heir.remove_closure(turn, closure)
+      heir.remove_closure(turn, found)
     }
   }
 

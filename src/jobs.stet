@@ -17,21 +17,16 @@ pub fn Job.expected_length(self, runs: [Visit]) -> Micros? {
   min(usual, @limit else usual)
 }
 
-// `held` is how long the job had the lock. Trouble with the records only gets a warning.
-pub fn Job.record(self, folder: Path, attempt: Ticket, finish: Finish, held: Micros) {
+// `took` is how long the job had the lock. Trouble with the records only gets a warning.
+pub fn Job.record(self, folder: Path, ticket: Ticket, finish: Finish, took: Micros) {
   claim before Ledger.add_run(_, run) {
-    @name == run.kind and run.stayed == held and finish is :ended(:exited(0)) | :reached_limit
+    @name == run.kind and run.stayed == took and finish is :ended(:exited(0)) | :reached_limit
   }
 
   name = @name else return
   if finish is not :ended(:exited(0)) | :reached_limit { return }
 
-  add_run(folder, Visit {
-    kind: name,
-    ticket: attempt,
-    left_on: times.date(),
-    stayed: held,
-  }) catch e {
+  add_run(folder, Visit { kind: name, ticket, left_on: times.date(), stayed: took }) catch e {
     reports.say("can't record this run of {name}: {e}")
   }
 }

@@ -214,7 +214,7 @@ pub fn Ledger.open_gate(self, _turn: Turn, closure: Closure, charge: Charge) {
 pub fn Ledger.remove_closure(self, _turn: Turn, closure: Closure) { @remove(:gate, closure.name()) }
 
 fn arrive(closure: Closure) -> Arrival {
-  Arrival { attempt: closure.ticket, nonce: Random.below(1 << 53), at: times.now() }
+  Arrival { attempt_ticket: closure.ticket, nonce: Random.below(1 << 53), at: times.now() }
 }
 
 pub fn Ledger.join_queue(self, closure: Closure) -> Arrival {
@@ -248,7 +248,8 @@ pub fn Ledger.decline_queue(self, closure: Closure) {
 pub fn Ledger.arrivals(self, closure: Closure) -> List<Arrival> {
   claim if succeeds {
     last Ledger.list<Arrival> returned queue
-      and result == queue.filter(each => each.attempt == closure.ticket and is_latest(each, queue))
+      and result
+        == queue.filter(each => each.attempt_ticket == closure.ticket and is_latest(each, queue))
   }
 
   queue = @list(:queue, Arrival.parse)
@@ -258,7 +259,8 @@ pub fn Ledger.arrivals(self, closure: Closure) -> List<Arrival> {
   }
 
   queue.filter(
-    each => each.attempt == closure.ticket and (each.left is not none or not gone.has(each.nonce))
+    each => each.attempt_ticket == closure.ticket
+      and (each.left is not none or not gone.has(each.nonce))
   )
 }
 
@@ -269,13 +271,13 @@ spec fn is_latest(record: Arrival, queue: [Arrival]) -> Bool {
 
 fn Ledger.times_of(self, closure: Closure, event: Event) -> List<Micros> {
   @list(:queue, Sequel.parse)
-    .filter(each => each.attempt == closure.ticket and each.event == event)
+    .filter(each => each.attempt_ticket == closure.ticket and each.event == event)
     .map(each => each.at)
 }
 
 // Two readers may get in at the same moment.
 fn Ledger.add_sequel(self, closure: Closure, event: Event, at: Micros) {
-  sequel = Sequel { event, attempt: closure.ticket, at }
+  sequel = Sequel { event, attempt_ticket: closure.ticket, at }
   @add(:queue, sequel.name()) catch io.Error { reason: :exists, .. } {}
 }
 

@@ -16,59 +16,59 @@ const arrival_gap: Micros = 100
 // A longer queue is read less often, by this much for each reader who is waiting in it.
 const rest_per_reader: Micros = 1000
 
-// The gate of this attempt is taken to be closed until `recount_at`.
-pub type Lookout { attempt: Ticket? = none, recount_at: Int = 0 }
+// The gate of the attempt with this ticket is taken to be closed until `recount_at`.
+pub type Lookout { ticket: Ticket? = none, recount_at: Int = 0 }
 
 pub fn Lookout.new() -> Lookout { Lookout {} }
 
 // How long to wait before looking again, or none if the gate is open.
-pub fn Lookout.held_for(edit self, books: Ledger, attempt: Closure) -> Micros? {
+pub fn Lookout.held_for(edit self, books: Ledger, closure: Closure) -> Micros? {
   // It only says that the gate is open if it has just found it so or been told, and never hides
   // that.
   claim if succeeds {
     (result is none)
-      == (last gate.closed_for(judged, _, _) returned none and judged == attempt
-        or Ledger.has_reached(_, attempt, :reopened) returned true)
+      == (last gate.closed_for(judged, _, _) returned none and judged == closure
+        or Ledger.has_reached(_, closure, :reopened) returned true)
   }
 
   // It holds a reader back behind a job, or else for no longer than the gate was sure to stay
   // closed if nobody else came, when this attempt's queue was last read.
   claim if succeeds and result is some(time) {
     time <= 50_000
-      and (Ledger.has_reached(_, attempt, :job_begun) returned true
+      and (Ledger.has_reached(_, closure, :job_begun) returned true
         or last gate.closed_for returned some(left) and time <= left
-        or old @attempt == attempt.ticket
+        or old @ticket == closure.ticket
           and last times.now returned now
           and now + time <= old @recount_at)
   }
 
-  claim @attempt == old @attempt and @recount_at == old @recount_at
-    or @attempt == attempt.ticket
+  claim @ticket == old @ticket and @recount_at == old @recount_at
+    or @ticket == closure.ticket
       and last gate.closed_for(_, _, now) returned some(left)
       and @recount_at <= now + left
 
-  if books.has_reached(attempt, :reopened) { return none }
-  if attempt.allowance > small_allowance {
+  if books.has_reached(closure, :reopened) { return none }
+  if closure.allowance > small_allowance {
     // There's no need to judge the gate once the job has the lock.
-    if books.has_reached(attempt, :job_begun) { return slow_interval }
+    if books.has_reached(closure, :job_begun) { return slow_interval }
     trusted_for = @recount_at - times.now()
-    if @attempt == attempt.ticket and trusted_for > 0 { return min(trusted_for, slow_interval) }
+    if @ticket == closure.ticket and trusted_for > 0 { return min(trusted_for, slow_interval) }
   }
 
-  arrivals = books.arrivals(attempt)
+  arrivals = books.arrivals(closure)
   now = times.now()
-  time_left = try gate.closed_for(attempt, arrivals, now)
-  if attempt.allowance <= small_allowance { return min(time_left, quick_interval) }
+  time_left = try gate.closed_for(closure, arrivals, now)
+  if closure.allowance <= small_allowance { return min(time_left, quick_interval) }
 
-  @attempt = attempt.ticket
-  @recount_at = now + min(time_left, time_to_recount(attempt, arrivals, now, time_left))
+  @ticket = closure.ticket
+  @recount_at = now + min(time_left, time_to_recount(closure, arrivals, now, time_left))
   min(time_left, slow_interval)
 }
 
 // Newcomers bring the gate's opening forward. But it stays closed for as long as neither they nor
 // those who are already waiting can have spent half of what's left.
-fn time_to_recount(attempt: Closure, arrivals: [Arrival], now: Micros, time_left: Micros) -> Int {
-  unspent = attempt.allowance - gate.waited(arrivals, now)
+fn time_to_recount(closure: Closure, arrivals: [Arrival], now: Micros, time_left: Micros) -> Int {
+  unspent = closure.allowance - gate.waited(arrivals, now)
   safe_time = min(time_left / 2, (unspent * arrival_gap).isqrt())
   max(safe_time, max(gate.still_waiting(arrivals, now) * rest_per_reader, slow_interval))
 }

@@ -129,12 +129,12 @@ pub fn keep(folder: Path, wrapper: Reader?, pipe: Int, words: commands.Words) ->
 fn warn(why: io.Error) { io.print_error("polite: this reader isn't recorded: {why}") }
 
 // These say what `enter` has seen and done so far.
-spec fn has_seen_open(attempt: Ticket) -> Bool {
-  any Lookout.held_for(_, _, closure) returned none { closure.ticket == attempt }
+spec fn has_seen_open(ticket: Ticket) -> Bool {
+  any Lookout.held_for(_, _, closure) returned none { closure.ticket == ticket }
 }
 
-spec fn has_joined(attempt: Ticket) -> Bool {
-  any Ledger.join_queue(_, closure) returned _ { closure.ticket == attempt }
+spec fn has_joined(ticket: Ticket) -> Bool {
+  any Ledger.join_queue(_, closure) returned _ { closure.ticket == ticket }
 }
 
 spec fn has_just_found_gate_closed() -> Bool {
@@ -160,8 +160,8 @@ fn enter(folder: Path, take opened: Ledger, patience: Patience) -> folder_lock.S
   // gate has opened.
   claim before folder_lock.try_shared(_) {
     last Ledger.live_closure returned found
-      and if found is some(attempt) {
-        has_seen_open(attempt.ticket) or last times.now returned now and now >= attempt.reopens_by
+      and if found is some(closure) {
+        has_seen_open(closure.ticket) or last times.now returned now and now >= closure.reopens_by
       }
       and after times.sleep(_) returned _ { Ledger.live_closure called }
   }
@@ -169,15 +169,15 @@ fn enter(folder: Path, take opened: Ledger, patience: Patience) -> folder_lock.S
   // It's the live attempt's gate that it watches, and it judges that by the attempt's own queue and
   // the time, both read afresh.
   claim before Lookout.held_for(_, _, closure) {
-    last Ledger.live_closure returned some(attempt)
-      and attempt == closure
+    last Ledger.live_closure returned some(live)
+      and live == closure
       and last times.now returned now
       and now < closure.reopens_by
   }
 
   claim before gate.closed_for(closure, arrivals, now) {
-    last Ledger.live_closure returned some(attempt)
-      and attempt == closure
+    last Ledger.live_closure returned some(live)
+      and live == closure
       and last Ledger.arrivals(_, asked) returned queue
       and asked == closure
       and queue == arrivals
@@ -191,15 +191,15 @@ fn enter(folder: Path, take opened: Ledger, patience: Patience) -> folder_lock.S
   // It's in an attempt's queue before it waits for that attempt at all.
   claim before times.sleep(_) {
     last Ledger.live_closure returned found
-      and if found is some(attempt) { has_joined(attempt.ticket) }
+      and if found is some(closure) { has_joined(closure.ticket) }
   }
 
   // If it gets in past an attempt that it queued for, it tries to record that, and not before.
   claim if succeeds {
     Ledger.pass_queue called
-      or not (last Ledger.live_closure returned some(attempt)
+      or not (last Ledger.live_closure returned some(closure)
         and last Ledger.join_queue(_, joined) returned _
-        and joined.ticket == attempt.ticket)
+        and joined.ticket == closure.ticket)
   }
 
   claim before Ledger.pass_queue(_, _, _) { folder_lock.try_shared returned some(_) }
@@ -220,7 +220,7 @@ fn enter(folder: Path, take opened: Ledger, patience: Patience) -> folder_lock.S
           and time <= left)
   }
 
-  claim before find_attempt(_, _, _) {
+  claim before find_closure(_, _, _) {
     folder_lock.try_shared never returned some(_)
       and (Ledger.live_closure never called
         or has_just_found_gate_closed()
@@ -249,40 +249,42 @@ fn enter(folder: Path, take opened: Ledger, patience: Patience) -> folder_lock.S
   var books = opened, place: Arrival? = none, passed: Ticket? = none, watch = Lookout.new()
   loop {
     invariant if passed is some(ticket) { has_seen_open(ticket) }
-    invariant if place is some(arrival) { has_joined(arrival.attempt) }
-    invariant if last Ledger.join_queue(_, joined) returned _ { place?.attempt == joined.ticket }
+    invariant if place is some(arrival) { has_joined(arrival.attempt_ticket) }
+    invariant if last Ledger.join_queue(_, joined) returned _ {
+      place?.attempt_ticket == joined.ticket
+    }
 
-    closure = find_attempt(folder, edit books, place is not none)
+    live = find_closure(folder, edit books, place is not none)
 
     // The queue isn't read once the gate's time is up, since any number may give up on a long job.
-    if closure is some(attempt) and passed != attempt.ticket and times.now() < attempt.reopens_by {
-      if watch.held_for(books, attempt) is some(time) {
-        pause = patience.pause(times.now(), time) else give_up(books, attempt, place)
-        if place?.attempt == attempt.ticket { times.sleep(pause) }
-        join_once(books, attempt, edit place)
+    if live is some(closure) and passed != closure.ticket and times.now() < closure.reopens_by {
+      if watch.held_for(books, closure) is some(time) {
+        pause = patience.pause(times.now(), time) else give_up(books, closure, place)
+        if place?.attempt_ticket == closure.ticket { times.sleep(pause) }
+        join_once(books, closure, edit place)
         continue
       }
 
       // A gate that has opened stays open, so there's no need to ask again.
-      passed = attempt.ticket
+      passed = closure.ticket
     }
 
     if folder_lock.try_shared(folder) is some(lock) {
-      if closure is some(attempt) { stop_waiting(books, attempt, place) }
+      if live is some(closure) { stop_waiting(books, closure, place) }
       return lock
     }
 
     // The job of a dead administrator can still have the lock.
-    holder = closure else books.closures().first()
+    holder = live else books.closures().first()
     pause = patience.pause(times.now(), lookout.slow_interval) else give_up(books, holder, place)
-    if holder is some(attempt) { join_once(books, attempt, edit place) }
+    if holder is some(closure) { join_once(books, closure, edit place) }
     times.sleep(pause)
   }
 }
 
-// The attempt that's under way. One that the reader has waited for may have replaced the records,
-// or removed them, and it then goes on to the new ones.
-fn find_attempt(folder: Path, edit books: Ledger, has_waited: Bool) -> Closure? {
+// The closure of the attempt that's under way. One that the reader has waited for may have replaced
+// the records, or removed them, and it then goes on to the new ones.
+fn find_closure(folder: Path, edit books: Ledger, has_waited: Bool) -> Closure? {
   if not has_waited { return books.live_closure() }
   found = books.live_closure() catch io.Error { reason: :missing, .. } { none }
   if found is not none { return found }
@@ -290,40 +292,41 @@ fn find_attempt(folder: Path, edit books: Ledger, has_waited: Bool) -> Closure? 
   books.live_closure()
 }
 
-fn join_once(books: Ledger, attempt: Closure, edit place: Arrival?) {
-  if place?.attempt == attempt.ticket { return }
-  nesting.refuse_if_part_of(attempt)
-  place = books.join_queue(attempt)
+fn join_once(books: Ledger, closure: Closure, edit place: Arrival?) {
+  if place?.attempt_ticket == closure.ticket { return }
+  nesting.refuse_if_part_of(closure)
+  place = books.join_queue(closure)
 }
 
 // The attempt may stay on record long after this reader got in, as when its administrator is
 // frozen.
-fn stop_waiting(books: Ledger, attempt: Closure, place: Arrival?) {
+fn stop_waiting(books: Ledger, closure: Closure, place: Arrival?) {
   arrival = place else return
-  if arrival.attempt != attempt.ticket { return }
-  books.pass_queue(attempt, arrival) catch e { warn_still_queued(e) }
+  if arrival.attempt_ticket != closure.ticket { return }
+  books.pass_queue(closure, arrival) catch e { warn_still_queued(e) }
 }
 
 fn warn_still_queued(why: io.Error) {
   io.print_error("polite: can't record that this reader has left the queue: {why}")
 }
 
-// `holder` is the attempt that's keeping the reader out, unless that's another program.
+// `holder` is the closure of the attempt that's keeping the reader out, unless that's another
+// program.
 fn give_up(books: Ledger, holder: Closure?, place: Arrival?) -> never {
   // It tries to tell that attempt, and only leaves a place that it has in that attempt's queue.
-  claim if fails GaveUp(_) and holder is some(attempt) {
-    Ledger.decline_queue(_, attempt) returned _
+  claim if fails GaveUp(_) and holder is some(closure) {
+    Ledger.decline_queue(_, closure) returned _
       or place is some(arrival)
-        and arrival.attempt == attempt.ticket
+        and arrival.attempt_ticket == closure.ticket
         and Ledger.leave_queue(_, arrival) called
   }
 
-  attempt = holder else fail GaveUp {}
-  if place is some(arrival) and arrival.attempt == attempt.ticket {
+  closure = holder else fail GaveUp {}
+  if place is some(arrival) and arrival.attempt_ticket == closure.ticket {
     books.leave_queue(arrival) catch e { warn_still_queued(e) }
   } else {
-    nesting.refuse_if_part_of(attempt)
-    books.decline_queue(attempt)
+    nesting.refuse_if_part_of(closure)
+    books.decline_queue(closure)
   }
 
   fail GaveUp {}

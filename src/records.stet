@@ -69,7 +69,7 @@ pub fn Closure.parse(name: Str) -> Closure? {
 // A reader who was held back by an attempt. `nonce` tells apart those who came at the same time,
 // and `left` is when it gave up waiting, or else `got_in`.
 pub data Arrival {
-  attempt: Ticket,
+  attempt_ticket: Ticket,
   nonce: Int,
   at: Micros,
   left: Micros? = none,
@@ -77,31 +77,32 @@ pub data Arrival {
 }
 
 pub fn Arrival.name(self) -> Text {
-  name = "{@attempt},{@nonce},{@at}"
+  name = "{@attempt_ticket},{@nonce},{@at}"
   time = @left else return name
   if @got_in { "{name},{time},1" } else { "{name},{time}" }
 }
 
 pub fn Arrival.parse(name: Str) -> Arrival? {
   numbers = try numbers_in(name)
-  ([attempt, nonce, at] | [attempt, nonce, at, _] | [attempt, nonce, at, _, 1]) =
-    numbers else return none
-  Arrival { attempt, nonce, at, left: numbers.get(3), got_in: numbers.size == 5 }
+  ([attempt_ticket, nonce, at]
+    | [attempt_ticket, nonce, at, _]
+    | [attempt_ticket, nonce, at, _, 1]) = numbers else return none
+  Arrival { attempt_ticket, nonce, at, left: numbers.get(3), got_in: numbers.size == 5 }
 }
 
 // Something that happened after an attempt's administrator died.
-pub data Sequel { event: Event, attempt: Ticket, at: Micros }
+pub data Sequel { event: Event, attempt_ticket: Ticket, at: Micros }
 
 pub type Event =
   | entered   // A reader got in.
   | reported  // An administrator reported it, but it was too soon to charge it.
 
-pub fn Sequel.name(self) -> Text { "{@event.name},{@attempt},{@at}" }
+pub fn Sequel.name(self) -> Text { "{@event.name},{@attempt_ticket},{@at}" }
 
 pub fn Sequel.parse(name: Str) -> Sequel? {
   (event, some(rest)) = name.cut(',') else return none
-  [attempt, at] = try numbers_in(rest) else return none
-  Sequel { event: try Event.from_name(event), attempt, at }
+  [attempt_ticket, at] = try numbers_in(rest) else return none
+  Sequel { event: try Event.from_name(event), attempt_ticket, at }
 }
 
 // The reader waiting that an attempt caused, once it's over.

@@ -9,23 +9,23 @@ test "a record reads back from its name" (ticket: Ticket, first: Micros, second:
   expect Closure.parse(closure.name()) == closure
   delegated = Closure { ..closure, runner: 8, stamp: each(none, some(Int(second))) }
   expect Closure.parse(delegated.name()) == delegated
-  arrival = Arrival { attempt: ticket, nonce: first, at: second }
+  arrival = Arrival { attempt_ticket: ticket, nonce: first, at: second }
   expect Arrival.parse(arrival.name()) == arrival
   departed = Arrival { ..arrival, left: first, got_in: each(false, true) }
   expect Arrival.parse(departed.name()) == departed and Sequel.parse(departed.name()) is none
-  sequel = Sequel { event: each(Event.all), attempt: ticket, at: first }
+  sequel = Sequel { event: each(Event.all), attempt_ticket: ticket, at: first }
   expect Sequel.parse(sequel.name()) == sequel and Arrival.parse(sequel.name()) is none
   charge = Charge { ticket, ended: first, cost: second }
   expect Charge.parse(charge.name()) == charge
 }
 
 test "records have the names that earlier versions wrote" {
-  arrival = Arrival { attempt: 1, nonce: 2, at: 3 }
+  arrival = Arrival { attempt_ticket: 1, nonce: 2, at: 3 }
   expect arrival.name() == "1,2,3"
   expect Arrival { ..arrival, left: 4 }.name() == "1,2,3,4"
   expect Arrival { ..arrival, left: 4, got_in: true }.name() == "1,2,3,4,1"
-  expect Sequel { event: :entered, attempt: 1, at: 2 }.name() == "entered,1,2"
-  expect Sequel { event: :reported, attempt: 1, at: 2 }.name() == "reported,1,2"
+  expect Sequel { event: :entered, attempt_ticket: 1, at: 2 }.name() == "entered,1,2"
+  expect Sequel { event: :reported, attempt_ticket: 1, at: 2 }.name() == "reported,1,2"
   expect Visit { kind: "page", ticket: 1, left_on: 2, stayed: 3 }.name() == "page,1,2,3"
   expect Charge { ticket: 1, ended: 2, cost: 3 }.name() == "1,2,3"
 }

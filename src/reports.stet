@@ -126,9 +126,9 @@ pub fn quitters_of_dead(closure: Closure, count: Int) {
   say_quitters("the attempt by pid {closure.pid}", count)
 }
 
-fn say_quitters(attempt: Str, count: Int) {
+fn say_quitters(subject: Str, count: Int) {
   if count > 0 {
-    say("{attempt}: {count.with_noun("reader", "readers")} gave up")
+    say("{subject}: {count.with_noun("reader", "readers")} gave up")
   }
 }
 

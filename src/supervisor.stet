@@ -43,7 +43,7 @@ const orphan_look_interval = 50ms
 pub fn run_maintenance(
   words: Words,
   lock: folder_lock.Exclusive,
-  attempt: Ticket,
+  ticket: Ticket,
   edit timer: Timer,
   stops: sockets.SignalQueue,
   edit notices: Notices,
@@ -54,7 +54,7 @@ pub fn run_maintenance(
 
   // Ctrl-Z is dropped, since readers would wait for as long as maintenance was suspended.
   sockets.receive_signals([:tstp], _ => {
-    tree = start_tree(words, lent, attempt, timer) catch e {
+    tree = start_tree(words, lent, ticket, timer) catch e {
       if not may_have_begun(e, adopted, edit timer, edit notices) { fail e }
       watch_orphans(adopted, stops, none, edit timer, edit notices)
       return Ending.killed(:kill)
@@ -82,14 +82,14 @@ pub fn run_maintenance(
   })
 }
 
-fn start_tree(words: Words, lent: Run, attempt: Ticket, timer: Timer) -> exec.Child {
+fn start_tree(words: Words, lent: Run, ticket: Ticket, timer: Timer) -> exec.Child {
   options = exec.Start {
     ..children.in_our_place(lent),
     input: if Terminal.is_terminal(:input) { :discard } else { :inherit },
     group: :tree(leftover_grace),
     ends_group: :after(leftover_grace),
     parent_death_signal: :term,
-    env: [nesting.marker_for(attempt)],
+    env: [nesting.marker_for(ticket)],
   }
 
   // A start that's held up, as by a frozen tracker, kills the whole tree when its time is up.
