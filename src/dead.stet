@@ -55,14 +55,14 @@ pub fn is_holding_readers_back(folder: Path, books: Ledger, closure: Closure) ->
   claim if succeeds and not result {
     any folder_lock.try_shared(tried) returned some(_) { identical(tried, folder) }
       or any Ledger.arrivals(_, asked) returned queue {
-        asked == closure and queue.all(arrival => arrival.left is not none)
+        asked == closure and queue.all(arrival => arrival.departure is not none)
       }
       or any Ledger.entries(_, asked) returned entries {
         asked == closure and not entries.is_empty()
       }
   }
 
-  books.arrivals(closure).any(arrival => arrival.left is none)
+  books.arrivals(closure).any(arrival => arrival.departure is none)
     and books.entries(closure).is_empty()
     and folder_lock.try_shared(folder) is none
 }

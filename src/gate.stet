@@ -3,7 +3,7 @@
 //
 // `arrivals` are the readers who joined the queue, including those who have since given up or got
 // in.
-import ./records { Arrival, Charge, Closure }
+import ./records { Arrival, Charge, Closure, Departure }
 import ./times { Micros }
 
 pub spec fn total_wait(arrivals: [Arrival], now: Int) -> Int {
@@ -11,11 +11,13 @@ pub spec fn total_wait(arrivals: [Arrival], now: Int) -> Int {
 }
 
 spec fn wait_of(arrival: Arrival, now: Int) -> Int {
-  until = if arrival.left is some(left) and left < now { left } else { now }
+  until = if arrival.departure?.at is some(left) and left < now { left } else { now }
   if arrival.at < until { until - arrival.at } else { 0 }
 }
 
-spec fn has_left(arrival: Arrival, now: Int) -> Bool { arrival.left is some(left) and left <= now }
+spec fn has_left(arrival: Arrival, now: Int) -> Bool {
+  arrival.departure?.at is some(left) and left <= now
+}
 
 pub spec fn is_closed(closure: Closure, arrivals: [Arrival], now: Int) -> Bool {
   total_wait(arrivals, now) < closure.allowance and now < closure.reopens_by
@@ -36,13 +38,15 @@ proof fn grows_by_those_who_stay(arrivals: [Arrival], now: Int, time: Int) {
 pub fn waited(arrivals: [Arrival], now: Micros) -> Int {
   claim result == total_wait(arrivals, now)
 
-  arrivals.sum(arrival => max(min(arrival.left else now, now) - arrival.at, 0))
+  arrivals.sum(arrival => max(min(arrival.departure?.at else now, now) - arrival.at, 0))
 }
 
 pub fn still_waiting(arrivals: [Arrival], now: Micros) -> Int {
   claim result == arrivals.count(arrival => not has_left(arrival, now))
 
-  arrivals.count(arrival => arrival.left is none or arrival.left is some(left) and left > now)
+  arrivals.count(
+    arrival => arrival.departure is none or arrival.departure?.at is some(left) and left > now
+  )
 }
 
 // How long the gate is sure to stay closed if nobody else arrives, or none if it's open.
@@ -92,7 +96,7 @@ pub fn has_room(closure: Closure, arrivals: [Arrival], length: Micros, now: Micr
 // How many readers gave up on an attempt that ended at this time. Any who came later were kept out
 // by something else.
 pub fn quitters(arrivals: [Arrival], ended: Micros) -> Int {
-  arrivals.count(arrival => arrival.left is not none and not arrival.got_in and arrival.at <= ended)
+  arrivals.count(arrival => arrival.departure?.reason is some(:gave_up) and arrival.at <= ended)
 }
 
 // What an attempt owes if it ends now. A cost too large to record is more than any allowance.
@@ -114,15 +118,15 @@ pub proof fn stays_open(
   claim not is_closed(closure, arrivals + more, later)
 }
 
-// Nor can a reader who gives up, since it takes back nothing that it had waited.
+// Nor can a reader who gives up or gets in, since it takes back nothing that it had waited.
 pub proof fn leaving_refunds_nothing(
   ahead: [Arrival],
   stayer: Arrival,
   behind: [Arrival],
-  left: Micros,
+  departure: Departure,
   now: Int,
 ) {
-  require stayer.left is none, now <= left
-  claim total_wait(ahead + [Arrival { ..stayer, left }] + behind, now)
+  require stayer.departure is none, now <= departure.at
+  claim total_wait(ahead + [Arrival { ..stayer, departure }] + behind, now)
     == total_wait(ahead + [stayer] + behind, now)
 }

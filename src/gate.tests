@@ -5,7 +5,7 @@ fn came_at(moments: [Micros]) -> List<Arrival> {
 }
 
 fn gave_up(at: Micros, left: Micros) -> Arrival {
-  Arrival { attempt_ticket: 1, nonce: 0, at, left }
+  Arrival { attempt_ticket: 1, nonce: 0, at, departure: Departure { at: left, reason: :gave_up } }
 }
 
 test "a longer queue spends the allowance sooner" {
@@ -61,7 +61,7 @@ test "the gate matches a count of ticks when readers leave, even at odd times" (
     attempt_ticket: 1,
     nonce: 0,
     at,
-    left: left.map(time => Micros(time)),
+    departure: left.map(time => Departure { at: time, reason: :gave_up }),
   })
 
   queued = List.filled_by(

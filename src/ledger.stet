@@ -9,7 +9,9 @@ import json
 import net
 import system
 import ./allowance { Policy, SettingMs }
-import ./records { Arrival, Charge, Closure, Event, Reader, Sequel, Ticket, Visit }
+import ./records {
+  Arrival, Charge, Closure, Departure, Event, Reader, Reason, Sequel, Ticket, Visit,
+}
 import ./times { Micros }
 
 // Each of these is a folder of records of one type, except that the queue also has the sequels, and
@@ -223,13 +225,18 @@ pub fn Ledger.join_queue(self, closure: Closure) -> Arrival {
   arrival
 }
 
-pub fn Ledger.leave_queue(self, arrival: Arrival) {
-  @add(:queue, Arrival { ..arrival, left: times.now() }.name())
+fn departed(arrival: Arrival, at: Micros, reason: Reason) -> Arrival {
+  Arrival { ..arrival, departure: Departure { at, reason } }
 }
 
-// For a reader who got in while the attempt was still on record.
+// For a reader who gives up.
+pub fn Ledger.leave_queue(self, arrival: Arrival) {
+  @add(:queue, departed(arrival, times.now(), :gave_up).name())
+}
+
+// For a reader who got in while the attempt was still alive.
 pub fn Ledger.pass_queue(self, closure: Closure, arrival: Arrival) {
-  name = Arrival { ..arrival, left: times.now(), got_in: true }.name()
+  name = departed(arrival, times.now(), :got_in).name()
   @add(:queue, name)
 
   // The attempt may just have ended, and cleared its queue.
@@ -239,7 +246,7 @@ pub fn Ledger.pass_queue(self, closure: Closure, arrival: Arrival) {
 // Joins and leaves in one step, so that no job is abandoned for want of room for this reader.
 pub fn Ledger.decline_queue(self, closure: Closure) {
   arrival = arrive(closure)
-  @add(:queue, Arrival { ..arrival, left: arrival.at }.name())
+  @add(:queue, departed(arrival, arrival.at, :gave_up).name())
 }
 
 // Each reader who joined this attempt's queue. One who has left has a second record, which stands
@@ -253,20 +260,20 @@ pub fn Ledger.arrivals(self, closure: Closure) -> List<Arrival> {
   }
 
   queue = @list(:queue, Arrival.parse)
-  gone = Set.of(queue.filter(each => each.left is not none).map(each => each.nonce))
+  gone = Set.of(queue.filter(each => each.departure is not none).map(each => each.nonce))
   prove every each in queue {
-    (each.left is not none or not gone.has(each.nonce)) == is_latest(each, queue)
+    (each.departure is not none or not gone.has(each.nonce)) == is_latest(each, queue)
   }
 
   queue.filter(
     each => each.attempt_ticket == closure.ticket
-      and (each.left is not none or not gone.has(each.nonce))
+      and (each.departure is not none or not gone.has(each.nonce))
   )
 }
 
 spec fn is_latest(record: Arrival, queue: [Arrival]) -> Bool {
-  record.left is not none
-    or not queue.any(other => other.nonce == record.nonce and other.left is not none)
+  record.departure is not none
+    or not queue.any(other => other.nonce == record.nonce and other.departure is not none)
 }
 
 fn Ledger.times_of(self, closure: Closure, event: Event) -> List<Micros> {

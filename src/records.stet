@@ -66,28 +66,36 @@ pub fn Closure.parse(name: Str) -> Closure? {
   Closure { ticket, pid, allowance, reopens_by, runner: numbers.get(4), stamp: numbers.get(5) }
 }
 
-// A reader who was held back by an attempt. `nonce` tells apart those who came at the same time,
-// and `left` is when it gave up waiting, or else `got_in`.
-pub data Arrival {
-  attempt_ticket: Ticket,
-  nonce: Int,
-  at: Micros,
-  left: Micros? = none,
-  got_in: Bool = false,
-}
+// A reader who was held back by an attempt. `nonce` tells apart those who came at the same time.
+pub data Arrival { attempt_ticket: Ticket, nonce: Int, at: Micros, departure: Departure? = none }
+
+// When one reader stopped waiting, and why. The rest of the queue waits on.
+pub data Departure { at: Micros, reason: Reason }
+
+pub type Reason =
+  | gave_up
+  | got_in  // The attempt was still alive. After a killed one, the reader adds a Sequel instead.
 
 pub fn Arrival.name(self) -> Text {
   name = "{@attempt_ticket},{@nonce},{@at}"
-  time = @left else return name
-  if @got_in { "{name},{time},1" } else { "{name},{time}" }
+  departure = @departure else return name
+  match departure.reason {
+    :gave_up => "{name},{departure.at}"
+    :got_in => "{name},{departure.at},1"
+  }
 }
 
 pub fn Arrival.parse(name: Str) -> Arrival? {
   numbers = try numbers_in(name)
-  ([attempt_ticket, nonce, at]
-    | [attempt_ticket, nonce, at, _]
-    | [attempt_ticket, nonce, at, _, 1]) = numbers else return none
-  Arrival { attempt_ticket, nonce, at, left: numbers.get(3), got_in: numbers.size == 5 }
+  [attempt_ticket, nonce, at, ..] = numbers else return none
+  departure: Departure? = match numbers[3..] {
+    [] => none
+    [left] => Departure { at: left, reason: :gave_up }
+    [left, 1] => Departure { at: left, reason: :got_in }
+    else => return none
+  }
+
+  Arrival { attempt_ticket, nonce, at, departure }
 }
 
 // Something that happened after an attempt's administrator died.

@@ -11,7 +11,7 @@ test "a record reads back from its name" (ticket: Ticket, first: Micros, second:
   expect Closure.parse(delegated.name()) == delegated
   arrival = Arrival { attempt_ticket: ticket, nonce: first, at: second }
   expect Arrival.parse(arrival.name()) == arrival
-  departed = Arrival { ..arrival, left: first, got_in: each(false, true) }
+  departed = Arrival { ..arrival, departure: Departure { at: first, reason: each(Reason.all) } }
   expect Arrival.parse(departed.name()) == departed and Sequel.parse(departed.name()) is none
   sequel = Sequel { event: each(Event.all), attempt_ticket: ticket, at: first }
   expect Sequel.parse(sequel.name()) == sequel and Arrival.parse(sequel.name()) is none
@@ -22,8 +22,9 @@ test "a record reads back from its name" (ticket: Ticket, first: Micros, second:
 test "records have the names that earlier versions wrote" {
   arrival = Arrival { attempt_ticket: 1, nonce: 2, at: 3 }
   expect arrival.name() == "1,2,3"
-  expect Arrival { ..arrival, left: 4 }.name() == "1,2,3,4"
-  expect Arrival { ..arrival, left: 4, got_in: true }.name() == "1,2,3,4,1"
+  expect Arrival { ..arrival, departure: Departure { at: 4, reason: :gave_up } }.name() == "1,2,3,4"
+  expect Arrival { ..arrival, departure: Departure { at: 4, reason: :got_in } }.name()
+    == "1,2,3,4,1"
   expect Sequel { event: :entered, attempt_ticket: 1, at: 2 }.name() == "entered,1,2"
   expect Sequel { event: :reported, attempt_ticket: 1, at: 2 }.name() == "reported,1,2"
   expect Visit { kind: "page", ticket: 1, left_on: 2, stayed: 3 }.name() == "page,1,2,3"
