@@ -288,9 +288,9 @@ fn Ledger.add_sequel(self, closure: Closure, event: Event, at: Micros) {
   @add(:queue, sequel.name()) catch io.Error { reason: :exists, .. } {}
 }
 
-// When readers got in after this attempt's administrator had died.
-pub fn Ledger.entries(self, closure: Closure) -> List<Micros> { @times_of(closure, :entered) }
-pub fn Ledger.add_entry(self, closure: Closure, at: Micros) { @add_sequel(closure, :entered, at) }
+// When readers found this killed attempt over, by getting in. The earliest is when it ended.
+pub fn Ledger.end_times(self, closure: Closure) -> List<Micros> { @times_of(closure, :ended) }
+pub fn Ledger.mark_ended(self, closure: Closure, at: Micros) { @add_sequel(closure, :ended, at) }
 
 pub fn Ledger.was_reported(self, closure: Closure) -> Bool {
   not @times_of(closure, :reported).is_empty()

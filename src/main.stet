@@ -25,7 +25,7 @@ claim never uses Ledger.open_gate except [attempt.reopen, maintenance.settle, ha
 claim never uses Ledger.remove_charge except [maintenance.settle, handover.charge_once]
 claim never uses Ledger.remove_closure except [handover.hand_over]
 claim never uses handover.hand_over except [attempt.run]
-claim never uses Ledger.add_entry except [dead.note_entry]
+claim never uses Ledger.mark_ended except [dead.note_ended]
 claim never uses attempt.run except [maintenance.try_once]
 claim never uses supervisor.run_maintenance except [attempt.run]
 claim never uses keeper.run_reader except [reader.read]

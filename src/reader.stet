@@ -75,7 +75,7 @@ pub fn read(
 
   // The maintenance that it waited for may have replaced the records.
   books = Ledger.open(folder) catch e { return read_unrecorded(folder, patience, words, e) }
-  dead.note_entry(books, lock) catch e {
+  dead.note_ended(books, lock) catch e {
     io.print_error("polite: can't record that a killed attempt is over: {e}")
   }
 
@@ -298,8 +298,8 @@ fn join_once(books: Ledger, closure: Closure, edit place: Arrival?) {
   place = books.join_queue(closure)
 }
 
-// The attempt may stay on record long after this reader got in, as when its administrator is
-// frozen.
+// The attempt may stay alive long after this reader got in, as when its administrator is frozen.
+// One that was killed is left to dead.note_ended.
 fn stop_waiting(books: Ledger, closure: Closure, place: Arrival?) {
   arrival = place else return
   if arrival.attempt_ticket != closure.ticket { return }

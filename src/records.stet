@@ -101,16 +101,23 @@ pub fn Arrival.parse(name: Str) -> Arrival? {
 // Something that happened after an attempt's administrator died.
 pub data Sequel { event: Event, attempt_ticket: Ticket, at: Micros }
 
-pub type Event =
-  | entered   // A reader got in.
-  | reported  // An administrator reported it, but it was too soon to charge it.
+// `word` is how the event is spelled on disk.
+pub table Event | word: Str {
+  // A reader got in, so the attempt is over for its whole queue. Any reader may add this, whether
+  // or not it had queued. While an attempt is alive, getting in is only that reader's own
+  // Departure.
+  ended         | "entered"
 
-pub fn Sequel.name(self) -> Text { "{@event.name},{@attempt_ticket},{@at}" }
+  // An administrator reported it, but it was too soon to charge it.
+  reported      | "reported"
+}
+
+pub fn Sequel.name(self) -> Text { "{@event.word},{@attempt_ticket},{@at}" }
 
 pub fn Sequel.parse(name: Str) -> Sequel? {
-  (event, some(rest)) = name.cut(',') else return none
+  (word, some(rest)) = name.cut(',') else return none
   [attempt_ticket, at] = try numbers_in(rest) else return none
-  Sequel { event: try Event.from_name(event), attempt_ticket, at }
+  Sequel { event: try Event.all.first_where(event => event.word == word), attempt_ticket, at }
 }
 
 // The reader waiting that an attempt caused, once it's over.

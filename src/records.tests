@@ -25,7 +25,7 @@ test "records have the names that earlier versions wrote" {
   expect Arrival { ..arrival, departure: Departure { at: 4, reason: :gave_up } }.name() == "1,2,3,4"
   expect Arrival { ..arrival, departure: Departure { at: 4, reason: :got_in } }.name()
     == "1,2,3,4,1"
-  expect Sequel { event: :entered, attempt_ticket: 1, at: 2 }.name() == "entered,1,2"
+  expect Sequel { event: :ended, attempt_ticket: 1, at: 2 }.name() == "entered,1,2"
   expect Sequel { event: :reported, attempt_ticket: 1, at: 2 }.name() == "reported,1,2"
   expect Visit { kind: "page", ticket: 1, left_on: 2, stayed: 3 }.name() == "page,1,2,3"
   expect Charge { ticket: 1, ended: 2, cost: 3 }.name() == "1,2,3"

@@ -24,7 +24,7 @@ pub fn print(folder: Path) {
     "allowance: {reports.describe_policy(policy)}, {times.show(unspent)} left by past attempts"
   )
   for closure in cut_short {
-    ending = if books.entries(closure).is_empty() {
+    ending = if books.end_times(closure).is_empty() {
       "its queue counts as waiting until a reader gets in or maintain charges it"
     } else {
       "ended when a reader got in"
