@@ -28,12 +28,6 @@ pub fn Habits.learn(history: [Visit]) -> Habits {
 // The lengths of a kind's past visits, shortest first.
 pub fn Habits.stays_of(self, kind: Str) -> [Micros] { @stays.get(kind) else return [] }
 
-// The median of a kind's visits, or the longer of two middle ones.
-pub fn Habits.usual_stay(self, kind: Str) -> Micros? {
-  stays = @stays_of(kind)
-  stays.get(stays.size / 2)
-}
-
 pub fn Habits.kinds(self) -> List<Text> { @stays.keys().sorted() }
 
 pub fn Habits.time_left(self, reader: Reader, now: Micros) -> Micros {

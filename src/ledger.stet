@@ -10,7 +10,7 @@ import net
 import system
 import ./allowance { Policy, SettingMs }
 import ./records {
-  Arrival, Charge, Closure, Departure, Event, Reader, Reason, Sequel, Ticket, Visit,
+  Arrival, Charge, Closure, Departure, Event, JobRun, Reader, Reason, Sequel, Ticket, Visit,
 }
 import ./times { Micros }
 
@@ -306,6 +306,6 @@ pub fn Ledger.remove_charge(self, _turn: Turn, charge: Charge) { @remove(:charge
 
 // Runs are kept with the charges, since every administrator can write there, whenever the folder
 // was prepared.
-pub fn Ledger.runs(self) -> List<Visit> { @list(:charges, Visit.parse) }
-pub fn Ledger.add_run(self, run: Visit) { @add(:charges, run.name()) }
-pub fn Ledger.remove_run(self, run: Visit) { @remove(:charges, run.name()) }
+pub fn Ledger.runs(self) -> List<JobRun> { @list(:charges, JobRun.parse) }
+pub fn Ledger.add_run(self, run: JobRun) { @add(:charges, run.name()) }
+pub fn Ledger.remove_run(self, run: JobRun) { @remove(:charges, run.name()) }

@@ -53,9 +53,9 @@ data Read {
 }
 
 data Maintain {
-  patience: Span = 10m,  // how long to look for a moment
-  job: records.Kind?,    // a name by which to learn the command's length, and plan for it
-  limit: SettingSpan?,   // stop the command once it has had the lock for this long
+  patience: Span = 10m,   // how long to look for a moment
+  job: records.JobName?,  // a name by which to learn the command's length, and plan for it
+  limit: SettingSpan?,    // stop the command once it has had the lock for this long
 }
 
 data Keep {

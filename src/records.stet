@@ -1,5 +1,7 @@
 // What's kept beside the lock. Each record is the name of an empty file, with commas between its
 // fields. So it's written in one step or not at all, and nobody has to wait to read or add one.
+//
+// A time whose name ends in `_on` is a times.date, and every other one is a times.now.
 import ./times { Micros }
 
 const kind_characters = ascii_set_where(c => c.is_letter() or c.is_digit() or c is '-' | '_' | '.')
@@ -7,6 +9,10 @@ const kind_characters = ascii_set_where(c => c.is_letter() or c.is_digit() or c 
 pub type Kind = Text
   where 1 <= it.size <= 100 and it.skip(0, kind_characters) == it.size,
     "has to be 1 to 100 letters, digits, dots, dashes or underscores"
+
+// It's spelled like a kind, but a job and a kind of the same name have nothing to do with each
+// other.
+pub type JobName = Kind
 
 // Stands for one reader or one attempt, and shows whether it's still alive (see ledger.Held).
 pub type Ticket = Int where 0 <= it <= 1 << 53
@@ -27,8 +33,7 @@ pub fn Reader.parse(name: Str) -> Reader? {
   Reader { kind: try Kind.of(kind), ticket, pid, started, wrapper: numbers.get(3) }
 }
 
-// A reader who has left, or a past run of a named job, whose name is then its `kind`. `left_on` is
-// a times.date, and every other time here is a times.now.
+// A reader who has left.
 pub data Visit { kind: Kind, ticket: Ticket, left_on: Micros, stayed: Micros }
 
 pub fn Visit.name(self) -> Text { "{@kind},{@ticket},{@left_on},{@stayed}" }
@@ -37,6 +42,17 @@ pub fn Visit.parse(name: Str) -> Visit? {
   (kind, some(rest)) = name.cut(',') else return none
   [ticket, left_on, stayed] = try numbers_in(rest) else return none
   Visit { kind: try Kind.of(kind), ticket, left_on, stayed }
+}
+
+// A past run of a named job. `ticket` is its attempt's, and `took` is how long it had the lock.
+pub data JobRun { job: JobName, ticket: Ticket, ended_on: Micros, took: Micros }
+
+pub fn JobRun.name(self) -> Text { "{@job},{@ticket},{@ended_on},{@took}" }
+
+pub fn JobRun.parse(name: Str) -> JobRun? {
+  (job, some(rest)) = name.cut(',') else return none
+  [ticket, ended_on, took] = try numbers_in(rest) else return none
+  JobRun { job: try JobName.of(job), ticket, ended_on, took }
 }
 
 // An attempt that has closed the gate. `allowance` is the reader waiting that it may cause. `pid`

@@ -5,6 +5,8 @@ test "a record reads back from its name" (ticket: Ticket, first: Micros, second:
   expect Reader.parse(kept.name()) == kept
   visit = Visit { kind: "report", ticket, left_on: first, stayed: second }
   expect Visit.parse(visit.name()) == visit
+  run = JobRun { job: "compact", ticket, ended_on: first, took: second }
+  expect JobRun.parse(run.name()) == run
   closure = Closure { ticket, pid: 7, allowance: first, reopens_by: second }
   expect Closure.parse(closure.name()) == closure
   delegated = Closure { ..closure, runner: 8, stamp: each(none, some(Int(second))) }
@@ -28,6 +30,7 @@ test "records have the names that earlier versions wrote" {
   expect Sequel { event: :ended, attempt_ticket: 1, at: 2 }.name() == "entered,1,2"
   expect Sequel { event: :reported, attempt_ticket: 1, at: 2 }.name() == "reported,1,2"
   expect Visit { kind: "page", ticket: 1, left_on: 2, stayed: 3 }.name() == "page,1,2,3"
+  expect JobRun { job: "compact", ticket: 1, ended_on: 2, took: 3 }.name() == "compact,1,2,3"
   expect Charge { ticket: 1, ended: 2, cost: 3 }.name() == "1,2,3"
 }
 
@@ -38,6 +41,6 @@ test "other files aren't records" {
 }
 
 test "a run and a charge, which share a shelf, aren't taken for each other" {
-  expect Charge.parse(Visit { kind: "1", ticket: 2, left_on: 3, stayed: 4 }.name()) is none
-  expect Visit.parse(Charge { ticket: 1, ended: 2, cost: 3 }.name()) is none
+  expect Charge.parse(JobRun { job: "1", ticket: 2, ended_on: 3, took: 4 }.name()) is none
+  expect JobRun.parse(Charge { ticket: 1, ended: 2, cost: 3 }.name()) is none
 }

@@ -29,12 +29,11 @@ pub fn describe_reader(reader: Reader, habits: Habits, now: Micros) -> Text {
   "{reader.kind} (pid {processes.pid_of(reader)}, in for {show(elapsed)}, {outlook})"
 }
 
-// Describes a kind or a job, which has to be one of `habits.kinds()`.
-pub fn describe_habit(name: Str, habits: Habits, noun: Str) -> Text {
-  stays = habits.stays_of(name)
-  usual = show(habits.usual_stay(name) else panic("it has been seen"))
-  longest = show(stays[stays.size - 1])
-  "{name} ({stays.size.with_noun(noun, "{noun}s")}, usually {usual}, at most {longest})"
+// Describes a kind's visits or a job's runs by their lengths, shortest first.
+pub fn describe_habit(name: Str, lengths: [Micros], noun: Str) -> Text {
+  usual = show(times.median(lengths) else panic("it has been seen"))
+  longest = show(lengths[lengths.size - 1])
+  "{name} ({lengths.size.with_noun(noun, "{noun}s")}, usually {usual}, at most {longest})"
 }
 
 // Standard output belongs to the user's command.

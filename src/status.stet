@@ -1,6 +1,7 @@
 // Says what's going on in a folder, and changes nothing.
 import ./dead
 import ./forecast { Habits }
+import ./jobs
 import ./ledger { Ledger }
 import ./reports
 import ./times
@@ -48,11 +49,13 @@ pub fn print(folder: Path) {
   }
 
   for kind in habits.kinds() {
-    Console.print("kind: {reports.describe_habit(kind, habits, "visit")}")
+    Console.print("kind: {reports.describe_habit(kind, habits.stays_of(kind), "visit")}")
   }
 
-  jobs = Habits.learn(books.runs())
-  for name in jobs.kinds() {
-    Console.print("job: {reports.describe_habit(name, jobs, "run")}")
+  runs_by_job = books.runs().group_by(run => run.job)
+  for name in runs_by_job.keys().sorted() {
+    Console.print(
+      "job: {reports.describe_habit(name, jobs.recent_lengths(runs_by_job[name]), "run")}"
+    )
   }
 }

@@ -14,6 +14,9 @@ pub fn date() -> Micros { Clock.now().micros() }
 // Is 0 if `end` isn't after `start`.
 pub fn between(start: Micros, end: Micros) -> Micros { max(end - start, 0) }
 
+// The middle one of some sorted lengths, or the longer of two middle ones.
+pub fn median(sorted: [Micros]) -> Micros? { sorted.get(sorted.size / 2) }
+
 pub fn sleep(time: Micros) { _ = tasks.sleep(time * 1us) }
 
 // Rounds to what a person wants to read, such as 12ms, 1.3s, 1m00s or 1h02m.
