@@ -9,7 +9,7 @@ import ./patience { GaveUp }
 pub type Shared { lock: io.Lock }
 pub type Exclusive { lock: io.Lock }
 
-// Returns none if maintenance has the folder.
+// Returns none if maintenance, or another program, has the folder to itself.
 pub fn try_shared(folder: Path) -> Shared? {
   lock = io.lock("{folder}/", 0s, shared: true) catch io.Error { reason: :busy, .. } { return none }
   Shared { lock }

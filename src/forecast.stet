@@ -1,5 +1,5 @@
-// Guesses what readers will do from what their kind has done before. A wrong guess can waste an
-// attempt or miss a moment, but no rule depends on one.
+// Guesses what readers will do, from their kinds' past visits and the recent traffic. A wrong guess
+// can waste an attempt or miss a moment, but no rule depends on one.
 import ./records { Kind, Reader, Visit }
 import ./times { Micros }
 

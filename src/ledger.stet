@@ -161,7 +161,7 @@ pub fn Ledger.readers(self) -> List<Reader> {
 // The caller has to hold the reader's ticket already.
 pub fn Ledger.add_reader(self, reader: Reader) { @add(:readers, reader.name()) }
 
-// Keeps the record if a process that the reader started is still there.
+// Keeps the record if a process that the reader started still holds its ticket.
 pub fn Ledger.remove_if_gone(self, reader: Reader) {
   if not @is_held(reader.ticket) { @remove(:readers, reader.name()) }
 }
@@ -175,7 +175,8 @@ pub fn Ledger.history(self) -> List<Visit> { @list(:history, Visit.parse) }
 pub fn Ledger.add_visit(self, visit: Visit) { @add(:history, visit.name()) }
 pub fn Ledger.remove_visit(self, visit: Visit) { @remove(:history, visit.name()) }
 
-// Administrators take turns, and only the one whose turn it is may work the gate.
+// Administrators take turns, and it takes a turn to work the gate. After a job that replaced the
+// records, the turn in the old ones will do (see handover.hand_over).
 pub type Turn { lock: io.Lock }
 
 // Waits long enough for someone who is only looking, but not for an attempt.
@@ -205,7 +206,8 @@ pub fn Ledger.live_closure(self) -> Closure? {
 
 pub fn Ledger.close_gate(self, _turn: Turn, closure: Closure) { @add(:gate, closure.name()) }
 
-// One rename does both, so an attempt is charged once, wherever it's killed.
+// One rename both removes the closure and adds the charge, so an attempt is charged once, wherever
+// it's killed.
 pub fn Ledger.open_gate(self, _turn: Turn, closure: Closure, charge: Charge) {
   from = "{Shelf.gate.name}/{closure.name()}"
   @home.rename(from, "{Shelf.charges.name}/{charge.name()}", durable: false)

@@ -19,7 +19,8 @@ import ./reports
 import ./status
 import ./supervisor
 
-// The rules on the gate and the charges are claims of these functions, so nothing goes around them.
+// The rules on the gate, the charges and the lock are claims of these functions, so nothing goes
+// around them.
 claim never uses Ledger.close_gate except [attempt.run]
 claim never uses Ledger.open_gate except [attempt.reopen, maintenance.settle, handover.hand_over]
 claim never uses Ledger.remove_charge except [maintenance.settle, handover.charge_once]

@@ -162,7 +162,8 @@ fn try_once(
   }
 }
 
-// An attempt keeps the turn until it's over, so any closure that's found now was left by the dead.
+// An attempt keeps the turn until it's over, so any closure that's found now is a killed one's, or
+// a copy that can't be told from that.
 // Returns false if one can't be charged yet, because its readers are still waiting.
 fn settle(folder: Path, books: Ledger, turn: Turn, policy: Policy) -> Bool {
   // Every one is charged, and reported unless it has been already.

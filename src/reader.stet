@@ -1,5 +1,5 @@
-// The wrapper that readers use. Trouble with the records, such as a full disk, never stops a
-// reader: it gets a warning, and runs under the folder's lock all the same.
+// How a reader gets in, and is recorded while it's there. Trouble with the records, such as a full
+// disk, never stops a reader: it gets a warning, and runs under the folder's lock all the same.
 import exec
 import io
 import net

@@ -14,7 +14,7 @@ pub type Kind = Text
 // other.
 pub type JobName = Kind
 
-// Stands for one reader or one attempt, and shows whether it's still alive (see ledger.Held).
+// Stands for one wrapper, keeper or attempt, and shows whether it's still alive (see ledger.Held).
 pub type Ticket = Int where 0 <= it <= 1 << 53
 
 // A reader who is in the folder. Its wrapper and its keeper each have a record, with their own
@@ -119,9 +119,8 @@ pub data Sequel { event: Event, attempt_ticket: Ticket, at: Micros }
 
 // `word` is how the event is spelled on disk.
 pub table Event | word: Str {
-  // A reader got in, so the attempt is over for its whole queue. Any reader may add this, whether
-  // or not it had queued. While an attempt is alive, getting in is only that reader's own
-  // Departure.
+  // A reader got in, whether or not it had queued, so the attempt is over for its whole queue.
+  // Getting in past a live attempt is only that one reader's Departure.
   ended         | "entered"
 
   // An administrator reported it, but it was too soon to charge it.

@@ -30,7 +30,7 @@ test "an attempt that's told to stop says so, names its spoiler, and is charged 
     scenarios.wait(99ms)
     admin.signal(stop)
     expect admin.wait_for_exit(5ms) == Int(stop.exit_code())
-    expect queued.wait_for_exit(11ms) == 0  // A reader looks at the gate every 10ms.
+    expect queued.wait_for_exit(11ms) == 0  // At this allowance, it looks every 10ms.
     expect admin.stderr() == """
       polite: attempt 1: closing the gate (2s of waiting to spend, expected to clear in 100ms)
       polite: attempt 1: abandoned because of SIG{stop.name.upper_ascii()}, and 1 reader waited 100ms in all
