@@ -69,6 +69,14 @@ def a_job_that_replaces_the_folder_is_remembered_in_the_new_one():
     assert "job: rebuild (1 run," in run("status", "db")[0]
 
 
+@case
+def a_job_can_only_read_its_hard_linked_snapshot_once_that_has_records_of_its_own():
+    read = '"$0" read snap -k verify -- true'
+    _, messages = run("maintain", "db", "--", "sh", "-c", "cp -al db snap; " + read, PROGRAM, code=125)
+    assert "would wait for itself" in messages, messages
+    run("maintain", "db", "--", "sh", "-c", 'rm -r snap; cp -al db snap; rm -r snap/.polite; "$0" init snap; ' + read, PROGRAM)
+
+
 def charges():
     """Each is its attempt's ticket, when that ended and what it cost."""
     return sorted(tuple(map(int, name.split(","))) for name in os.listdir("db/.polite/charges") if name.count(",") == 2)
