@@ -12,39 +12,38 @@
 9. A reader with patience gets in or gives up within that time, and the moment that it takes to notice, even if `maintain` is frozen or killed, or hundreds are queued under a large allowance. One who gives up never runs its command, and one who got in is never stopped by its patience.
 
 ## Other rules
+These are the ones that neither SPEC.md nor README.md gives. README.md explains the terms.
+
 **Readers**
-- A reader is its command and every process descended from it, until the last of them ends, whatever descriptors they keep and whatever session they join. That goes for each of several nested wrappers, and if a wrapper is killed.
-- The wrapper returns as soon as its command ends. What's left behind is never signaled, and is guarded by the keeper, which ends with the last of it.
-- By then the keeper has closed the caller's streams, pipes and files. It can't close an inherited folder, device or datagram socket, so a caller's flock on a folder lasts as long as it does.
+- A reader's processes are guarded whatever descriptors they close, by each of several nested wrappers.
+- By the time that the wrapper returns, the keeper has closed the caller's streams, pipes and files. It can't close an inherited folder, device or datagram socket, so a caller's flock on a folder lasts as long as it does.
 - The keeper stays in the caller's process group, and doesn't end for any signal that it can catch.
 - If the keeper can't be started, the reader gets a warning, and the wrapper itself waits for what's left behind. Without /proc it can't, and only their descriptors protect them.
 - If the keeper is killed while the command runs, the wrapper waits for the command and all that it left running, and exits with 137. Meanwhile it passes signals to the command alone, or to nobody if the keeper died too soon to say which process that is. A wrapper that stands in for its keeper also waits for the orphans of any children that it had from a script's `exec`.
-- A command, a reader's or an administrator's, inherits polite's descriptors, so it also holds the locks of any wrappers around that one. Those that it's lent are 100 and 101, or else just under the lowest inherited one. Below 20 they're repeated, since scripts redirect those numbers.
-- If there's no room under the lowest, an inherited folder or device that's in the way is replaced, as with `3>/dev/null`. So is the 63rd descriptor in a row. That can cost a command its copy of an enclosing wrapper's lock, with three wrappers and a descriptor below 9, or with two and over a dozen in a row. That wrapper's own processes still hold it.
 - The wrapper passes on TERM, HUP, USR1 and USR2. It passes on INT and QUIT only if neither its standard input nor its standard error is a terminal, since a terminal sends those to the command itself.
 - A repeated signal is better than a lost one. So a reader's command gets three copies of one that's sent to its whole process group. That includes Ctrl-C, if neither standard input nor standard error is the terminal.
 - A reader that can't be recorded, as on a full disk or before `init`, gets a warning, ignores the gate and runs under the lock.
 - The pid in a report is the wrapper's, and once that has gone, the keeper's. If that was killed too, it's a process that kept its descriptors, if /proc lets this user see one.
 - A visit is the command's own, without what it left behind. It's learned from however the command ended, unless the wrapper was killed.
 - A queued reader looks every 50 ms, or every 10 ms at the closed gate of an attempt with at most 2s to spend. It also wakes when it expects the allowance to be spent. If `maintain` is frozen and a crowd comes just before that, it can be late by a millisecond for each reader who was queued.
-- A reader who is killed in the queue still counts as waiting until the attempt ends, whatever its patience.
 
-**A reader's patience**
-- It counts from when `read` starts, and covers all waiting to get in, whether or not the reader can be recorded. The reader looks one last time when it runs out, so `0s` looks once.
-- A reader who gives up adds no visit. It has left the queue before it says so, though it only exits once standard error takes the line. What it had waited by then still counts toward the allowance, and it's among the readers who "waited" in reports and in `status`.
-- It's counted as giving up by the attempt that was holding it back at its last look, even if that was its first. One who can't record that gets a warning and isn't counted, and if it had queued, it counts as waiting until the attempt ends. One who gives up just as the attempt ends may be missed.
-- When an attempt ends, however it went, `maintain` says how many readers gave up, if any did. For a killed attempt, that's said by the `maintain` that charges it.
+**Descriptors**
+- The descriptors that a reader's command or a job is lent are 100 and 101, or else just under the lowest inherited one. Below 20 they're repeated, since scripts redirect those numbers.
+- If there's no room under the lowest, an inherited folder or device that's in the way is replaced, as with `3>/dev/null`. So is the 63rd descriptor in a row. That can cost a command its copy of an enclosing wrapper's lock, with three wrappers and a descriptor below 9, or with two and over a dozen in a row. That wrapper's own processes still hold it.
 
-**The allowance**
-- Waiting is a total: four readers who each wait half a second have spent two seconds. What an attempt costs comes back one window after it ends.
-- The allowance doesn't stop maintenance that has begun. What readers wait meanwhile is charged, and so holds back the next attempt.
-- A reader stops counting when it gets in, even if its attempt hasn't ended, as when `maintain` is frozen. One who can't record that gets a warning, and counts until the attempt ends. An attempt reports the same waiting that it's charged.
-- A killed attempt ends when the first reader gets in after its death, or when an administrator finds it with nobody queued behind its job, if that's sooner. It costs what its queue had waited by then, including readers who came after the kill. `status` counts it as if it were found now.
-- The next `maintain` reports a killed attempt as cut short, once, however old it is.
-- A reader who can't record getting in gets a warning. If none could, the attempt is charged until it's found.
-- However a job ends, the records that are then at the folder's path get its charge and the window's earlier ones, and keep their own. Any attempt that was copied into them is over, and isn't reported again. One that was killed in those very records still is, unless their tickets file has been changed since, as by chmod.
+**Giving up**
+- A reader looks one last time when its patience runs out. If it gives up, it has left the queue before it says so, though it only exits once standard error takes the line. It's among the readers who "waited" in reports and in `status`.
+- It's counted as giving up by the attempt that was holding it back at its last look, even if that was its first. One who gives up just as the attempt ends may be missed.
+- `maintain` says how many gave up however the attempt went, unless none did. For a killed attempt, that's said by the `maintain` that charges it.
+
+**Charges**
+- A reader who can't record giving up or getting in gets a warning. If it had queued, it counts as waiting until the attempt ends.
+- An attempt reports the same waiting that it's charged.
+- A killed attempt's cost includes readers who came after the kill, and `status` counts it as if it were found now. The next `maintain` reports it as cut short however old it is.
+- Records that a job puts in place keep their own charges, however the job ends. Any attempt that was copied into them is over, and isn't reported again. One that was killed in those very records still is, unless their tickets file has been changed since, as by chmod.
 - An administrator who starts on a copy after the swap, and before the job's `maintain` has finished, takes that attempt for a killed one. Its guess at the charge is then replaced, but its own attempt may have had too much to spend.
 - The allowance doesn't outlast a reboot, since charges are timed from the machine's start. Unless `maintain` removes it first, an old charge counts again for one window when the machine has been up as long.
+- The allowance, the window and a limit can each be from 1 ms to a year. `init` keeps whichever setting isn't given.
 
 **Choosing a moment**
 - A reader is expected to stay for the median of its kind's visits that lasted longer than it has so far. One that has outlasted them all, or is the first of its kind, is expected to overstay by as much again.
@@ -54,36 +53,33 @@
 - Even with nobody queued, an attempt is abandoned once it has lasted its expected time plus the folder's allowance, or one second if that's longer.
 - After an abandoned attempt, `maintain` pauses for 250 ms, and twice as long each time, up to 30 s. After any attempt that held readers back, all administrators give them 250 ms to pass.
 - While the allowance is spent there's no attempt, even on an empty folder.
-- `--patience` doesn't cut an attempt short, and `--patience 0s` looks once.
+- `maintain`'s patience doesn't cut an attempt short, and with `0s` it looks once.
 
 **A named job**
-- Its name is spelled like a kind, but jobs and kinds are separate. The folder remembers how long its last 32 runs held the lock, counting only those that exited 0 or reached a limit. The time that one took to stop is included.
-- Its expected length is the median of those (the longer of two middle ones), or the limit if that's shorter. One with no runs is planned like a command with no name, whatever its limit.
+- Its name is spelled like a kind, but jobs and kinds are separate.
+- A run includes the time that the job took to stop. Of two middle runs, the median is the longer. A limit alone gives a job no expected length.
 - The forecast has readers arrive at the recent rate until the job ends, and all wait until then, including those who come while the folder clears. A reader who is expected to outstay the allowance is reported in place of the job's length.
-- An attempt is abandoned once its queue's waiting so far, plus the expected length for each reader who is still in it, is more than its allowance. It's charged what was really waited. Only `maintain` judges this, so if that's frozen, the gate opens when the allowance is spent.
-- If the command replaces the folder or its records, the run is recorded in the new ones. If it can't be recorded, there's a warning, and the exit code stands.
+- Only `maintain` judges whether the job still fits, so if that's frozen, the gate opens when the allowance is spent.
+- If the job replaces the folder or its records, the run is recorded in the new ones. If it can't be recorded, there's a warning, and the exit code stands.
 
 **A limit**
-- It's from 1 ms to a year, and counts from when the lock is won. Every process of the command then gets TERM, and 2 s later KILL. No other grace outlasts that, though one that ends sooner still does.
-- If any was still running at the limit, `maintain` says so and exits 124, however the command ended, and doesn't try again. It keeps the lock until they've all gone, even those that it can't signal.
-- If the command's tracker was killed, TERM reaches the orphans and the groups that they lead. Any other process gets it when its parent ends, and KILL in any case.
-- A `maintain` that was frozen at the limit sends TERM when it's continued, and KILL 2 s after that. If the command has ended by then, its exit code stands. If only the command's tracker is frozen, TERM is put off until KILL, which comes on time.
+- No other grace outlasts a limit's 2 s, though one that ends sooner still does.
+- If any process was still running at the limit, `maintain` says so and exits 124, however the command ended, and doesn't try again.
+- If the tracker was killed, TERM reaches the orphans and the groups that they lead. Any other process gets it when its parent ends, and KILL in any case.
+- A `maintain` that was frozen at the limit sends TERM when it's continued, and KILL 2 s after that. If the command has ended by then, its exit code stands. If only the tracker is frozen, TERM is put off until KILL, which comes on time.
 
 **Maintenance**
-- Administrators take turns, in no particular order. One who is frozen in their turn holds up the other administrators. They only hold up readers past the allowance if they had already won the lock.
-- TERM, INT, HUP or QUIT abandons an attempt whose command hasn't begun. It's reported and charged like any other, and `maintain` then ends by that signal. Once the command has begun, it's passed the signal instead. That goes for INT even after a script's `&`, though not for HUP under nohup.
-- If standard error stalls while readers are held back, `maintain` carries on, and prints its lines once the gate is open.
-- An attempt that ends in an error, as when its command won't start, names the error in place of a spoiler.
-- Processes that the command leaves behind get 2 s to end, then TERM, and 2 s later KILL. So start a daemon through a service manager, and not from the command.
-- If `maintain` can't signal one of those, as under sudo, it keeps the lock until that ends, with or without a limit.
-- If the command was passed TERM or INT, what it leaves behind gets up to 60 s to end.
-- If `maintain` is killed while its command runs, the command gets TERM, and 2 s later KILL. Readers get in once all its processes are gone.
-- A `maintain` that already has children, as after a script's `exec`, or is a container's first process, hands its work to a deputy, which `ps` shows as `/proc/self/exe maintain`. Reports still give the first one's pid. If the deputy can't be started, it fails with 125, and if the deputy is killed, that's a killed `maintain`, which exits 137.
+- Administrators get their turns in no particular order. One who is frozen in their turn holds up the other administrators, and if they had already won the lock, the readers too.
+- TERM, INT, HUP or QUIT abandons an attempt whose job hasn't begun, and `maintain` then ends by that signal. Once the job has begun, it's passed the signal instead. That goes for INT even after a script's `&`, though not for HUP under nohup.
+- If standard error stalls while readers are held back, `maintain` prints its lines once the gate is open.
+- An attempt that ends in an error, as when its job won't start, names the error in place of a spoiler.
+- Processes that the job leaves behind get 2 s to end, then TERM, and 2 s later KILL. So start a daemon through a service manager, and not from the job. If the job was passed TERM or INT, they get up to 60 s.
+- If `maintain` is killed while its job runs, the job gets TERM, and 2 s later KILL. Readers get in once all its processes are gone.
+- A `maintain` that's a container's first process has a deputy too. Reports give the first process's pid, and not the deputy's. If the deputy can't be started, `maintain` fails with 125, and if the deputy is killed, that's a killed `maintain`, which exits 137.
 - The deputy is passed TERM, INT, HUP and QUIT, and takes two of a kind within 200 ms for one. It dies with the first process, but carries on if only that one is frozen.
-- The command's processes are tracked by one that `ps` shows as stet-exec. If that's killed, the command is too, and `maintain` holds the lock until the rest have ended by themselves, or been stopped at a limit. Meanwhile it passes signals to just one of those.
-- The command can't keep readers waiting on a person. It gets no input from a terminal, and isn't suspended by Ctrl-Z. If any of its processes tries to use the terminal, it gets TERM within a second, and KILL if one is still trying 2 s later.
+- If the tracker is killed, the job's command is too, and `maintain` holds the lock until the rest have ended by themselves, or been stopped at a limit. Meanwhile it passes signals to just one of those.
+- A job gets no input from a terminal, and isn't suspended by Ctrl-Z. If any of its processes tries to use the terminal, it gets TERM within a second, and KILL if one is still trying 2 s later.
 - `read` or `maintain` from inside the same folder's maintenance is refused, since it would wait for itself. That isn't noticed if it can't use the records, or was started through another service, such as ssh.
-- A command may replace the folder, or its records, but only as its last step, since the lock is on the old one and new readers get in at once. Those who were waiting go on to the new one, and join the queue of any attempt there, or fail with 125 if they look while there's none.
-- Two maintenance commands that each wait for the other's folder wait for good, and so do the readers of both, unless a limit or a reader's patience ends that. A `maintain` inside a reader of the same folder waits until its patience runs out.
+- Once a job has replaced the folder, new readers get in at once, since the lock is on the old one. Those who were waiting go on to the new folder or records, and join the queue of any attempt there, or fail with 125 if they look while there's none.
+- Two jobs that each wait for the other's folder wait for good, and so do the readers of both, unless a limit or a reader's patience ends that. A `maintain` inside a reader of the same folder waits until its patience runs out.
 - `maintain` fails if it can't write its records. `flock FOLDER COMMAND` is then still safe, though it has no gate.
-- The allowance and the window can each be from 1 ms to a year. `init` keeps whichever isn't given.
